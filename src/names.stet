@@ -1,0 +1,34 @@
+// The names of players and pods.
+import unicode
+
+pub const max_length = 16
+const main_pod = "main"
+
+// Who a player is, and where. A pod's name is in lower case, so that friends find the same one.
+pub data Identity { name: Text, pod: Text }
+
+// Everyone sees a name, so it can't hold anything that would pass for the game's own words.
+fn is_name(text: Str) -> Bool {
+  1 <= text.char_count() <= max_length
+    and text.char_list().all(c => unicode.is_letter(c) or unicode.is_digit(c))
+}
+
+pub fn are_same(a: Str, b: Str) -> Bool { unicode.name_key(a) == unicode.name_key(b) }
+
+// Reads `ann`, or `ann@reef` for a pod other than the main one.
+pub fn parse_identity(line: Str) -> Identity? {
+  typed = unicode.nfc(line)
+  (before, after) = typed.cut('@')
+  name = unicode.trim(before)
+  pod = unicode.trim(after else main_pod)
+  if is_name(name) and is_name(pod) { Identity { name, pod: unicode.name_key(pod) } } else { none }
+}
+
+expect parse_identity(" Ann ") == Identity { name: "Ann", pod: "main" }
+expect parse_identity("Jose\u{301} @ Reef") == Identity { name: "José", pod: "reef" }
+expect parse_identity("a".repeat(16)) is not none
+
+expect parse_identity(each("", "@reef", "ann@", "a b", "a@b@c", "\u{1b}[2J", "a".repeat(17)))
+  is none
+
+expect are_same("JOSÉ", "josé") and not are_same("ann", "anna")

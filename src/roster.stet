@@ -1,0 +1,75 @@
+// The people who are connected to one pod, and what each has yet to be sent. Only a player's own
+// task writes to their socket, so a slow reader holds up nobody else.
+import ./names
+
+// Eight whales fit side by side in 80 columns.
+pub const max_players = 8
+const max_outbox_size = 64 << 10
+
+// If `is_last` is set, the player fell too far behind, and their connection ends after this text.
+pub data Outbox { text: Text = "", is_last: Bool = false }
+
+data Member { name: Text, outbox: Outbox = Outbox {} }
+
+pub type Roster { members: List<Member> = [] }
+
+pub type JoinRefusal = name_taken | pod_full
+
+pub fn Roster.new() -> Roster { Roster {} }
+
+fn Outbox.add_line(edit self, line: Str) {
+  if @is_last { return }
+  @is_last = @text.size + line.size >= max_outbox_size
+  @text.add(if @is_last { "You fell too far behind. Goodbye.\n" } else { "{line}\n" })
+}
+
+pub fn Roster.names(self) -> List<Text> { @members.map(member => member.name) }
+
+pub fn Roster.is_empty(self) -> Bool { @members.is_empty() }
+
+// Returns a player's name as they spelled it.
+pub fn Roster.find(self, typed: Str) -> Text? {
+  @members.first_where(member => names.are_same(member.name, typed))?.name
+}
+
+pub fn Roster.add(edit self, name: Str) {
+  if @find(name) is not none { fail JoinRefusal.name_taken }
+  if @members.size >= max_players { fail JoinRefusal.pod_full }
+  @members.push(Member { name })
+}
+
+pub fn Roster.remove(edit self, name: Str) { @members.retain(member => member.name != name) }
+
+pub fn Roster.tell(edit self, name: Str, line: Str) {
+  if edit @members.first_where(member => member.name == name) is some(member) {
+    member.outbox.add_line(line)
+  }
+}
+
+pub fn Roster.tell_everyone(edit self, line: Str) {
+  for edit member in @members { member.outbox.add_line(line) }
+}
+
+pub fn Roster.has_output(self, name: Str) -> Bool {
+  @members.any(member => member.name == name and not member.outbox.text.is_empty())
+}
+
+pub fn Roster.take_outbox(edit self, name: Str) -> Outbox {
+  edit member = @members.first_where(each => each.name == name) else panic("{name} isn't here")
+  replace(edit member.outbox, Outbox {})
+}
+
+test "a player who falls too far behind is dropped, and the others miss nothing" {
+  var roster = Roster.new()
+  roster.add("ann")
+  roster.add("bob")
+  line = "z".repeat(1000)
+  for _ in 0..100 {
+    roster.tell_everyone(line)
+    expect roster.take_outbox("bob") == Outbox { text: "{line}\n" }
+  }
+
+  behind = roster.take_outbox("ann")
+  expect behind.is_last
+  expect behind.text == "{line}\n".repeat(65) + "You fell too far behind. Goodbye.\n"
+}

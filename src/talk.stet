@@ -1,0 +1,86 @@
+// Handles one connection: it asks for a name, and then passes lines to and from the player's pod.
+import net
+import shared_state
+import tasks
+import server/listener
+import ./names { Identity }
+import ./roster
+import ./sea { Shared }
+
+const max_line_size = 1024
+
+pub const options: listener.Options = listener.Options {
+  idle_timeout: 5m,
+  shutdown_timeout: 4s,
+  files_per_connection: 0,
+  memory_per_connection: 160 << 10,  // A full outbox, and another that's being sent.
+  limits: tasks.Limits { cpu: :per_slice(10s), memory: 8 << 20 },
+}
+
+const greeting = """
+  ~~~~~~~~~~~~~~~~~~~~  LAST WHALE ASLEEP  ~~~~~~~~~~~~~~~~~~~~
+  What's your name? (For a pod of your own, add one: ann@reef)
+
+  """
+
+// However the connection ends, even in a panic, this is dropped, and the player leaves their pod.
+unique type Presence { player: Identity } cleanup leave(player)
+
+fn leave(player: Identity) {
+  shared_state.change(Shared, (state, tx) => state.leave(edit tx, player))
+}
+
+pub fn handle_connection(edit connection: listener.Connection) {
+  connection.send(greeting)
+  presence = admit(edit connection)
+  player = presence.player
+  connection.idle_timeout = forever  // A player may stay silent. TCP keepalive drops a dead one.
+  loop {
+    outbox = shared_state.change(Shared, (state, _) => state.take_outbox(player))
+    connection.send(outbox.text)
+    if outbox.is_last { return }
+
+    connection.mark_idle()
+    _ = connection.read_line_or(
+      max_line_size,
+      sea.news_of(player.pod),
+      () => shared_state.read(Shared, state => state.has_output(player)),
+    )
+  }
+}
+
+// Asks for a name until the player gives one that their pod accepts.
+fn admit(edit connection: listener.Connection) -> Presence {
+  loop {
+    connection.mark_idle()
+    player = names.parse_identity(connection.read_line(max_line_size).utf8_lossy()) else {
+      connection.send("A name is one word of up to {names.max_length} letters or digits. Yours?\n")
+      continue
+    }
+
+    shared_state.change(Shared, (state, tx) => state.join(edit tx, player)) catch refusal {
+      connection.send("{explain(refusal, player)}\n")
+      continue
+    }
+
+    return Presence { player }
+  }
+}
+
+fn explain(refusal: roster.JoinRefusal, player: Identity) -> Text {
+  match refusal {
+    :name_taken => "That name is taken. Another?"
+    :pod_full => "That pod is full. For another, type {player.name}@ and any word."
+  }
+}
+
+// The listener calls this whenever a connection ends, unless handle_connection returned normally.
+pub fn send_goodbye(socket: net.Conn, reason: listener.EndReason) {
+  match reason {
+    :full => _ = Net.write(socket, "The sea is full. Try again soon.\n")
+    :draining => _ = Net.write(socket, "The server is shutting down. Sleep well.\n")
+    :idle => _ = Net.write(socket, "You seem to be asleep already. Goodbye.\n")
+    :too_long => _ = Net.write(socket, "That line is too long. Goodbye.\n")
+    :stopped(_) | :closed | :aborted => {}
+  }
+}
