@@ -1,0 +1,74 @@
+// A whole game, as numbers: three naps, and the dreams that each whale keeps from them.
+import random
+import ./nap { Blow, StartDepth, Whale }
+
+pub const nap_count = 3
+
+// A deep start is a plain advantage, so every whale gets each of these once. The seed sets the
+// order.
+const start_depths: [StartDepth; nap_count] = [4, 5, 6]
+
+pub type Night {
+  starts: List<[StartDepth; nap_count]>,
+  pub readonly nap_index: Int where 0 <= it < nap_count,
+  pub readonly turns_played: Int,  // in this nap
+  pub readonly whales: List<Whale>,
+  pub readonly banked: List<Int>,  // each whale's dreams from earlier naps
+}
+  claim @whales.size == @starts.size and @banked.size == @starts.size
+  // The seed favors nobody.
+  claim every depths in @starts { is_permutation(depths, start_depths) }
+
+pub fn Night.new(whale_count: Size, edit rng: random.Rng) -> Night {
+  claim result.whales.size == whale_count and result.nap_index == 0
+  claim every seat, whale in result.whales {
+    whale == Whale.new(result.starts[seat][0]) and result.banked[seat] == 0
+  }
+
+  var starts = List<[StartDepth; nap_count]>()
+  for _ in 0..whale_count {
+    var depths = start_depths
+    rng.shuffle(edit depths)
+    starts.push(depths)
+  }
+
+  Night {
+    whales: starts.map(depths => Whale.new(depths[0])),
+    starts,
+    nap_index: 0,
+    turns_played: 0,
+    banked: List.filled(whale_count, 0),
+  }
+}
+
+pub fn Night.is_nap_over(self) -> Bool { nap.is_over(@whales) }
+
+pub fn Night.is_over(self) -> Bool { @is_nap_over() and @nap_index == nap_count - 1 }
+
+pub fn Night.play_turn(edit self, blows: [Blow]) {
+  require not @is_nap_over(), nap.are_allowed(@whales, blows)
+  claim @whales == nap.play_turn(old @whales, blows)
+
+  // Nothing in this nap can touch the dreams of an earlier one.
+  claim @banked == old @banked and @nap_index == old @nap_index and @starts == old @starts
+
+  @whales = nap.play_turn(@whales, blows)
+  @turns_played += 1
+}
+
+pub fn Night.begin_next_nap(edit self) {
+  require @is_nap_over(), not @is_over()
+  claim @nap_index == old @nap_index + 1 and @starts == old @starts
+  claim every seat, whale in @whales { whale == Whale.new(@starts[seat][@nap_index]) }
+  claim every seat, dreams in @banked { dreams == (old @banked)[seat] + (old @whales)[seat].dreams }
+
+  @banked = @totals()
+  @nap_index += 1
+  @turns_played = 0
+  @whales = @starts.map(depths => Whale.new(depths[@nap_index]))
+}
+
+// Each whale's dreams so far, counting this nap's.
+pub fn Night.totals(self) -> List<Int> {
+  List.filled_by(@whales.size, seat => @banked[seat] + @whales[seat].dreams)
+}
