@@ -1,0 +1,47 @@
+// The computer whales. They decide from the whales alone, which is what everyone sees in the
+// picture.
+import random
+import ./names
+import ./nap { Blow, Side, Whale }
+
+// `comfort` is the depth that one likes to end a turn at. `malice` is how often, in percent, it
+// takes a chance to launch a neighbor.
+pub table Computer | title: Str | comfort: Int | malice: Int {
+  greedy           | "Moby"     | 1            | 15
+  spiteful         | "Gnash"    | 2            | 65
+  timid            | "Mildred"  | 3            | 0
+}
+
+// They only pick on a neighbor that's this shallow, so none is a bully on the first turn.
+const tempting_depth = 3
+
+pub fn has_name(name: Str) -> Bool { Computer.all.any(each => names.are_same(each.title, name)) }
+
+pub fn Computer.choose(self, whales: [Whale], seat: Int, edit rng: random.Rng) -> Blow {
+  require 0 <= seat < whales.size, whales[seat].is_asleep(), not nap.is_over(whales)
+  claim whales[seat].can_blow(result)
+
+  me = whales[seat]
+  left = whales[nap.neighbor(whales, seat, :left) else panic("the nap isn't over")]
+  right = whales[nap.neighbor(whales, seat, :right) else panic("the nap isn't over")]
+  side = @aim(left, right, edit rng)
+
+  // The extra step now and then keeps its neighbors from knowing just what it takes to wake it.
+  var wanted = @comfort - (me.depth - 1) + if rng.below(3) == 0 { 1 } else { 0 }
+  target = if side is :left { left } else { right }
+  if target.depth <= min(me.breath + 1, tempting_depth) and rng.below(100) < @malice {
+    wanted = max(wanted, target.depth)  // A step more than it takes, in case the target sinks.
+  }
+
+  Blow { bubbles: wanted.clamp(0, me.breath), side }
+}
+
+fn Computer.aim(self, left: Whale, right: Whale, edit rng: random.Rng) -> Side {
+  leaning_left = match self {
+    :greedy => left.dreams - right.dreams  // at the richer
+    :spiteful => right.depth - left.depth  // at the shallower
+    :timid => left.depth - right.depth     // at the one who can best bear it
+  }
+
+  if leaning_left > 0 or (leaning_left == 0 and rng.below(2) == 0) { :left } else { :right }
+}

@@ -1,0 +1,54 @@
+import ./night { Night }
+
+// What a computer whale does from the middle of three seats, under a hundred seeds.
+fn choices(computer: Computer, depths: [nap.StartDepth]) -> List<Blow> {
+  whales = depths.map(depth => Whale.new(depth))
+  List.filled_by(100, seed => {
+    var rng = random.new(seed)
+    computer.choose(whales, 1, edit rng)
+  })
+}
+
+test "none with breath left drifts into the air" {
+  expect choices(each(Computer.all), [5, 1, 5]).all(blow => blow.bubbles >= 1)
+}
+
+test "none wastes breath in deep water" {
+  expect choices(each(Computer.all), [6, 6, 6]).all(blow => blow.bubbles == 0)
+}
+
+test "Gnash often launches a shallow neighbor, and Mildred spares one" {
+  launches = choices(:spiteful, [6, 5, 2]).count(blow => blow.side is :right and blow.bubbles > 0)
+  expect 50 <= launches <= 80
+  expect choices(:timid, [6, 2, 2]).all(blow => blow.side is :left)
+}
+
+// The totals of a night in which seat 0 stays silent beside the three computer whales.
+fn totals_beside_a_drifter(seed: Int) -> List<Int> {
+  var rng = random.new(seed), played = Night.new(4, edit rng), order = Computer.all
+  rng.shuffle(edit order)
+  while not played.is_over() {
+    if played.is_nap_over() { played.begin_next_nap() }
+    var blows = List.filled(4, nap.no_bubbles)
+    for at, computer in order {
+      if played.whales[at + 1].is_asleep() {
+        blows[at + 1] = computer.choose(played.whales, at + 1, edit rng)
+      }
+    }
+
+    played.play_turn(blows)
+  }
+
+  totals = played.totals()
+  var by_temper = List.filled(4, totals[0])
+  for at, computer in order { by_temper[Int(computer) + 1] = totals[at + 1] }
+  by_temper
+}
+
+test "each outscores a whale that only drifts, and each wins its share of nights" {
+  nights = List.filled_by(500, seed => totals_beside_a_drifter(seed))
+  for at in 1..4 {
+    expect nights.sum(totals => totals[at]) > nights.sum(totals => totals[0])
+    expect nights.count(totals => totals.max() == totals[at]) >= 50
+  }
+}
