@@ -42,9 +42,9 @@ pub fn Whale.can_blow(self, blow: Blow) -> Bool {
 
 // What a whale scores for ending a turn at this depth.
 pub table dreams_at(depth: SleepingDepth) -> Int {
-  1  => 20
-  2  => 15
-  3  => 11
+  1  => 40
+  2  => 20
+  3  => 12
   4  => 8
   5  => 6
   6  => 5

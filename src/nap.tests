@@ -11,7 +11,7 @@ fn right(bubbles: Breath) -> Blow { Blow { bubbles, side: :right } }
 test "silent whales drift, and the shallowest dreams most" {
   after = play_turn(at_depths([2, 4, 6]), [no_bubbles; 3])
   expect depths_of(after) == [1, 3, 5]
-  expect after.map(whale => whale.dreams) == [20, 11, 6]
+  expect after.map(whale => whale.dreams) == [40, 12, 6]
 }
 
 test "a greedy dreamer is launched from both sides, and loses the smaller half" {

@@ -41,10 +41,10 @@ test "the last whale asleep keeps everything, and the next nap brings breath bac
     nap.no_bubbles,
   ])
   night.drift_through_nap()
-  expect night.totals() == [8 + 11 + 15 + 20, 18, 23, 23]
+  expect night.totals() == [8 + 12 + 20 + 40, 30, 36, 36]
   expect night.whales[0].breath == 4
 
   night.begin_next_nap()
-  expect night.banked == [54, 18, 23, 23]
+  expect night.banked == [80, 30, 36, 36]
   expect night.whales.all(whale => whale.breath == 5 and whale.dreams == 0)
 }
