@@ -1,0 +1,121 @@
+// Puts into words what has happened. Every list here has one item for each seat.
+import unicode
+import ./nap { Blow, Side, Whale }
+
+// Each follows "a dream of". There are enough that none comes up twice in a night.
+pub const dreams: [Str] = [
+  "a squid who finally says sorry",
+  "having knees, and crossing them",
+  "winning the Tour de France on a borrowed bicycle",
+  "a bathtub that fits",
+  "being small enough to be carried to bed",
+  "a very long noodle, very nearly finished",
+  "reviewing Moby-Dick (two stars)",
+  "parallel parking on the first try",
+  "a tiny hat that stays on",
+  "conducting an orchestra of nervous shrimp",
+  "being tossed back by a kindly fisherman for being too little",
+  "a submarine who loves them back",
+  "sitting an exam on being a fish",
+  "hide-and-seek, and not being found at once",
+  "a giraffe, and having so many questions",
+  "their barnacles throwing them a surprise party",
+  "jumping on a hotel bed",
+  "running a lighthouse, from the inside",
+  "a turtleneck, and a neck to put in it",
+  "eight-armed hugs from someone who isn't dinner",
+  "tiptoeing",
+  "being asked for ID at the krill bar",
+  "falling from the sky beside a bowl of petunias",
+  "a blowhole solo at the Royal Albert Hall",
+  "scratching that one spot",
+  "going down a water slide, all of them at once",
+  "a promising career in upholstery",
+  "explaining ambergris to a horrified perfumer",
+  "the moon, and getting one good bite of it",
+  "being the little spoon",
+]
+
+fn listed(words: [Text]) -> Text {
+  if words.size <= 1 { return words.join("") }
+  "{words[..words.size - 1].join(", ")} and {words[words.size - 1]}"
+}
+
+fn seats(count: Size) -> List<Int> { List.filled_by(count, seat => seat) }
+
+pub fn bubbles(count: Int) -> Text { count.with_noun("bubble", "bubbles") }
+
+pub fn neighbor_name(names: [Text], whales: [Whale], seat: Int, side: Side) -> Text {
+  names[nap.neighbor(whales, seat, side) else panic("a turn has at least two sleepers")]
+}
+
+// One turn, with the whales as they were before and after it.
+pub data Turn { before: List<Whale>, blows: List<Blow>, after: List<Whale> }
+
+pub fn Turn.woke(self, seat: Int) -> Bool {
+  @before[seat].is_asleep() and not @after[seat].is_asleep()
+}
+
+// What everyone chose, and then who woke. `dreaming` is what each whale is dreaming of.
+pub fn recount(names: [Text], dreaming: [Text], turn: Turn) -> Text {
+  var lines: List<Text> = ["", "The bubbles rise..."]
+  width = names.map(name => unicode.display_width(name)).max() else 0
+  for seat, blow in turn.blows {
+    if not turn.before[seat].is_asleep() { continue }
+    deed = if blow.bubbles == 0 {
+      "drifts"
+    } else {
+      target = neighbor_name(names, turn.before, seat, blow.side)
+      "blows {bubbles(blow.bubbles)} {blow.side.name}, beneath {target}"
+    }
+
+    lines.push("  {unicode.pad_end(names[seat], width)}  {deed}")
+  }
+
+  for seat, name in names {
+    if not turn.woke(seat) { continue }
+    kept = turn.after[seat].dreams
+    lost = turn.before[seat].dreams - kept
+    lines.push(
+      "SNORT! {name} {how_it_woke(names, turn, seat)}, losing {lost} of {lost + kept} dreams."
+    )
+    lines.push("  So ends a dream of {dreaming[seat]}.")
+  }
+
+  lines.join("\n")
+}
+
+fn how_it_woke(names: [Text], turn: Turn, seat: Int) -> Text {
+  culprits = seats(names.size).filter(other => {
+    blow = turn.blows[other]
+    blow.bubbles > 0 and nap.neighbor(turn.before, other, blow.side) == seat
+  })
+
+  by = listed(culprits.map(other => names[other]))
+  match culprits.size {
+    0 => "drifts into the air"
+    1 => if turn.after[seat].depth < 0 { "is launched by {by}" } else { "is nudged awake by {by}" }
+    else => "is LAUNCHED FROM BOTH SIDES by {by}"
+  }
+}
+
+pub fn nap_ending(names: [Text], dreaming: [Text], whales: [Whale]) -> Text {
+  last = whales.find_where(whale => whale.is_asleep())
+    else return "Nobody is left asleep. There is a long and awkward silence."
+  "{names[last]} is the LAST WHALE ASLEEP, and keeps all {whales[last].dreams} dreams,\n"
+    + "  including one of {dreaming[last]}."
+}
+
+// The final scores, best first. Whales with the same total share a place.
+pub fn dawn(names: [Text], totals: [Int]) -> Text {
+  var lines: List<Text> = ["", "=== Dawn ==="], winners = List<Text>()
+  for seat in seats(names.size).sorted_by(each => -totals[each]) {
+    place = 1 + totals.count(total => total > totals[seat])
+    if place == 1 { winners.push(names[seat]) }
+    lines.push("  {place}. {"{totals[seat]}".pad_start(3)}  {names[seat]}")
+  }
+
+  verb = if winners.size == 1 { "wins" } else { "share" }
+  lines.push("{listed(winners)} {verb} the night, and the smug look at breakfast.")
+  lines.join("\n")
+}

@@ -1,0 +1,60 @@
+import ./night
+import ./roster
+
+const four: List<Text> = ["ann", "bob", "cy", "Moby"]
+const dreaming: List<Text> = ["kelp", "knees", "krill", "kites"]
+
+fn turn_from(depths: [nap.StartDepth], blows: [Blow]) -> Turn {
+  before = nap.play_turn(depths.map(depth => Whale.new(depth)), [nap.no_bubbles; 4])
+  Turn { after: nap.play_turn(before, blows), before, blows }
+}
+
+expect dreams.size >= roster.max_players * night.nap_count
+
+test "a launch from both sides names the culprits, the loss and the dream" {
+  blows = [
+    Blow { bubbles: 2, side: :right },
+    nap.no_bubbles,
+    Blow { bubbles: 1, side: :left },
+    nap.no_bubbles,
+  ]
+  expect recount(four, dreaming, turn_from([5, 3, 5, 2], blows)).lines() == [
+    "",
+    "The bubbles rise...",
+    "  ann   blows 2 bubbles right, beneath bob",
+    "  bob   drifts",
+    "  cy    blows 1 bubble left, beneath bob",
+    "  Moby  drifts",
+    "SNORT! bob is LAUNCHED FROM BOTH SIDES by ann and cy, losing 10 of 20 dreams.",
+    "  So ends a dream of knees.",
+    "SNORT! Moby drifts into the air, losing 20 of 40 dreams.",
+    "  So ends a dream of kites.",
+  ]
+}
+
+test "a whale that was already awake isn't mentioned" {
+  var blows = [nap.no_bubbles; 4]
+  blows[0] = Blow { bubbles: 1, side: :right }
+  text = recount(four, dreaming, turn_from([5, 1, 3, 5], blows))
+  expect text.contains("SNORT! cy is nudged awake by ann")
+  expect not text.contains("bob")
+}
+
+test "a nap ends with one whale asleep, or none" {
+  one = turn_from([2, 2, 3, 2], [nap.no_bubbles; 4]).after
+  expect nap_ending(four, dreaming, one)
+    == "cy is the LAST WHALE ASLEEP, and keeps all 60 dreams,\n  including one of krill."
+  nobody = turn_from([2, 2, 2, 2], [nap.no_bubbles; 4]).after
+  expect nap_ending(four, dreaming, nobody).starts_with("Nobody is left asleep")
+}
+
+test "whales that tie share a place" {
+  expect dawn(four, [9, 120, 30, 120]).lines()[2..] == [
+    "  1. 120  bob",
+    "  1. 120  Moby",
+    "  3.  30  cy",
+    "  4.   9  ann",
+    "bob and Moby share the night, and the smug look at breakfast.",
+  ]
+  expect dawn(four, [1, 2, 4, 3]).contains("cy wins the night")
+}
