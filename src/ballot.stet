@@ -1,0 +1,51 @@
+// One turn's secret choices. A ballot has a slot for each seat and no record of when it was filled,
+// and `open` is the only way to read one.
+import ./nap { Blow }
+
+pub type Ballot { choices: List<Blow?> }
+
+pub fn Ballot.new(seat_count: Size) -> Ballot {
+  claim result.choices.size == seat_count and every choice in result.choices { choice is none }
+
+  Ballot { choices: List.filled_by(seat_count, _ => none) }
+}
+
+// Replaces any earlier choice from this seat.
+pub fn Ballot.cast(edit self, seat: Int, blow: Blow) {
+  require 0 <= seat < @choices.size
+  claim @choices.size == (old @choices).size
+  claim every at, choice in @choices {
+    choice == if at == seat { blow } else { (old @choices)[at] }
+  }
+
+  @choices[seat] = blow
+}
+
+pub fn Ballot.has_chosen(self, seat: Int) -> Bool { @choices[seat] is not none }
+
+pub fn Ballot.open(self) -> List<Blow> {
+  claim result.size == @choices.size
+  claim every seat, choice in @choices {
+    if choice is some(blow) { result[seat] == blow }
+  }
+
+  // A silent player simply drifts.
+  claim every seat, choice in @choices {
+    if choice is none { result[seat].bubbles == 0 }
+  }
+
+  @choices.map(choice => choice else nap.no_bubbles)
+}
+
+// Typing first gives no advantage: two players' choices leave the same ballot in either order.
+pub fn order_is_ignored(ballot: Ballot, a: Int, a_blow: Blow, b: Int, b_blow: Blow) -> Bool {
+  require 0 <= a < ballot.choices.size, 0 <= b < ballot.choices.size, a != b
+  claim result
+
+  var a_first = ballot, b_first = ballot
+  a_first.cast(a, a_blow)
+  a_first.cast(b, b_blow)
+  b_first.cast(b, b_blow)
+  b_first.cast(a, a_blow)
+  a_first == b_first
+}

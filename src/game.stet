@@ -1,0 +1,93 @@
+// A night with its cast: who sits where, what they dream of, and what the last turn looked like.
+import random
+import ./ballot { Ballot }
+import ./computer { Computer }
+import ./names
+import ./nap { Blow }
+import ./night { Night }
+import ./picture { Column }
+import ./story { Turn }
+
+// Computer whales bring a smaller pod up to this size.
+const min_whales = 4
+
+// `computer` is none for a player's seat.
+pub data Seat { name: Text, computer: Computer? = none }
+
+pub type Game {
+  pub readonly seats: List<Seat>,
+  pub readonly night: Night,
+  dreams: List<Text>,  // one for each seat in each nap
+  last_turn: Turn? = none,
+  rng: random.Rng,
+}
+
+pub fn Game.new(players: [Text], seeded: random.Rng) -> Game {
+  require not players.is_empty()
+
+  // Sorting the players first makes the order that they joined in count for nothing.
+  var rng = seeded, seats = players.sorted().map(name => Seat { name })
+  for filler in rng.sample(Computer.all, max(min_whales - players.size, 0)) {
+    seats.push(Seat { name: filler.title, computer: filler })
+  }
+
+  rng.shuffle(edit seats)
+  dealt = Night.new(seats.size, edit rng)
+  dreams = rng.sample(story.dreams, seats.size * night.nap_count).map(dream => "{dream}")
+  Game { seats, night: dealt, dreams, rng }
+}
+
+pub fn Game.seat_of(self, name: Str) -> Size? {
+  @seats.find_where(seat => names.are_same(seat.name, name))
+}
+
+pub fn Game.names(self) -> List<Text> { @seats.map(seat => seat.name) }
+
+fn Game.dreaming(self) -> [Text] { @dreams[@night.nap_index * @seats.size..][..@seats.size] }
+
+// Returns the turn's ballot. The computer whales fill in theirs now, before any player can.
+pub fn Game.begin_turn(edit self) -> Ballot {
+  var choices = Ballot.new(@seats.size)
+  for at, seat in @seats {
+    if seat.computer is some(mind) and @night.whales[at].is_asleep() {
+      choices.cast(at, mind.choose(@night.whales, at, edit @rng))
+    }
+  }
+
+  choices
+}
+
+// Plays the choices, and returns the story of what happened.
+pub fn Game.end_turn(edit self, choices: Ballot) -> Text {
+  blows = choices.open()
+  before = @night.whales
+  @night.play_turn(blows)
+  turn = Turn { before, blows, after: @night.whales }
+  @last_turn = turn
+  story.recount(@names(), @dreaming(), turn)
+}
+
+pub fn Game.begin_next_nap(edit self) {
+  @night.begin_next_nap()
+  @last_turn = none
+}
+
+pub fn Game.nap_ending(self) -> Text { story.nap_ending(@names(), @dreaming(), @night.whales) }
+
+pub fn Game.dawn(self) -> Text { story.dawn(@names(), @night.totals()) }
+
+pub fn Game.draw(self) -> Text {
+  totals = @night.totals()
+  var columns = List.filled_by(@seats.size, at => {
+    Column { name: @seats[at].name, whale: @night.whales[at], total: totals[at] }
+  })
+
+  if @last_turn is some(turn) {
+    for at, lift in nap.lifts(turn.before, turn.blows) {
+      columns[at].lift = lift
+      columns[at].has_just_woken = turn.woke(at)
+    }
+  }
+
+  "\n{picture.draw(columns)}"
+}
