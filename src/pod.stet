@@ -1,14 +1,151 @@
-// One group of friends. Nothing here waits or touches a socket.
-import ./roster { Roster }
+// One group of friends, and the game that they're playing. Nothing here waits or touches a socket:
+// the caller passes in the time, and calls `advance` when `due_at` comes.
+import random
+import ./ballot { Ballot }
+import ./command
+import ./computer
+import ./game { Game }
+import ./nap { Blow, Breath, Side }
+import ./night
+import ./roster { JoinRefusal, Roster }
+import ./story
 
-pub type Pod { pub roster: Roster = Roster.new() }
+const start_hint = "Type start when everyone's here. Computer whales fill the gaps."
+
+type Phase =
+  | settling  // before a nap, while players read the seating or the last nap's ending
+  | choosing(Ballot)
+  | revealing  // while players read what everyone chose
+
+data Play { game: Game, phase: Phase, phase_ends: MonotonicTime }
+
+pub type Pod { pub roster: Roster = Roster.new(), turn_time: Duration, play: Play? = none }
+
+pub fn Pod.new(turn_time: Duration) -> Pod { Pod { turn_time } }
 
 pub fn Pod.join(edit self, name: Str) {
+  if computer.has_name(name) { fail JoinRefusal.name_taken }
   @roster.add(name)
+  @roster.tell(name, "\n{command.help}\n")
   @roster.tell_everyone("{name} swims in. Here now: {@roster.names().join(", ")}.")
+  @roster.tell(name, if @play is none { start_hint } else { "A night is under way." })
 }
 
 pub fn Pod.leave(edit self, name: Str) {
   @roster.remove(name)
   @roster.tell_everyone("{name} swims off.")
+}
+
+pub fn Pod.is_playing(self) -> Bool { @play is not none }
+
+pub fn Pod.start(edit self, name: Str, rng: random.Rng, now: MonotonicTime) {
+  require not @is_playing()
+
+  dealt = Game.new(@roster.names(), rng)
+  @roster.tell_everyone("\n{name} yawns, and the pod tips upright: {dealt.names().join(", ")}.")
+  @roster.tell_everyone("It's a ring, so the two ends are neighbors.")
+  @play = Play { game: dealt, phase: :settling, phase_ends: now + @turn_time * 3 / 10 }
+}
+
+pub fn Pod.choose(edit self, name: Str, bubbles: u64, side: Side) {
+  edit play = @play else return @roster.tell(name, "Nobody's asleep yet. {start_hint}")
+  @roster.tell(name, play.choose(name, bubbles, side))
+}
+
+// Returns the answer for the player's eyes only.
+fn Play.choose(edit self, name: Str, bubbles: u64, side: Side) -> Text {
+  seat = @game.seat_of(name) else return "You're only watching tonight."
+  :choosing(choices) = edit @phase else return "Not now. Wait until you're asked."
+  whales = @game.night.whales
+  if not whales[seat].is_asleep() { return "You're awake until the next nap." }
+  if bubbles > whales[seat].breath {
+    return "You have only {story.bubbles(whales[seat].breath)} left, so that didn't count."
+  }
+
+  blow = Blow { bubbles: Breath(bubbles), side }
+  choices.cast(seat, blow)
+  if bubbles == 0 { return "(Secretly: you'll hold your breath.)" }
+  target = story.neighbor_name(@game.names(), whales, seat, side)
+  "(Secretly: {story.bubbles(blow.bubbles)} {side.name}, beneath {target}.)"
+}
+
+pub fn Pod.look(edit self, name: Str, now: MonotonicTime) {
+  play =
+    @play else return @roster.tell(name, "Here now: {@roster.names().join(", ")}. {start_hint}")
+  @roster.tell(name, play.game.draw())
+  if play.phase is :choosing(_) { @roster.tell(name, play.prompt(name, now)) }
+}
+
+fn Play.prompt(self, name: Str, now: MonotonicTime) -> Text {
+  tonight = @game.night
+  heading = "Nap {tonight.nap_index + 1}, turn {tonight.turns_played + 1}."
+  seat = @game.seat_of(name) else return "{heading} You're watching until the next night."
+  me = tonight.whales[seat]
+  if not me.is_asleep() { return "{heading} You're awake until the next nap." }
+
+  left = story.neighbor_name(@game.names(), tonight.whales, seat, :left)
+  right = story.neighbor_name(@game.names(), tonight.whales, seat, :right)
+  seconds = max((@phase_ends - now).ms(), 0).ceil_div(1000)
+  warning = if me.depth == 1 { " The air is one step away!" } else { "" }
+  question = if me.breath == 0 {
+    "You're out of breath. Plead, or type 0."
+  } else {
+    most = if me.breath == 1 { "" } else { "-{me.breath}" }
+    "Blow l1{most} beneath {left}, r1{most} beneath {right}, or 0?"
+  }
+
+  "{heading} You're at depth {me.depth}, {name}.{warning}\n{question} ({seconds}s)"
+}
+
+// A turn doesn't wait for a player who has chosen, woken or left.
+fn Play.has_all_choices(self, present: [Text]) -> Bool {
+  :choosing(choices) = @phase else return false
+  present.all(name => {
+    seat = @game.seat_of(name) else return true
+    choices.has_chosen(seat) or not @game.night.whales[seat].is_asleep()
+  })
+}
+
+// When the game next moves on by itself, or none if there's no game.
+pub fn Pod.due_at(self) -> MonotonicTime? {
+  play = try @play
+  if play.has_all_choices(@roster.names()) { MonotonicTime.distant_past() } else { play.phase_ends }
+}
+
+// Moves on to the next phase, if it's time.
+pub fn Pod.advance(edit self, now: MonotonicTime) {
+  if not (@due_at() is some(due) and due <= now) { return }
+  edit play = @play else panic("only a game falls due")
+  match play.phase {
+    :settling => {
+      if play.game.night.is_nap_over() { play.game.begin_next_nap() }
+      @roster.tell_everyone("\n=== Nap {play.game.night.nap_index + 1} of {night.nap_count} ===")
+      play.begin_turn(edit @roster, now + @turn_time, now)
+    }
+    :choosing(choices) => {
+      @roster.tell_everyone(play.game.end_turn(choices))
+      play.enter(:revealing, now + @turn_time * 3 / 10)
+    }
+    :revealing if not play.game.night.is_nap_over() => {
+      play.begin_turn(edit @roster, now + @turn_time, now)
+    }
+    :revealing => {
+      @roster.tell_everyone("{play.game.draw()}\n{play.game.nap_ending()}")
+      if not play.game.night.is_over() { return play.enter(:settling, now + @turn_time / 2) }
+      @roster.tell_everyone("{play.game.dawn()}\nType start for another night.")
+      @play = none
+    }
+  }
+}
+
+fn Play.enter(edit self, take phase: Phase, ends: MonotonicTime) {
+  @phase = phase
+  @phase_ends = ends
+}
+
+fn Play.begin_turn(edit self, edit present: Roster, ends: MonotonicTime, now: MonotonicTime) {
+  choices = @game.begin_turn()
+  @enter(:choosing(choices), ends)
+  present.tell_everyone(@game.draw())
+  for name in present.names() { present.tell(name, @prompt(name, now)) }
 }

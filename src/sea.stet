@@ -20,7 +20,7 @@ pub fn new() -> SharedState<Sea> { shared_state.new(Sea {}, Sea.visit_tables) }
 pub fn news_of(pod_name: Str) -> tasks.Notify { output_added.derive_from_text(pod_name) }
 
 pub fn Sea.join(edit self, edit tx: Tx, player: Identity) {
-  @pods.get_or_insert(player.pod, Pod {}).join(player.name)
+  @pods.get_or_insert(player.pod, Pod.new(10s)).join(player.name)
   @settle(edit tx, player.pod)
 }
 

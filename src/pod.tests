@@ -1,0 +1,123 @@
+const four: List<Text> = ["ann", "bob", "cy", "di"]
+
+fn Pod.read(edit self, name: Str) -> Text { @roster.take_outbox(name).text }
+
+fn Pod.game(self) -> Game { (@play else panic("there's no game")).game }
+
+// Lets time pass until the next phase begins, and returns when that is.
+fn Pod.wait(edit self, now: MonotonicTime) -> MonotonicTime {
+  later = max(now, @due_at() else panic("there's no game"))
+  @advance(later)
+  later
+}
+
+// A pod whose first turn has just begun, with nothing left to read.
+fn first_turn(players: [Text], seed: Int) -> (Pod, MonotonicTime) {
+  var pod = Pod.new(10s)
+  for name in players { pod.join(name) }
+  pod.start(players[0], random.new(seed), Clock.monotonic())
+  now = pod.wait(Clock.monotonic())
+  for name in players { _ = pod.read(name) }
+  (pod, now)
+}
+
+test "a night of silent players reaches dawn" {
+  var (pod, now) = first_turn(four[..each(1, 4)], each(0..5))
+  for _ in 0..100 {
+    if pod.is_playing() { now = pod.wait(now) }
+  }
+
+  expect not pod.is_playing()
+  text = pod.read("ann")
+  expect text.contains("=== Nap 3 of 3 ===") and text.ends_with("for another night.\n")
+}
+
+test "a turn lasts its full time, unless everyone has chosen" {
+  var (pod, now) = first_turn(["ann", "bob"], 1)
+  pod.choose("ann", 1, :left)
+  pod.advance(now + 9999ms)
+  expect pod.read("bob") == ""
+  expect pod.due_at() == now + 10s
+
+  if each(true, false) { pod.choose("bob", 0, :left) } else { pod.leave("bob") }
+  pod.advance(now + 9999ms)
+  expect pod.read("ann").contains("The bubbles rise")
+}
+
+test "the last choice that counted is the one that's played" {
+  var (pod, now) = first_turn(four, 1)
+  pod.choose("ann", 3, :left)
+  pod.choose("ann", 2, :right)
+  pod.choose("ann", 6, :left)
+  expect pod.read("ann").ends_with("You have only 5 bubbles left, so that didn't count.\n")
+  now = pod.wait(now)
+  expect pod.read("bob").contains("ann  blows 2 bubbles right")
+}
+
+test "a late choice isn't carried into the next turn, and spent breath stays spent" {
+  var (pod, now) = first_turn(four, 1)
+  pod.choose("ann", 1, :left)
+  now = pod.wait(now)
+  pod.choose("ann", 2, :left)
+  expect pod.read("ann").ends_with("Not now. Wait until you're asked.\n")
+
+  now = pod.wait(now)
+  pod.choose("ann", 5, :left)
+  expect pod.read("ann").ends_with("You have only 4 bubbles left, so that didn't count.\n")
+  now = pod.wait(now)
+  expect pod.read("ann").contains("ann  drifts")
+}
+
+test "a whale that's awake can't blow, and isn't waited for" {
+  var (pod, now) = first_turn(four, 1)
+  seated = pod.game().names()
+  pod.choose(seated[0], 5, :right)
+  now = pod.wait(now)
+  now = pod.wait(now)
+  pod.choose(seated[1], 1, :left)
+  expect pod.read(seated[1])
+    .ends_with("turn 2. You're awake until the next nap.\nYou're awake until the next nap.\n")
+  expect pod.read(seated[2])
+    .contains("Blow l1-5 beneath {seated[0]}, r1-5 beneath {seated[3]}, or 0? (10s)")
+
+  for seat in [0, 2, 3] { pod.choose(seated[seat], 0, :left) }
+  expect pod.wait(now) == now
+}
+
+test "typing first changes nothing that anyone is told" (
+  seed: Int,
+  blows: [Blow; 4],
+  shuffle: Int,
+) {
+  var (in_order, now) = first_turn(four, seed)
+  var shuffled = copy in_order, order = [0, 1, 2, 3], rng = random.new(shuffle)
+  rng.shuffle(edit order)
+  for at in 0..4 {
+    in_order.choose(four[at], u64(blows[at].bubbles), blows[at].side)
+  }
+
+  for at in order {
+    shuffled.choose(four[at], u64(blows[at].bubbles), blows[at].side)
+  }
+
+  for _ in 0..2 {
+    _ = shuffled.wait(now)
+    now = in_order.wait(now)
+  }
+
+  for name in four { expect in_order.read(name) == shuffled.read(name) }
+}
+
+test "nothing that bob can see depends on what ann has chosen" (seed: Int, blow: Blow) {
+  var (silent, now) = first_turn(["ann", "bob"], seed)
+  var chosen = copy silent
+  chosen.choose("ann", u64(blow.bubbles), blow.side)
+  silent.look("bob", now)
+  chosen.look("bob", now)
+  expect chosen.read("bob") == silent.read("bob")
+}
+
+test "nobody can take a computer whale's name" {
+  var pod = Pod.new(10s)
+  expect pod.join("moby") fails :name_taken
+}
