@@ -15,6 +15,8 @@ pub const help = """
     start, look, help, quit
   """
 
+pub const hint = "Eh? Try l2, r1, 0 or help."
+
 table side_named(word: Str) -> Side? {
   "l" or "left"  => :left
   "r" or "right" => :right

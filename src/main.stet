@@ -3,18 +3,25 @@ import cli
 import net
 import tasks
 import server/listener
+import ./metronome
 import ./sea { Shared }
 import ./talk
 
+type TurnTime = Duration where 0s < it <= 24h
+
 // Serves Last Whale Asleep, a party game for any line-by-line TCP client.
 data Options is cli.Cli {
-  listen: net.Address,  // where players connect, as HOST:PORT
+  listen: net.Address,   // where players connect, as HOST:PORT
+  seed: Int?,            // sets the starting depths, and is random if left out
+  turn: TurnTime = 10s,  // how long players have to choose
 }
 
 // The exit code is 2 for a bad option, and 1 for any other failure.
 fn main() {
-  Options { listen: address } = cli.read<Options>("last-whale-asleep")
-  with Shared = sea.new() {
+  Options { listen: address, seed: given_seed, turn } = cli.read<Options>("last-whale-asleep")
+  seed = given_seed else Random.below(1 << 62)
+  Log.line("the seed is {seed}")
+  with Shared = sea.new(seed, turn) {
     has_listened = listener.serve(
       address.host,
       address.port,
@@ -22,6 +29,7 @@ fn main() {
       port => Console.line("listening on {address.line_with_port(port)}"),
       connection => talk.handle_connection(edit connection),
       talk.send_goodbye,
+      background: metronome.run,
     )
     if not has_listened { tasks.quit(1) }
   }

@@ -1,10 +1,12 @@
 // These tests run the real main on a simulated network and clock, so a wait takes no time and a
 // race can be repeated.
 import tasks
-import server/scenarios { checkpoint, close, send_sigterm, wait, write_bytes, write_bytes_until }
+import server/scenarios {
+  checkpoint, close, run_command, send_sigterm, wait, write_bytes, write_bytes_until,
+}
 
 fn with_server(scenario: fn()) {
-  scenarios.run(main, settings: ["--listen", "127.0.0.1:8090"], scenario)
+  scenarios.run(main, settings: ["--listen", "127.0.0.1:8090", "--seed", "7"], scenario)
 }
 
 // Sends text on the named connection, which stays open, and returns what arrives at once.
@@ -71,5 +73,105 @@ test "a shutdown says goodbye, and doesn't wait for the players" with scenarios 
     expect since.exit_codes() == [0]
     expect checkpoint().at - since.at < 1000
     expect receive("ann") == "The server is shutting down. Sleep well.\n"
+  })
+}
+
+// Sends text, and reads until `wanted` has arrived.
+fn send_until(connection: Str, text: Str, wanted: Str) -> Text {
+  reply = write_bytes_until(connection, text, 10m, so_far => so_far.contains(wanted))
+  expect reply.contains(wanted)
+  reply.bytes().utf8_lossy()
+}
+
+// Joins these players, and returns once each has been asked for a first choice.
+fn begin_night(players: [Str]) {
+  for name in players { _ = join(name) }
+  _ = send(players[0], "start\n")
+  for name in players { _ = send_until(name, "", "or 0? (10s)\n") }
+}
+
+test "a silent player drifts through to dawn, and the next night is a new one" with scenarios {
+  with_server(() => {
+    _ = join("ann")
+    first = send_until("ann", "start\n", "another night.\n")
+    expect first.count("SNORT! ann") == 3 and not first.contains("ann      blows")
+    expect send_until("ann", "start\n", "another night.\n") != first
+  })
+}
+
+test "the same seed gives the same night after a restart, and another doesn't" with scenarios {
+  with_server(() => {
+    nights = ["7", "7", "8"].map(seed => {
+      scenarios.start(["--listen", "127.0.0.1:8090", "--seed", seed])
+      _ = join("ann")
+      night = send_until("ann", "start\n", "another night.\n")
+      close("ann")
+      night
+    })
+
+    expect nights[0] == nights[1] and nights[0] != nights[2]
+  })
+}
+
+test "a choice is secret until the turn's time is up" with scenarios {
+  with_server(() => {
+    begin_night(["ann", "bob"])
+    expect send("ann", "l2\n").starts_with("(Secretly: 2 bubbles left, beneath ")
+    expect send("ann", "l2x\n").starts_with("Eh?")
+    expect send("ann", "start\n") == "A night is already under way.\n"
+    wait(8s)
+    expect receive("bob") == ""
+    wait(1500ms)
+    expect receive("bob").contains("blows 2 bubbles left")
+  })
+}
+
+test "players who choose at once all see the same turn, with every choice in it" with scenarios {
+  with_server(() => {
+    players: [Str] = ["p0", "p1", "p2", "p3"]
+    begin_night(players)
+    replies = simulate(only: [], () => {
+      tasks.map(players, name => send_until(name, "r1\n", "The bubbles rise"))
+    })
+
+    stories = replies.map(reply => "{reply.cut('\n').1 else ""}")
+    expect stories.all(text => text == stories[0] and text.count("blows 1 bubble right") == 4)
+  })
+}
+
+test "of two who type start at once, one starts the night" with scenarios {
+  with_server(() => {
+    for name in ["ann", "bob"] { _ = join(name) }
+    replies = simulate(only: [], () => {
+      tasks.map(["ann", "bob"], name => send_until(name, "start\n", "or 0? (10s)\n"))
+    })
+
+    expect replies.all(reply => reply.count("yawns") == 1)
+    expect replies.count(reply => reply.contains("already under way")) == 1
+  })
+}
+
+test "a player who stops reading, or stops in mid-line, holds up nobody" with scenarios {
+  with_server(() => {
+    begin_night(["ann", "deaf", "halting"])
+    _ = send("halting", "l")
+    _ = write_bytes_until("deaf", "look\n".repeat(1000), 1s, _ => true)
+    _ = send_until("ann", "", "another night.\n")
+  })
+}
+
+test "a pod that empties ends its night" with scenarios {
+  with_server(() => {
+    begin_night(["ann"])
+    expect write_bytes("ann", "quit\n", 1s).is_closed()
+    expect join("bob").contains("Type start")
+    wait(30s)
+    expect receive("bob") == ""
+  })
+}
+
+test "a turn can't take no time" with scenarios {
+  scenarios.run(main, autostart: false, () => {
+    expect run_command("--listen 127.0.0.1:8090 --turn 0s").exit_code == 2
   })
 }

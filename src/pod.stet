@@ -39,8 +39,7 @@ pub fn Pod.leave(edit self, name: Str) {
 pub fn Pod.is_playing(self) -> Bool { @play is not none }
 
 pub fn Pod.start(edit self, name: Str, rng: random.Rng, now: MonotonicTime) {
-  require not @is_playing()
-
+  if @is_playing() { return @roster.tell(name, "A night is already under way.") }
   dealt = Game.new(@roster.names(), rng)
   @roster.tell_everyone("\n{name} yawns, and the pod tips upright: {dealt.names().join(", ")}.")
   @roster.tell_everyone("It's a ring, so the two ends are neighbors.")

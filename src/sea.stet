@@ -1,40 +1,69 @@
-// The state that all connections share: every pod that has someone in it. A change runs on a draft,
-// so if it fails or panics, the state stays as it was.
-import shared_state { SharedState, Table, Tx, Visitor }
+// The state that all connections share: every pod that has someone in it, and when each is due to
+// move on. A change runs on a draft, so if it fails or panics, the state stays as it was.
+import random
+import shared_state { PriorityQueue, SharedState, Table, Tx, Visitor }
 import tasks
 import ./names { Identity }
 import ./pod { Pod }
 import ./roster { Outbox }
 
 const output_added = tasks.Notify.new()
+pub const alarm_added = tasks.Notify.new()
 
 pub shared port Shared = SharedState<Sea>
 
-pub type Sea { pods: Table<Text, Pod> = Table() }
+pub type Sea {
+  seed: Int,
+  turn_time: Duration,
+  nights_started: Int = 0,
+  pods: Table<Text, Pod> = Table(),
+  // An alarm is never withdrawn. One that's out of date does nothing, since its pod isn't due.
+  alarms: PriorityQueue<(MonotonicTime, Text)> = PriorityQueue(),
+}
 
-fn Sea.visit_tables(edit self, edit visitor: Visitor) { @pods.visit(edit visitor) }
+fn Sea.visit_tables(edit self, edit visitor: Visitor) {
+  @pods.visit(edit visitor)
+  @alarms.visit(edit visitor)
+}
 
-pub fn new() -> SharedState<Sea> { shared_state.new(Sea {}, Sea.visit_tables) }
+pub fn new(seed: Int, turn_time: Duration) -> SharedState<Sea> {
+  shared_state.new(Sea { seed, turn_time }, Sea.visit_tables)
+}
 
 // What a player's task waits on, to hear that their pod has said something.
 pub fn news_of(pod_name: Str) -> tasks.Notify { output_added.derive_from_text(pod_name) }
 
-pub fn Sea.join(edit self, edit tx: Tx, player: Identity) {
-  @pods.get_or_insert(player.pod, Pod.new(10s)).join(player.name)
-  @settle(edit tx, player.pod)
-}
+// Changes a pod if it's still there, and then wakes its players and sets its alarm.
+pub fn Sea.change_pod<E>(edit self, edit tx: Tx, pod_name: Str, change: fn(edit Pod) fails E)
+    fails E {
+  edit changed = @pods.get_to_edit(pod_name) else return
+  was_due = changed.due_at()
+  change(edit changed)
+  if changed.roster.is_empty() { return @pods.remove(pod_name) }
 
-pub fn Sea.leave(edit self, edit tx: Tx, player: Identity) {
-  edit left = @pods.get_to_edit(player.pod) else return
-  left.leave(player.name)
-  @settle(edit tx, player.pod)
-}
-
-// Follows every change to a pod.
-fn Sea.settle(edit self, edit tx: Tx, pod_name: Str) {
-  if @pods.at(pod_name).roster.is_empty() { return @pods.remove(pod_name) }
   tx.wake_all(news_of(pod_name))
+  if changed.due_at() is some(due) and due != was_due {
+    @alarms.push((due, pod_name))
+    tx.wake_all(alarm_added)
+  }
 }
+
+pub fn Sea.join(edit self, edit tx: Tx, player: Identity) {
+  if not @pods.has(player.pod) { @pods.put(player.pod, Pod.new(@turn_time)) }
+  @change_pod(edit tx, player.pod, joined => joined.join(player.name))
+}
+
+// Each night draws from its own stream of the seed, so that no two are alike.
+pub fn Sea.start(edit self, edit tx: Tx, player: Identity, now: MonotonicTime) {
+  rng = random.stream(@seed, @nights_started)
+  if not @pods.at(player.pod).is_playing() { @nights_started += 1 }
+  @change_pod(edit tx, player.pod, started => started.start(player.name, rng, now))
+}
+
+pub fn Sea.next_alarm(self) -> MonotonicTime? { (try @alarms.first()).0 }
+
+// Removes the earliest alarm, and returns its pod's name.
+pub fn Sea.take_alarm(edit self) -> Text? { (try @alarms.pop()).1 }
 
 pub fn Sea.has_output(self, player: Identity) -> Bool {
   @pods.at(player.pod).roster.has_output(player.name)

@@ -3,7 +3,9 @@ import net
 import shared_state
 import tasks
 import server/listener
+import ./command { Command }
 import ./names { Identity }
+import ./pod { Pod }
 import ./roster
 import ./sea { Shared }
 
@@ -26,8 +28,10 @@ const greeting = """
 // However the connection ends, even in a panic, this is dropped, and the player leaves their pod.
 unique type Presence { player: Identity } cleanup leave(player)
 
-fn leave(player: Identity) {
-  shared_state.change(Shared, (state, tx) => state.leave(edit tx, player))
+fn leave(player: Identity) { change_pod(player, here => here.leave(player.name)) }
+
+fn change_pod(player: Identity, change: pure fn(edit Pod)) {
+  shared_state.change(Shared, (state, tx) => state.change_pod(edit tx, player.pod, change))
 }
 
 pub fn handle_connection(edit connection: listener.Connection) {
@@ -41,11 +45,29 @@ pub fn handle_connection(edit connection: listener.Connection) {
     if outbox.is_last { return }
 
     connection.mark_idle()
-    _ = connection.read_line_or(
+    line = connection.read_line_or(
       max_line_size,
       sea.news_of(player.pod),
       () => shared_state.read(Shared, state => state.has_output(player)),
-    )
+    ) else continue
+
+    typed = command.parse(line.utf8_lossy())
+    if typed is :quit { return connection.send("Sleep well.\n") }
+    obey(player, typed)
+  }
+}
+
+// Every answer goes through the player's outbox, which keeps it in order with the pod's news.
+fn obey(player: Identity, typed: Command) {
+  name = player.name
+  now = Clock.monotonic()
+  match typed {
+    :blow(bubbles, side) => change_pod(player, here => here.choose(name, bubbles, side))
+    :start => shared_state.change(Shared, (state, tx) => state.start(edit tx, player, now))
+    :look => change_pod(player, here => here.look(name, now))
+    :help => change_pod(player, here => here.roster.tell(name, command.help))
+    :unknown => change_pod(player, here => here.roster.tell(name, command.hint))
+    :blank | :quit => {}
   }
 }
 
