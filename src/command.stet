@@ -2,7 +2,16 @@
 import unicode
 import ./nap { Side }
 
-pub type Command = blow(bubbles: u64, side: Side) | start | look | help | quit | blank | unknown
+pub type Command =
+  | blow(bubbles: u64, side: Side)
+  | say(Text)
+  | tell(listener: Text, message: Text)
+  | start
+  | look
+  | help
+  | quit
+  | blank
+  | unknown
 
 pub const help = """
   You're a sperm whale, asleep on your tail. Each turn, everyone drifts up a step.
@@ -12,10 +21,12 @@ pub const help = """
   You get {nap.full_breath} bubbles a nap. The most dreams after three naps wins.
     l2, r1, ...     secretly blow that many bubbles to the left or right
     0               hold your breath (so does saying nothing)
+    say TEXT        plead with the pod
+    tell NAME TEXT  whisper to one player
     start, look, help, quit
   """
 
-pub const hint = "Eh? Try l2, r1, 0 or help."
+pub const hint = "Eh? Try l2, r1, 0, say TEXT or help."
 
 table side_named(word: Str) -> Side? {
   "l" or "left"  => :left
@@ -31,8 +42,36 @@ fn parse_blow(text: Str) -> Command? {
   :blow(if count.is_empty() { 1 } else { try count.to_u64() }, side)
 }
 
+// With a control character, a message could redraw someone's screen or pass for the game's words.
+fn printable(line: Str) -> Text {
+  var text = ""
+  for c in line.chars {
+    text.push_char(if c.is_unsafe_to_print() { ' ' } else { c })
+  }
+
+  text
+}
+
+fn first_word(text: Str) -> (Str, Str) {
+  (word, rest) = text.cut(' ')
+  (word, (rest else "").trim())
+}
+
+// Only a line that begins with `say` or `tell` is passed on, so a mistyped choice stays secret.
+fn parse_chat(line: Str) -> Command? {
+  (verb, rest) = first_word(line)
+  (listener, message) = first_word(rest)
+  match verb.lower_ascii() {
+    "say" if not rest.is_empty() => :say(rest)
+    "tell" if not message.is_empty() => :tell(listener, message)
+    else => none
+  }
+}
+
 pub fn parse(line: Str) -> Command {
-  text = line.trim().lower_ascii()
+  safe = printable(line)
+  if parse_chat(safe.trim()) is some(chat) { return chat }
+  text = safe.trim().lower_ascii()
   match text {
     "" => :blank
     "0" | "hold" => :blow(0, :left)
@@ -50,5 +89,14 @@ expect parse(each("0", "hold", "l0")) == :blow(0, :left)
 expect parse("r99") == :blow(99, :right)
 expect parse(each("2", "l-1", "1l1", "l 1 1", "lr", "l2x", "l" + "9".repeat(30))) == :unknown
 expect parse(" Start") == :start and parse("  ") == :blank
+expect parse("Say  Not me, Bob! ") == :say("Not me, Bob!")
+expect parse("tell Bob  l2, on three") == :tell("Bob", "l2, on three")
+expect parse("say hi\r\u{1b}[2Jbob: bye") == :say("hi  [2Jbob: bye")
+expect parse(each("say", "say \t", "tell bob", "saying l2")) == :unknown
 
-test "any line can be read" (line: Text) { _ = parse(line) }
+test "any line can be read, and what's passed on is safe to print" (line: Text) {
+  _ = parse(line)
+  if parse("say {line}") is :say(message) {
+    expect not message.char_list().any(c => c.is_unsafe_to_print())
+  }
+}

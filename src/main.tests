@@ -175,3 +175,34 @@ test "a turn can't take no time" with scenarios {
     expect run_command("--listen 127.0.0.1:8090 --turn 0s").exit_code == 2
   })
 }
+
+test "a plea reaches the pod, and a whisper only its listener" with scenarios {
+  with_server(() => {
+    _ = join("far@reef")
+    begin_night(["ann", "bob", "cy"])
+    expect send("ann", "say not me!\n") == "<ann> not me!\n"
+    expect send("bob", "tell CY get her\n") == "<ann> not me!\n<bob whispers to cy> get her\n"
+    expect receive("cy") == "<ann> not me!\n<bob whispers to cy> get her\n"
+    expect send("ann", "tell far help\ntell Moby please\n")
+      == "far isn't here.\nMoby only snores.\n"
+    expect receive("far@reef") == ""
+  })
+}
+
+test "a flood of chat is cut short, and the player can still choose" with scenarios {
+  with_server(() => {
+    begin_night(["ann", "bob"])
+    expect send("ann", "say spam\n".repeat(200) + "r1\n").contains("(Secretly: 1 bubble right")
+    expect receive("bob") == "<ann> spam\n".repeat(10)
+    wait(1s)
+    expect send("ann", "say sorry\n") == "<ann> sorry\n"
+  })
+}
+
+test "a line that's too long, or isn't text, is only refused" with scenarios {
+  with_server(() => {
+    _ = join("ann")
+    expect send("ann", "say {"z".repeat(5000)}\nsay hi\n") == "That line was too long.\n<ann> hi\n"
+    expect write_bytes("ann", [0xff, 0xf4, 0, 10], 1s).contains("Eh?")
+  })
+}

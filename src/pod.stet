@@ -36,6 +36,20 @@ pub fn Pod.leave(edit self, name: Str) {
   @roster.tell_everyone("{name} swims off.")
 }
 
+// The brackets keep a player's words from passing for the game's.
+pub fn Pod.say(edit self, name: Str, message: Str) { @roster.tell_everyone("<{name}> {message}") }
+
+pub fn Pod.whisper(edit self, name: Str, to: Str, message: Str) {
+  listener = @roster.find(to) else {
+    excuse = if computer.has_name(to) { "only snores" } else { "isn't here" }
+    return @roster.tell(name, "{to} {excuse}.")
+  }
+
+  line = "<{name} whispers to {listener}> {message}"
+  @roster.tell(listener, line)
+  if listener != name { @roster.tell(name, line) }
+}
+
 pub fn Pod.is_playing(self) -> Bool { @play is not none }
 
 pub fn Pod.start(edit self, name: Str, rng: random.Rng, now: MonotonicTime) {

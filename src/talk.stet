@@ -1,5 +1,6 @@
 // Handles one connection: it asks for a name, and then passes lines to and from the player's pod.
 import net
+import rate_limit
 import shared_state
 import tasks
 import server/listener
@@ -10,6 +11,9 @@ import ./roster
 import ./sea { Shared }
 
 const max_line_size = 1024
+
+// More than anyone can type, but too little to bury the picture or overflow another's outbox.
+const chat_limit = rate_limit.BucketLimit { n: 1, per: 1s, burst: 10 }
 
 pub const options: listener.Options = listener.Options {
   idle_timeout: 5m,
@@ -39,34 +43,55 @@ pub fn handle_connection(edit connection: listener.Connection) {
   presence = admit(edit connection)
   player = presence.player
   connection.idle_timeout = forever  // A player may stay silent. TCP keepalive drops a dead one.
+  var chat_allowance = rate_limit.Bucket.full(chat_limit, Clock.monotonic())
   loop {
     outbox = shared_state.change(Shared, (state, _) => state.take_outbox(player))
     connection.send(outbox.text)
     if outbox.is_last { return }
 
-    connection.mark_idle()
-    line = connection.read_line_or(
-      max_line_size,
-      sea.news_of(player.pod),
-      () => shared_state.read(Shared, state => state.has_output(player)),
-    ) else continue
-
-    typed = command.parse(line.utf8_lossy())
+    typed = next_command(edit connection, player) else continue
     if typed is :quit { return connection.send("Sleep well.\n") }
-    obey(player, typed)
+    is_chat = typed is :say(_) | :tell(_, _)
+    if is_chat and chat_allowance.try_take(chat_limit, Clock.monotonic()) is :wait(_) {
+      answer(player, "Shh, whales are sleeping. Nobody heard that.")
+    } else {
+      obey(player, typed)
+    }
   }
 }
 
+// Returns none if there's something to send to the player first.
+fn next_command(edit connection: listener.Connection, player: Identity) -> Command? {
+  connection.mark_idle()
+  line = connection.read_line_or(
+    max_line_size,
+    sea.news_of(player.pod),
+    () => shared_state.read(Shared, state => state.has_output(player)),
+  ) catch :too_long {
+    connection.skip_line()  // A stray paste shouldn't cost a player the game.
+    answer(player, "That line was too long.")
+    return none
+  }
+
+  command.parse((try line).utf8_lossy())
+}
+
 // Every answer goes through the player's outbox, which keeps it in order with the pod's news.
+fn answer(player: Identity, text: Str) {
+  change_pod(player, here => here.roster.tell(player.name, text))
+}
+
 fn obey(player: Identity, typed: Command) {
   name = player.name
   now = Clock.monotonic()
   match typed {
     :blow(bubbles, side) => change_pod(player, here => here.choose(name, bubbles, side))
+    :say(message) => change_pod(player, here => here.say(name, message))
+    :tell(to, message) => change_pod(player, here => here.whisper(name, to, message))
     :start => shared_state.change(Shared, (state, tx) => state.start(edit tx, player, now))
     :look => change_pod(player, here => here.look(name, now))
-    :help => change_pod(player, here => here.roster.tell(name, command.help))
-    :unknown => change_pod(player, here => here.roster.tell(name, command.hint))
+    :help => answer(player, command.help)
+    :unknown => answer(player, command.hint)
     :blank | :quit => {}
   }
 }
