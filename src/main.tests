@@ -206,3 +206,14 @@ test "a line that's too long, or isn't text, is only refused" with scenarios {
     expect write_bytes("ann", [0xff, 0xf4, 0, 10], 1s).contains("Eh?")
   })
 }
+
+test "a player whose connection drops comes back to the same whale" with scenarios {
+  with_server(() => {
+    begin_night(["ann", "bob"])
+    close("bob")
+    wait(1s)
+    expect join("bob").contains("Your whale is yours again.")
+    expect send("bob", "r2\n").starts_with("(Secretly: 2 bubbles right")
+    expect send("ann", "0\n").contains("blows 2 bubbles right")
+  })
+}

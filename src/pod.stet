@@ -5,6 +5,7 @@ import ./ballot { Ballot }
 import ./command
 import ./computer
 import ./game { Game }
+import ./names
 import ./nap { Blow, Breath, Side }
 import ./night
 import ./roster { JoinRefusal, Roster }
@@ -23,12 +24,27 @@ pub type Pod { pub roster: Roster = Roster.new(), turn_time: Duration, play: Pla
 
 pub fn Pod.new(turn_time: Duration) -> Pod { Pod { turn_time } }
 
-pub fn Pod.join(edit self, name: Str) {
+// The players who have a whale in this game, but have left.
+fn Pod.absent_players(self) -> List<Text> {
+  play = @play else return []
+  play.game.seats
+    .filter(seat => seat.computer is none and @roster.find(seat.name) is none)
+    .map(seat => seat.name)
+}
+
+// A player who has left keeps their place until dawn, and gets their whale back by its name.
+pub fn Pod.join(edit self, name: Str, now: MonotonicTime) {
   if computer.has_name(name) { fail JoinRefusal.name_taken }
-  @roster.add(name)
-  @roster.tell(name, "\n{command.help}\n")
+  absent = @absent_players()
+  is_returning = absent.any(player => names.are_same(player, name))
+  @roster.add(name, reserved: if is_returning { 0 } else { absent.size })
+  if not is_returning { @roster.tell(name, "\n{command.help}\n") }
   @roster.tell_everyone("{name} swims in. Here now: {@roster.names().join(", ")}.")
-  @roster.tell(name, if @play is none { start_hint } else { "A night is under way." })
+  if not @is_playing() { return @roster.tell(name, start_hint) }
+
+  welcome = if is_returning { "Your whale is yours again." } else { "You'll play in the next." }
+  @roster.tell(name, "A night is under way. {welcome}")
+  @look(name, now)
 }
 
 pub fn Pod.leave(edit self, name: Str) {

@@ -14,7 +14,7 @@ fn Pod.wait(edit self, now: MonotonicTime) -> MonotonicTime {
 // A pod whose first turn has just begun, with nothing left to read.
 fn first_turn(players: [Text], seed: Int) -> (Pod, MonotonicTime) {
   var pod = Pod.new(10s)
-  for name in players { pod.join(name) }
+  for name in players { pod.join(name, Clock.monotonic()) }
   pod.start(players[0], random.new(seed), Clock.monotonic())
   now = pod.wait(Clock.monotonic())
   for name in players { _ = pod.read(name) }
@@ -119,5 +119,59 @@ test "nothing that bob can see depends on what ann has chosen" (seed: Int, blow:
 
 test "nobody can take a computer whale's name" {
   var pod = Pod.new(10s)
-  expect pod.join("moby") fails :name_taken
+  expect pod.join("moby", Clock.monotonic()) fails :name_taken
+}
+
+test "a latecomer watches, isn't waited for, and plays in the next night" {
+  var (pod, now) = first_turn(["ann"], 1)
+  pod.join("bob", now)
+  expect pod.read("bob").ends_with("turn 1. You're watching until the next night.\n")
+  pod.choose("bob", 1, :left)
+  expect pod.read("bob") == "You're only watching tonight.\n"
+  pod.choose("ann", 0, :left)
+  expect pod.wait(now) == now
+
+  while pod.is_playing() { now = pod.wait(now) }
+  pod.start("bob", random.new(2), now)
+  expect pod.game().names().has("bob")
+}
+
+test "a player who drops out keeps their place, their whale and their secret" {
+  var (pod, now) = first_turn(List.filled_by(8, i => "p{i}"), 1)
+  pod.choose("p3", 2, :left)
+  pod.leave("p3")
+  expect pod.join("stranger", now) fails :pod_full
+
+  pod.join("P3", now + 4s)
+  welcome = pod.read("P3")
+  expect welcome.contains("Your whale is yours again.") and welcome.ends_with("(6s)\n")
+  expect not welcome.contains("2 bubbles")
+  now = pod.wait(now)
+  expect pod.read("P3").contains("p3  blows 2 bubbles left")
+}
+
+type Player = ann | bob | cy | di | ed
+type Step = join(Player) | leave(Player) | start(Player) | look(Player) | blow(Player, Blow) | wait
+
+test "whatever the players do, the night ends" (seed: Int, steps: List<Step>) {
+  var (pod, now) = first_turn(["ann", "bob"], seed)
+  for step in steps {
+    match step {
+      :join(player) => if pod.roster.find(player.name) is none { pod.join(player.name, now) }
+      :leave(player) => pod.leave(player.name)
+      :start(player) => if pod.roster.find(player.name) is not none {
+        pod.start(player.name, random.new(seed), now)
+      }
+      :look(player) => pod.look(player.name, now)
+      :blow(player, blow) => pod.choose(player.name, u64(blow.bubbles), blow.side)
+      :wait => if pod.is_playing() { now = pod.wait(now) }
+    }
+  }
+
+  // No whale can stay under for more than 11 turns, each of which has two phases.
+  for _ in 0..3 * (1 + 2 * 11) {
+    if pod.is_playing() { now = pod.wait(now) }
+  }
+
+  expect not pod.is_playing()
 }

@@ -32,9 +32,10 @@ pub fn Roster.find(self, typed: Str) -> Text? {
   @members.first_where(member => names.are_same(member.name, typed))?.name
 }
 
-pub fn Roster.add(edit self, name: Str) {
+// `reserved` is how many places are being kept for others.
+pub fn Roster.add(edit self, name: Str, reserved: Size = 0) {
   if @find(name) is not none { fail JoinRefusal.name_taken }
-  if @members.size >= max_players { fail JoinRefusal.pod_full }
+  if @members.size + reserved >= max_players { fail JoinRefusal.pod_full }
   @members.push(Member { name })
 }
 

@@ -48,9 +48,9 @@ pub fn Sea.change_pod<E>(edit self, edit tx: Tx, pod_name: Str, change: fn(edit 
   }
 }
 
-pub fn Sea.join(edit self, edit tx: Tx, player: Identity) {
+pub fn Sea.join(edit self, edit tx: Tx, player: Identity, now: MonotonicTime) {
   if not @pods.has(player.pod) { @pods.put(player.pod, Pod.new(@turn_time)) }
-  @change_pod(edit tx, player.pod, joined => joined.join(player.name))
+  @change_pod(edit tx, player.pod, joined => joined.join(player.name, now))
 }
 
 // Each night draws from its own stream of the seed, so that no two are alike.

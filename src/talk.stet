@@ -105,7 +105,8 @@ fn admit(edit connection: listener.Connection) -> Presence {
       continue
     }
 
-    shared_state.change(Shared, (state, tx) => state.join(edit tx, player)) catch refusal {
+    now = Clock.monotonic()
+    shared_state.change(Shared, (state, tx) => state.join(edit tx, player, now)) catch refusal {
       connection.send("{explain(refusal, player)}\n")
       continue
     }
