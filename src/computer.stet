@@ -45,3 +45,21 @@ fn Computer.aim(self, left: Whale, right: Whale, edit rng: random.Rng) -> Side {
 
   if leaning_left > 0 or (leaning_left == 0 and rng.below(2) == 0) { :left } else { :right }
 }
+
+table Computer.plea(self, friend: Str, which: Int) -> Text {
+  :greedy   | _ | 0 => "Five more minutes, {friend}. I'm just getting to the good part."
+  :greedy   | _ | 1 => "Spare me, {friend}, and I'll cut you in on the krill."
+  :greedy   | _ | _ => "Call me asleep, {friend}."
+  :spiteful | _ | 0 => "Truce, {friend}? You can trust this face."
+  :spiteful | _ | 1 => "Go on, {friend}. I remember every bubble."
+  :spiteful | _ | _ => "I would never, {friend}. Never ever."
+  :timid    | _ | 0 => "Oh dear, it's awfully bright up here. Not me, {friend}, please?"
+  :timid    | _ | 1 => "I knitted you a fluke warmer, {friend}. Just mentioning it."
+  :timid    | _ | _ => "The other way, {friend}, if it's no trouble."
+}
+
+// Near the air, one sometimes pleads with a neighbor. That's no clue to what it has chosen.
+pub fn Computer.banter(self, whale: Whale, friend: Str, edit rng: random.Rng) -> Text? {
+  if whale.depth > 2 or rng.below(3) > 0 { return none }
+  @plea(friend, rng.below(3))
+}

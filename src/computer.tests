@@ -52,3 +52,15 @@ test "each outscores a whale that only drifts, and each wins its share of nights
     expect nights.count(totals => totals.max() == totals[at]) >= 50
   }
 }
+
+test "one pleads now and then, but only near the air" {
+  computer = each(Computer.all)
+  var rng = random.new(1), pleas = List<Text>()
+  for _ in 0..90 {
+    expect computer.banter(Whale.new(3), "ann", edit rng) is none
+    if computer.banter(Whale.new(2), "ann", edit rng) is some(plea) { pleas.push(plea) }
+  }
+
+  expect 15 <= pleas.size <= 45 and Set.of(pleas).size == 3
+  expect pleas.all(plea => plea.contains("ann"))
+}

@@ -57,6 +57,23 @@ pub fn Game.begin_turn(edit self) -> Ballot {
   choices
 }
 
+// What the computer whales have to say as a turn begins.
+pub fn Game.banter(edit self) -> List<Text> {
+  var lines = List<Text>()
+  for at, seat in @seats {
+    mind = seat.computer else continue
+    if not @night.whales[at].is_asleep() { continue }
+    beside = nap.Side.all.filter_map(side => nap.neighbor(@night.whales, at, side))
+    players = beside.filter(other => @seats[other].computer is none)
+    friend = @seats[@rng.choice(players) else beside[0]].name  // A player is the better audience.
+    if mind.banter(@night.whales[at], friend, edit @rng) is some(plea) {
+      lines.push(story.speech(seat.name, plea))
+    }
+  }
+
+  lines
+}
+
 // Plays the choices, and returns the story of what happened.
 pub fn Game.end_turn(edit self, choices: Ballot) -> Text {
   blows = choices.open()

@@ -52,8 +52,9 @@ pub fn Pod.leave(edit self, name: Str) {
   @roster.tell_everyone("{name} swims off.")
 }
 
-// The brackets keep a player's words from passing for the game's.
-pub fn Pod.say(edit self, name: Str, message: Str) { @roster.tell_everyone("<{name}> {message}") }
+pub fn Pod.say(edit self, name: Str, message: Str) {
+  @roster.tell_everyone(story.speech(name, message))
+}
 
 pub fn Pod.whisper(edit self, name: Str, to: Str, message: Str) {
   listener = @roster.find(to) else {
@@ -61,7 +62,7 @@ pub fn Pod.whisper(edit self, name: Str, to: Str, message: Str) {
     return @roster.tell(name, "{to} {excuse}.")
   }
 
-  line = "<{name} whispers to {listener}> {message}"
+  line = story.speech("{name} whispers to {listener}", message)
   @roster.tell(listener, line)
   if listener != name { @roster.tell(name, line) }
 }
@@ -176,5 +177,6 @@ fn Play.begin_turn(edit self, edit present: Roster, ends: MonotonicTime, now: Mo
   choices = @game.begin_turn()
   @enter(:choosing(choices), ends)
   present.tell_everyone(@game.draw())
+  for line in @game.banter() { present.tell_everyone(line) }
   for name in present.names() { present.tell(name, @prompt(name, now)) }
 }

@@ -117,6 +117,18 @@ test "nothing that bob can see depends on what ann has chosen" (seed: Int, blow:
   expect chosen.read("bob") == silent.read("bob")
 }
 
+test "the computer whales plead with the players" {
+  // It's left to chance, and a silent player is soon awake, so a single night may have no plea.
+  var pleas = 0
+  for seed in 0..20 {
+    var (pod, now) = first_turn(["Zed"], seed)
+    while pod.is_playing() { now = pod.wait(now) }
+    pleas += pod.read("Zed").lines().count(line => line.starts_with("<") and line.contains("Zed"))
+  }
+
+  expect pleas >= 10
+}
+
 test "nobody can take a computer whale's name" {
   var pod = Pod.new(10s)
   expect pod.join("moby", Clock.monotonic()) fails :name_taken

@@ -45,6 +45,9 @@ fn seats(count: Size) -> List<Int> { List.filled_by(count, seat => seat) }
 
 pub fn bubbles(count: Int) -> Text { count.with_noun("bubble", "bubbles") }
 
+// The brackets keep a player's words from passing for the game's.
+pub fn speech(speaker: Str, words: Str) -> Text { "<{speaker}> {words}" }
+
 pub fn neighbor_name(names: [Text], whales: [Whale], seat: Int, side: Side) -> Text {
   names[nap.neighbor(whales, seat, side) else panic("a turn has at least two sleepers")]
 }
