@@ -106,6 +106,10 @@ pub fn Pod.look(edit self, name: Str, now: MonotonicTime) {
   if play.phase is :choosing(_) { @roster.tell(name, play.prompt(name, now)) }
 }
 
+fn forms(letter: Str, breath: Breath) -> Text {
+  if breath == 1 { "{letter}1" } else { "{letter}1..{letter}{breath}" }
+}
+
 fn Play.prompt(self, name: Str, now: MonotonicTime) -> Text {
   tonight = @game.night
   heading = "Nap {tonight.nap_index + 1}, turn {tonight.turns_played + 1}."
@@ -120,8 +124,7 @@ fn Play.prompt(self, name: Str, now: MonotonicTime) -> Text {
   question = if me.breath == 0 {
     "You're out of breath. Plead, or type 0."
   } else {
-    most = if me.breath == 1 { "" } else { "-{me.breath}" }
-    "Blow l1{most} beneath {left}, r1{most} beneath {right}, or 0?"
+    "Your bubbles: {forms("l", me.breath)} lifts {left}, {forms("r", me.breath)} lifts {right}, or 0?"
   }
 
   "{heading} You're at depth {me.depth}, {name}.{warning}\n{question} ({seconds}s)"

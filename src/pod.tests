@@ -78,7 +78,7 @@ test "a whale that's awake can't blow, and isn't waited for" {
   expect pod.read(seated[1])
     .ends_with("turn 2. You're awake until the next nap.\nYou're awake until the next nap.\n")
   expect pod.read(seated[2])
-    .contains("Blow l1-5 beneath {seated[0]}, r1-5 beneath {seated[3]}, or 0? (10s)")
+    .contains("l1..l5 lifts {seated[0]}, r1..r5 lifts {seated[3]}, or 0? (10s)")
 
   for seat in [0, 2, 3] { pod.choose(seated[seat], 0, :left) }
   expect pod.wait(now) == now
@@ -186,4 +186,10 @@ test "whatever the players do, the night ends" (seed: Int, steps: List<Step>) {
   }
 
   expect not pod.is_playing()
+}
+
+test "with short names, every line of a night fits in 80 columns" {
+  var (pod, now) = first_turn(["Annabel"], each(0..30))
+  while pod.is_playing() { now = pod.wait(now) }
+  for line in pod.read("Annabel").lines() { expect line.size <= 80 }
 }

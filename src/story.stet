@@ -14,7 +14,7 @@ pub const dreams: [Str] = [
   "parallel parking on the first try",
   "a tiny hat that stays on",
   "conducting an orchestra of nervous shrimp",
-  "being tossed back by a kindly fisherman for being too little",
+  "being thrown back for being too little",
   "a submarine who loves them back",
   "sitting an exam on being a fish",
   "hide-and-seek, and not being found at once",
@@ -77,11 +77,8 @@ pub fn recount(names: [Text], dreaming: [Text], turn: Turn) -> Text {
 
   for seat, name in names {
     if not turn.woke(seat) { continue }
-    kept = turn.after[seat].dreams
-    lost = turn.before[seat].dreams - kept
-    lines.push(
-      "SNORT! {name} {how_it_woke(names, turn, seat)}, losing {lost} of {lost + kept} dreams."
-    )
+    lost = turn.before[seat].dreams - turn.after[seat].dreams
+    lines.push("SNORT! {name} {how_it_woke(names, turn, seat)}. (-{lost} dreams)")
     lines.push("  So ends a dream of {dreaming[seat]}.")
   }
 

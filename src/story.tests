@@ -25,9 +25,9 @@ test "a launch from both sides names the culprits, the loss and the dream" {
     "  bob   drifts",
     "  cy    blows 1 bubble left, beneath bob",
     "  Moby  drifts",
-    "SNORT! bob is LAUNCHED FROM BOTH SIDES by ann and cy, losing 10 of 20 dreams.",
+    "SNORT! bob is LAUNCHED FROM BOTH SIDES by ann and cy. (-10 dreams)",
     "  So ends a dream of knees.",
-    "SNORT! Moby drifts into the air, losing 20 of 40 dreams.",
+    "SNORT! Moby drifts into the air. (-20 dreams)",
     "  So ends a dream of kites.",
   ]
 }
