@@ -3,11 +3,19 @@ import cli
 import net
 import tasks
 import server/listener
+import ./ballot
+import ./game
 import ./metronome
+import ./pod
 import ./sea { Shared }
 import ./talk
 
-type TurnTime = Duration where 0s < it <= 24h
+// Nothing reads the secret choices but the end of a turn, and only the metronome brings that about.
+claim never uses ballot.Ballot.open except [game.Game.end_turn]
+claim never uses game.Game.end_turn except [pod.Pod.advance]
+claim never uses pod.Pod.advance except [metronome.run]
+
+type TurnTime = Duration where it >= 1ms
 
 // Serves Last Whale Asleep, a party game for any line-by-line TCP client.
 data Options is cli.Cli {

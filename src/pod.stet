@@ -78,6 +78,8 @@ pub fn Pod.start(edit self, name: Str, rng: random.Rng, now: MonotonicTime) {
 }
 
 pub fn Pod.choose(edit self, name: Str, bubbles: u64, side: Side) {
+  claim @roster.has_told_only(name, old @roster)
+
   edit play = @play else return @roster.tell(name, "Nobody's asleep yet. {start_hint}")
   @roster.tell(name, play.choose(name, bubbles, side))
 }
@@ -147,6 +149,11 @@ pub fn Pod.due_at(self) -> MonotonicTime? {
 
 // Moves on to the next phase, if it's time.
 pub fn Pod.advance(edit self, now: MonotonicTime) {
+  // No turn is cut short while a player might still choose.
+  claim if old @play is some(before) and now < before.phase_ends {
+    before.has_all_choices((old @roster).names()) or identical(self, old self)
+  }
+
   if not (@due_at() is some(due) and due <= now) { return }
   edit play = @play else panic("only a game falls due")
   match play.phase {

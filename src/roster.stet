@@ -41,7 +41,15 @@ pub fn Roster.add(edit self, name: Str, reserved: Size = 0) {
 
 pub fn Roster.remove(edit self, name: Str) { @members.retain(member => member.name != name) }
 
+// Whether nobody but this player has been told anything since `earlier`.
+pub spec fn Roster.has_told_only(self, name: Str, earlier: Roster) -> Bool {
+  @members.size == earlier.members.size
+    and every at, member in earlier.members { member.name == name or @members[at] == member }
+}
+
 pub fn Roster.tell(edit self, name: Str, line: Str) {
+  claim @has_told_only(name, old self)
+
   if edit @members.first_where(member => member.name == name) is some(member) {
     member.outbox.add_line(line)
   }
