@@ -1,33 +1,53 @@
-// Tries the built server on real sockets.
+// Plays whole nights against the built server on real sockets, with many full pods at once.
 import exec
 import net
 import settings
 import streams
+import tasks
 
 const pod_count = 25
+const pod_size = 8
 
-// Reads lines until one has `wanted` in it.
-fn read_until(client: net.Conn, edit lines: streams.LineReader, wanted: Str) {
+// Plays one night under the longest name allowed, and returns the lines from dawn on.
+fn play(port: net.Port, player: Int) -> Text {
+  seat = player % pod_size
+  client = net.connect("127.0.0.1", port)
+  client.add("{"p{seat}".pad_end(16, 'z')}@pod{player / pod_size}\n".bytes)
+  var lines = streams.LineReader.new_fail_fast(4096), dawn = ""
   while client.next_line(edit lines) {
-    if lines.line().contains(wanted) { return }
+    line = lines.line().utf8_lossy()
+    if seat == 0 and line.contains("Here now") and line.count(",") == pod_size - 1 {
+      client.add("say {"z".repeat(1020)}\nstart\n".bytes)
+    }
+
+    // The last seat stays silent, so that turns end by the clock too.
+    if line.starts_with("Your bubbles") and seat < pod_size - 1 {
+      client.add((if seat % 2 == 0 { "l1\n" } else { "r1\n" }).bytes)
+    }
+
+    if line.contains("another night") { return dawn }
+    if line == "=== Dawn ===" or not dawn.is_empty() { dawn.add("{line}\n") }
   }
 
-  panic("the connection ended before: {wanted}")
+  panic("player {player} was cut off before dawn")
 }
 
 fn main() {
   program = Env.get("PROGRAM") else panic("PROGRAM isn't set")
   port = settings.port("PORT") else panic("PORT isn't set")
-  command = exec.any_program(program, ["--listen", "127.0.0.1:{port}"])
+  command = exec.any_program(program, ["--listen", "127.0.0.1:{port}", "--turn", "100ms"])
   :started(server) = exec.start(command, exec.Start { output: :pipe, error: :inherit })
     else panic("the server didn't start")
   if Exec.stream(server, :output)?.next() is none { panic("the server didn't start") }
 
-  for pod in 0..pod_count {
-    client = net.connect("127.0.0.1", port)
-    var lines = streams.LineReader.new_fail_fast(4096)
-    client.add("ann@pod{pod}\n".bytes)
-    read_until(client, edit lines, "ann swims in")
+  player_count = pod_count * pod_size
+  dawns = tasks.limit_waits(60s, () => {
+    tasks.map_index(player_count, max_tasks: player_count, player => play(port, player))
+  })
+
+  for scores in dawns.chunks(pod_size) {
+    if scores[0].lines().size != pod_size + 2 { panic("the scores are incomplete: {scores[0]}") }
+    if scores.any(each => each != scores[0]) { panic("a pod's players saw different scores") }
   }
 
   if exec.stop(server, :term, 10s) is not :exited(0) { panic("the server didn't stop cleanly") }
