@@ -18,3 +18,26 @@
    never any from an earlier nap.
 6. **Nobody can stall the game.** A player who is silent, slow or gone simply drifts.
 7. **The seed sets the starting depths,** and favors nobody.
+
+## Other rules
+- A turn ends early once every player who is connected and asleep has chosen. A choice that comes
+  between turns is refused, and isn't kept for the next. A refused choice leaves the earlier one.
+- The pause after the reveal is 3/10 of a turn's time, and the one between naps is half.
+- A whale's bubbles count in the turn that wakes it, and it scores nothing in that turn. So the
+  last sleepers can wake together, and then nobody keeps everything.
+- With two sleepers left, each is the other's neighbor on both sides.
+- Whales with the same total share a place, even first.
+- The seed also sets the seating, the silly dreams and the computer whales' luck. Each night that
+  the server starts, in any pod, gets the seed's next deal. The seed is logged, and players aren't
+  told it, since it would give away the computer whales' choices.
+- A pod holds eight players, counting watchers, so that the picture fits in 80 columns if no name
+  is over seven. Someone who joins during a night watches, may chat, and plays in the next.
+- A player who leaves keeps their place until dawn, and any choice that they'd made stands. There
+  are no passwords, so whoever joins under that name gets the whale.
+- When a pod's last player leaves, its night is abandoned. Nothing is saved.
+- A name, or a pod's name, is 1 to 16 letters or digits, and case doesn't tell two apart. The
+  computer whales' names are taken. Someone who gives no name for five minutes is disconnected.
+- Only `say` and `tell` reach other players, so a mistyped choice stays secret. Control characters
+  become spaces. A connection may send ten messages at once, and then one a second.
+- A line over 1024 bytes is refused, and in place of a name it ends the connection.
+- A player who stops reading is disconnected after a minute's stall, or once 64 KB is waiting.
