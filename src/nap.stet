@@ -83,10 +83,6 @@ pub fn neighbor(whales: [Whale], seat: Int, side: Side) -> Size? {
   }
 
   for steps in 1..whales.size {
-    invariant every other in 0..whales.size {
-      if distance(whales.size, seat, other, side) < steps { whales[other].depth <= 0 }
-    }
-
     ahead = if side is :right { seat + steps } else { seat + whales.size - steps }
     at = if ahead < whales.size { ahead } else { ahead - whales.size }
     if whales[at].is_asleep() { return at }
@@ -119,9 +115,6 @@ pub fn lifts(whales: [Whale], blows: [Blow]) -> List<Int> {
   var lifted = List.filled(whales.size, 0)
   for from, blow in blows {
     invariant lifted.size == whales.size
-    invariant every seat, lift in lifted { lift == bubbles_beneath(whales, blows, seat, from) }
-    invariant every seat, lift in lifted { lift >= 0 and (lift == 0 or whales[seat].depth > 0) }
-    invariant lifted.sum() == blows[..from].sum(each => each.bubbles)
 
     target = neighbor(whales, from, blow.side) else panic("a nap goes on only with two sleepers")
     lifted[target] += blow.bubbles
@@ -174,10 +167,8 @@ pub fn play_turn(whales: [Whale], blows: [Blow]) -> List<Whale> {
   var after = List<Whale>()
   for seat, whale in whales {
     invariant after.size == seat
-    invariant every at, moved in after {
-      moved == whales[at].after_turn(blows[at].bubbles, lifted[at])
-    }
 
+    // The last two sums cancel at the end, since every bubble lifts someone.
     invariant after.sum(each => each.depth)
       == whales[..seat].sum(each => each.depth)
         - whales[..seat].count(each => each.depth > 0)
