@@ -40,4 +40,5 @@
 - Only `say` and `tell` reach other players, so a mistyped choice stays secret. Control characters
   become spaces. A connection may send ten messages at once, and then one a second.
 - A line over 1024 bytes is refused, and in place of a name it ends the connection.
-- A player who stops reading is disconnected after a minute's stall, or once 64 KB is waiting.
+- A player who stops reading is disconnected after a minute's stall. One who falls 64 KB behind
+  gets what was waiting, and is then disconnected.

@@ -50,6 +50,7 @@ pub fn Game.begin_turn(edit self) -> Ballot {
   var choices = Ballot.new(@seats.size)
   for at, seat in @seats {
     if seat.computer is some(mind) and @night.whales[at].is_asleep() {
+      // allow(slow-guard): a pod has at most eight whales.
       choices.cast(at, mind.choose(@night.whales, at, edit @rng))
     }
   }
@@ -78,6 +79,8 @@ pub fn Game.banter(edit self) -> List<Text> {
 pub fn Game.end_turn(edit self, choices: Ballot) -> Text {
   blows = choices.open()
   before = @night.whales
+
+  // allow(slow-guard): a pod has at most eight whales.
   @night.play_turn(blows)
   turn = Turn { before, blows, after: @night.whales }
   @last_turn = turn
@@ -85,6 +88,7 @@ pub fn Game.end_turn(edit self, choices: Ballot) -> Text {
 }
 
 pub fn Game.begin_next_nap(edit self) {
+  // allow(slow-guard): a pod has at most eight whales.
   @night.begin_next_nap()
   @last_turn = none
 }
