@@ -4,6 +4,10 @@ import ./nap { Blow, StartDepth, Whale }
 
 pub const nap_count = 3
 
+// Every turn costs a sleeper a step of depth or a bubble of breath, and it has only so many of
+// each.
+pub const max_turns = nap.deepest_start + nap.full_breath
+
 // A deep start is a plain advantage, so every whale gets each of these once. The seed sets the
 // order.
 const start_depths: [StartDepth; nap_count] = [4, 5, 6]
@@ -18,9 +22,15 @@ pub type Night {
   claim @whales.size == @starts.size and @banked.size == @starts.size
   // The seed favors nobody.
   claim every depths in @starts { is_permutation(depths, start_depths) }
+  // No nap can be dragged out.
+  claim 0 <= @turns_played <= max_turns
+  claim every whale in @whales {
+    if whale.depth > 0 { whale.depth + whale.breath + @turns_played <= max_turns }
+  }
 
 pub fn Night.new(whale_count: Size, edit rng: random.Rng) -> Night {
   claim result.whales.size == whale_count and result.nap_index == 0
+  claim result.turns_played == 0
   claim every seat, whale in result.whales {
     whale == Whale.new(result.starts[seat][0]) and result.banked[seat] == 0
   }
@@ -48,6 +58,7 @@ pub fn Night.is_over(self) -> Bool { @is_nap_over() and @nap_index == nap_count 
 pub fn Night.play_turn(edit self, blows: [Blow]) {
   require not @is_nap_over(), nap.are_allowed(@whales, blows)
   claim @whales == nap.play_turn(old @whales, blows)
+  claim @turns_played == old @turns_played + 1
 
   // Nothing in this nap can touch the dreams of an earlier one.
   claim @banked == old @banked and @nap_index == old @nap_index and @starts == old @starts
@@ -58,7 +69,7 @@ pub fn Night.play_turn(edit self, blows: [Blow]) {
 
 pub fn Night.begin_next_nap(edit self) {
   require @is_nap_over(), not @is_over()
-  claim @nap_index == old @nap_index + 1 and @starts == old @starts
+  claim @nap_index == old @nap_index + 1 and @turns_played == 0 and @starts == old @starts
   claim every seat, whale in @whales { whale == Whale.new(@starts[seat][@nap_index]) }
   claim every seat, dreams in @banked { dreams == (old @banked)[seat] + (old @whales)[seat].dreams }
 
