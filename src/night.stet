@@ -18,6 +18,7 @@ pub type Night {
   pub readonly turns_played: Int,  // in this nap
   pub readonly whales: List<Whale>,
   pub readonly banked: List<Int>,  // each whale's dreams from earlier naps
+  past_naps: ProofOnly<List<List<Whale>>> = proof_only([]),  // the whales, as each one ended
 }
   claim @whales.size == @starts.size and @banked.size == @starts.size
   // The seed favors nobody.
@@ -27,6 +28,17 @@ pub type Night {
   claim every whale in @whales {
     if whale.depth > 0 { whale.depth + whale.breath + @turns_played <= max_turns }
   }
+  // What's banked is what each whale had as each earlier nap ended, and that record only grows.
+  claim @past_naps.size == @nap_index
+  claim every whales in @past_naps { whales.size == @starts.size and nap.is_over(whales) }
+  claim every seat, dreams in @banked { dreams == dreams_in(@past_naps, seat) }
+  claim every method {
+    @past_naps == old @past_naps or @past_naps == old @past_naps + [old @whales]
+  }
+
+spec fn dreams_in(naps: [List<Whale>], seat: Int) -> Int {
+  naps.sum(whales => whales.get(seat)?.dreams else 0)
+}
 
 pub fn Night.new(whale_count: Size, edit rng: random.Rng) -> Night {
   claim result.whales.size == whale_count and result.nap_index == 0
@@ -74,6 +86,7 @@ pub fn Night.begin_next_nap(edit self) {
   claim every seat, dreams in @banked { dreams == (old @banked)[seat] + (old @whales)[seat].dreams }
 
   @banked = @totals()
+  @past_naps = proof_only(@past_naps + [@whales])
   @nap_index += 1
   @turns_played = 0
   @whales = @starts.map(depths => Whale.new(depths[@nap_index]))
@@ -81,5 +94,15 @@ pub fn Night.begin_next_nap(edit self) {
 
 // Each whale's dreams so far, counting this nap's.
 pub fn Night.totals(self) -> List<Int> {
+  claim result.size == @whales.size
+  claim every seat, total in result { total == @banked[seat] + @whales[seat].dreams }
+
+  // At dawn, a score is the sum of the three naps.
+  claim if @is_over() {
+    every seat, total in result {
+      total == @past_naps[0][seat].dreams + @past_naps[1][seat].dreams + @whales[seat].dreams
+    }
+  }
+
   List.filled_by(@whales.size, seat => @banked[seat] + @whales[seat].dreams)
 }

@@ -58,3 +58,13 @@ test "whales that tie share a place" {
   ]
   expect dawn(four, [1, 2, 4, 3]).contains("cy wins the night")
 }
+
+test "dawn lists every whale once, beside its own total, best first" (totals: [u16; 4]) {
+  rows = dawn(four, totals.map(total => Int(total))).lines()[2..6].map(row => row.words().list())
+  shown = rows.map(words => words[1].to_int() else panic("{words[1]} isn't a total"))
+  expect shown.reversed().is_sorted()
+  for seat, name in four {
+    row = rows.find_where(words => words[2] == name) else panic("{name} is missing")
+    expect shown[row] == totals[seat]
+  }
+}
