@@ -21,9 +21,17 @@ pub type Game {
   last_turn: Turn? = none,
   rng: random.Rng,
 }
+  claim @seats.size == @night.whales.size
+  claim every seat in @seats {
+    if seat.computer is some(mind) { seat.name == mind.title }
+  }
+  // Nobody changes seats.
+  claim every method { @seats == old @seats }
 
 pub fn Game.new(players: [Text], seeded: random.Rng) -> Game {
   require not players.is_empty()
+  claim result.seats.size == max(players.size, min_whales)
+  claim every name in players { result.seats.has(Seat { name }) }
 
   // Sorting the players first makes the order that they joined in count for nothing.
   var rng = seeded, seats = players.sorted().map(name => Seat { name })
@@ -38,6 +46,10 @@ pub fn Game.new(players: [Text], seeded: random.Rng) -> Game {
 }
 
 pub fn Game.seat_of(self, name: Str) -> Size? {
+  claim (result is not none) == @seats.any(seat => names.are_same(seat.name, name))
+  claim if result is some(at) { at < @seats.size and names.are_same(@seats[at].name, name) }
+  claim if result is some(at) and not computer.has_name(name) { @seats[at].computer is none }
+
   @seats.find_where(seat => names.are_same(seat.name, name))
 }
 

@@ -8,7 +8,7 @@ import ./game { Game }
 import ./names
 import ./nap { Blow, Breath, Side }
 import ./night
-import ./roster { JoinRefusal, Roster }
+import ./roster { Roster }
 import ./story
 
 const start_hint = "Type start when everyone's here. Computer whales fill the gaps."
@@ -34,7 +34,6 @@ fn Pod.absent_players(self) -> List<Text> {
 
 // A player who has left keeps their place until dawn, and gets their whale back by its name.
 pub fn Pod.join(edit self, name: Str, now: MonotonicTime) {
-  if computer.has_name(name) { fail JoinRefusal.name_taken }
   absent = @absent_players()
   is_returning = absent.any(player => names.are_same(player, name))
   @roster.add(name, reserved: if is_returning { 0 } else { absent.size })

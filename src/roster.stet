@@ -1,5 +1,6 @@
 // The people who are connected to one pod, and what each has yet to be sent. Only a player's own
 // task writes to their socket, so a slow reader holds up nobody else.
+import ./computer
 import ./names
 
 // Eight whales fit side by side in 80 columns.
@@ -12,6 +13,12 @@ pub data Outbox { text: Text = "", is_last: Bool = false }
 data Member { name: Text, outbox: Outbox = Outbox {} }
 
 pub type Roster { members: List<Member> = [] }
+  claim @members.size <= max_players
+  // A name is what gives a player their whale, so it's nobody else's.
+  claim every member in @members { not computer.has_name(member.name) }
+  claim every at, member in @members {
+    every other in 0..at { not names.are_same(@members[other].name, member.name) }
+  }
 
 pub type JoinRefusal = name_taken | pod_full
 
@@ -34,7 +41,7 @@ pub fn Roster.find(self, typed: Str) -> Text? {
 
 // `reserved` is how many places are being kept for others.
 pub fn Roster.add(edit self, name: Str, reserved: Size = 0) {
-  if @find(name) is not none { fail JoinRefusal.name_taken }
+  if computer.has_name(name) or @find(name) is not none { fail JoinRefusal.name_taken }
   if @members.size + reserved >= max_players { fail JoinRefusal.pod_full }
   @members.push(Member { name })
 }
