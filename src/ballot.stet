@@ -1,8 +1,20 @@
 // One turn's secret choices. A ballot has a slot for each seat and no record of when it was filled,
 // and `open` is the only way to read one.
-import ./nap { Blow }
+import ./nap { Blow, Whale }
 
 pub type Ballot { choices: List<Blow?> }
+
+// For claims. Code can't call this.
+pub spec fn Ballot.slots(self) -> [Blow?] { @choices }
+
+// Whether it has a slot for each whale, and only choices that sleepers have the breath for.
+pub spec fn Ballot.fits(self, whales: [Whale]) -> Bool {
+  @choices.size == whales.size and every seat, choice in @choices {
+    if choice is some(blow) {
+      whales[seat].depth > 0 and blow.bubbles <= whales[seat].breath
+    }
+  }
+}
 
 pub fn Ballot.new(seat_count: Size) -> Ballot {
   claim result.choices.size == seat_count and every choice in result.choices { choice is none }

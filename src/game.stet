@@ -21,7 +21,7 @@ pub type Game {
   last_turn: Turn? = none,
   rng: random.Rng,
 }
-  claim @seats.size == @night.whales.size
+  claim @seats.size == @night.whales.size and @seats.size >= min_whales
   claim every seat in @seats {
     if seat.computer is some(mind) { seat.name == mind.title }
   }
@@ -59,6 +59,14 @@ fn Game.dreaming(self) -> [Text] { @dreams[@night.nap_index * @seats.size..][..@
 
 // Returns the turn's ballot. The computer whales fill in theirs now, before any player can.
 pub fn Game.begin_turn(edit self) -> Ballot {
+  proved require not @night.is_nap_over()
+  claim result.fits(@night.whales) and identical(@night, old @night)
+
+  // No player's choice is carried over from an earlier turn.
+  claim every at, seat in @seats {
+    if seat.computer is none { result.slots()[at] is none }
+  }
+
   var choices = Ballot.new(@seats.size)
   for at, seat in @seats {
     if seat.computer is some(mind) and @night.whales[at].is_asleep() {
@@ -89,6 +97,8 @@ pub fn Game.banter(edit self) -> List<Text> {
 
 // Plays the choices, and returns the story of what happened.
 pub fn Game.end_turn(edit self, choices: Ballot) -> Text {
+  proved require not @night.is_nap_over(), choices.fits(@night.whales)
+
   blows = choices.open()
   before = @night.whales
 
@@ -100,6 +110,9 @@ pub fn Game.end_turn(edit self, choices: Ballot) -> Text {
 }
 
 pub fn Game.begin_next_nap(edit self) {
+  proved require @night.is_nap_over(), not @night.is_over()
+  claim @night.nap_index == (old @night).nap_index + 1 and not @night.is_nap_over()
+
   // allow(slow-guard): a pod has at most eight whales.
   @night.begin_next_nap()
   @last_turn = none

@@ -69,6 +69,7 @@ pub fn Night.is_over(self) -> Bool { @is_nap_over() and @nap_index == nap_count 
 
 pub fn Night.play_turn(edit self, blows: [Blow]) {
   require not @is_nap_over(), nap.are_allowed(@whales, blows)
+  proved require not @is_nap_over(), nap.are_allowed(@whales, blows)
   claim @whales == nap.play_turn(old @whales, blows)
   claim @turns_played == old @turns_played + 1
 
@@ -81,6 +82,7 @@ pub fn Night.play_turn(edit self, blows: [Blow]) {
 
 pub fn Night.begin_next_nap(edit self) {
   require @is_nap_over(), not @is_over()
+  proved require @is_nap_over(), not @is_over()
   claim @nap_index == old @nap_index + 1 and @turns_played == 0 and @starts == old @starts
   claim every seat, whale in @whales { whale == Whale.new(@starts[seat][@nap_index]) }
   claim every seat, dreams in @banked { dreams == (old @banked)[seat] + (old @whales)[seat].dreams }

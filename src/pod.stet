@@ -21,6 +21,16 @@ type Phase =
 data Play { game: Game, phase: Phase, phase_ends: MonotonicTime }
 
 pub type Pod { pub roster: Roster = Roster.new(), turn_time: Duration, play: Play? = none }
+  claim if @play is some(play) { play.can_go_on() }
+
+// Whether the next phase can follow this one. Nobody can have chosen more than they can blow.
+spec fn Play.can_go_on(self) -> Bool {
+  match @phase {
+    :settling => not @game.night.is_over()
+    :choosing(choices) => not @game.night.is_nap_over() and choices.fits(@game.night.whales)
+    :revealing => true
+  }
+}
 
 pub fn Pod.new(turn_time: Duration) -> Pod { Pod { turn_time } }
 
@@ -183,6 +193,8 @@ fn Play.enter(edit self, take phase: Phase, ends: MonotonicTime) {
 }
 
 fn Play.begin_turn(edit self, edit present: Roster, ends: MonotonicTime, now: MonotonicTime) {
+  proved require not @game.night.is_nap_over()
+
   choices = @game.begin_turn()
   @enter(:choosing(choices), ends)
   present.tell_everyone(@game.draw())
