@@ -98,6 +98,9 @@ pub fn Game.banter(edit self) -> List<Text> {
 // Plays the choices, and returns the story of what happened.
 pub fn Game.end_turn(edit self, choices: Ballot) -> Text {
   proved require not @night.is_nap_over(), choices.fits(@night.whales)
+  claim @night.whales == nap.play_turn((old @night).whales, choices.open())
+  claim @night.nap_index == (old @night).nap_index
+  claim @night.turns_played == (old @night).turns_played + 1
 
   blows = choices.open()
   before = @night.whales

@@ -22,6 +22,8 @@ data Play { game: Game, phase: Phase, phase_ends: MonotonicTime }
 
 pub type Pod { pub roster: Roster = Roster.new(), turn_time: Duration, play: Play? = none }
   claim if @play is some(play) { play.can_go_on() }
+  // Coming, going, looking and talking leave the game, the choices and the clock as they were.
+  claim every method except [start, choose, advance] { identical(@play, old @play) }
 
 // Whether the next phase can follow this one. Nobody can have chosen more than they can blow.
 spec fn Play.can_go_on(self) -> Bool {
@@ -29,6 +31,23 @@ spec fn Play.can_go_on(self) -> Bool {
     :settling => not @game.night.is_over()
     :choosing(choices) => not @game.night.is_nap_over() and choices.fits(@game.night.whales)
     :revealing => true
+  }
+}
+
+// This turn's choices, with a slot for each seat. It's empty between turns.
+spec fn Pod.slots(self) -> [Blow?] {
+  if @play is some(play) and play.phase is :choosing(choices) { choices.slots() } else { [] }
+}
+
+// Whether nothing but its ballot's slots sets this pod's game apart from the other's.
+spec fn Pod.is_same_but_for_choices(self, other: Pod) -> Bool {
+  if @play is some(mine) and mine.phase is :choosing(_) {
+    other.play is some(theirs)
+      and theirs.phase is :choosing(_)
+      and identical(mine.game, theirs.game)
+      and mine.phase_ends == theirs.phase_ends
+  } else {
+    identical(@play, other.play)
   }
 }
 
@@ -79,6 +98,14 @@ pub fn Pod.whisper(edit self, name: Str, to: Str, message: Str) {
 pub fn Pod.is_playing(self) -> Bool { @play is not none }
 
 pub fn Pod.start(edit self, name: Str, rng: random.Rng, now: MonotonicTime) {
+  claim if old @play is not none { identical(@play, old @play) }
+
+  // Everyone who's here gets a whale.
+  claim if old @play is none {
+    @play is some(play)
+      and every player in (old @roster).names() { play.game.seat_of(player) is not none }
+  }
+
   if @is_playing() { return @roster.tell(name, "A night is already under way.") }
   dealt = Game.new(@roster.names(), rng)
   @roster.tell_everyone("\n{name} yawns, and the pod tips upright: {dealt.names().join(", ")}.")
@@ -88,6 +115,19 @@ pub fn Pod.start(edit self, name: Str, rng: random.Rng, now: MonotonicTime) {
 
 pub fn Pod.choose(edit self, name: Str, bubbles: u64, side: Side) {
   claim @roster.has_told_only(name, old @roster)
+  claim @is_same_but_for_choices(old self)
+
+  // During a turn, a sleeper's choice counts if it has the breath, and goes in its own slot alone.
+  // Any other is refused, and leaves the earlier one standing.
+  claim if old @play is some(play)
+      and play.phase is :choosing(_)
+      and play.game.seat_of(name) is some(seat)
+      and play.game.night.whales[seat].depth > 0
+      and bubbles <= play.game.night.whales[seat].breath {
+    @slots() == (old self).slots().with_item_at(seat, Blow { bubbles: Breath(bubbles), side })
+  } else {
+    identical(@play, old @play)
+  }
 
   edit play = @play else return @roster.tell(name, "Nobody's asleep yet. {start_hint}")
   @roster.tell(name, play.choose(name, bubbles, side))
@@ -161,6 +201,21 @@ pub fn Pod.advance(edit self, now: MonotonicTime) {
   // No turn is cut short while a player might still choose.
   claim if old @play is some(before) and now < before.phase_ends {
     before.has_all_choices((old @roster).names()) or identical(self, old self)
+  }
+
+  // What's played is the ballot as it stood, and that's the only way for a turn to end.
+  claim if old @play is some(before) and before.phase is :choosing(choices) {
+    identical(self, old self)
+      or (@play is some(after)
+        and after.phase is :revealing
+        and after.game.night.whales == nap.play_turn(before.game.night.whales, choices.open()))
+  }
+
+  // Each turn begins with no player's choice made.
+  claim if (old self).slots().is_empty() and @play is some(after) {
+    every seat, choice in @slots() {
+      choice is none or after.game.seats[seat].computer is not none
+    }
   }
 
   if not (@due_at() is some(due) and due <= now) { return }
