@@ -25,8 +25,24 @@ pub type Game {
   claim every seat in @seats {
     if seat.computer is some(mind) { seat.name == mind.title }
   }
-  // Nobody changes seats.
-  claim every method { @seats == old @seats }
+  claim every method { @follows(old self) }
+
+// Whether it has the same seats, spent breath still spent, and earlier naps' dreams intact. Only a
+// nap that's over gives way to the next, which banks its dreams and brings back all the breath.
+pub spec fn Game.follows(self, earlier: Game) -> Bool {
+  (was, now) = (earlier.night, @night)
+  @seats == earlier.seats
+    and if now.nap_index == was.nap_index {
+      now.banked == was.banked
+        and every seat, whale in was.whales { now.whales[seat].breath <= whale.breath }
+    } else {
+      was.is_nap_over() and now.nap_index == was.nap_index + 1 and every seat, whale in was.whales {
+        now.banked[seat] == was.banked[seat] + whale.dreams
+          and now.whales[seat].dreams == 0
+          and now.whales[seat].breath == nap.full_breath
+      }
+    }
+}
 
 pub fn Game.new(players: [Text], seeded: random.Rng) -> Game {
   require not players.is_empty()

@@ -207,6 +207,21 @@ test "a line that's too long, or isn't text, is only refused" with scenarios {
   })
 }
 
+test "leaving and coming back brings no breath back, but the next nap does" with scenarios {
+  with_server(() => {
+    begin_night(["ann", "bob"])
+    _ = send("bob", "r3\n")
+    _ = send_until("ann", "0\n", "blows 3 bubbles right")
+    close("bob")
+    _ = send_until("ann", "", "Nap 1, turn 2.")
+    expect send("again", "BOB\n").contains("l1..l2 lifts")
+    expect send("again", "start\nr3\n")
+      == "A night is already under way.\nYou have only 2 bubbles left, so that didn't count.\n"
+    expect send_until("again", "", "Nap 2, turn 1.").cut_text("Nap 2, turn 1.").1 is some(prompt)
+      and prompt.contains("l1..l5 lifts")
+  })
+}
+
 test "a player whose connection drops comes back to the same whale" with scenarios {
   with_server(() => {
     begin_night(["ann", "bob"])

@@ -24,6 +24,16 @@ pub type Pod { pub roster: Roster = Roster.new(), turn_time: Duration, play: Pla
   claim if @play is some(play) { play.can_go_on() }
   // Coming, going, looking and talking leave the game, the choices and the clock as they were.
   claim every method except [start, choose, advance] { identical(@play, old @play) }
+  // A night is never dropped or dealt again before dawn, whoever comes or goes.
+  claim every method {
+    if old @play is some(before) {
+      if @play is some(after) {
+        after.game.follows(before.game)
+      } else {
+        before.game.night.is_over()
+      }
+    }
+  }
 
 // Whether the next phase can follow this one. Nobody can have chosen more than they can blow.
 spec fn Play.can_go_on(self) -> Bool {
@@ -209,6 +219,12 @@ pub fn Pod.advance(edit self, now: MonotonicTime) {
       or (@play is some(after)
         and after.phase is :revealing
         and after.game.night.whales == nap.play_turn(before.game.night.whales, choices.open()))
+  }
+
+  // Between turns, no whale moves, dreams or breathes until the next nap.
+  claim if old @play is some(before) and before.phase is not :choosing(_) and @play is some(after) {
+    identical(after.game.night, before.game.night)
+      or after.game.night.nap_index > before.game.night.nap_index
   }
 
   // Each turn begins with no player's choice made.
