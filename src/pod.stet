@@ -8,10 +8,13 @@ import ./game { Game }
 import ./names
 import ./nap { Blow, Breath, Side }
 import ./night
-import ./roster { Roster }
+import ./roster { Outbox, Roster }
 import ./story
 
 const start_hint = "Type start when everyone's here. Computer whales fill the gaps."
+
+// A nap is a pause, and then two phases for each turn.
+const max_phases_per_nap = 1 + 2 * night.max_turns
 
 type Phase =
   | settling  // before a nap, while players read the seating or the last nap's ending
@@ -20,7 +23,7 @@ type Phase =
 
 data Play { game: Game, phase: Phase, phase_ends: MonotonicTime }
 
-pub type Pod { pub roster: Roster = Roster.new(), turn_time: Duration, play: Play? = none }
+pub type Pod { pub readonly roster: Roster = Roster.new(), turn_time: Duration, play: Play? = none }
   claim if @play is some(play) { play.can_go_on() }
   // Coming, going, looking and talking leave the game, the choices and the clock as they were.
   claim every method except [start, choose, advance] { identical(@play, old @play) }
@@ -34,6 +37,26 @@ pub type Pod { pub roster: Roster = Roster.new(), turn_time: Duration, play: Pla
       }
     }
   }
+  // Dawn is never far off, and nothing puts it back. `advance` always brings it nearer.
+  claim @is_playing() == (@phases_left() > 0)
+  claim @phases_left() <= night.nap_count * max_phases_per_nap
+  claim every method {
+    if (old self).is_playing() { @phases_left() <= (old self).phases_left() }
+  }
+  claim every method { @turn_time == old @turn_time }
+
+// The most phases that there can be until dawn, counting this one.
+spec fn Pod.phases_left(self) -> Int {
+  play = @play else return 0
+  tonight = play.game.night
+  in_later_naps = (night.nap_count - 1 - tonight.nap_index) * max_phases_per_nap
+  in_turns = 2 * (night.max_turns - tonight.turns_played)
+  in_later_naps + match play.phase {
+    :settling if tonight.is_nap_over() => 0
+    :choosing(_) => in_turns
+    :settling | :revealing => 1 + in_turns
+  }
+}
 
 // Whether the next phase can follow this one. Nobody can have chosen more than they can blow.
 spec fn Play.can_go_on(self) -> Bool {
@@ -90,6 +113,10 @@ pub fn Pod.leave(edit self, name: Str) {
   @roster.tell_everyone("{name} swims off.")
 }
 
+pub fn Pod.tell(edit self, name: Str, text: Str) { @roster.tell(name, text) }
+
+pub fn Pod.take_outbox(edit self, name: Str) -> Outbox { @roster.take_outbox(name) }
+
 pub fn Pod.say(edit self, name: Str, message: Str) {
   @roster.tell_everyone(story.speech(name, message))
 }
@@ -109,6 +136,10 @@ pub fn Pod.is_playing(self) -> Bool { @play is not none }
 
 pub fn Pod.start(edit self, name: Str, rng: random.Rng, now: MonotonicTime) {
   claim if old @play is not none { identical(@play, old @play) }
+
+  claim if old @play is none and @turn_time >= 0s {
+    @play is some(play) and play.phase_ends <= now + @turn_time
+  }
 
   // Everyone who's here gets a whale.
   claim if old @play is none {
@@ -193,6 +224,14 @@ fn Play.prompt(self, name: Str, now: MonotonicTime) -> Text {
 
 // A turn doesn't wait for a player who has chosen, woken or left.
 fn Play.has_all_choices(self, present: [Text]) -> Bool {
+  proved require @can_go_on()
+  claim result
+    == (@phase is :choosing(choices) and every name in present {
+      if @game.seat_of(name) is some(seat) and @game.night.whales[seat].depth > 0 {
+        choices.slots()[seat] is not none
+      }
+    })
+
   :choosing(choices) = @phase else return false
   present.all(name => {
     seat = @game.seat_of(name) else return true
@@ -202,6 +241,9 @@ fn Play.has_all_choices(self, present: [Text]) -> Bool {
 
 // When the game next moves on by itself, or none if there's no game.
 pub fn Pod.due_at(self) -> MonotonicTime? {
+  claim (result is not none) == @is_playing()
+  claim if result is some(due) { @play is some(play) and due <= play.phase_ends }
+
   play = try @play
   if play.has_all_choices(@roster.names()) { MonotonicTime.distant_past() } else { play.phase_ends }
 }
@@ -211,6 +253,20 @@ pub fn Pod.advance(edit self, now: MonotonicTime) {
   // No turn is cut short while a player might still choose.
   claim if old @play is some(before) and now < before.phase_ends {
     before.has_all_choices((old @roster).names()) or identical(self, old self)
+  }
+
+  // Nobody can hold up a phase whose time has come. A turn gets its full time, and no pause is
+  // longer.
+  claim if old @play is some(before) and now >= before.phase_ends {
+    @phases_left() < (old self).phases_left()
+  }
+
+  claim if @play is some(after) and not identical(self, old self) and @turn_time >= 0s {
+    if after.phase is :choosing(_) {
+      after.phase_ends == now + @turn_time
+    } else {
+      after.phase_ends <= now + @turn_time
+    }
   }
 
   // What's played is the ballot as it stood, and that's the only way for a turn to end.

@@ -70,5 +70,5 @@ pub fn Sea.has_output(self, player: Identity) -> Bool {
 }
 
 pub fn Sea.take_outbox(edit self, player: Identity) -> Outbox {
-  @pods.at_to_edit(player.pod).roster.take_outbox(player.name)
+  @pods.at_to_edit(player.pod).take_outbox(player.name)
 }

@@ -77,9 +77,7 @@ fn next_command(edit connection: listener.Connection, player: Identity) -> Comma
 }
 
 // Every answer goes through the player's outbox, which keeps it in order with the pod's news.
-fn answer(player: Identity, text: Str) {
-  change_pod(player, here => here.roster.tell(player.name, text))
-}
+fn answer(player: Identity, text: Str) { change_pod(player, here => here.tell(player.name, text)) }
 
 fn obey(player: Identity, typed: Command) {
   name = player.name
