@@ -22,6 +22,8 @@ pub type Game {
   rng: random.Rng,
 }
   claim @seats.size == @night.whales.size and @seats.size >= min_whales
+  claim @dreams.size == @seats.size * night.nap_count
+  claim if @last_turn is some(turn) { turn.is_for(@seats.size) }
   claim every seat in @seats {
     if seat.computer is some(mind) { seat.name == mind.title }
   }
@@ -46,6 +48,7 @@ pub spec fn Game.follows(self, earlier: Game) -> Bool {
 
 pub fn Game.new(players: [Text], seeded: random.Rng) -> Game {
   require not players.is_empty()
+  proved require players.size * night.nap_count <= story.dreams.size
   claim result.seats.size == max(players.size, min_whales)
   claim every name in players { result.seats.has(Seat { name }) }
 
@@ -96,6 +99,8 @@ pub fn Game.begin_turn(edit self) -> Ballot {
 
 // What the computer whales have to say as a turn begins.
 pub fn Game.banter(edit self) -> List<Text> {
+  proved require not @night.is_nap_over()
+
   var lines = List<Text>()
   for at, seat in @seats {
     mind = seat.computer else continue

@@ -5,6 +5,9 @@
 pub const full_breath = 5
 pub const deepest_start = 6
 
+// No whale dreams more in one nap.
+pub const max_dreams = dreams_at(1) * (deepest_start + full_breath)
+
 pub type Breath = Int where 0 <= it <= full_breath
 pub type StartDepth = Int where 1 <= it <= deepest_start
 
@@ -27,6 +30,8 @@ pub type Whale {
 }
   claim @depth + @breath <= deepest_start + full_breath
   claim @dreams >= 0
+  // A turn costs a sleeper a step of depth or of breath, and earns it the top score at most.
+  claim @dreams + dreams_at(1) * (if @depth > 0 { @depth + @breath } else { 0 }) <= max_dreams
 
 pub fn Whale.new(depth: StartDepth) -> Whale {
   claim result.depth == depth and result.breath == full_breath and result.dreams == 0
@@ -125,6 +130,7 @@ pub fn lifts(whales: [Whale], blows: [Blow]) -> List<Int> {
 
 fn Whale.after_turn(self, bubbles: Breath, lift: Int) -> Whale {
   require lift >= 0
+  proved require bubbles <= @breath
 
   if not @is_asleep() { return self }
   depth = @depth - 1 + bubbles - lift

@@ -23,6 +23,7 @@ pub type Night {
   claim @whales.size == @starts.size and @banked.size == @starts.size
   // The seed favors nobody.
   claim every depths in @starts { is_permutation(depths, start_depths) }
+  claim every dreams in @banked { 0 <= dreams <= @nap_index * nap.max_dreams }
   // No nap can be dragged out.
   claim 0 <= @turns_played <= max_turns
   claim every whale in @whales {
@@ -98,6 +99,7 @@ pub fn Night.begin_next_nap(edit self) {
 pub fn Night.totals(self) -> List<Int> {
   claim result.size == @whales.size
   claim every seat, total in result { total == @banked[seat] + @whales[seat].dreams }
+  claim every total in result { total >= 0 }
 
   // At dawn, a score is the sum of the three naps.
   claim if @is_over() {

@@ -96,6 +96,8 @@ fn Pod.absent_players(self) -> List<Text> {
 
 // A player who has left keeps their place until dawn, and gets their whale back by its name.
 pub fn Pod.join(edit self, name: Str, now: MonotonicTime) {
+  claim never panics
+
   absent = @absent_players()
   is_returning = absent.any(player => names.are_same(player, name))
   @roster.add(name, reserved: if is_returning { 0 } else { absent.size })
@@ -155,6 +157,7 @@ pub fn Pod.start(edit self, name: Str, rng: random.Rng, now: MonotonicTime) {
 }
 
 pub fn Pod.choose(edit self, name: Str, bubbles: u64, side: Side) {
+  claim never panics
   claim @roster.has_told_only(name, old @roster)
   claim @is_same_but_for_choices(old self)
 
@@ -176,6 +179,8 @@ pub fn Pod.choose(edit self, name: Str, bubbles: u64, side: Side) {
 
 // Returns the answer for the player's eyes only.
 fn Play.choose(edit self, name: Str, bubbles: u64, side: Side) -> Text {
+  proved require @can_go_on()
+
   seat = @game.seat_of(name) else return "You're only watching tonight."
   :choosing(choices) = edit @phase else return "Not now. Wait until you're asked."
   whales = @game.night.whales
@@ -192,6 +197,8 @@ fn Play.choose(edit self, name: Str, bubbles: u64, side: Side) -> Text {
 }
 
 pub fn Pod.look(edit self, name: Str, now: MonotonicTime) {
+  claim never panics
+
   play =
     @play else return @roster.tell(name, "Here now: {@roster.names().join(", ")}. {start_hint}")
   @roster.tell(name, play.game.draw())
@@ -203,6 +210,8 @@ fn forms(letter: Str, breath: Breath) -> Text {
 }
 
 fn Play.prompt(self, name: Str, now: MonotonicTime) -> Text {
+  proved require not @game.night.is_nap_over()
+
   tonight = @game.night
   heading = "Nap {tonight.nap_index + 1}, turn {tonight.turns_played + 1}."
   seat = @game.seat_of(name) else return "{heading} You're watching until the next night."
@@ -250,6 +259,10 @@ pub fn Pod.due_at(self) -> MonotonicTime? {
 
 // Moves on to the next phase, if it's time.
 pub fn Pod.advance(edit self, now: MonotonicTime) {
+  // The metronome wouldn't try again, so a panic here would stall the pod for good.
+  claim never panics
+  claim terminates
+
   // No turn is cut short while a player might still choose.
   claim if old @play is some(before) and now < before.phase_ends {
     before.has_all_choices((old @roster).names()) or identical(self, old self)

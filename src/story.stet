@@ -49,18 +49,32 @@ pub fn bubbles(count: Int) -> Text { count.with_noun("bubble", "bubbles") }
 pub fn speech(speaker: Str, words: Str) -> Text { "<{speaker}> {words}" }
 
 pub fn neighbor_name(names: [Text], whales: [Whale], seat: Int, side: Side) -> Text {
+  proved require names.size == whales.size, 0 <= seat < whales.size, not nap.is_over(whales)
+
   names[nap.neighbor(whales, seat, side) else panic("a turn has at least two sleepers")]
 }
 
 // One turn, with the whales as they were before and after it.
 pub data Turn { before: List<Whale>, blows: List<Blow>, after: List<Whale> }
 
+// Whether it's a turn that this many whales could have played.
+pub spec fn Turn.is_for(self, seat_count: Int) -> Bool {
+  @before.size == seat_count
+    and @blows.size == seat_count
+    and @after.size == seat_count
+    and not nap.is_over(@before)
+}
+
 pub fn Turn.woke(self, seat: Int) -> Bool {
+  proved require 0 <= seat < @before.size, seat < @after.size
+
   @before[seat].is_asleep() and not @after[seat].is_asleep()
 }
 
 // What everyone chose, and then who woke. `dreaming` is what each whale is dreaming of.
 pub fn recount(names: [Text], dreaming: [Text], turn: Turn) -> Text {
+  proved require turn.is_for(names.size), dreaming.size == names.size
+
   var lines: List<Text> = ["", "The bubbles rise..."]
   width = names.map(name => unicode.display_width(name)).max() else 0
   for seat, blow in turn.blows {
@@ -86,6 +100,8 @@ pub fn recount(names: [Text], dreaming: [Text], turn: Turn) -> Text {
 }
 
 fn how_it_woke(names: [Text], turn: Turn, seat: Int) -> Text {
+  proved require turn.is_for(names.size), 0 <= seat < names.size
+
   culprits = seats(names.size).filter(other => {
     blow = turn.blows[other]
     blow.bubbles > 0 and nap.neighbor(turn.before, other, blow.side) == seat
@@ -100,6 +116,8 @@ fn how_it_woke(names: [Text], turn: Turn, seat: Int) -> Text {
 }
 
 pub fn nap_ending(names: [Text], dreaming: [Text], whales: [Whale]) -> Text {
+  proved require whales.size == names.size, dreaming.size == names.size
+
   last = whales.find_where(whale => whale.is_asleep())
     else return "Nobody is left asleep. There is a long and awkward silence."
   "{names[last]} is the LAST WHALE ASLEEP, and keeps all {whales[last].dreams} dreams,\n"
@@ -108,6 +126,8 @@ pub fn nap_ending(names: [Text], dreaming: [Text], whales: [Whale]) -> Text {
 
 // The final scores, best first. Whales with the same total share a place.
 pub fn dawn(names: [Text], totals: [Int]) -> Text {
+  proved require totals.size == names.size, every total in totals { total >= 0 }
+
   var lines: List<Text> = ["", "=== Dawn ==="], winners = List<Text>()
   for seat in seats(names.size).sorted_by(each => -totals[each]) {
     place = 1 + totals.count(total => total > totals[seat])
