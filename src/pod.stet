@@ -1,5 +1,7 @@
 // One group of friends, and the game that they're playing. Nothing here waits or touches a socket:
 // the caller passes in the time, and calls `advance` when `due_at` comes.
+part fairness
+
 import random
 import ./ballot { Ballot }
 import ./command
@@ -86,28 +88,28 @@ spec fn Pod.is_same_but_for_choices(self, other: Pod) -> Bool {
 
 pub fn Pod.new(turn_time: Duration) -> Pod { Pod { turn_time } }
 
-// The players who have a whale in this game, but have left.
-fn Pod.absent_players(self) -> List<Text> {
-  play = @play else return []
-  play.game.seats
-    .filter(seat => seat.computer is none and @roster.find(seat.name) is none)
-    .map(seat => seat.name)
+fn arrival(name: Str, present: [Text]) -> Text {
+  "{name} swims in. Here now: {present.join(", ")}."
 }
 
 // A player who has left keeps their place until dawn, and gets their whale back by its name.
 pub fn Pod.join(edit self, name: Str, now: MonotonicTime) {
   claim never panics
+  claim if fails {
+    identical(self, old self)
+  } else {
+    @roster.names() == (old @roster).names() + [name]
+  }
 
-  absent = @absent_players()
+  absent = if @play is some(play) { play.game.absent_players(@roster.names()) } else { [] }
   is_returning = absent.any(player => names.are_same(player, name))
   @roster.add(name, reserved: if is_returning { 0 } else { absent.size })
   if not is_returning { @roster.tell(name, "\n{command.help}\n") }
-  @roster.tell_everyone("{name} swims in. Here now: {@roster.names().join(", ")}.")
-  if not @is_playing() { return @roster.tell(name, start_hint) }
+  @roster.tell_everyone(arrival(name, @roster.names()))
+  play = @play else return @roster.tell(name, start_hint)
 
   welcome = if is_returning { "Your whale is yours again." } else { "You'll play in the next." }
-  @roster.tell(name, "A night is under way. {welcome}")
-  @look(name, now)
+  @roster.tell(name, "A night is under way. {welcome}\n{play.view(name, now)}")
 }
 
 pub fn Pod.leave(edit self, name: Str) {
@@ -201,8 +203,13 @@ pub fn Pod.look(edit self, name: Str, now: MonotonicTime) {
 
   play =
     @play else return @roster.tell(name, "Here now: {@roster.names().join(", ")}. {start_hint}")
-  @roster.tell(name, play.game.draw())
-  if play.phase is :choosing(_) { @roster.tell(name, play.prompt(name, now)) }
+  @roster.tell(name, play.view(name, now))
+}
+
+fn Play.view(self, name: Str, now: MonotonicTime) -> Text {
+  proved require @can_go_on()
+
+  if @phase is :choosing(_) { "{@game.draw()}\n{@prompt(name, now)}" } else { @game.draw() }
 }
 
 fn forms(letter: Str, breath: Breath) -> Text {

@@ -6,6 +6,7 @@ import ./names
 // Eight whales fit side by side in 80 columns.
 pub const max_players = 8
 const max_outbox_size = 64 << 10
+const farewell = "You fell too far behind. Goodbye.\n"
 
 // If `is_last` is set, the player fell too far behind, and their connection ends after this text.
 pub data Outbox { text: Text = "", is_last: Bool = false }
@@ -19,15 +20,40 @@ pub type Roster { members: List<Member> = [] }
   claim every at, member in @members {
     every other in 0..at { not names.are_same(@members[other].name, member.name) }
   }
+  claim every at, member in @members {
+    every other in 0..at { @members[other].name != member.name }
+  }
 
 pub type JoinRefusal = name_taken | pod_full
 
 pub fn Roster.new() -> Roster { Roster {} }
 
+// An outbox, for claims.
+pub spec data Unsent { text: [u8], is_last: Bool }
+
+spec fn Outbox.unsent(self) -> Unsent { Unsent { text: @text, is_last: @is_last } }
+
+// What's waiting for this player, or none if they aren't here.
+pub spec fn Roster.unsent(self, name: Str) -> Unsent? {
+  opaque
+  at = try @members.find_where(member => member.name == name)
+  @members[at].outbox.unsent()
+}
+
+pub spec fn with_line(waiting: Unsent?, line: Str) -> Unsent? {
+  opaque
+  was = try waiting
+  if was.is_last { return was }
+  is_last = was.text.size + line.size >= max_outbox_size
+  Unsent { text: was.text + if is_last { farewell } else { line + "\n" }, is_last }
+}
+
 fn Outbox.add_line(edit self, line: Str) {
+  claim @unsent() == with_line((old self).unsent(), line)
+
   if @is_last { return }
   @is_last = @text.size + line.size >= max_outbox_size
-  @text.add(if @is_last { "You fell too far behind. Goodbye.\n" } else { "{line}\n" })
+  @text.add(if @is_last { farewell } else { "{line}\n" })
 }
 
 pub fn Roster.names(self) -> List<Text> { @members.map(member => member.name) }
@@ -36,17 +62,43 @@ pub fn Roster.is_empty(self) -> Bool { @members.is_empty() }
 
 // Returns a player's name as they spelled it.
 pub fn Roster.find(self, typed: Str) -> Text? {
+  claim result == @names().first_where(name => names.are_same(name, typed))
+
   @members.first_where(member => names.are_same(member.name, typed))?.name
 }
 
 // `reserved` is how many places are being kept for others.
 pub fn Roster.add(edit self, name: Str, reserved: Size = 0) {
+  claim fails
+    == (computer.has_name(name)
+      or (old self).find(name) is not none
+      or (old @members).size + reserved >= max_players)
+  claim if fails { identical(self, old self) }
+  claim if succeeds { @names() == (old self).names() + [name] }
+  claim if succeeds {
+    every player: Text {
+      @unsent(player)
+        == if player == name {
+          Unsent { text: "", is_last: false }
+        } else {
+          (old self).unsent(player)
+        }
+    }
+  }
+
   if computer.has_name(name) or @find(name) is not none { fail JoinRefusal.name_taken }
   if @members.size + reserved >= max_players { fail JoinRefusal.pod_full }
   @members.push(Member { name })
 }
 
-pub fn Roster.remove(edit self, name: Str) { @members.retain(member => member.name != name) }
+pub fn Roster.remove(edit self, name: Str) {
+  claim @names() == (old self).names().filter(player => player != name)
+  claim every player: Text {
+    @unsent(player) == if player == name { none } else { (old self).unsent(player) }
+  }
+
+  @members.retain(member => member.name != name)
+}
 
 // Whether nobody but this player has been told anything since `earlier`.
 pub spec fn Roster.has_told_only(self, name: Str, earlier: Roster) -> Bool {
@@ -55,7 +107,15 @@ pub spec fn Roster.has_told_only(self, name: Str, earlier: Roster) -> Bool {
 }
 
 pub fn Roster.tell(edit self, name: Str, line: Str) {
-  claim @has_told_only(name, old self)
+  claim @has_told_only(name, old self) and @names() == (old self).names()
+  claim every player: Text {
+    @unsent(player)
+      == if player == name {
+        with_line((old self).unsent(player), line)
+      } else {
+        (old self).unsent(player)
+      }
+  }
 
   if edit @members.first_where(member => member.name == name) is some(member) {
     member.outbox.add_line(line)
@@ -63,6 +123,11 @@ pub fn Roster.tell(edit self, name: Str, line: Str) {
 }
 
 pub fn Roster.tell_everyone(edit self, line: Str) {
+  claim @names() == (old self).names()
+  claim every player: Text {
+    @unsent(player) == with_line((old self).unsent(player), line)
+  }
+
   for edit member in @members { member.outbox.add_line(line) }
 }
 
@@ -71,6 +136,16 @@ pub fn Roster.has_output(self, name: Str) -> Bool {
 }
 
 pub fn Roster.take_outbox(edit self, name: Str) -> Outbox {
+  claim (old self).unsent(name) == result.unsent() and @names() == (old self).names()
+  claim every player: Text {
+    @unsent(player)
+      == if player == name {
+        Unsent { text: "", is_last: false }
+      } else {
+        (old self).unsent(player)
+      }
+  }
+
   edit member = @members.first_where(each => each.name == name) else panic("{name} isn't here")
   replace(edit member.outbox, Outbox {})
 }

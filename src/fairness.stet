@@ -1,0 +1,101 @@
+// Proofs that compare two runs of a pod. The server never calls this code.
+part of pod
+
+// All that can be done to a pod but `advance`, which during a turn either does nothing or reveals
+// the choices. Add a case for each new method.
+pub type Event =
+  | join(name: Text)
+  | leave(name: Text)
+  | say(name: Text, message: Text)
+  | whisper(name: Text, to: Text, message: Text)
+  | tell(name: Text, text: Text)
+  | start(name: Text, rng: random.Rng)
+  | choose(name: Text, bubbles: u64, side: Side)
+  | look(name: Text)
+  | take_outbox(name: Text)
+
+// Whether two pods differ only in this turn's choices, and in what's been said to other players.
+spec fn look_the_same(a: Pod, b: Pod, viewer: Str) -> Bool {
+  a.is_same_but_for_choices(b)
+    and a.turn_time == b.turn_time
+    and a.roster.names() == b.roster.names()
+    and a.roster.unsent(viewer) == b.roster.unsent(viewer)
+}
+
+// A pod in which someone else has made a choice looks the same as one in which they haven't.
+pub fn choosing_shows_nothing(
+  pod: Pod,
+  viewer: Str,
+  name: Str,
+  bubbles: u64,
+  side: Side,
+) -> ProofOnly<Bool> {
+  require name != viewer
+  claim result
+
+  var chosen = pod
+  chosen.choose(name, bubbles, side)
+  proof_only(look_the_same(chosen, pod, viewer))
+}
+
+// Pods that look the same go on looking the same, whatever anyone does, even a newcomer. So until
+// the turn ends, nothing that the viewer is sent depends on another's choice.
+pub fn choices_stay_hidden(
+  edit a: Pod,
+  edit b: Pod,
+  viewer: Str,
+  event: Event,
+  now: MonotonicTime,
+) -> Bool fails nothing {
+  proved require look_the_same(a, b, viewer)
+  claim result and look_the_same(a, b, viewer)
+
+  match event {
+    :join(name) => return join_both(edit a, edit b, viewer, name, now)
+    :leave(name) => {
+      a.leave(name)
+      b.leave(name)
+    }
+    :say(name, message) => {
+      a.say(name, message)
+      b.say(name, message)
+    }
+    :whisper(name, to, message) => {
+      a.whisper(name, to, message)
+      b.whisper(name, to, message)
+    }
+    :tell(name, text) => {
+      a.tell(name, text)
+      b.tell(name, text)
+    }
+    :start(name, rng) => {
+      a.start(name, rng, now)
+      b.start(name, rng, now)
+    }
+    :choose(name, bubbles, side) => {
+      a.choose(name, bubbles, side)
+      b.choose(name, bubbles, side)
+    }
+    :look(name) => {
+      a.look(name, now)
+      b.look(name, now)
+    }
+    :take_outbox(name) => return a.take_outbox(name) == b.take_outbox(name) or name != viewer
+  }
+
+  true
+}
+
+// Returns whether both let the player in, or both refused for the same reason.
+fn join_both(edit a: Pod, edit b: Pod, viewer: Str, name: Str, now: MonotonicTime) -> Bool {
+  proved require look_the_same(a, b, viewer)
+  claim result and look_the_same(a, b, viewer)
+
+  var by_a: roster.JoinRefusal? = none, by_b: roster.JoinRefusal? = none
+  a.join(name, now) catch refusal { by_a = refusal }
+  b.join(name, now) catch refusal { by_b = refusal }
+  prove a.roster.names() == b.roster.names()
+  prove if viewer != name { a.roster.unsent(viewer) == b.roster.unsent(viewer) }
+  prove if a.play is none { a.roster.unsent(viewer) == b.roster.unsent(viewer) }
+  by_a == by_b
+}
