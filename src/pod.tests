@@ -163,22 +163,38 @@ test "a player who drops out keeps their place, their whale and their secret" {
 }
 
 type Player = ann | bob | cy | di | ed
-type Step = join(Player) | leave(Player) | start(Player) | look(Player) | blow(Player, Blow) | wait
+
+type Step =
+  | join(Player)
+  | leave(Player)
+  | start(Player)
+  | look(Player)
+  | say(Player)
+  | whisper(Player, Player)
+  | blow(Player, Blow)
+  | wait
+
+// Returns the time afterward.
+fn Pod.take_step(edit self, step: Step, seed: Int, now: MonotonicTime) -> MonotonicTime {
+  match step {
+    :join(player) => if @roster.find(player.name) is none { @join(player.name, now) }
+    :leave(player) => @leave(player.name)
+    :start(player) => if @roster.find(player.name) is not none {
+      @start(player.name, random.new(seed), now)
+    }
+    :look(player) => @look(player.name, now)
+    :say(player) => @say(player.name, "not me!")
+    :whisper(player, to) => @whisper(player.name, to.name, "get her")
+    :blow(player, blow) => @choose(player.name, u64(blow.bubbles), blow.side)
+    :wait => if @is_playing() { return @wait(now) }
+  }
+
+  now
+}
 
 test "whatever the players do, the night ends" (seed: Int, steps: List<Step>) {
   var (pod, now) = first_turn(["ann", "bob"], seed)
-  for step in steps {
-    match step {
-      :join(player) => if pod.roster.find(player.name) is none { pod.join(player.name, now) }
-      :leave(player) => pod.leave(player.name)
-      :start(player) => if pod.roster.find(player.name) is not none {
-        pod.start(player.name, random.new(seed), now)
-      }
-      :look(player) => pod.look(player.name, now)
-      :blow(player, blow) => pod.choose(player.name, u64(blow.bubbles), blow.side)
-      :wait => if pod.is_playing() { now = pod.wait(now) }
-    }
-  }
+  for step in steps { now = pod.take_step(step, seed, now) }
 
   // No whale can stay under for more than 11 turns, each of which has two phases.
   for _ in 0..3 * (1 + 2 * 11) {
@@ -186,6 +202,60 @@ test "whatever the players do, the night ends" (seed: Int, steps: List<Step>) {
   }
 
   expect not pod.is_playing()
+}
+
+test "all night, nobody else can tell that ann made a choice and then changed it" (
+  seed: Int,
+  steps: [Step; 4],
+  bluff: Blow,
+  blow: Blow,
+) {
+  var (plain, now) = first_turn(["ann", "bob"], seed)
+  var bluffed = copy plain
+  while plain.is_playing() {
+    bluffed.choose("ann", u64(bluff.bubbles), bluff.side)
+    for step in [Step.join(:cy)] + steps.filter(each => each is not :wait) {
+      _ = plain.take_step(step, seed, now)
+      _ = bluffed.take_step(step, seed, now)
+    }
+
+    // Holding her breath always counts, so it replaces the bluff even if the next is refused.
+    for bubbles in [0, blow.bubbles] {
+      plain.choose("ann", u64(bubbles), blow.side)
+      bluffed.choose("ann", u64(bubbles), blow.side)
+    }
+
+    _ = bluffed.wait(now)
+    now = plain.wait(now)
+    for name in plain.roster.names() {
+      expect plain.read(name) == bluffed.read(name) or name == "ann"
+    }
+  }
+}
+
+test "the computer whales blow the same in any turn, whatever ann chooses in it" (
+  seed: Int,
+  blow: Blow,
+) {
+  var (pod, now) = first_turn(["ann"], seed)
+  while pod.is_playing() {
+    var tempted = copy pod
+    tempted.choose("ann", u64(blow.bubbles), blow.side)
+    _ = tempted.wait(now)
+    now = pod.wait(now)
+    expect computer_deeds(tempted.read("ann")) == computer_deeds(pod.read("ann"))
+  }
+}
+
+// The lines in which a computer whale speaks, or its choice is revealed.
+fn computer_deeds(text: Str) -> List<Text> {
+  lines = text.lines().filter(line => {
+    computer.Computer.all.any(
+      each => line.starts_with("  {each.title} ") or line.starts_with("<{each.title}>")
+    )
+  })
+
+  lines.map(line => "{line}")
 }
 
 test "with short names, every line of a night fits in 80 columns" {
