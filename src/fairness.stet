@@ -99,3 +99,35 @@ fn join_both(edit a: Pod, edit b: Pod, viewer: Str, name: Str, now: MonotonicTim
   prove if a.play is none { a.roster.unsent(viewer) == b.roster.unsent(viewer) }
   by_a == by_b
 }
+
+pub data Choice { name: Text, bubbles: u64, side: Side }
+
+// Typing first gives no advantage: in either order, two players' choices leave the same game, and
+// everyone is told the same.
+pub fn order_is_ignored(pod: Pod, viewer: Str, one: Choice, other: Choice) -> ProofOnly<Bool> {
+  require pod.roster.names().has(one.name),
+    pod.roster.names().has(other.name),
+    one.name != other.name
+  claim result
+
+  prove not names.are_same(one.name, other.name)
+  prove if pod.play is some(play) and play.game.seat_of(one.name) is some(seat) {
+    play.game.seat_of(other.name) != seat
+  }
+
+  var a = pod, b = pod
+  a.choose(one.name, one.bubbles, one.side)
+  a.choose(other.name, other.bubbles, other.side)
+  b.choose(other.name, other.bubbles, other.side)
+  b.choose(one.name, one.bubbles, one.side)
+  prove a.slots() == b.slots()
+  prove a.is_same_but_for_choices(b)
+  prove a.roster.names() == b.roster.names()
+  prove if viewer != one.name and viewer != other.name {
+    a.roster.unsent(viewer) == b.roster.unsent(viewer)
+  }
+
+  prove if viewer == one.name { a.roster.unsent(viewer) == b.roster.unsent(viewer) }
+  prove if viewer == other.name { a.roster.unsent(viewer) == b.roster.unsent(viewer) }
+  proof_only(a.slots() == b.slots() and look_the_same(a, b, viewer))
+}

@@ -108,6 +108,35 @@ test "typing first changes nothing that anyone is told" (
   for name in four { expect in_order.read(name) == shuffled.read(name) }
 }
 
+test "in no turn does it matter who types first, even if players change their minds" (
+  seed: Int,
+  has_computers: Bool,
+  wishes: [[Blow; 2]; 7],
+) {
+  players = if has_computers { four[..3] } else { four[..] }
+  var (in_order, now) = first_turn(players, seed)
+  var shuffled = copy in_order, rng = random.new(seed)
+  while in_order.is_playing() {
+    typed = players.map(_ => wishes[rng.below(wishes.size)])
+    for at, name in players {
+      for blow in typed[at] { in_order.choose(name, u64(blow.bubbles), blow.side) }
+    }
+
+    // Each player's two choices keep their order, with the others' anywhere among them.
+    var order = List.filled_by(2 * players.size, i => i / 2)
+    rng.shuffle(edit order)
+    for i, at in order {
+      blow = typed[at][order[..i].count(earlier => earlier == at)]
+      shuffled.choose(players[at], u64(blow.bubbles), blow.side)
+    }
+
+    expect shuffled.due_at() == in_order.due_at()
+    _ = shuffled.wait(now)
+    now = in_order.wait(now)
+    for name in players { expect in_order.read(name) == shuffled.read(name) }
+  }
+}
+
 test "nothing that bob can see depends on what ann has chosen" (seed: Int, blow: Blow) {
   var (silent, now) = first_turn(["ann", "bob"], seed)
   var chosen = copy silent
