@@ -1,9 +1,11 @@
 // These tests run the real main on a simulated network and clock, so a wait takes no time and a
 // race can be repeated.
+import random
 import tasks
 import server/scenarios {
   checkpoint, close, run_command, send_sigterm, wait, write_bytes, write_bytes_until,
 }
+import ./referee { Choice }
 
 fn with_server(scenario: fn()) {
   scenarios.run(main, settings: ["--listen", "127.0.0.1:8090", "--seed", "7"], scenario)
@@ -230,5 +232,104 @@ test "a player whose connection drops comes back to the same whale" with scenari
     expect join("bob").contains("Your whale is yours again.")
     expect send("bob", "r2\n").starts_with("(Secretly: 2 bubbles right")
     expect send("ann", "0\n").contains("blows 2 bubbles right")
+  })
+}
+
+// Reads on to the end of the next picture that the watcher is sent, and leaves the rest in
+// `unread`.
+fn next_picture(edit unread: Text) -> Text {
+  if not unread.contains("\ntotal ") { unread.add(send_until("watcher", "", "\ntotal ")) }
+  (above, rest) = unread.cut_text("\ntotal ")
+  (totals, later) = (rest else "").cut('\n')
+  picture = "{above}\ntotal {totals}"
+  unread = "{later else ""}"
+  picture
+}
+
+// The players who should still be waited for.
+fn undecided(whales: [referee.Whale], present: Set<Text>, chosen: Map<Text, Choice>) -> Int {
+  whales.count(whale => whale.depth > 0 and present.has(whale.name) and not chosen.has(whale.name))
+}
+
+// Has players choose, drop out and come back at random during a turn. Returns the choices that
+// count.
+fn act_at_random(
+  players: [Text],
+  whales: [referee.Whale],
+  edit present: Set<Text>,
+  edit rng: random.Rng,
+) -> Map<Text, Choice> {
+  var chosen = Map<Text, Choice>()
+  for _ in 0..rng.below(8) {
+    if undecided(whales, present, chosen) == 0 { break }
+    name = players[rng.below(players.size)]
+    me = whales.first_where(whale => whale.name == name) else panic("{name} has no whale")
+    if present.add(name) {
+      expect join(name).contains("Your whale is yours again.")
+    } else if rng.below(5) == 0 {
+      present.swap_remove(name)
+      close(name)
+      wait(100ms)
+    } else {
+      choice = Choice {
+        bubbles: [0, 1, 1, 2, 3, 6][rng.below(6)],
+        side: ["left", "right"][rng.below(2)],
+      }
+
+      counts = me.depth > 0 and choice.bubbles <= me.breath
+      expect send(name, "{choice.bubbles} {choice.side}\n").contains("(Secretly") == counts
+      if counts {
+        chosen[name] = if choice.bubbles > 0 { choice } else { Choice {} }
+      }
+    }
+  }
+
+  chosen
+}
+
+type PlayerCount = Int where 1 <= it <= 7
+
+test "a whole night, as it's printed, agrees with a referee" (seed: u32, count: PlayerCount)
+    with scenarios {
+  scenarios.run(main, settings: ["--listen", "127.0.0.1:8090", "--seed", "{seed}"], () => {
+    players = List.filled_by(count, i => "p{i}")
+    for name in players { _ = join(name) }
+    _ = send(players[0], "start\n")
+    _ = join("watcher")
+    var present = Set.of(players)
+    var rng = random.new(seed)
+    var unread = ""
+    var whales = List<referee.Whale>()
+    for _ in 0..3 {
+      picture = next_picture(edit unread)
+      whales = referee.begin_nap(picture, whales)
+      expect referee.rows_under(picture) == referee.expected_rows(whales)
+      while referee.sleepers(whales).size > 1 {
+        began = checkpoint().at
+        chosen = act_at_random(players, whales, edit present, edit rng)
+        story = next_picture(edit unread)
+
+        // A turn takes 10 seconds unless nobody is left to wait for, and the pause after it
+        // takes 3.
+        took = checkpoint().at - began
+        expect if undecided(whales, present, chosen) > 0 {
+          12_900 < took < 13_100
+        } else {
+          2900 < took < 5000
+        }
+
+        for whale in whales.filter(each => each.depth > 0 and players.has(each.name)) {
+          expect referee.revealed(story, whale.name) == (chosen.get(whale.name) else Choice {})
+        }
+
+        referee.play_turn(edit whales, story)
+        expect referee.rows_under(story) == referee.expected_rows(whales)
+      }
+    }
+
+    expect unread.contains("=== Dawn ===")
+    for whale in whales {
+      expect unread.contains(" {whale.banked + whale.dreams}  {whale.name}\n")
+    }
   })
 }
