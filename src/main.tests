@@ -128,6 +128,26 @@ test "a choice is secret until the turn's time is up" with scenarios {
   })
 }
 
+test "until a turn ends, the others are sent the same bytes whatever ann types" with scenarios {
+  with_server(() => {
+    heard = ["", "0\n", "l5\n", "r2\nr9\n", "l 2 x\n", "r1\nlook\ntell ann r1\n"].map(typed => {
+      scenarios.start(["--listen", "127.0.0.1:8090", "--seed", "7"])
+      begin_night(["ann", "bob", "cy"])
+      for name in ["ann", "bob", "cy"] { _ = send_until(name, "", "Nap 1, turn 2.") }
+      _ = send("ann", typed)
+      text = join("watcher")
+        + send("bob", "look\nsay well?\ntell ann well?\nl9\nl1\nstart\n")
+        + send("watcher", "look\nr1\n")
+        + receive("cy")
+      for name in ["ann", "bob", "cy", "watcher"] { close(name) }
+      text
+    })
+
+    expect heard[0].contains("(Secretly: 1 bubble left") and not heard[0].contains("bubbles rise")
+    expect heard.all(text => text == heard[0])
+  })
+}
+
 test "players who choose at once all see the same turn, with every choice in it" with scenarios {
   with_server(() => {
     players: [Str] = ["p0", "p1", "p2", "p3"]
@@ -138,6 +158,30 @@ test "players who choose at once all see the same turn, with every choice in it"
 
     stories = replies.map(reply => "{reply.cut('\n').1 else ""}")
     expect stories.all(text => text == stories[0] and text.count("blows 1 bubble right") == 4)
+  })
+}
+
+test "a choice that races the clock is played just if it was accepted" with scenarios {
+  // The turn ends 13 seconds after the start, and `send` takes a little over 100ms of that.
+  near_end = 12_890ms + 1ms * each(0..10)
+  delays = [near_end - 50ms, near_end, near_end, near_end + 50ms]
+  with_server(() => {
+    for name in ["p0", "p1", "p2", "p3", "silent"] { _ = join(name) }
+    _ = send("p0", "start\n")
+    replies = simulate(only: [], () => {
+      tasks.map_index(delays.size, i => {
+        _ = tasks.sleep(delays[i])
+        send_until("p{i}", "r1\n", "Nap 1, turn 2.")
+      })
+    })
+
+    expect replies[0].contains("(Secretly") and replies[3].contains("Not now.")
+    for i, reply in replies {
+      expect reply.contains("(Secretly") != reply.contains("Not now.")
+      expect referee.revealed(reply, "p{i}").bubbles == reply.count("(Secretly")
+    }
+
+    expect not send_until("p3", "", "The bubbles rise").contains("blows")
   })
 }
 
