@@ -126,6 +126,13 @@ pub fn Pod.say(edit self, name: Str, message: Str) {
 }
 
 pub fn Pod.whisper(edit self, name: Str, to: Str, message: Str) {
+  // Nobody overhears.
+  claim every player: Text {
+    player == name
+      or names.are_same(player, to)
+      or @roster.unsent(player) == (old @roster).unsent(player)
+  }
+
   listener = @roster.find(to) else {
     excuse = if computer.has_name(to) { "only snores" } else { "isn't here" }
     return @roster.tell(name, "{to} {excuse}.")
@@ -275,9 +282,10 @@ pub fn Pod.advance(edit self, now: MonotonicTime) {
     before.has_all_choices((old @roster).names()) or identical(self, old self)
   }
 
-  // Nobody can hold up a phase whose time has come. A turn gets its full time, and no pause is
-  // longer.
-  claim if old @play is some(before) and now >= before.phase_ends {
+  // Nobody can hold up a phase whose time has come, or a turn in which all have chosen. A turn gets
+  // its full time, and no pause is longer.
+  claim if old @play is some(before)
+      and (now >= before.phase_ends or before.has_all_choices((old @roster).names())) {
     @phases_left() < (old self).phases_left()
   }
 
