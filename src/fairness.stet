@@ -110,6 +110,7 @@ pub fn order_is_ignored(pod: Pod, viewer: Str, one: Choice, other: Choice) -> Pr
     one.name != other.name
   claim result
 
+  // The two can't share a seat, so neither choice replaces the other.
   prove not names.are_same(one.name, other.name)
   prove if pod.play is some(play) and play.game.seat_of(one.name) is some(seat) {
     play.game.seat_of(other.name) != seat
@@ -120,14 +121,6 @@ pub fn order_is_ignored(pod: Pod, viewer: Str, one: Choice, other: Choice) -> Pr
   a.choose(other.name, other.bubbles, other.side)
   b.choose(other.name, other.bubbles, other.side)
   b.choose(one.name, one.bubbles, one.side)
-  prove a.slots() == b.slots()
-  prove a.is_same_but_for_choices(b)
-  prove a.roster.names() == b.roster.names()
-  prove if viewer != one.name and viewer != other.name {
-    a.roster.unsent(viewer) == b.roster.unsent(viewer)
-  }
 
-  prove if viewer == one.name { a.roster.unsent(viewer) == b.roster.unsent(viewer) }
-  prove if viewer == other.name { a.roster.unsent(viewer) == b.roster.unsent(viewer) }
   proof_only(a.slots() == b.slots() and look_the_same(a, b, viewer))
 }

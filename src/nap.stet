@@ -119,8 +119,6 @@ pub fn lifts(whales: [Whale], blows: [Blow]) -> List<Int> {
 
   var lifted = List.filled(whales.size, 0)
   for from, blow in blows {
-    invariant lifted.size == whales.size
-
     target = neighbor(whales, from, blow.side) else panic("a nap goes on only with two sleepers")
     lifted[target] += blow.bubbles
   }

@@ -20,6 +20,7 @@ pub type Roster { members: List<Member> = [] }
   claim every at, member in @members {
     every other in 0..at { not names.are_same(@members[other].name, member.name) }
   }
+  // This follows from the last, but spares a proof from looking into how names are compared.
   claim every at, member in @members {
     every other in 0..at { @members[other].name != member.name }
   }
