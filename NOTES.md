@@ -18,6 +18,8 @@
    never any from an earlier nap.
 6. **Nobody can stall the game.** A player who is silent, slow or gone simply drifts.
 7. **The seed sets the starting depths,** and favors nobody.
+8. **The last valid choice that I make in a turn is the one that's played,** and by my own whale.
+9. **A score at dawn is the sum of the three naps.**
 
 ## Other rules
 - A turn ends early once every player who is connected and asleep has chosen. A choice that comes

@@ -54,20 +54,44 @@ A night is three naps, and takes about three minutes. The most dreams at dawn wi
 You can change your choice until the turn ends, which is when time's up or everyone has chosen.
 
 ## What's proved, and what isn't
-**Proved,** for the code that plays a turn and a night:
+**Proved, for a turn and a night:**
 - A sleeper moves by just the drift, its own bubbles and those that its neighbors aimed at it. So
   bubbles never make or destroy depth.
-- Each bubble costs one breath, and no turn gives any back. A new nap refills it.
 - Shallower always scores more. Waking costs half of this nap's dreams, and none from earlier naps.
 - Whatever the seed, every whale starts once at each of the depths 4, 5 and 6.
-- Two players' choices make the same ballot in either order, and an empty slot in it blows nothing.
-- Making a choice sends nothing to any other player. Only the end of a turn reads the choices, and
-  the clock ends no turn early unless the game finds that it has them all.
-- A computer whale never blows more than it has.
+- A whale's total at dawn is the sum of what it had as each of the three naps ended.
 
-**Checked on every turn:** that no choice is for more breath than its whale has.
+**Proved, for a pod, whatever its players do:**
+- **Your choice counts.** Everyone who's there at the start gets a whale, and a name leads to no
+  other. During a turn, a sleeper's choice is accepted if it has the breath, and goes in its own
+  seat alone. A refused choice, and every other command, leaves the choices as they were. The turn
+  plays just those choices, a silent player blows nothing, and no choice is kept for the next turn.
+- **Spent breath stays spent.** Each bubble costs one breath, and nobody blows more than they have,
+  not even a computer whale. Only a new nap gives any back. Leaving, returning or `start` doesn't.
+- **Choices are secret.** Until a turn ends, nothing that a player, a watcher or a newcomer is sent
+  depends on what anyone else has chosen, not even a refusal. Only the end of a turn opens the
+  ballot, and no player's choice is in it yet when the computer whales make theirs.
+- **A whisper** reaches nobody but its speaker and its listener.
+- **Typing first gives no advantage.** In either order, two players' choices leave the same game,
+  and everyone is told the same.
+- **Every turn and night ends.** Nobody can move a deadline. When the clock wakes a pod whose time
+  is up, it moves on, and doesn't panic. A turn ends early just if every sleeping player who's there
+  has chosen. A nap has at most 11 turns, and a night at most 69 turns and pauses.
 
-**Only tested:** reading commands, putting a player's choice in the right seat, finding that
-everyone has chosen, the timing, the picture and the story, chat, coming and going, that a seed
-repeats its night, and that a silent or slow player holds up nobody. A script plays 25 full pods at
-once over real sockets.
+**Where the proofs stop:**
+- They end at the pod. Passing it each line under the right name, waking it on time and sending what
+  it says are only tested. So is dropping it when its last player leaves, which ends its night.
+- They're about the numbers. That the picture, the story and the scores print them rightly is only
+  tested.
+- Secrecy is about what's sent, and not when. A turn that ends early shows that everyone had chosen.
+  The proof covers the commands that are listed in src/fairness.stet.
+- They take the libraries at their word, including on which names are the same, and suppose that
+  memory doesn't run out.
+
+**Checked as it runs, as well as proved:** that no choice is for more breath than its whale has.
+
+**Also only tested:** reading commands, the length of the pauses, how the computer whales play and
+what they say, keeping a place for a player who has left, the limits on chat and lines, that a seed
+repeats its night, and that a slow reader holds up nobody. An independent referee checks whole
+nights on a simulated network, with players who choose, drop out and return at random. A script plays
+25 full pods at once over real sockets.
