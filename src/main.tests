@@ -344,8 +344,10 @@ test "a whole night, as it's printed, agrees with a referee" (seed: u32, count: 
     var rng = random.new(seed)
     var unread = ""
     var whales = List<referee.Whale>()
-    for _ in 0..3 {
+    for nap_index in 0..3 {
+      paused = checkpoint().at
       picture = next_picture(edit unread)
+      expect nap_index == 0 or 4900 < checkpoint().at - paused < 5100
       whales = referee.begin_nap(picture, whales)
       expect referee.rows_under(picture) == referee.expected_rows(whales)
       while referee.sleepers(whales).size > 1 {
