@@ -161,6 +161,29 @@ test "players who choose at once all see the same turn, with every choice in it"
   })
 }
 
+test "a player can correct a choice, whether they typed first or last" with scenarios {
+  is_ann_first = each(true, false)
+  with_server(() => {
+    begin_night(["ann", "bob"])
+    if not is_ann_first { _ = send("bob", "0\n") }
+    _ = send("ann", "l3\n")
+    _ = send("ann", "l1\n")
+    story = send_until("bob", if is_ann_first { "0\n" } else { "" }, "The bubbles rise")
+    expect referee.revealed(story, "ann") == Choice { bubbles: 1, side: "left" }
+  })
+}
+
+test "a quick choice doesn't take the turn from a player who is reconnecting" with scenarios {
+  with_server(() => {
+    begin_night(["ann", "bob"])
+    close("bob")
+    _ = send("ann", "0\n")
+    wait(1s)
+    _ = join("bob")
+    expect send("bob", "r2\n").starts_with("(Secretly: 2 bubbles right")
+  })
+}
+
 test "a choice that races the clock is played just if it was accepted" with scenarios {
   // The turn ends 13 seconds after the start, and `send` takes a little over 100ms of that.
   near_end = 12_890ms + 1ms * each(0..10)
