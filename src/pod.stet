@@ -46,6 +46,15 @@ pub type Pod { pub readonly roster: Roster = Roster.new(), turn_time: Duration, 
     if (old self).is_playing() { @phases_left() <= (old self).phases_left() }
   }
   claim every method { @turn_time == old @turn_time }
+  // Nobody else can hurry a player who has a choice to make, whether by choosing, coming or going.
+  // So the clock tells them nothing of the others, and leaves them as long whoever types first.
+  claim every method except [advance] {
+    every seat, choice in (old self).slots() {
+      if (old self).has_sleeping_player_at(seat) and @slots()[seat] == choice {
+        @due_at() == (old self).due_at()
+      }
+    }
+  }
 
 // The most phases that there can be until dawn, counting this one.
 spec fn Pod.phases_left(self) -> Int {
@@ -72,6 +81,13 @@ spec fn Play.can_go_on(self) -> Bool {
 // This turn's choices, with a slot for each seat. It's empty between turns.
 spec fn Pod.slots(self) -> [Blow?] {
   if @play is some(play) and play.phase is :choosing(choices) { choices.slots() } else { [] }
+}
+
+spec fn Pod.has_sleeping_player_at(self, seat: Int) -> Bool {
+  @play is some(play)
+    and 0 <= seat < play.game.seats.size
+    and play.game.seats[seat].computer is none
+    and play.game.night.whales[seat].depth > 0
 }
 
 // Whether nothing but its ballot's slots sets this pod's game apart from the other's.

@@ -137,6 +137,38 @@ test "in no turn does it matter who types first, even if players change their mi
   }
 }
 
+test "the order of typing changes no whale, even with the clock running between choices" (
+  seed: Int,
+  wishes: [[Blow; 2]; 7],
+) {
+  players = four[..each(2, 4)]
+  var (forward, now) = first_turn(players, seed)
+  var backward = copy forward, rng = random.new(seed)
+  while forward.is_playing() {
+    if forward.play?.phase is some(:choosing(_)) {
+      typed = players.map(name => (name, wishes[rng.below(wishes.size)]))
+      forward.play_out_turn(typed, now)
+      backward.play_out_turn(typed.reversed(), now)
+      expect forward.game().night.whales == backward.game().night.whales
+    }
+
+    _ = backward.wait(now)
+    now = forward.wait(now)
+  }
+}
+
+// Each player in turn makes a choice and changes it, and the pod moves on as soon as it's due.
+fn Pod.play_out_turn(edit self, typed: [(Text, [Blow; 2])], now: MonotonicTime) {
+  for (name, blows) in typed {
+    for blow in blows {
+      @choose(name, u64(blow.bubbles), blow.side)
+      @advance(now)
+    }
+  }
+
+  if @play?.phase is some(:choosing(_)) { _ = @wait(now) }
+}
+
 test "nothing that bob can see depends on what ann has chosen" (seed: Int, blow: Blow) {
   var (silent, now) = first_turn(["ann", "bob"], seed)
   var chosen = copy silent
