@@ -13,7 +13,8 @@
    step. Apart from that, every sleeper drifts up exactly one step a turn.
 2. **Spent breath stays spent until the next nap,** and nobody blows more than they have.
 3. **My choice is secret until all are revealed at once.** The computer whales can't see it either.
-4. **Typing first gives no advantage.**
+4. **Typing first gives no advantage.** Nobody can cut my time short, and the clock doesn't tell me
+   whether the others have chosen.
 5. **Shallower always dreams more, and waking costs half of this nap's dreams,** never more, and
    never any from an earlier nap.
 6. **Nobody can stall the game.** A player who is silent, slow or gone simply drifts.
@@ -22,8 +23,10 @@
 9. **A score at dawn is the sum of the three naps.**
 
 ## Other rules
-- A turn ends early once every player who is connected and asleep has chosen. A choice that comes
-  between turns is refused, and isn't kept for the next. A refused choice leaves the earlier one.
+- While two or more players are asleep, connected or not, a turn takes its full time. With one, it
+  ends at their first valid choice, and with none it ends at once.
+- A choice that comes between turns is refused, and isn't kept for the next. A refused choice leaves
+  the earlier one.
 - The pause after the reveal is 3/10 of a turn's time, and the one between naps is half.
 - A whale's bubbles count in the turn that wakes it, and it scores nothing in that turn. So the
   last sleepers can wake together, and then nobody keeps everything.

@@ -36,7 +36,7 @@ Friends who want a pod to themselves add the same word, as in `ann@reef`. Then a
 Computer whales bring the pod up to four: greedy Moby, spiteful Gnash and timid Mildred.
 
 ## Playing
-A night is three naps, and takes about three minutes. The most dreams at dawn wins.
+A night is three naps, and takes three or four minutes. The most dreams at dawn wins.
 
 - Each turn, every sleeper drifts up a step, and then scores the dreams in the margin beside its nose.
 - Each bubble sinks you a step, and lifts the nearest sleeper on that side. You get five a nap.
@@ -51,7 +51,8 @@ A night is three naps, and takes about three minutes. The most dreams at dawn wi
 | `tell bob get her` | whisper to one player |
 | `start`, `look`, `help`, `quit` | begin a night, see the picture or the rules again, or leave |
 
-You can change your choice until the turn ends, which is when time's up or everyone has chosen.
+You can change your choice until time's up. But if you're the only player asleep, the turn ends as
+soon as you choose.
 
 ## What's proved, and what isn't
 **Proved, for a turn and a night:**
@@ -73,18 +74,18 @@ You can change your choice until the turn ends, which is when time's up or every
   ballot, and no player's choice is in it yet when the computer whales make theirs.
 - **A whisper** reaches nobody but its speaker and its listener.
 - **Typing first gives no advantage.** In either order, two players' choices leave the same game,
-  and everyone is told the same.
+  and everyone is told the same. Nothing that anyone else does changes when a sleeper's turn ends.
 - **Every turn and night ends.** Nobody can move a deadline. When the clock wakes a pod whose time
-  is up, it moves on, and doesn't panic. A turn ends early just if every sleeping player who's there
-  has chosen. A nap has at most 11 turns, and a night at most 69 turns and pauses.
+  is up, it moves on, and doesn't panic. A turn ends early just if no player is asleep, or only one
+  is and has chosen. A nap has at most 11 turns, and a night at most 69 turns and pauses.
 
 **Where the proofs stop:**
 - They end at the pod. Passing it each line under the right name, waking it on time and sending what
   it says are only tested. So is dropping it when its last player leaves, which ends its night.
 - They're about the numbers. That the picture, the story and the scores print them rightly is only
   tested.
-- Secrecy is about what's sent, and not when. A turn that ends early shows that everyone had chosen.
-  The proof covers the commands that are listed in src/fairness.stet.
+- A player who isn't asleep can tell from the clock whether the only one who is has chosen yet.
+  The proof of secrecy covers the commands that are listed in src/fairness.stet.
 - They take the libraries at their word, including on which names are the same, and suppose that
   memory doesn't run out.
 

@@ -74,6 +74,13 @@ pub fn Game.seat_of(self, name: Str) -> Size? {
 
 pub fn Game.names(self) -> List<Text> { @seats.map(seat => seat.name) }
 
+pub fn Game.is_sleeping_player(self, seat: Int) -> Bool {
+  proved require 0 <= seat < @seats.size
+  claim result == (@seats[seat].computer is none and @night.whales[seat].depth > 0)
+
+  @seats[seat].computer is none and @night.whales[seat].is_asleep()
+}
+
 // The players who have a whale in this game, but have left.
 pub fn Game.absent_players(self, present: [Text]) -> List<Text> {
   @seats

@@ -298,7 +298,7 @@ test "a player whose connection drops comes back to the same whale" with scenari
     wait(1s)
     expect join("bob").contains("Your whale is yours again.")
     expect send("bob", "r2\n").starts_with("(Secretly: 2 bubbles right")
-    expect send("ann", "0\n").contains("blows 2 bubbles right")
+    expect send_until("ann", "0\n", "The bubbles rise").contains("blows 2 bubbles right")
   })
 }
 
@@ -313,9 +313,9 @@ fn next_picture(edit unread: Text) -> Text {
   picture
 }
 
-// The players who should still be waited for.
-fn undecided(whales: [referee.Whale], present: Set<Text>, chosen: Map<Text, Choice>) -> Int {
-  whales.count(whale => whale.depth > 0 and present.has(whale.name) and not chosen.has(whale.name))
+fn should_end_early(players: [Text], whales: [referee.Whale], chosen: Map<Text, Choice>) -> Bool {
+  asleep = whales.filter(whale => whale.depth > 0 and players.has(whale.name))
+  asleep.size <= 1 and asleep.all(whale => chosen.has(whale.name))
 }
 
 // Has players choose, drop out and come back at random during a turn. Returns the choices that
@@ -328,7 +328,7 @@ fn act_at_random(
 ) -> Map<Text, Choice> {
   var chosen = Map<Text, Choice>()
   for _ in 0..rng.below(8) {
-    if undecided(whales, present, chosen) == 0 { break }
+    if should_end_early(players, whales, chosen) { break }
     name = players[rng.below(players.size)]
     me = whales.first_where(whale => whale.name == name) else panic("{name} has no whale")
     if present.add(name) {
@@ -378,13 +378,12 @@ test "a whole night, as it's printed, agrees with a referee" (seed: u32, count: 
         chosen = act_at_random(players, whales, edit present, edit rng)
         story = next_picture(edit unread)
 
-        // A turn takes 10 seconds unless nobody is left to wait for, and the pause after it
-        // takes 3.
+        // A turn takes 10 seconds unless it ends early, and the pause after it takes 3.
         took = checkpoint().at - began
-        expect if undecided(whales, present, chosen) > 0 {
-          12_900 < took < 13_100
-        } else {
+        expect if should_end_early(players, whales, chosen) {
           2900 < took < 5000
+        } else {
+          12_900 < took < 13_100
         }
 
         for whale in whales.filter(each => each.depth > 0 and players.has(each.name)) {

@@ -261,21 +261,28 @@ fn Play.prompt(self, name: Str, now: MonotonicTime) -> Text {
   "{heading} You're at depth {me.depth}, {name}.{warning}\n{question} ({seconds}s)"
 }
 
-// A turn doesn't wait for a player who has chosen, woken or left.
-fn Play.has_all_choices(self, present: [Text]) -> Bool {
+// A turn ends early only if no player is asleep, or just one is and has chosen. If it ended once
+// several had all chosen, only those who typed first could change their minds.
+fn Play.can_end_early(self) -> Bool {
   proved require @can_go_on()
   claim result
-    == (@phase is :choosing(choices) and every name in present {
-      if @game.seat_of(name) is some(seat) and @game.night.whales[seat].depth > 0 {
-        choices.slots()[seat] is not none
+    == (@phase is :choosing(choices) and every seat in 0..@game.seats.size {
+      if @game.is_sleeping_player(seat) {
+        choices.slots()[seat] is not none and every other in 0..@game.seats.size {
+          other == seat or not @game.is_sleeping_player(other)
+        }
       }
     })
 
   :choosing(choices) = @phase else return false
-  present.all(name => {
-    seat = @game.seat_of(name) else return true
-    choices.has_chosen(seat) or not @game.night.whales[seat].is_asleep()
-  })
+  var has_seen_player = false
+  for seat in 0..@game.seats.size {
+    if not @game.is_sleeping_player(seat) { continue }
+    if has_seen_player or not choices.has_chosen(seat) { return false }
+    has_seen_player = true
+  }
+
+  true
 }
 
 // When the game next moves on by itself, or none if there's no game.
@@ -284,7 +291,7 @@ pub fn Pod.due_at(self) -> MonotonicTime? {
   claim if result is some(due) { @play is some(play) and due <= play.phase_ends }
 
   play = try @play
-  if play.has_all_choices(@roster.names()) { MonotonicTime.distant_past() } else { play.phase_ends }
+  if play.can_end_early() { MonotonicTime.distant_past() } else { play.phase_ends }
 }
 
 // Moves on to the next phase, if it's time.
@@ -295,13 +302,12 @@ pub fn Pod.advance(edit self, now: MonotonicTime) {
 
   // No turn is cut short while a player might still choose.
   claim if old @play is some(before) and now < before.phase_ends {
-    before.has_all_choices((old @roster).names()) or identical(self, old self)
+    before.can_end_early() or identical(self, old self)
   }
 
-  // Nobody can hold up a phase whose time has come, or a turn in which all have chosen. A turn gets
+  // Nobody can hold up a phase whose time has come, or a turn that can end early. A turn gets
   // its full time, and no pause is longer.
-  claim if old @play is some(before)
-      and (now >= before.phase_ends or before.has_all_choices((old @roster).names())) {
+  claim if old @play is some(before) and (now >= before.phase_ends or before.can_end_early()) {
     @phases_left() < (old self).phases_left()
   }
 

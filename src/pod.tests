@@ -32,7 +32,7 @@ test "a night of silent players reaches dawn" {
   expect text.contains("=== Nap 3 of 3 ===") and text.ends_with("for another night.\n")
 }
 
-test "a turn lasts its full time, unless everyone has chosen" {
+test "a turn between two players lasts its full time, whatever they do" {
   var (pod, now) = first_turn(["ann", "bob"], 1)
   pod.choose("ann", 1, :left)
   pod.advance(now + 9999ms)
@@ -41,6 +41,8 @@ test "a turn lasts its full time, unless everyone has chosen" {
 
   if each(true, false) { pod.choose("bob", 0, :left) } else { pod.leave("bob") }
   pod.advance(now + 9999ms)
+  expect not pod.read("ann").contains("The bubbles rise")
+  pod.advance(now + 10s)
   expect pod.read("ann").contains("The bubbles rise")
 }
 
@@ -68,7 +70,7 @@ test "a late choice isn't carried into the next turn, and spent breath stays spe
   expect pod.read("ann").contains("ann  drifts")
 }
 
-test "a whale that's awake can't blow, and isn't waited for" {
+test "a whale that's awake can't blow, and its neighbors meet across it" {
   var (pod, now) = first_turn(four, 1)
   seated = pod.game().names()
   pod.choose(seated[0], 5, :right)
@@ -79,8 +81,18 @@ test "a whale that's awake can't blow, and isn't waited for" {
     .ends_with("turn 2. You're awake until the next nap.\nYou're awake until the next nap.\n")
   expect pod.read(seated[2])
     .contains("l1..l5 lifts {seated[0]}, r1..r5 lifts {seated[3]}, or 0? (10s)")
+}
 
-  for seat in [0, 2, 3] { pod.choose(seated[seat], 0, :left) }
+test "the only player still asleep doesn't wait for one who's awake" {
+  var (pod, now) = first_turn(["ann", "bob"], 7)
+  expect pod.game().names()[..2] == ["ann", "bob"]
+  pod.choose("ann", 5, :right)
+  now = pod.wait(now)
+  now = pod.wait(now)
+  expect pod.read("bob").ends_with("turn 2. You're awake until the next nap.\n")
+  expect pod.due_at() == now + 10s
+
+  pod.choose("ann", 0, :left)
   expect pod.wait(now) == now
 }
 

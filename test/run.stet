@@ -20,7 +20,7 @@ fn play(port: net.Port, player: Int) -> Text {
       client.add("say {"z".repeat(1020)}\nstart\n".bytes)
     }
 
-    // The last seat stays silent, so that turns end by the clock too.
+    // The last seat stays silent, so that some whale always drifts.
     if line.starts_with("Your bubbles") and seat < pod_size - 1 {
       client.add((if seat % 2 == 0 { "l1\n" } else { "r1\n" }).bytes)
     }
