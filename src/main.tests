@@ -268,6 +268,19 @@ test "a flood of chat is cut short, and the player can still choose" with scenar
   })
 }
 
+test "a stranger who keeps reconnecting can't flood a player out of the game" with scenarios {
+  with_server(() => {
+    begin_night(["ann"])
+    for _ in 0..20 {
+      _ = send("pest", "pest\n" + "say {"z".repeat(1000)}\n".repeat(10))
+      close("pest")
+    }
+
+    // Ann's link is slow, and she has read nothing for those two seconds.
+    expect send("ann", "r1\n").contains("(Secretly: 1 bubble right")
+  })
+}
+
 test "a line that's too long, or isn't text, is only refused" with scenarios {
   with_server(() => {
     _ = join("ann")
