@@ -281,6 +281,52 @@ test "a stranger who keeps reconnecting can't flood a player out of the game" wi
   })
 }
 
+type Exit = stay | quit | hang_up
+
+// A byte that isn't text is passed on as three, so it makes the largest messages.
+data Visit {
+  visitor: Int where 0 <= it < 10,
+  messages: Int where 0 <= it <= 12,
+  size: Int where 1 <= it <= 1000,
+  is_text: Bool,
+  is_whisper: Bool,
+  exit: Exit,
+}
+
+fn Visit.pay(self) {
+  name = "v{@visitor}"
+  words = List.filled(@size, if @is_text { u8('z') } else { u8(0xff) })
+  var typed = copy "{name}\n".bytes
+  for _ in 0..@messages {
+    typed.append(concat([if @is_whisper { "tell ann " } else { "say " }, words, "\n"]))
+  }
+
+  if @exit is :quit { typed.extend("quit\n") }
+  _ = write_bytes(name, typed, 100ms)
+  if @exit is not :stay { close(name) }
+}
+
+test "however others come, go and chat, a player is sent only a trickle" (visits: [Visit; 4])
+    with scenarios {
+  with_server(() => {
+    _ = join("ann")
+    began = checkpoint().at
+    var heard = ""
+    for round in 0..12 {
+      for visit in visits {
+        Visit { ..visit, visitor: (visit.visitor + round) % 10 }.pay()
+      }
+
+      heard.add(receive("ann"))
+
+      // That's what seven others could type, and a burst that's well short of a full outbox.
+      ms = checkpoint().at - began
+      expect heard.count("\n") <= 7 * (11 + 2 * ms / 1000)
+      expect heard.size <= 40_000 + 6 * ms
+    }
+  })
+}
+
 test "a line that's too long, or isn't text, is only refused" with scenarios {
   with_server(() => {
     _ = join("ann")
