@@ -21,6 +21,7 @@
 7. **The seed sets the starting depths,** and favors nobody.
 8. **The last valid choice that I make in a turn is the one that's played,** and by my own whale.
 9. **A score at dawn is the sum of the three naps.**
+10. **Nobody can flood me out of the game,** however often they reconnect.
 
 ## Other rules
 - While two or more players are asleep, connected or not, a turn takes its full time. With one, it
@@ -43,7 +44,9 @@
 - A name, or a pod's name, is 1 to 16 letters or digits, and case doesn't tell two apart. The
   computer whales' names are taken. Someone who gives no name for five minutes is disconnected.
 - Only `say` and `tell` reach other players, so a mistyped choice stays secret. Control characters
-  become spaces. A connection may send ten messages at once, and then one a second.
+  become spaces. A connection may send ten messages at once, and then one a second. Joining counts
+  as one, and so does each 400 bytes of a long one. Someone who leaves with some of that spent stays
+  in the pod, under their name, until it has come back, which takes ten seconds at most.
 - A line over 1024 bytes is refused, and in place of a name it ends the connection.
 - A player who stops reading is disconnected after a minute's stall. One who falls 64 KB behind
   gets what was waiting, and is then disconnected.

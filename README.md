@@ -92,7 +92,7 @@ soon as you choose.
 **Checked as it runs, as well as proved:** that no choice is for more breath than its whale has.
 
 **Also only tested:** reading commands, the length of the pauses, how the computer whales play and
-what they say, keeping a place for a player who has left, the limits on chat and lines, that a seed
+what they say, keeping a place for a player who has left, the limits on chat, arrivals and lines, that a seed
 repeats its night, and that a slow reader holds up nobody. An independent referee checks whole
 nights on a simulated network, with players who choose, drop out and return at random. A script plays
 25 full pods at once over real sockets.

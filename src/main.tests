@@ -27,6 +27,7 @@ test "friends in a pod see each other come and go, and other pods don't" with sc
     expect join("ann").contains("ann swims in. Here now: ann.\n")
     expect join("cy@reef").contains("Here now: cy.\n")
     expect send("bob", "bob\r\n").contains("Here now: ann, bob.\n")
+    wait(1s)
     close("bob")
     expect receive("ann") == "bob swims in. Here now: ann, bob.\nbob swims off.\n"
     expect receive("cy@reef") == ""
@@ -281,6 +282,36 @@ test "a stranger who keeps reconnecting can't flood a player out of the game" wi
   })
 }
 
+test "someone who floods and hangs up can come back in ten seconds" with scenarios {
+  with_server(() => {
+    begin_night(["ann", "bob"])
+    _ = send("bob", "say spam\n".repeat(10))
+    close("bob")
+    wait(9s)
+    expect join("bob").ends_with("That name is taken. Another?\n")
+    wait(1s)
+    expect join("bob").contains("Your whale is yours again.")
+  })
+}
+
+test "a shutdown doesn't wait for a place that's being held" with scenarios {
+  with_server(() => {
+    expect send("ann", "ann\n" + "say bye\n".repeat(9) + "quit\n").ends_with("Sleep well.\n")
+    since = checkpoint()
+    send_sigterm()
+    expect since.exit_codes() == [0]
+    expect checkpoint().at - since.at < 1100
+  })
+}
+
+test "a whole pod can arrive at once, and each can say the longest line" with scenarios {
+  with_server(() => {
+    words = "z".repeat(1020)
+    replies = tasks.map_index(8, i => send("p{i}", "p{i}\nsay {words}\n"))
+    for i, reply in replies { expect reply.contains("<p{i}> {words}\n") }
+  })
+}
+
 type Exit = stay | quit | hang_up
 
 // A byte that isn't text is passed on as three, so it makes the largest messages.
@@ -395,7 +426,7 @@ fn act_at_random(
     } else if rng.below(5) == 0 {
       present.swap_remove(name)
       close(name)
-      wait(100ms)
+      wait(1s)  // The name of someone who has only just arrived is held that long.
     } else {
       choice = Choice {
         bubbles: [0, 1, 1, 2, 3, 6][rng.below(6)],
@@ -435,14 +466,15 @@ test "a whole night, as it's printed, agrees with a referee" (seed: u32, count: 
       while referee.sleepers(whales).size > 1 {
         began = checkpoint().at
         chosen = act_at_random(players, whales, edit present, edit rng)
+        acted = checkpoint().at
         story = next_picture(edit unread)
 
         // A turn takes 10 seconds unless it ends early, and the pause after it takes 3.
-        took = checkpoint().at - began
+        ended = checkpoint().at
         expect if should_end_early(players, whales, chosen) {
-          2900 < took < 5000
+          2900 < ended - acted < 3100
         } else {
-          12_900 < took < 13_100
+          12_900 < ended - began < 13_100
         }
 
         for whale in whales.filter(each => each.depth > 0 and players.has(each.name)) {

@@ -1,9 +1,9 @@
 // Handles one connection: it asks for a name, and then passes lines to and from the player's pod.
 import net
-import rate_limit
 import shared_state
 import tasks
 import server/listener
+import ./allowance { Allowance }
 import ./command { Command }
 import ./names { Identity }
 import ./pod { Pod }
@@ -11,9 +11,6 @@ import ./roster
 import ./sea { Shared }
 
 const max_line_size = 1024
-
-// More than anyone can type, but too little to bury the picture or overflow another's outbox.
-const chat_limit = rate_limit.BucketLimit { n: 1, per: 1s, burst: 10 }
 
 pub const options: listener.Options = listener.Options {
   idle_timeout: 5m,
@@ -41,23 +38,37 @@ fn change_pod(player: Identity, change: pure fn(edit Pod)) {
 pub fn handle_connection(edit connection: listener.Connection) {
   connection.send(greeting)
   presence = admit(edit connection)
-  player = presence.player
   connection.idle_timeout = forever  // A player may stay silent. TCP keepalive drops a dead one.
-  var chat_allowance = rate_limit.Bucket.full(chat_limit, Clock.monotonic())
+  var noise = Allowance.after_arrival(Clock.monotonic())
+  var failure: listener.EndReason? = none
+  converse(edit connection, presence.player, edit noise) catch reason { failure = reason }
+
+  // The place isn't given up until the allowance is full, or reconnecting would get around it.
+  noise.wait_until_full()
+  if failure is some(reason) { fail reason }
+}
+
+fn converse(edit connection: listener.Connection, player: Identity, edit noise: Allowance) {
   loop {
     outbox = shared_state.change(Shared, (state, _) => state.take_outbox(player))
     connection.send(outbox.text)
-    if outbox.is_last { return }
+    if outbox.is_last { break }
 
     typed = next_command(edit connection, player) else continue
-    if typed is :quit { return connection.send("Sleep well.\n") }
-    is_chat = typed is :say(_) | :tell(_, _)
-    if is_chat and chat_allowance.try_take(chat_limit, Clock.monotonic()) is :wait(_) {
+    if typed is :quit {
+      connection.send("Sleep well.\n")
+      break
+    }
+
+    if typed is :say(message) | :tell(_, message)
+        and not noise.try_spend(message, Clock.monotonic()) {
       answer(player, "Shh, whales are sleeping. Nobody heard that.")
     } else {
       obey(player, typed)
     }
   }
+
+  connection.flush()
 }
 
 // Returns none if there's something to send to the player first.
