@@ -45,6 +45,15 @@ test "a bad name or a taken one is asked for again" with scenarios {
   })
 }
 
+test "an invisible letter doesn't make a taken name free" with scenarios {
+  name = each("ann\u{1160}", "Moby\u{3164}", "\u{3164}")
+  with_server(() => {
+    _ = join("ann")
+    expect send("other", "{name}\n").contains("A name is one word")
+    expect receive("ann") == ""
+  })
+}
+
 test "of three who ask for a name at once, one gets it" with scenarios {
   with_server(() => {
     replies = simulate(only: [], () => {
