@@ -32,3 +32,13 @@ expect parse_identity(each("", "@reef", "ann@", "a b", "a@b@c", "\u{1b}[2J", "a"
   is none
 
 expect are_same("JOSÉ", "josé") and not are_same("ann", "anna")
+
+test "every character that a name may hold can be seen" {
+  for code in 0..0x11_0000 {
+    c = Char.of(u32(code)) else continue
+    if not is_name("7{c}") { continue }
+    expect unicode.display_width("7{c}") > 1 and not unicode.is_default_ignorable(c)
+  }
+}
+
+expect parse_identity(each("Zoë", "鯨", "고래", "Кит", "حوت", "R2D2")) is not none
