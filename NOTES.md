@@ -41,8 +41,8 @@
 - A player who leaves keeps their place until dawn, and any choice that they'd made stands. There
   are no passwords, so whoever joins under that name gets the whale.
 - When a pod's last player leaves, its night is abandoned. Nothing is saved.
-- A name, or a pod's name, is 1 to 16 letters or digits, and case doesn't tell two apart. The
-  computer whales' names are taken. Someone who gives no name for five minutes is disconnected.
+- A name, or a pod's name, is 1 to 16 visible letters or digits, and case doesn't tell two apart.
+  The computer whales' names are taken. Someone who gives no name for five minutes is disconnected.
 - Only `say` and `tell` reach other players, so a mistyped choice stays secret. Control characters
   become spaces. A connection may send ten messages at once, and then one a second. Joining counts
   as one, and so does each 400 bytes of a long one. Someone who leaves with some of that spent stays

@@ -7,10 +7,15 @@ const main_pod = "main"
 // Who a player is, and where. A pod's name is in lower case, so that friends find the same one.
 pub data Identity { name: Text, pod: Text }
 
+// A few letters are blank or take no room, and one of those would let a name pass for another.
+fn is_visible(c: Char) -> Bool {
+  unicode.char_width(c) > 0 and not unicode.is_default_ignorable(c)
+}
+
 // Everyone sees a name, so it can't hold anything that would pass for the game's own words.
 fn is_name(text: Str) -> Bool {
   1 <= text.char_count() <= max_length
-    and text.char_list().all(c => unicode.is_letter(c) or unicode.is_digit(c))
+    and text.char_list().all(c => (unicode.is_letter(c) or unicode.is_digit(c)) and is_visible(c))
 }
 
 pub fn are_same(a: Str, b: Str) -> Bool { unicode.name_key(a) == unicode.name_key(b) }
@@ -27,6 +32,9 @@ pub fn parse_identity(line: Str) -> Identity? {
 expect parse_identity(" Ann ") == Identity { name: "Ann", pod: "main" }
 expect parse_identity("Jose\u{301} @ Reef") == Identity { name: "José", pod: "reef" }
 expect parse_identity("a".repeat(16)) is not none
+
+// Korean that's typed a sound at a time joins up into syllables, which can be seen.
+expect parse_identity("\u{1100}\u{1169}")?.name == "고"
 
 expect parse_identity(each("", "@reef", "ann@", "a b", "a@b@c", "\u{1b}[2J", "a".repeat(17)))
   is none
