@@ -375,6 +375,15 @@ test "a line that's too long, or isn't text, is only refused" with scenarios {
   })
 }
 
+test "a paste that's too long doesn't freeze the game until Enter is pressed" with scenarios {
+  with_server(() => {
+    begin_night(["ann"])
+    _ = send("ann", "z".repeat(2000))
+    wait(11s)
+    expect receive("ann").contains("The bubbles rise")
+  })
+}
+
 test "leaving and coming back brings no breath back, but the next nap does" with scenarios {
   with_server(() => {
     begin_night(["ann", "bob"])
