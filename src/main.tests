@@ -384,6 +384,28 @@ test "a paste that's too long doesn't freeze the game until Enter is pressed" wi
   })
 }
 
+type Padding = Int where 0 <= it <= 3000
+
+test "news arrives wherever a line is cut, and it counts only if it's short" (
+  pieces: [Padding; 2],
+  ends_in_crlf: Bool,
+) with scenarios {
+  // Besides the drawn sizes, the whole line is just at the limit, or just over it.
+  paddings = [pieces[0], each(pieces[1], max(1018 - pieces[0], 0), max(1019 - pieces[0], 0))]
+  with_server(() => {
+    for name in ["bob", "ann"] { _ = join(name) }
+    for padding in paddings {
+      _ = send("ann", " ".repeat(padding))
+      _ = send("bob", "say well?\n")
+      expect receive("ann") == "<bob> well?\n"
+    }
+
+    reply = if paddings.sum() + 6 <= 1024 { "<ann> hi\n" } else { "That line was too long.\n" }
+    ending = if ends_in_crlf { "\r\n" } else { "\n" }
+    expect send("ann", "say hi{ending}say next\n") == "{reply}<ann> next\n"
+  })
+}
+
 test "leaving and coming back brings no breath back, but the next nap does" with scenarios {
   with_server(() => {
     begin_night(["ann", "bob"])
