@@ -49,12 +49,13 @@ pub fn handle_connection(edit connection: listener.Connection) {
 }
 
 fn converse(edit connection: listener.Connection, player: Identity, edit noise: Allowance) {
+  var is_line_too_long = false
   loop {
     outbox = shared_state.change(Shared, (state, _) => state.take_outbox(player))
     connection.send(outbox.text)
     if outbox.is_last { break }
 
-    typed = next_command(edit connection, player) else continue
+    typed = next_command(edit connection, player, edit is_line_too_long) else continue
     if typed is :quit {
       connection.send("Sleep well.\n")
       break
@@ -71,20 +72,29 @@ fn converse(edit connection: listener.Connection, player: Identity, edit noise: 
   connection.flush()
 }
 
-// Returns none if there's something to send to the player first.
-fn next_command(edit connection: listener.Connection, player: Identity) -> Command? {
+// Returns none if there's something to send to the player first. A stray paste shouldn't cost them
+// the game, so a line that's too long is dropped a piece at a time, and news can go out meanwhile.
+fn next_command(
+  edit connection: listener.Connection,
+  player: Identity,
+  edit is_line_too_long: Bool,
+) -> Command? {
   connection.mark_idle()
-  line = connection.read_line_or(
+  arrived = connection.read_line_or(
     max_line_size,
     sea.news_of(player.pod),
     () => shared_state.read(Shared, state => state.has_output(player)),
   ) catch :too_long {
-    connection.skip_line()  // A stray paste shouldn't cost a player the game.
-    answer(player, "That line was too long.")
+    connection.skip(max_line_size)
+    is_line_too_long = true
     return none
   }
 
-  command.parse((try line).utf8_lossy())
+  line = try arrived
+  if not is_line_too_long { return command.parse(line.utf8_lossy()) }
+  is_line_too_long = false
+  answer(player, "That line was too long.")
+  none
 }
 
 // Every answer goes through the player's outbox, which keeps it in order with the pod's news.
