@@ -45,6 +45,16 @@ test "a bad name or a taken one is asked for again" with scenarios {
   })
 }
 
+test "a second try at a name joins the pod that was asked for" with scenarios {
+  with_server(() => {
+    _ = join("stranger")
+    _ = join("sam@reef")
+    expect send("other", "sam@reef\n").ends_with("That name is taken. Another?\n")
+    expect send("other", "sammy\n").contains("Here now: sam, sammy.\n")
+    expect receive("stranger") == ""
+  })
+}
+
 test "an invisible letter doesn't make a taken name free" with scenarios {
   name = each("ann\u{1160}", "Moby\u{3164}", "\u{3164}")
   with_server(() => {
