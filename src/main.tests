@@ -55,6 +55,34 @@ test "a second try at a name joins the pod that was asked for" with scenarios {
   })
 }
 
+type BadName = taken | computer | two_words | blank
+type Reef = kelp | coral | main
+data Attempt { name: BadName, pod: Reef? }
+
+test "however many names are refused, a player joins the last pod that they named" (
+  refused: [Attempt; 3],
+  last: Reef?,
+) with scenarios {
+  with_server(() => {
+    for reef in Reef.all { _ = send(reef.name, "sam@{reef.name}\n") }
+    var wanted = Reef.main
+    for attempt in refused {
+      name = ["Sam", "Moby", "mary ann", ""][Int(attempt.name)]
+      expect not send("new", "{name}{suffix(attempt.pod)}\n").contains("swims in")
+      wanted = attempt.pod else wanted
+    }
+
+    _ = send("new", "zed{suffix(last)}\n")
+    for reef in Reef.all {
+      expect receive(reef.name).contains("zed swims in") == (reef == (last else wanted))
+    }
+  })
+}
+
+fn suffix(pod: Reef?) -> Text {
+  if pod is some(reef) { "@{reef.name}" } else { "" }
+}
+
 test "an invisible letter doesn't make a taken name free" with scenarios {
   name = each("ann\u{1160}", "Moby\u{3164}", "\u{3164}")
   with_server(() => {
