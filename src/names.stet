@@ -2,7 +2,7 @@
 import unicode
 
 pub const max_length = 16
-const main_pod = "main"
+pub const main_pod = "main"
 
 // Who a player is, and where. A pod's name is in lower case, so that friends find the same one.
 pub data Identity { name: Text, pod: Text }
@@ -20,13 +20,18 @@ fn is_name(text: Str) -> Bool {
 
 pub fn are_same(a: Str, b: Str) -> Bool { unicode.name_key(a) == unicode.name_key(b) }
 
-// Reads `ann`, or `ann@reef` for a pod other than the main one.
-pub fn parse_identity(line: Str) -> Identity? {
-  typed = unicode.nfc(line)
-  (before, after) = typed.cut('@')
-  name = unicode.trim(before)
-  pod = unicode.trim(after else main_pod)
-  if is_name(name) and is_name(pod) { Identity { name, pod: unicode.name_key(pod) } } else { none }
+// The pod that a line such as `ann@reef` asks for, whether or not the name will do.
+pub fn parse_pod(line: Str) -> Text? {
+  pod = unicode.nfc(unicode.trim(try line.cut('@').1))
+  if is_name(pod) { unicode.name_key(pod) } else { none }
+}
+
+// Reads `ann`, or `ann@reef` for a pod other than the usual one.
+pub fn parse_identity(line: Str, usual_pod: Str = main_pod) -> Identity? {
+  (before, after) = line.cut('@')
+  name = unicode.nfc(unicode.trim(before))
+  if not is_name(name) { return none }
+  Identity { name, pod: if after is none { usual_pod } else { try parse_pod(line) } }
 }
 
 expect parse_identity(" Ann ") == Identity { name: "Ann", pod: "main" }

@@ -26,6 +26,9 @@ const greeting = """
 
   """
 
+const name_rule =
+  "A name is one word of up to {names.max_length} letters or digits, and so is a pod's. Yours?\n"
+
 // However the connection ends, even in a panic, this is dropped, and the player leaves their pod.
 unique type Presence { player: Identity } cleanup leave(player)
 
@@ -117,10 +120,13 @@ fn obey(player: Identity, typed: Command) {
 
 // Asks for a name until the player gives one that their pod accepts.
 fn admit(edit connection: listener.Connection) -> Presence {
+  var pod_name: Text = names.main_pod
   loop {
     connection.mark_idle()
-    player = names.parse_identity(connection.read_line(max_line_size).utf8_lossy()) else {
-      connection.send("A name is one word of up to {names.max_length} letters or digits. Yours?\n")
+    line = connection.read_line(max_line_size).utf8_lossy()
+    pod_name = names.parse_pod(line) else pod_name  // Another try needn't name the pod again.
+    player = names.parse_identity(line, pod_name) else {
+      connection.send(name_rule)
       continue
     }
 
