@@ -43,7 +43,8 @@
 - When a pod's last player leaves, its night is abandoned. Nothing is saved.
 - A name, or a pod's name, is 1 to 16 visible letters or digits, and case doesn't tell two apart.
   The computer whales' names are taken. Another try at a name is for the last pod that was named,
-  and the main pod is `@main`. Someone who gives no name for five minutes is disconnected.
+  and the main pod is `@main`. Someone who has no name yet is disconnected after five minutes'
+  silence.
 - Only `say` and `tell` reach other players, so a mistyped choice stays secret. Control characters
   become spaces. A connection may send ten messages at once, and then one a second. Joining counts
   as one, and so does each 400 bytes of a long one. Someone who leaves with some of that spent stays

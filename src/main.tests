@@ -107,6 +107,20 @@ fn is_answered(reply: scenarios.Reply) -> Bool {
   reply.contains("Here now") or reply.contains("taken")
 }
 
+test "five minutes' silence ends a connection that has no name, but not a player's" with scenarios {
+  with_server(() => {
+    _ = join("ann")
+    _ = receive("shy")
+    wait(4m)
+    expect send("shy", "\n").starts_with("A name is one word")
+    wait(299s)
+    expect receive("shy") == ""
+    wait(1s)
+    expect receive("shy") == "You seem to be asleep already. Goodbye.\n"
+    expect send("ann", "say still here\n") == "<ann> still here\n"
+  })
+}
+
 test "a ninth player is sent to another pod" with scenarios {
   with_server(() => {
     for i in 0..8 { expect join("p{i}").contains("p{i} swims in") }
