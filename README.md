@@ -85,7 +85,8 @@ soon as you choose.
 - They're about the numbers. That the picture, the story and the scores print them rightly is only
   tested.
 - A player who isn't asleep can tell from the clock whether the only one who is has chosen yet.
-  The proof of secrecy covers the commands that are listed in src/fairness.stet.
+- The proof of secrecy covers the commands that are listed in src/fairness.stet. Anything else that
+  a pod is given to do fails the proofs if it sends something in mid-turn.
 - They take the libraries at their word, including on which names are the same, and suppose that
   memory doesn't run out.
 

@@ -2,7 +2,7 @@
 part of pod
 
 // All that can be done to a pod but `advance`, which during a turn either does nothing or reveals
-// the choices. Add a case for each new method.
+// the choices. Add a case for each new method, and only then list it in Pod's claim about them.
 pub type Event =
   | join(name: Text)
   | leave(name: Text)

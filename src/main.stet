@@ -15,6 +15,9 @@ claim never uses ballot.Ballot.open except [game.Game.end_turn]
 claim never uses game.Game.end_turn except [pod.Pod.advance]
 claim never uses pod.Pod.advance except [metronome.run]
 
+// Whether a seat has chosen yet is secret too, and matters only to the clock.
+claim never uses ballot.Ballot.has_chosen except [pod.Pod.due_at]
+
 type TurnTime = Duration where it >= 1ms
 
 // Serves Last Whale Asleep, a party game for any line-by-line TCP client.

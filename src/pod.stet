@@ -55,6 +55,11 @@ pub type Pod { pub readonly roster: Roster = Roster.new(), turn_time: Duration, 
       }
     }
   }
+  // These are the `Event`s that fairness.stet proves to keep the choices secret. During a turn, any
+  // other method has to do nothing, or end it.
+  claim every method except [join, leave, say, whisper, tell, start, choose, look, take_outbox] {
+    (old self).slots().is_empty() or @slots().is_empty() or identical(self, old self)
+  }
 
 // The most phases that there can be until dawn, counting this one.
 spec fn Pod.phases_left(self) -> Int {
