@@ -1,6 +1,17 @@
 # Notes
 
 ## Open questions
+- **Is it right that friends wait out every turn?** Ending it once all had chosen favored whoever
+  typed first, so a night among friends takes about four minutes. The other fair way is to make a
+  choice final, which would let turns end early, but leave no way to mend a typo or heed a plea.
+- **Should a returning player have to prove who they are?** Anyone who gives a leaver's name gets the
+  whale, and may change its choice. And someone whose link died without a close is told that their
+  name is taken until TCP gives up, which takes minutes. A code for rejoining would settle both.
+- **Should a pod be able to throw someone out?** Strangers can fill the main pod and stay for good,
+  and seven together can still scroll the picture away. Today the answer is a pod of your own.
+- **Which names should be allowed?** Any script's letters are, so `Moby` with a Cyrillic o is free.
+  Vowel signs aren't letters, so most Hindi and Thai names are refused. Allowing only ASCII would
+  end the first, and allowing marks the second.
 - **Is a nap one whale's, or the whole pod's?** The spec allows either. The title decided it: a nap
   is a round for the whole pod. A whale that wakes sits out the rest of it, and the last whale
   asleep keeps all of its dreams.
