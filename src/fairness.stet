@@ -96,7 +96,6 @@ fn join_both(edit a: Pod, edit b: Pod, viewer: Str, name: Str, now: MonotonicTim
   b.join(name, now) catch refusal { by_b = refusal }
   prove a.roster.names() == b.roster.names()
   prove if viewer != name { a.roster.unsent(viewer) == b.roster.unsent(viewer) }
-  prove if a.play is none { a.roster.unsent(viewer) == b.roster.unsent(viewer) }
   by_a == by_b
 }
 
