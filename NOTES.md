@@ -4,9 +4,9 @@
 - **Is it right that friends wait out every turn?** Ending it once all had chosen favored whoever
   typed first, so a night among friends takes about four minutes. The other fair way is to make a
   choice final, which would let turns end early, but leave no way to mend a typo or heed a plea.
-- **Should a returning player have to prove who they are?** Anyone who gives a leaver's name gets the
-  whale, and may change its choice. And someone whose link died without a close is told that their
-  name is taken until TCP gives up, which takes minutes. A code for rejoining would settle both.
+- **Should a returning player have to prove who they are?** Anyone who gives a leaver's name gets
+  the whale, and may change its choice. And someone whose link died without a close is told that
+  their name is taken until TCP gives up, which takes minutes. A code for rejoining would mend both.
 - **Should a pod be able to throw someone out?** Strangers can fill the main pod and stay for good,
   and seven together can still scroll the picture away. Today the answer is a pod of your own.
 - **Which names should be allowed?** Any script's letters are, so `Moby` with a Cyrillic o is free.
@@ -32,7 +32,8 @@
 7. **The seed sets the starting depths,** and favors nobody.
 8. **The last valid choice that I make in a turn is the one that's played,** and by my own whale.
 9. **A score at dawn is the sum of the three naps.**
-10. **Nobody can flood me out of the game,** however often they reconnect.
+10. **Nobody can flood me out of the game,** however often they reconnect. All that the others do
+    comes to a few KB a second, after a first burst that fits in my outbox.
 
 ## Other rules
 - While two or more players are asleep, connected or not, a turn takes its full time. With one, it

@@ -74,7 +74,7 @@ soon as you choose.
   ballot, and no player's choice is in it yet when the computer whales make theirs.
 - **A whisper** reaches nobody but its speaker and its listener.
 - **Typing first gives no advantage.** In either order, two players' choices leave the same game,
-  and everyone is told the same. Nothing that anyone else does changes when a sleeper's turn ends.
+  and everyone is told the same. Nobody else can change when a sleeping player's turn ends.
 - **Every turn and night ends.** Nobody can move a deadline. When the clock wakes a pod whose time
   is up, it moves on, and doesn't panic. A turn ends early just if no player is asleep, or only one
   is and has chosen. A nap has at most 11 turns, and a night at most 69 turns and pauses.
@@ -93,7 +93,7 @@ soon as you choose.
 **Checked as it runs, as well as proved:** that no choice is for more breath than its whale has.
 
 **Also only tested:** reading commands, the length of the pauses, how the computer whales play and
-what they say, keeping a place for a player who has left, the limits on chat, arrivals and lines, that a seed
-repeats its night, and that a slow reader holds up nobody. An independent referee checks whole
-nights on a simulated network, with players who choose, drop out and return at random. A script plays
-25 full pods at once over real sockets.
+what they say, keeping a place for a player who has left, the limits on chat, arrivals and lines,
+which names are allowed, that a seed repeats its night, and that a slow reader holds up nobody. An
+independent referee checks whole nights on a simulated network, with players who choose, drop out
+and return at random. A script plays 25 full pods at once over real sockets.
