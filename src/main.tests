@@ -177,6 +177,14 @@ test "the same seed gives the same night after a restart, and another doesn't" w
   })
 }
 
+test "a whale that's launched in the first turn loses no dreams" with scenarios {
+  with_server(() => {
+    begin_night(["ann", "bob"])
+    expect send_until("ann", "l5\n", "The bubbles rise")
+      .contains("SNORT! Gnash is launched by ann. (no dreams lost)\n")
+  })
+}
+
 test "a choice is secret until the turn's time is up" with scenarios {
   with_server(() => {
     begin_night(["ann", "bob"])
