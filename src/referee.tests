@@ -79,7 +79,19 @@ pub fn play_turn(edit whales: List<Whale>, story: Str) {
     if whale.depth > 0 {
       whale.dreams += dreams_by_depth[whale.depth - 1]
     } else {
-      whale.dreams = (whale.dreams + 1) / 2
+      kept = (whale.dreams + 1) / 2
+      expect loss_told(story, whale.name) == whale.dreams - kept
+      whale.dreams = kept
     }
   }
+}
+
+// How many dreams a turn's story says that this whale lost, or none if that isn't good English.
+pub fn loss_told(story: Str, name: Str) -> Int? {
+  line = try story.lines().first_where(each => each.starts_with("SNORT! {name} "))
+  loss = try line.cut('(').1
+  if loss == "no dreams lost)" { return 0 }
+  if loss == "-1 dream)" { return 1 }
+  count = try (try (try loss.strip_prefix("-")).strip_suffix(" dreams)")).to_int()
+  if count >= 2 { count } else { none }
 }

@@ -1,4 +1,5 @@
 import ./night
+import ./referee
 import ./roster
 
 const four: List<Text> = ["ann", "bob", "cy", "Moby"]
@@ -30,6 +31,22 @@ test "a launch from both sides names the culprits, the loss and the dream" {
     "SNORT! Moby drifts into the air. (-20 dreams)",
     "  So ends a dream of kites.",
   ]
+}
+
+test "a loss of any size is told rightly" {
+  // Bob may score once, for the depth that he sinks to, and then both neighbors launch him.
+  var before: List<Whale> = [Whale.new(6), Whale.new(each(2..=6)), Whale.new(6), Whale.new(6)]
+  if each(true, false) {
+    sink = Blow { bubbles: each(0..=4), side: :left }
+    before = nap.play_turn(before, [nap.no_bubbles, sink, nap.no_bubbles, nap.no_bubbles])
+  }
+
+  var blows = [nap.no_bubbles; 4]
+  blows[0] = Blow { bubbles: 5, side: :right }
+  blows[2] = Blow { bubbles: 5, side: :left }
+  turn = Turn { after: nap.play_turn(before, blows), before, blows }
+  text = recount(four, dreaming, turn)
+  expect referee.loss_told(text, "bob") == before[1].dreams / 2
 }
 
 test "a whale that was already awake isn't mentioned" {
