@@ -43,6 +43,7 @@
 - The pause after the reveal is 3/10 of a turn's time, and the one between naps is half.
 - A whale's bubbles count in the turn that wakes it, and it scores nothing in that turn. So the
   last sleepers can wake together, and then nobody keeps everything.
+- A waking whale's loss reads `(no dreams lost)`, `(-1 dream)`, `(-2 dreams)` and so on.
 - With two sleepers left, each is the other's neighbor on both sides.
 - Whales with the same total share a place, even first.
 - The seed also sets the seating, the silly dreams and the computer whales' luck. Each night that

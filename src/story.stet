@@ -92,11 +92,15 @@ pub fn recount(names: [Text], dreaming: [Text], turn: Turn) -> Text {
   for seat, name in names {
     if not turn.woke(seat) { continue }
     lost = turn.before[seat].dreams - turn.after[seat].dreams
-    lines.push("SNORT! {name} {how_it_woke(names, turn, seat)}. (-{lost} dreams)")
+    lines.push("SNORT! {name} {how_it_woke(names, turn, seat)}. ({loss(lost)})")
     lines.push("  So ends a dream of {dreaming[seat]}.")
   }
 
   lines.join("\n")
+}
+
+fn loss(count: Int) -> Text {
+  if count == 0 { "no dreams lost" } else { "-{count.with_noun("dream", "dreams")}" }
 }
 
 fn how_it_woke(names: [Text], turn: Turn, seat: Int) -> Text {
