@@ -53,6 +53,10 @@
   is over seven. Someone who joins during a night watches, may chat, and plays in the next.
 - A player who leaves keeps their place until dawn, and any choice that they'd made stands. There
   are no passwords, so whoever joins under that name gets the whale.
+- A player is privately told `If you're cut off, come back as: bob@reef CODE` on joining, when a
+  night starts and after `help`. A code is eight letters or digits, none easily mistaken for another.
+  It's drawn from the system, and not from the seed. The pod is shown in lower case, unless it
+  couldn't be typed that way.
 - When a pod's last player leaves, its night is abandoned. Nothing is saved.
 - A name, or a pod's name, is 1 to 16 visible letters or digits, and case doesn't tell two apart.
   The computer whales' names are taken. Another try at a name is for the last pod that was named,

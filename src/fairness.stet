@@ -4,7 +4,7 @@ part of pod
 // All that can be done to a pod but `advance`, which during a turn either does nothing or reveals
 // the choices. Add a case for each new method, and only then list it in Pod's claim about them.
 pub type Event =
-  | join(name: Text)
+  | join(name: Text, code: Code)
   | leave(name: Text)
   | say(name: Text, message: Text)
   | whisper(name: Text, to: Text, message: Text)
@@ -12,12 +12,14 @@ pub type Event =
   | start(name: Text, rng: random.Rng)
   | choose(name: Text, bubbles: u64, side: Side)
   | look(name: Text)
+  | help(name: Text)
   | take_outbox(name: Text)
 
 // Whether two pods differ only in this turn's choices, and in what's been said to other players.
 spec fn look_the_same(a: Pod, b: Pod, viewer: Str) -> Bool {
   a.is_same_but_for_choices(b)
     and a.turn_time == b.turn_time
+    and identical(a.places, b.places)
     and a.roster.names() == b.roster.names()
     and a.roster.unsent(viewer) == b.roster.unsent(viewer)
 }
@@ -51,7 +53,7 @@ pub fn choices_stay_hidden(
   claim result and look_the_same(a, b, viewer)
 
   match event {
-    :join(name) => return join_both(edit a, edit b, viewer, name, now)
+    :join(name, code) => return join_both(edit a, edit b, viewer, name, code, now)
     :leave(name) => {
       a.leave(name)
       b.leave(name)
@@ -80,6 +82,10 @@ pub fn choices_stay_hidden(
       a.look(name, now)
       b.look(name, now)
     }
+    :help(name) => {
+      a.help(name)
+      b.help(name)
+    }
     :take_outbox(name) => return a.take_outbox(name) == b.take_outbox(name) or name != viewer
   }
 
@@ -87,13 +93,20 @@ pub fn choices_stay_hidden(
 }
 
 // Returns whether both let the player in, or both refused for the same reason.
-fn join_both(edit a: Pod, edit b: Pod, viewer: Str, name: Str, now: MonotonicTime) -> Bool {
+fn join_both(
+  edit a: Pod,
+  edit b: Pod,
+  viewer: Str,
+  name: Str,
+  code: Code,
+  now: MonotonicTime,
+) -> Bool {
   proved require look_the_same(a, b, viewer)
   claim result and look_the_same(a, b, viewer)
 
   var by_a: roster.JoinRefusal? = none, by_b: roster.JoinRefusal? = none
-  a.join(name, now) catch refusal { by_a = refusal }
-  b.join(name, now) catch refusal { by_b = refusal }
+  a.join(name, code, now) catch refusal { by_a = refusal }
+  b.join(name, code, now) catch refusal { by_b = refusal }
   prove a.roster.names() == b.roster.names()
   prove if viewer != name { a.roster.unsent(viewer) == b.roster.unsent(viewer) }
   by_a == by_b

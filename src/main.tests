@@ -21,6 +21,22 @@ fn receive(connection: Str) -> Text { send(connection, "") }
 // Connects, and gives the connection's own name as the player's.
 fn join(name: Str) -> Text { send(name, "{name}\n") }
 
+const reminder = "If you're cut off, come back as: "
+
+// The line that this text says to come back with, such as `bob@reef K7DM3XWA`.
+fn way_back(text: Str) -> Text {
+  rest = text.cut_text(reminder).1 else panic("there's no code in {text}")
+  "{rest.cut('\n').0}"
+}
+
+fn code_in(line: Str) -> Text { "{line.cut(' ').1 else panic("there's no code in {line}")}" }
+
+fn without_codes(text: Str) -> Text {
+  text.lines()
+    .map(line => if line.starts_with(reminder) { line.cut_last(' ').0 } else { line })
+    .join("\n")
+}
+
 test "friends in a pod see each other come and go, and other pods don't" with scenarios {
   with_server(() => {
     expect receive("ann").contains("What's your name?")
@@ -31,6 +47,22 @@ test "friends in a pod see each other come and go, and other pods don't" with sc
     close("bob")
     expect receive("ann") == "bob swims in. Here now: ann, bob.\nbob swims off.\n"
     expect receive("cy@reef") == ""
+  })
+}
+
+test "a player alone is told their code: on joining, as a night starts and after help"
+    with scenarios {
+  with_server(() => {
+    ann_heard = join("ann")
+    bob = way_back(join("Bob"))
+    expect bob == "Bob@main {code_in(bob)}" and code_in(bob).size == 8
+    expect way_back(join("cy@Reef")).starts_with("cy@reef ")
+
+    started = send("ann", "start\n")
+    expect way_back(started) == way_back(ann_heard)
+    expect way_back(receive("Bob")) == bob
+    expect send("Bob", "help\n").ends_with("look, help, quit\n{reminder}{bob}\n")
+    expect not (ann_heard + started + receive("ann")).contains(code_in(bob))
   })
 }
 
@@ -163,7 +195,7 @@ test "a silent player drifts through to dawn, and the next night is a new one" w
   })
 }
 
-test "the same seed gives the same night after a restart, and another doesn't" with scenarios {
+test "the same seed gives the same night after a restart, but other codes" with scenarios {
   with_server(() => {
     nights = ["7", "7", "8"].map(seed => {
       scenarios.start(["--listen", "127.0.0.1:8090", "--seed", seed])
@@ -173,7 +205,9 @@ test "the same seed gives the same night after a restart, and another doesn't" w
       night
     })
 
-    expect nights[0] == nights[1] and nights[0] != nights[2]
+    expect without_codes(nights[0]) == without_codes(nights[1])
+    expect without_codes(nights[0]) != without_codes(nights[2])
+    expect way_back(nights[0]) != way_back(nights[1])
   })
 }
 
@@ -210,7 +244,7 @@ test "until a turn ends, the others are sent the same bytes whatever ann types" 
         + send("watcher", "look\nr1\n")
         + receive("cy")
       for name in ["ann", "bob", "cy", "watcher"] { close(name) }
-      text
+      without_codes(text)
     })
 
     expect heard[0].contains("(Secretly: 1 bubble left") and not heard[0].contains("bubbles rise")

@@ -4,7 +4,7 @@ import unicode
 pub const max_length = 16
 pub const main_pod = "main"
 
-// Who a player is, and where. A pod's name is in lower case, so that friends find the same one.
+// Who a player asks to be, and where.
 pub data Identity { name: Text, pod: Text }
 
 // A few letters are blank or take no room, and one of those would let a name pass for another.
@@ -18,12 +18,17 @@ fn is_name(text: Str) -> Bool {
     and text.char_list().all(c => (unicode.is_letter(c) or unicode.is_digit(c)) and is_visible(c))
 }
 
-pub fn are_same(a: Str, b: Str) -> Bool { unicode.name_key(a) == unicode.name_key(b) }
+// What every spelling of a name has in common.
+pub fn key(name: Str) -> Text { unicode.name_key(name) }
 
-// The pod that a line such as `ann@reef` asks for, whether or not the name will do.
+pub fn are_same(a: Str, b: Str) -> Bool { key(a) == key(b) }
+
+// The pod that a line such as `ann@reef` asks for, whether or not the name will do. Players are
+// shown it to type again, so it's in lower case only if it's still a name that way: `İzmir` isn't.
 pub fn parse_pod(line: Str) -> Text? {
   pod = unicode.nfc(unicode.trim(try line.cut('@').1))
-  if is_name(pod) { unicode.name_key(pod) } else { none }
+  if not is_name(pod) { return none }
+  if is_name(key(pod)) { key(pod) } else { pod }
 }
 
 // Reads `ann`, or `ann@reef` for a pod other than the usual one.
@@ -55,3 +60,12 @@ test "every character that a name may hold can be seen" {
 }
 
 expect parse_identity(each("Zoë", "鯨", "고래", "Кит", "حوت", "R2D2")) is not none
+
+test "a pod's name, typed as it's shown, leads to the same pod" {
+  for code in 0..0x11_0000 {
+    c = Char.of(u32(code)) else continue
+    typed = "{c}".repeat(if code < 0x2000 { max_length } else { 1 })
+    shown = parse_pod("@{typed}") else continue
+    expect are_same(shown, unicode.nfc(typed)) and parse_pod("@{shown}") == shown
+  }
+}

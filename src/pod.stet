@@ -4,12 +4,14 @@ part fairness
 
 import random
 import ./ballot { Ballot }
+import ./codes { Code }
 import ./command
 import ./computer
 import ./game { Game }
 import ./names
 import ./nap { Blow, Breath, Side }
 import ./night
+import ./places { Places }
 import ./roster { Outbox, Roster }
 import ./story
 
@@ -25,7 +27,12 @@ type Phase =
 
 data Play { game: Game, phase: Phase, phase_ends: MonotonicTime }
 
-pub type Pod { pub readonly roster: Roster = Roster.new(), turn_time: Duration, play: Play? = none }
+pub type Pod {
+  pub readonly roster: Roster = Roster.new(),
+  pub readonly places: Places,
+  turn_time: Duration,
+  play: Play? = none,
+}
   claim if @play is some(play) { play.can_go_on() }
   // Coming, going, looking and talking leave the game, the choices and the clock as they were.
   claim every method except [start, choose, advance] { identical(@play, old @play) }
@@ -57,7 +64,18 @@ pub type Pod { pub readonly roster: Roster = Roster.new(), turn_time: Duration, 
   }
   // These are the `Event`s that fairness.stet proves to keep the choices secret. During a turn, any
   // other method has to do nothing, or end it.
-  claim every method except [join, leave, say, whisper, tell, start, choose, look, take_outbox] {
+  claim every method except [
+    join,
+    leave,
+    say,
+    whisper,
+    tell,
+    start,
+    choose,
+    look,
+    help,
+    take_outbox,
+  ] {
     (old self).slots().is_empty() or @slots().is_empty() or identical(self, old self)
   }
 
@@ -107,14 +125,20 @@ spec fn Pod.is_same_but_for_choices(self, other: Pod) -> Bool {
   }
 }
 
-pub fn Pod.new(turn_time: Duration) -> Pod { Pod { turn_time } }
+pub fn Pod.new(name: Str, turn_time: Duration) -> Pod {
+  Pod { places: Places.new(name), turn_time }
+}
 
 fn arrival(name: Str, present: [Text]) -> Text {
   "{name} swims in. Here now: {present.join(", ")}."
 }
 
+fn remind(edit present: Roster, held: Places, name: Str) {
+  if held.reminder(name) is some(line) { present.tell(name, line) }
+}
+
 // A player who has left keeps their place until dawn, and gets their whale back by its name.
-pub fn Pod.join(edit self, name: Str, now: MonotonicTime) {
+pub fn Pod.join(edit self, name: Str, code: Code, now: MonotonicTime) {
   claim never panics
   claim if fails {
     identical(self, old self)
@@ -125,8 +149,10 @@ pub fn Pod.join(edit self, name: Str, now: MonotonicTime) {
   absent = if @play is some(play) { play.game.absent_players(@roster.names()) } else { [] }
   is_returning = absent.any(player => names.are_same(player, name))
   @roster.add(name, reserved: if is_returning { 0 } else { absent.size })
+  @places.add(name, code)
   if not is_returning { @roster.tell(name, "\n{command.help}\n") }
   @roster.tell_everyone(arrival(name, @roster.names()))
+  remind(edit @roster, @places, name)
   play = @play else return @roster.tell(name, start_hint)
 
   welcome = if is_returning { "Your whale is yours again." } else { "You'll play in the next." }
@@ -135,10 +161,16 @@ pub fn Pod.join(edit self, name: Str, now: MonotonicTime) {
 
 pub fn Pod.leave(edit self, name: Str) {
   @roster.remove(name)
+  @places.release(name)
   @roster.tell_everyone("{name} swims off.")
 }
 
 pub fn Pod.tell(edit self, name: Str, text: Str) { @roster.tell(name, text) }
+
+pub fn Pod.help(edit self, name: Str) {
+  @roster.tell(name, command.help)
+  remind(edit @roster, @places, name)
+}
 
 pub fn Pod.take_outbox(edit self, name: Str) -> Outbox { @roster.take_outbox(name) }
 
@@ -183,6 +215,7 @@ pub fn Pod.start(edit self, name: Str, rng: random.Rng, now: MonotonicTime) {
   dealt = Game.new(@roster.names(), rng)
   @roster.tell_everyone("\n{name} yawns, and the pod tips upright: {dealt.names().join(", ")}.")
   @roster.tell_everyone("It's a ring, so the two ends are neighbors.")
+  for player in @roster.names() { remind(edit @roster, @places, player) }
   @play = Play { game: dealt, phase: :settling, phase_ends: now + @turn_time * 3 / 10 }
 }
 

@@ -4,6 +4,12 @@ fn Pod.read(edit self, name: Str) -> Text { @roster.take_outbox(name).text }
 
 fn Pod.game(self) -> Game { (@play else panic("there's no game")).game }
 
+fn code_for(name: Str) -> Code {
+  codes.parse(name.pad_end(8, '7')) else panic("{name} is too long")
+}
+
+fn Pod.arrive(edit self, name: Str, now: MonotonicTime) { @join(name, code_for(name), now) }
+
 // Lets time pass until the next phase begins, and returns when that is.
 fn Pod.wait(edit self, now: MonotonicTime) -> MonotonicTime {
   later = max(now, @due_at() else panic("there's no game"))
@@ -13,8 +19,8 @@ fn Pod.wait(edit self, now: MonotonicTime) -> MonotonicTime {
 
 // A pod whose first turn has just begun, with nothing left to read.
 fn first_turn(players: [Text], seed: Int) -> (Pod, MonotonicTime) {
-  var pod = Pod.new(10s)
-  for name in players { pod.join(name, Clock.monotonic()) }
+  var pod = Pod.new("reef", 10s)
+  for name in players { pod.arrive(name, Clock.monotonic()) }
   pod.start(players[0], random.new(seed), Clock.monotonic())
   now = pod.wait(Clock.monotonic())
   for name in players { _ = pod.read(name) }
@@ -203,13 +209,13 @@ test "the computer whales plead with the players" {
 }
 
 test "nobody can take a computer whale's name" {
-  var pod = Pod.new(10s)
-  expect pod.join("moby", Clock.monotonic()) fails :name_taken
+  var pod = Pod.new("reef", 10s)
+  expect pod.arrive("moby", Clock.monotonic()) fails :name_taken
 }
 
 test "a latecomer watches, isn't waited for, and plays in the next night" {
   var (pod, now) = first_turn(["ann"], 1)
-  pod.join("bob", now)
+  pod.arrive("bob", now)
   expect pod.read("bob").ends_with("turn 1. You're watching until the next night.\n")
   pod.choose("bob", 1, :left)
   expect pod.read("bob") == "You're only watching tonight.\n"
@@ -225,9 +231,9 @@ test "a player who drops out keeps their place, their whale and their secret" {
   var (pod, now) = first_turn(List.filled_by(8, i => "p{i}"), 1)
   pod.choose("p3", 2, :left)
   pod.leave("p3")
-  expect pod.join("stranger", now) fails :pod_full
+  expect pod.arrive("stranger", now) fails :pod_full
 
-  pod.join("P3", now + 4s)
+  pod.arrive("P3", now + 4s)
   welcome = pod.read("P3")
   expect welcome.contains("Your whale is yours again.") and welcome.ends_with("(6s)\n")
   expect not welcome.contains("2 bubbles")
@@ -250,7 +256,7 @@ type Step =
 // Returns the time afterward.
 fn Pod.take_step(edit self, step: Step, seed: Int, now: MonotonicTime) -> MonotonicTime {
   match step {
-    :join(player) => if @roster.find(player.name) is none { @join(player.name, now) }
+    :join(player) => if @roster.find(player.name) is none { @arrive(player.name, now) }
     :leave(player) => @leave(player.name)
     :start(player) => if @roster.find(player.name) is not none {
       @start(player.name, random.new(seed), now)

@@ -3,6 +3,7 @@
 import random
 import shared_state { PriorityQueue, SharedState, Table, Tx, Visitor }
 import tasks
+import ./codes { Code }
 import ./names { Identity }
 import ./pod { Pod }
 import ./roster { Outbox }
@@ -11,6 +12,9 @@ const output_added = tasks.Notify.new()
 pub const alarm_added = tasks.Notify.new()
 
 pub shared port Shared = SharedState<Sea>
+
+// Someone who has been let in. `pod` is the key of their pod's name.
+pub data Player { name: Text, pod: Text }
 
 pub type Sea {
   seed: Int,
@@ -48,13 +52,16 @@ pub fn Sea.change_pod<E>(edit self, edit tx: Tx, pod_name: Str, change: fn(edit 
   }
 }
 
-pub fn Sea.join(edit self, edit tx: Tx, player: Identity, now: MonotonicTime) {
-  if not @pods.has(player.pod) { @pods.put(player.pod, Pod.new(@turn_time)) }
-  @change_pod(edit tx, player.pod, joined => joined.join(player.name, now))
+pub fn Sea.join(edit self, edit tx: Tx, asked: Identity, now: MonotonicTime) -> Player {
+  key = names.key(asked.pod)
+  if not @pods.has(key) { @pods.put(key, Pod.new(asked.pod, @turn_time)) }
+  code = Code.draw()
+  @change_pod(edit tx, key, joined => joined.join(asked.name, code, now))
+  Player { name: asked.name, pod: key }
 }
 
 // Each night draws from its own stream of the seed, so that no two are alike.
-pub fn Sea.start(edit self, edit tx: Tx, player: Identity, now: MonotonicTime) {
+pub fn Sea.start(edit self, edit tx: Tx, player: Player, now: MonotonicTime) {
   rng = random.stream(@seed, @nights_started)
   if not @pods.at(player.pod).is_playing() { @nights_started += 1 }
   @change_pod(edit tx, player.pod, started => started.start(player.name, rng, now))
@@ -65,10 +72,10 @@ pub fn Sea.next_alarm(self) -> MonotonicTime? { (try @alarms.first()).0 }
 // Removes the earliest alarm, and returns its pod's name.
 pub fn Sea.take_alarm(edit self) -> Text? { (try @alarms.pop()).1 }
 
-pub fn Sea.has_output(self, player: Identity) -> Bool {
+pub fn Sea.has_output(self, player: Player) -> Bool {
   @pods.at(player.pod).roster.has_output(player.name)
 }
 
-pub fn Sea.take_outbox(edit self, player: Identity) -> Outbox {
+pub fn Sea.take_outbox(edit self, player: Player) -> Outbox {
   @pods.at_to_edit(player.pod).take_outbox(player.name)
 }

@@ -1,20 +1,20 @@
 import ./nap { Blow }
 
 type PodName = kelp | reef
-type Player = ann | bob
+type Name = ann | bob
 
 // The metronome takes an alarm and acts on it in two changes, and players can act in between.
 type Step =
-  | join(PodName, Player)
-  | leave(PodName, Player)
-  | start(PodName, Player)
-  | blow(PodName, Player, Blow)
+  | join(PodName, Name)
+  | leave(PodName, Name)
+  | start(PodName, Name)
+  | blow(PodName, Name, Blow)
   | take_alarm
   | ring
 
 data World { sea: Sea, now: MonotonicTime, taken: Text? = none }
 
-fn identity(pod_name: PodName, player: Player) -> Identity {
+fn identity(pod_name: PodName, player: Name) -> Identity {
   Identity { name: player.name, pod: pod_name.name }
 }
 
@@ -27,12 +27,12 @@ fn World.take_step(edit self, step: Step) {
   now = @now
   match step {
     :join(pod_name, player) => if not @sea.is_here(identity(pod_name, player)) {
-      @sea.join(edit tx, identity(pod_name, player), now)
+      _ = @sea.join(edit tx, identity(pod_name, player), now)
     }
     :leave(pod_name, player) =>
       @sea.change_pod(edit tx, pod_name.name, here => here.leave(player.name))
     :start(pod_name, player) => if @sea.is_here(identity(pod_name, player)) {
-      @sea.start(edit tx, identity(pod_name, player), now)
+      @sea.start(edit tx, Player { name: player.name, pod: pod_name.name }, now)
     }
     :blow(pod_name, player, blow) => @sea.change_pod(edit tx, pod_name.name, here => {
       here.choose(player.name, u64(blow.bubbles), blow.side)

@@ -8,7 +8,7 @@ import ./command { Command }
 import ./names { Identity }
 import ./pod { Pod }
 import ./roster
-import ./sea { Shared }
+import ./sea { Player, Shared }
 
 const max_line_size = 1024
 
@@ -30,11 +30,11 @@ const name_rule =
   "A name is one word of up to {names.max_length} letters or digits, and so is a pod's. Yours?\n"
 
 // However the connection ends, even in a panic, this is dropped, and the player leaves their pod.
-unique type Presence { player: Identity } cleanup leave(player)
+unique type Presence { player: Player } cleanup leave(player)
 
-fn leave(player: Identity) { change_pod(player, here => here.leave(player.name)) }
+fn leave(player: Player) { change_pod(player, here => here.leave(player.name)) }
 
-fn change_pod(player: Identity, change: pure fn(edit Pod)) {
+fn change_pod(player: Player, change: pure fn(edit Pod)) {
   shared_state.change(Shared, (state, tx) => state.change_pod(edit tx, player.pod, change))
 }
 
@@ -51,7 +51,7 @@ pub fn handle_connection(edit connection: listener.Connection) {
   if failure is some(reason) { fail reason }
 }
 
-fn converse(edit connection: listener.Connection, player: Identity, edit noise: Allowance) {
+fn converse(edit connection: listener.Connection, player: Player, edit noise: Allowance) {
   var is_line_too_long = false
   loop {
     outbox = shared_state.change(Shared, (state, _) => state.take_outbox(player))
@@ -79,7 +79,7 @@ fn converse(edit connection: listener.Connection, player: Identity, edit noise: 
 // the game, so a line that's too long is dropped a piece at a time, and news can go out meanwhile.
 fn next_command(
   edit connection: listener.Connection,
-  player: Identity,
+  player: Player,
   edit is_line_too_long: Bool,
 ) -> Command? {
   connection.mark_idle()
@@ -101,9 +101,9 @@ fn next_command(
 }
 
 // Every answer goes through the player's outbox, which keeps it in order with the pod's news.
-fn answer(player: Identity, text: Str) { change_pod(player, here => here.tell(player.name, text)) }
+fn answer(player: Player, text: Str) { change_pod(player, here => here.tell(player.name, text)) }
 
-fn obey(player: Identity, typed: Command) {
+fn obey(player: Player, typed: Command) {
   name = player.name
   now = Clock.monotonic()
   match typed {
@@ -112,7 +112,7 @@ fn obey(player: Identity, typed: Command) {
     :tell(to, message) => change_pod(player, here => here.whisper(name, to, message))
     :start => shared_state.change(Shared, (state, tx) => state.start(edit tx, player, now))
     :look => change_pod(player, here => here.look(name, now))
-    :help => answer(player, command.help)
+    :help => change_pod(player, here => here.help(name))
     :unknown => answer(player, command.hint)
     :blank | :quit => {}
   }
@@ -125,14 +125,17 @@ fn admit(edit connection: listener.Connection) -> Presence {
     connection.mark_idle()
     line = connection.read_line(max_line_size).utf8_lossy()
     pod_name = names.parse_pod(line) else pod_name  // Another try needn't name the pod again.
-    player = names.parse_identity(line, pod_name) else {
+    asked = names.parse_identity(line, pod_name) else {
       connection.send(name_rule)
       continue
     }
 
     now = Clock.monotonic()
-    shared_state.change(Shared, (state, tx) => state.join(edit tx, player, now)) catch refusal {
-      connection.send("{explain(refusal, player)}\n")
+    player = shared_state.change(
+      Shared,
+      (state, tx) => state.join(edit tx, asked, now),
+    ) catch refusal {
+      connection.send("{explain(refusal, asked)}\n")
       continue
     }
 
@@ -140,10 +143,10 @@ fn admit(edit connection: listener.Connection) -> Presence {
   }
 }
 
-fn explain(refusal: roster.JoinRefusal, player: Identity) -> Text {
+fn explain(refusal: roster.JoinRefusal, asked: Identity) -> Text {
   match refusal {
     :name_taken => "That name is taken. Another?"
-    :pod_full => "That pod is full. For another, type {player.name}@ and any word."
+    :pod_full => "That pod is full. For another, type {asked.name}@ and any word."
   }
 }
 
