@@ -526,6 +526,33 @@ test "a player whose connection drops comes back to the same whale" with scenari
   })
 }
 
+const add_your_code = "That name is taken. If it's yours, add your code. Another?\n"
+
+// The lines that ann and bob are told to come back with, and all that ann has been sent.
+data Friends { ann: Text, bob: Text, ann_heard: Text }
+
+// Ann and bob join reef, and have been asked for a first choice.
+fn begin_night_in_reef() -> Friends {
+  var ann_heard = send("ann", "ann@reef\n")
+  bob = way_back(send("bob", "bob@reef\n"))
+  ann_heard.add(send_until("ann", "start\n", "or 0? (10s)\n"))
+  _ = send_until("bob", "", "or 0? (10s)\n")
+  Friends { ann: way_back(ann_heard), bob, ann_heard }
+}
+
+test "a rival can't play the whale of a player who has hung up" with scenarios {
+  with_server(() => {
+    reef = begin_night_in_reef()
+    _ = send("bob", "l1\n")
+    close("bob")
+    expect receive("ann") == "bob swims off.\n"
+    expect send("rival", "bob@reef\n").ends_with(add_your_code)
+    expect send("rival", "bob@reef {code_in(reef.ann)}\n") == add_your_code
+    expect receive("ann") == ""
+    expect send_until("ann", "", "The bubbles rise").contains("bob      blows 1 bubble left")
+  })
+}
+
 // Reads on to the end of the next picture that the watcher is sent, and leaves the rest in
 // `unread`.
 fn next_picture(edit unread: Text) -> Text {
