@@ -62,6 +62,14 @@ pub type Pod {
       }
     }
   }
+  // No whale passes to someone who has only given its name.
+  claim every method {
+    if old @play is some(play) {
+      every name in @roster.names() {
+        (old @roster).names().has(name) or play.game.seat_of(name) is none
+      }
+    }
+  }
   // These are the `Event`s that fairness.stet proves to keep the choices secret. During a turn, any
   // other method has to do nothing, or end it.
   claim every method except [
