@@ -51,12 +51,15 @@
   told it, since it would give away the computer whales' choices.
 - A pod holds eight players, counting watchers, so that the picture fits in 80 columns if no name
   is over seven. Someone who joins during a night watches, may chat, and plays in the next.
-- A player who leaves keeps their place until dawn, and any choice that they'd made stands. There
-  are no passwords, so whoever joins under that name gets the whale.
+- A player who leaves keeps their place until dawn, and any choice that they'd made stands.
 - A player is privately told `If you're cut off, come back as: bob@reef CODE` on joining, when a
   night starts and after `help`. A code is eight letters or digits, none easily mistaken for another.
   It's drawn from the system, and not from the seed. The pod is shown in lower case, unless it
   couldn't be typed that way.
+- Typing that line at the name prompt, in any case, gives the player their place back, with their
+  name as first spelled. A held name with no code or a wrong one gets `That name is taken. If it's
+  yours, add your code. Another?`, and the pod hears nothing. With a free name a code is ignored,
+  and anything else after the pod is refused, as a pod of two words. A line without `@` has no code.
 - When a pod's last player leaves, its night is abandoned. Nothing is saved.
 - A name, or a pod's name, is 1 to 16 visible letters or digits, and case doesn't tell two apart.
   The computer whales' names are taken. Another try at a name is for the last pod that was named,

@@ -1,5 +1,6 @@
 // The codes that players come back with.
 import clock
+import sha256
 
 const length = 8
 
@@ -18,6 +19,13 @@ pub fn Code.draw() -> Code {
 pub fn parse(word: Str) -> Code? {
   if word.size != length or not word.bytes.all(c => c.is_letter() or c.is_digit()) { return none }
   Code { letters: word.bytes.upper_ascii() }
+}
+
+// It takes as long however much of a guess is right.
+pub fn Code.matches(self, guess: Code) -> Bool {
+  claim result == (self == guess)
+
+  sha256.constant_time_eq(@letters, guess.letters)
 }
 
 pub fn Code.expose(self) -> Text { @letters.utf8_lossy() }

@@ -5,6 +5,7 @@ part of pod
 // the choices. Add a case for each new method, and only then list it in Pod's claim about them.
 pub type Event =
   | join(name: Text, code: Code)
+  | come_back(name: Text, code: Code?)
   | leave(name: Text)
   | say(name: Text, message: Text)
   | whisper(name: Text, to: Text, message: Text)
@@ -54,6 +55,7 @@ pub fn choices_stay_hidden(
 
   match event {
     :join(name, code) => return join_both(edit a, edit b, viewer, name, code, now)
+    :come_back(name, code) => return come_back_to_both(edit a, edit b, viewer, name, code, now)
     :leave(name) => {
       a.leave(name)
       b.leave(name)
@@ -104,11 +106,28 @@ fn join_both(
   proved require look_the_same(a, b, viewer)
   claim result and look_the_same(a, b, viewer)
 
-  var by_a: roster.JoinRefusal? = none, by_b: roster.JoinRefusal? = none
+  var by_a: JoinRefusal? = none, by_b: JoinRefusal? = none
   a.join(name, code, now) catch refusal { by_a = refusal }
   b.join(name, code, now) catch refusal { by_b = refusal }
   prove a.roster.names() == b.roster.names()
   prove if viewer != name { a.roster.unsent(viewer) == b.roster.unsent(viewer) }
+  by_a == by_b
+}
+
+fn come_back_to_both(
+  edit a: Pod,
+  edit b: Pod,
+  viewer: Str,
+  name: Str,
+  code: Code?,
+  now: MonotonicTime,
+) -> Bool {
+  proved require look_the_same(a, b, viewer)
+  claim result and look_the_same(a, b, viewer)
+
+  var by_a: JoinRefusal? = none, by_b: JoinRefusal? = none
+  a.come_back(name, code, now) catch refusal { by_a = refusal }
+  b.come_back(name, code, now) catch refusal { by_b = refusal }
   by_a == by_b
 }
 

@@ -81,15 +81,6 @@ pub fn Game.is_sleeping_player(self, seat: Int) -> Bool {
   @seats[seat].computer is none and @night.whales[seat].is_asleep()
 }
 
-// The players who have a whale in this game, but have left.
-pub fn Game.absent_players(self, present: [Text]) -> List<Text> {
-  @seats
-    .filter(
-      seat => seat.computer is none and not present.any(name => names.are_same(name, seat.name))
-    )
-    .map(seat => seat.name)
-}
-
 fn Game.dreaming(self) -> [Text] { @dreams[@night.nap_index * @seats.size..][..@seats.size] }
 
 // Returns the turn's ballot. The computer whales fill in theirs now, before any player can.

@@ -21,6 +21,7 @@ fn receive(connection: Str) -> Text { send(connection, "") }
 // Connects, and gives the connection's own name as the player's.
 fn join(name: Str) -> Text { send(name, "{name}\n") }
 
+const add_your_code = "That name is taken. If it's yours, add your code. Another?\n"
 const reminder = "If you're cut off, come back as: "
 
 // The line that this text says to come back with, such as `bob@reef K7DM3XWA`.
@@ -70,7 +71,8 @@ test "a bad name or a taken one is asked for again" with scenarios {
   with_server(() => {
     _ = join("ann")
     expect send("other", "a b\n").contains("A name is one word")
-    expect send("other", "ANN\n") == "That name is taken. Another?\n"
+    expect send("other", "ANN\n") == add_your_code
+    expect send("other", "Moby\n") == "That name is taken. Another?\n"
     close("ann")
     wait(1s)
     expect send("other", "ANN\n").contains("Here now: ANN.\n")
@@ -81,7 +83,7 @@ test "a second try at a name joins the pod that was asked for" with scenarios {
   with_server(() => {
     _ = join("stranger")
     _ = join("sam@reef")
-    expect send("other", "sam@reef\n").ends_with("That name is taken. Another?\n")
+    expect send("other", "sam@reef\n").ends_with(add_your_code)
     expect send("other", "sammy\n").contains("Here now: sam, sammy.\n")
     expect receive("stranger") == ""
   })
@@ -186,6 +188,8 @@ fn begin_night(players: [Str]) {
   for name in players { _ = send_until(name, "", "or 0? (10s)\n") }
 }
 
+fn ask_way_back(name: Str) -> Text { way_back(send(name, "help\n")) }
+
 test "a silent player drifts through to dawn, and the next night is a new one" with scenarios {
   with_server(() => {
     _ = join("ann")
@@ -280,10 +284,11 @@ test "a player can correct a choice, whether they typed first or last" with scen
 test "a quick choice doesn't take the turn from a player who is reconnecting" with scenarios {
   with_server(() => {
     begin_night(["ann", "bob"])
+    bob = ask_way_back("bob")
     close("bob")
     _ = send("ann", "0\n")
     wait(1s)
-    _ = join("bob")
+    _ = send("bob", "{bob}\n")
     expect send("bob", "r2\n").starts_with("(Secretly: 2 bubbles right")
   })
 }
@@ -388,12 +393,13 @@ test "a stranger who keeps reconnecting can't flood a player out of the game" wi
 test "someone who floods and hangs up can come back in ten seconds" with scenarios {
   with_server(() => {
     begin_night(["ann", "bob"])
+    bob = ask_way_back("bob")
     _ = send("bob", "say spam\n".repeat(10))
     close("bob")
     wait(9s)
-    expect join("bob").ends_with("That name is taken. Another?\n")
+    expect join("bob").ends_with(add_your_code)
     wait(1s)
-    expect join("bob").contains("Your whale is yours again.")
+    expect send("bob", "{bob}\n").contains("Your whale is yours again.")
   })
 }
 
@@ -503,11 +509,12 @@ test "news arrives wherever a line is cut, and it counts only if it's short" (
 test "leaving and coming back brings no breath back, but the next nap does" with scenarios {
   with_server(() => {
     begin_night(["ann", "bob"])
+    bob = ask_way_back("bob")
     _ = send("bob", "r3\n")
     _ = send_until("ann", "0\n", "blows 3 bubbles right")
     close("bob")
     _ = send_until("ann", "", "Nap 1, turn 2.")
-    expect send("again", "BOB\n").contains("l1..l2 lifts")
+    expect send("again", "{bob.upper_ascii()}\n").contains("l1..l2 lifts")
     expect send("again", "start\nr3\n")
       == "A night is already under way.\nYou have only 2 bubbles left, so that didn't count.\n"
     expect send_until("again", "", "Nap 2, turn 1.").cut_text("Nap 2, turn 1.").1 is some(prompt)
@@ -518,15 +525,14 @@ test "leaving and coming back brings no breath back, but the next nap does" with
 test "a player whose connection drops comes back to the same whale" with scenarios {
   with_server(() => {
     begin_night(["ann", "bob"])
+    bob = ask_way_back("bob")
     close("bob")
     wait(1s)
-    expect join("bob").contains("Your whale is yours again.")
+    expect send("bob", "{bob}\n").contains("Your whale is yours again.")
     expect send("bob", "r2\n").starts_with("(Secretly: 2 bubbles right")
     expect send_until("ann", "0\n", "The bubbles rise").contains("blows 2 bubbles right")
   })
 }
-
-const add_your_code = "That name is taken. If it's yours, add your code. Another?\n"
 
 // The lines that ann and bob are told to come back with, and all that ann has been sent.
 data Friends { ann: Text, bob: Text, ann_heard: Text }
@@ -553,6 +559,54 @@ test "a rival can't play the whale of a player who has hung up" with scenarios {
   })
 }
 
+test "a player who has hung up comes back with their code, and can change their choice"
+    with scenarios {
+  with_server(() => {
+    reef = begin_night_in_reef()
+    _ = send("bob", "l1\n")
+    close("bob")
+    for guess in ["", code_in(reef.ann), "oops", code_in(reef.bob)[..7], "{code_in(reef.bob)} x"] {
+      expect send("rival", "bob@reef {guess}\n").ends_with(add_your_code)
+    }
+
+    expect send("bob", "{reef.bob}\nr2\n").contains("Your whale is yours again.")
+    story = send_until("ann", "", "The bubbles rise")
+    expect story.contains("bob      blows 2 bubbles right, beneath Mildred\n")
+    expect ask_way_back("bob") == reef.bob
+    expect not (reef.ann_heard + story).upper_ascii().contains(code_in(reef.bob))
+  })
+}
+
+test "at dawn a leaver's name is free, and their code is forgotten" with scenarios {
+  gives_code = each(true, false)
+  with_server(() => {
+    reef = begin_night_in_reef()
+    close("bob")
+    _ = send_until("ann", "", "another night.\n")
+    welcome = send("new", if gives_code { "{reef.bob}\n" } else { "bob@reef\n" })
+    expect way_back(welcome).starts_with("bob@reef ") and way_back(welcome) != reef.bob
+    expect ask_way_back("ann") == reef.ann
+  })
+}
+
+test "a name or a pod of two words is refused, and isn't taken for a code" with scenarios {
+  line = each("Mary Caroline", "mary@coral reef", "mary@reef K7DM3XWA K7DM3XWA")
+  with_server(() => {
+    expect send("new", "{line}\n").contains("A name is one word")
+  })
+}
+
+test "the line that's shown brings a player back, however the names are spelled" with scenarios {
+  (name, pod) = each(("İpek", "İzmir"), ("Jose\u{301}", "ß".repeat(16)), ("鯨", "MAIN"))
+  with_server(() => {
+    _ = send("ann", "ann@{pod}\n")
+    line = way_back(send("first", "{name}@{pod}\nstart\n"))
+    close("first")
+    wait(1s)
+    expect send("again", "{line}\n").contains("Your whale is yours again.")
+  })
+}
+
 // Reads on to the end of the next picture that the watcher is sent, and leaves the rest in
 // `unread`.
 fn next_picture(edit unread: Text) -> Text {
@@ -572,18 +626,19 @@ fn should_end_early(players: [Text], whales: [referee.Whale], chosen: Map<Text, 
 // Has players choose, drop out and come back at random during a turn. Returns the choices that
 // count.
 fn act_at_random(
-  players: [Text],
+  ways_back: Map<Text, Text>,
   whales: [referee.Whale],
   edit present: Set<Text>,
   edit rng: random.Rng,
 ) -> Map<Text, Choice> {
+  players = ways_back.keys()
   var chosen = Map<Text, Choice>()
   for _ in 0..rng.below(8) {
     if should_end_early(players, whales, chosen) { break }
     name = players[rng.below(players.size)]
     me = whales.first_where(whale => whale.name == name) else panic("{name} has no whale")
     if present.add(name) {
-      expect join(name).contains("Your whale is yours again.")
+      expect send(name, "{ways_back[name]}\n").contains("Your whale is yours again.")
     } else if rng.below(5) == 0 {
       present.swap_remove(name)
       close(name)
@@ -611,7 +666,7 @@ test "a whole night, as it's printed, agrees with a referee" (seed: u32, count: 
     with scenarios {
   scenarios.run(main, settings: ["--listen", "127.0.0.1:8090", "--seed", "{seed}"], () => {
     players = List.filled_by(count, i => "p{i}")
-    for name in players { _ = join(name) }
+    ways_back = Map.of(players, name => (name, way_back(join(name))))
     _ = send(players[0], "start\n")
     _ = join("watcher")
     var present = Set.of(players)
@@ -626,7 +681,7 @@ test "a whole night, as it's printed, agrees with a referee" (seed: u32, count: 
       expect referee.rows_under(picture) == referee.expected_rows(whales)
       while referee.sleepers(whales).size > 1 {
         began = checkpoint().at
-        chosen = act_at_random(players, whales, edit present, edit rng)
+        chosen = act_at_random(ways_back, whales, edit present, edit rng)
         acted = checkpoint().at
         story = next_picture(edit unread)
 

@@ -39,6 +39,17 @@ pub fn parse_identity(line: Str, usual_pod: Str = main_pod) -> Identity? {
   Identity { name, pod: if after is none { usual_pod } else { try parse_pod(line) } }
 }
 
+// Splits `ann@reef CODE` after the pod's name. A line without `@` has no code.
+pub fn cut_code(line: Str) -> (Str, Str) {
+  typed = unicode.trim(line)
+  after = unicode.trim(typed.cut('@').1 else "")
+  rest = after.trim_prefix(unicode.words(after).first() else "")
+  (typed.trim_suffix(rest), unicode.trim(rest))
+}
+
+expect cut_code("ann @ reef \t K7DM3XWA ") == ("ann @ reef", "K7DM3XWA")
+expect cut_code("Mary Caroline") == ("Mary Caroline", "") and cut_code("ann@ ") == ("ann@", "")
+
 expect parse_identity(" Ann ") == Identity { name: "Ann", pod: "main" }
 expect parse_identity("Jose\u{301} @ Reef") == Identity { name: "José", pod: "reef" }
 expect parse_identity("a".repeat(16)) is not none

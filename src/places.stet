@@ -1,5 +1,9 @@
-// The places that one pod is holding, each under its player's name as they first spelled it.
+// The places that one pod is holding, each under its player's name as they first spelled it. A
+// place is held while its player is on the roster, and until dawn if they left a whale.
 import ./codes { Code }
+import ./computer
+import ./names
+import ./roster { JoinRefusal }
 
 data Place { code: Code }
 
@@ -7,9 +11,25 @@ pub type Places { pod_name: Text, held: Map<Text, Place> = Map() }
 
 pub fn Places.new(pod_name: Str) -> Places { Places { pod_name } }
 
-pub fn Places.add(edit self, name: Str, code: Code) { @held[name] = Place { code } }
+// Returns the name that a place is held under, however it's spelled here.
+pub fn Places.find(self, typed: Str) -> Text? {
+  @held.keys().first_where(name => names.are_same(name, typed))
+}
+
+pub fn Places.add(edit self, name: Str, code: Code) {
+  if computer.has_name(name) { fail JoinRefusal.name_taken }
+  if @find(name) is not none { fail JoinRefusal.name_held }
+  if @held.size >= roster.max_players { fail JoinRefusal.pod_full }
+  @held[name] = Place { code }
+}
+
+pub fn Places.accepts(self, name: Str, guess: Code?) -> Bool {
+  @held.get(name) is some(place) and guess is some(given) and place.code.matches(given)
+}
 
 pub fn Places.release(edit self, name: Str) { @held.retain((holder, _) => holder != name) }
+
+pub fn Places.keep_only(edit self, present: [Text]) { @held.retain((name, _) => present.has(name)) }
 
 // For this player's eyes only.
 pub fn Places.reminder(self, name: Str) -> Text? {

@@ -12,7 +12,7 @@ import ./names
 import ./nap { Blow, Breath, Side }
 import ./night
 import ./places { Places }
-import ./roster { Outbox, Roster }
+import ./roster { JoinRefusal, Outbox, Roster }
 import ./story
 
 const start_hint = "Type start when everyone's here. Computer whales fill the gaps."
@@ -62,8 +62,8 @@ pub type Pod {
       }
     }
   }
-  // No whale passes to someone who has only given its name.
-  claim every method {
+  // No whale passes to someone who has only given its name. `come_back` asks for the code.
+  claim every method except [come_back] {
     if old @play is some(play) {
       every name in @roster.names() {
         (old @roster).names().has(name) or play.game.seat_of(name) is none
@@ -74,6 +74,7 @@ pub type Pod {
   // other method has to do nothing, or end it.
   claim every method except [
     join,
+    come_back,
     leave,
     say,
     whisper,
@@ -145,7 +146,7 @@ fn remind(edit present: Roster, held: Places, name: Str) {
   if held.reminder(name) is some(line) { present.tell(name, line) }
 }
 
-// A player who has left keeps their place until dawn, and gets their whale back by its name.
+// Gives a newcomer a place, which `code` will bring them back to.
 pub fn Pod.join(edit self, name: Str, code: Code, now: MonotonicTime) {
   claim never panics
   claim if fails {
@@ -154,22 +155,35 @@ pub fn Pod.join(edit self, name: Str, code: Code, now: MonotonicTime) {
     @roster.names() == (old @roster).names() + [name]
   }
 
-  absent = if @play is some(play) { play.game.absent_players(@roster.names()) } else { [] }
-  is_returning = absent.any(player => names.are_same(player, name))
-  @roster.add(name, reserved: if is_returning { 0 } else { absent.size })
   @places.add(name, code)
-  if not is_returning { @roster.tell(name, "\n{command.help}\n") }
+  @roster.add(name)
+  @roster.tell(name, "\n{command.help}\n")
+  @greet(name, now)
+}
+
+// Gives a player who has left their place back. `name` is spelled as it's held.
+pub fn Pod.come_back(edit self, name: Str, code: Code?, now: MonotonicTime) {
+  if not @places.accepts(name, code) or @roster.names().has(name) { fail JoinRefusal.name_held }
+  @roster.add(name)
+  @greet(name, now)
+}
+
+fn Pod.greet(edit self, name: Str, now: MonotonicTime) {
   @roster.tell_everyone(arrival(name, @roster.names()))
   remind(edit @roster, @places, name)
   play = @play else return @roster.tell(name, start_hint)
 
-  welcome = if is_returning { "Your whale is yours again." } else { "You'll play in the next." }
+  welcome = if @has_whale(name) { "Your whale is yours again." } else { "You'll play in the next." }
   @roster.tell(name, "A night is under way. {welcome}\n{play.view(name, now)}")
+}
+
+fn Pod.has_whale(self, name: Str) -> Bool {
+  @play is some(play) and play.game.seat_of(name) is not none
 }
 
 pub fn Pod.leave(edit self, name: Str) {
   @roster.remove(name)
-  @places.release(name)
+  if not @has_whale(name) { @places.release(name) }
   @roster.tell_everyone("{name} swims off.")
 }
 
@@ -406,6 +420,7 @@ pub fn Pod.advance(edit self, now: MonotonicTime) {
       if not play.game.night.is_over() { return play.enter(:settling, now + @turn_time / 2) }
       @roster.tell_everyone("{play.game.dawn()}\nType start for another night.")
       @play = none
+      @places.keep_only(@roster.names())
     }
   }
 }

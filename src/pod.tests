@@ -232,13 +232,15 @@ test "a player who drops out keeps their place, their whale and their secret" {
   pod.choose("p3", 2, :left)
   pod.leave("p3")
   expect pod.arrive("stranger", now) fails :pod_full
+  expect pod.arrive("P3", now) fails :name_held
+  expect pod.come_back("p3", each(none, code_for("p4")), now) fails :name_held
 
-  pod.arrive("P3", now + 4s)
-  welcome = pod.read("P3")
+  pod.come_back("p3", code_for("p3"), now + 4s)
+  welcome = pod.read("p3")
   expect welcome.contains("Your whale is yours again.") and welcome.ends_with("(6s)\n")
   expect not welcome.contains("2 bubbles")
   now = pod.wait(now)
-  expect pod.read("P3").contains("p3  blows 2 bubbles left")
+  expect pod.read("p3").contains("p3  blows 2 bubbles left")
 }
 
 type Player = ann | bob | cy | di | ed
@@ -256,7 +258,10 @@ type Step =
 // Returns the time afterward.
 fn Pod.take_step(edit self, step: Step, seed: Int, now: MonotonicTime) -> MonotonicTime {
   match step {
-    :join(player) => if @roster.find(player.name) is none { @arrive(player.name, now) }
+    :join(player) if @places.find(player.name) is none => @arrive(player.name, now)
+    :join(player) => if @roster.find(player.name) is none {
+      @come_back(player.name, code_for(player.name), now)
+    }
     :leave(player) => @leave(player.name)
     :start(player) => if @roster.find(player.name) is not none {
       @start(player.name, random.new(seed), now)

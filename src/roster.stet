@@ -15,7 +15,7 @@ data Member { name: Text, outbox: Outbox = Outbox {} }
 
 pub type Roster { members: List<Member> = [] }
   claim @members.size <= max_players
-  // A name is what gives a player their whale, so it's nobody else's.
+  // A name is what leads to a player's whale, so it's nobody else's.
   claim every member in @members { not computer.has_name(member.name) }
   claim every at, member in @members {
     every other in 0..at { not names.are_same(@members[other].name, member.name) }
@@ -25,7 +25,8 @@ pub type Roster { members: List<Member> = [] }
     every other in 0..at { @members[other].name != member.name }
   }
 
-pub type JoinRefusal = name_taken | pod_full
+// A name that's `name_held` is another player's, unless it comes with their code.
+pub type JoinRefusal = name_taken | name_held | pod_full
 
 pub fn Roster.new() -> Roster { Roster {} }
 
@@ -68,12 +69,11 @@ pub fn Roster.find(self, typed: Str) -> Text? {
   @members.first_where(member => names.are_same(member.name, typed))?.name
 }
 
-// `reserved` is how many places are being kept for others.
-pub fn Roster.add(edit self, name: Str, reserved: Size = 0) {
+pub fn Roster.add(edit self, name: Str) {
   claim fails
     == (computer.has_name(name)
       or (old self).find(name) is not none
-      or (old @members).size + reserved >= max_players)
+      or (old @members).size >= max_players)
   claim if fails { identical(self, old self) }
   claim if succeeds { @names() == (old self).names() + [name] }
   claim if succeeds {
@@ -88,7 +88,7 @@ pub fn Roster.add(edit self, name: Str, reserved: Size = 0) {
   }
 
   if computer.has_name(name) or @find(name) is not none { fail JoinRefusal.name_taken }
-  if @members.size + reserved >= max_players { fail JoinRefusal.pod_full }
+  if @members.size >= max_players { fail JoinRefusal.pod_full }
   @members.push(Member { name })
 }
 

@@ -52,11 +52,28 @@ pub fn Sea.change_pod<E>(edit self, edit tx: Tx, pod_name: Str, change: fn(edit 
   }
 }
 
-pub fn Sea.join(edit self, edit tx: Tx, asked: Identity, now: MonotonicTime) -> Player {
+// Returns the name that this player's place is held under, if one is.
+pub fn Sea.find(self, asked: Identity) -> Text? {
+  (try @pods.get(names.key(asked.pod))).places.find(asked.name)
+}
+
+// A place that's held takes its code. With a name that's free, `given` is ignored.
+pub fn Sea.join(
+  edit self,
+  edit tx: Tx,
+  asked: Identity,
+  given: Code?,
+  now: MonotonicTime,
+) -> Player {
   key = names.key(asked.pod)
+  if @find(asked) is some(name) {
+    @change_pod(edit tx, key, here => here.come_back(name, given, now))
+    return Player { name, pod: key }
+  }
+
   if not @pods.has(key) { @pods.put(key, Pod.new(asked.pod, @turn_time)) }
   code = Code.draw()
-  @change_pod(edit tx, key, joined => joined.join(asked.name, code, now))
+  @change_pod(edit tx, key, here => here.join(asked.name, code, now))
   Player { name: asked.name, pod: key }
 }
 

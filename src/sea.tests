@@ -22,12 +22,18 @@ fn Sea.is_here(self, player: Identity) -> Bool {
   @pods.get(player.pod) is some(found) and found.roster.find(player.name) is not none
 }
 
+fn Sea.code_of(self, player: Identity) -> Code? {
+  reminder = try (try @pods.get(player.pod)).places.reminder(player.name)
+  codes.parse(reminder.last_bytes(8))
+}
+
 fn World.take_step(edit self, step: Step) {
   var tx = Tx.for_test()
   now = @now
   match step {
     :join(pod_name, player) => if not @sea.is_here(identity(pod_name, player)) {
-      _ = @sea.join(edit tx, identity(pod_name, player), now)
+      asked = identity(pod_name, player)
+      _ = @sea.join(edit tx, asked, @sea.code_of(asked), now)
     }
     :leave(pod_name, player) =>
       @sea.change_pod(edit tx, pod_name.name, here => here.leave(player.name))

@@ -4,6 +4,7 @@ import shared_state
 import tasks
 import server/listener
 import ./allowance { Allowance }
+import ./codes
 import ./command { Command }
 import ./names { Identity }
 import ./pod { Pod }
@@ -124,8 +125,17 @@ fn admit(edit connection: listener.Connection) -> Presence {
   loop {
     connection.mark_idle()
     line = connection.read_line(max_line_size).utf8_lossy()
-    pod_name = names.parse_pod(line) else pod_name  // Another try needn't name the pod again.
-    asked = names.parse_identity(line, pod_name) else {
+    (address, rest) = names.cut_code(line)
+    pod_name = names.parse_pod(address) else pod_name  // Another try needn't name the pod again.
+    asked = names.parse_identity(address, pod_name) else {
+      connection.send(name_rule)
+      continue
+    }
+
+    // After a name that's held, anything is a try at its code. Otherwise it may be a pod's name
+    // of two words.
+    code = codes.parse(rest)
+    if code is none and not rest.is_empty() and not is_held(asked) {
       connection.send(name_rule)
       continue
     }
@@ -133,7 +143,7 @@ fn admit(edit connection: listener.Connection) -> Presence {
     now = Clock.monotonic()
     player = shared_state.change(
       Shared,
-      (state, tx) => state.join(edit tx, asked, now),
+      (state, tx) => state.join(edit tx, asked, code, now),
     ) catch refusal {
       connection.send("{explain(refusal, asked)}\n")
       continue
@@ -143,9 +153,14 @@ fn admit(edit connection: listener.Connection) -> Presence {
   }
 }
 
+fn is_held(asked: Identity) -> Bool {
+  shared_state.read(Shared, state => state.find(asked) is not none)
+}
+
 fn explain(refusal: roster.JoinRefusal, asked: Identity) -> Text {
   match refusal {
     :name_taken => "That name is taken. Another?"
+    :name_held => "That name is taken. If it's yours, add your code. Another?"
     :pod_full => "That pod is full. For another, type {asked.name}@ and any word."
   }
 }
