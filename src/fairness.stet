@@ -7,6 +7,7 @@ pub type Event =
   | join(name: Text, code: Code)
   | come_back(name: Text, code: Code?)
   | leave(name: Text)
+  | try_spend(name: Text, message: Text)
   | say(name: Text, message: Text)
   | whisper(name: Text, to: Text, message: Text)
   | tell(name: Text, text: Text)
@@ -60,6 +61,8 @@ pub fn choices_stay_hidden(
       a.leave(name)
       b.leave(name)
     }
+    :try_spend(name, message) =>
+      return a.try_spend(name, message, now) == b.try_spend(name, message, now)
     :say(name, message) => {
       a.say(name, message)
       b.say(name, message)

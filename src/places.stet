@@ -1,11 +1,12 @@
 // The places that one pod is holding, each under its player's name as they first spelled it. A
 // place is held while its player is on the roster, and until dawn if they left a whale.
+import ./allowance { Allowance }
 import ./codes { Code }
 import ./computer
 import ./names
 import ./roster { JoinRefusal }
 
-data Place { code: Code }
+data Place { code: Code, allowance: Allowance }
 
 pub type Places { pod_name: Text, held: Map<Text, Place> = Map() }
 
@@ -16,15 +17,29 @@ pub fn Places.find(self, typed: Str) -> Text? {
   @held.keys().first_where(name => names.are_same(name, typed))
 }
 
-pub fn Places.add(edit self, name: Str, code: Code) {
+pub fn Places.add(edit self, name: Str, code: Code, now: MonotonicTime) {
   if computer.has_name(name) { fail JoinRefusal.name_taken }
   if @find(name) is not none { fail JoinRefusal.name_held }
   if @held.size >= roster.max_players { fail JoinRefusal.pod_full }
-  @held[name] = Place { code }
+  @held[name] = Place { code, allowance: Allowance.full(now) }
 }
 
 pub fn Places.accepts(self, name: Str, guess: Code?) -> Bool {
   @held.get(name) is some(place) and guess is some(given) and place.code.matches(given)
+}
+
+pub fn Places.try_arrive(edit self, name: Str, now: MonotonicTime) -> Bool {
+  edit place = @held.get(name) else return false
+  place.allowance.try_arrive(now)
+}
+
+pub fn Places.try_spend(edit self, name: Str, message: Str, now: MonotonicTime) -> Bool {
+  edit place = @held.get(name) else return false
+  place.allowance.try_spend(message, now)
+}
+
+pub fn Places.time_until_refill(self, name: Str, now: MonotonicTime) -> Duration {
+  @held[name].allowance.time_until_refill(now)
 }
 
 pub fn Places.release(edit self, name: Str) { @held.retain((holder, _) => holder != name) }

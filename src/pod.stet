@@ -76,6 +76,7 @@ pub type Pod {
     join,
     come_back,
     leave,
+    try_spend,
     say,
     whisper,
     tell,
@@ -155,7 +156,7 @@ pub fn Pod.join(edit self, name: Str, code: Code, now: MonotonicTime) {
     @roster.names() == (old @roster).names() + [name]
   }
 
-  @places.add(name, code)
+  @places.add(name, code, now)
   @roster.add(name)
   @roster.tell(name, "\n{command.help}\n")
   @greet(name, now)
@@ -169,6 +170,7 @@ pub fn Pod.come_back(edit self, name: Str, code: Code?, now: MonotonicTime) {
 }
 
 fn Pod.greet(edit self, name: Str, now: MonotonicTime) {
+  _ = @places.try_arrive(name, now)
   @roster.tell_everyone(arrival(name, @roster.names()))
   remind(edit @roster, @places, name)
   play = @play else return @roster.tell(name, start_hint)
@@ -195,6 +197,13 @@ pub fn Pod.help(edit self, name: Str) {
 }
 
 pub fn Pod.take_outbox(edit self, name: Str) -> Outbox { @roster.take_outbox(name) }
+
+// Takes a message out of its speaker's allowance, or tells them that there isn't enough.
+pub fn Pod.try_spend(edit self, name: Str, message: Str, now: MonotonicTime) -> Bool {
+  if @places.try_spend(name, message, now) { return true }
+  @roster.tell(name, "Shh, whales are sleeping. Nobody heard that.")
+  false
+}
 
 pub fn Pod.say(edit self, name: Str, message: Str) {
   @roster.tell_everyone(story.speech(name, message))

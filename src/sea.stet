@@ -89,6 +89,10 @@ pub fn Sea.next_alarm(self) -> MonotonicTime? { (try @alarms.first()).0 }
 // Removes the earliest alarm, and returns its pod's name.
 pub fn Sea.take_alarm(edit self) -> Text? { (try @alarms.pop()).1 }
 
+pub fn Sea.time_until_refill(self, player: Player, now: MonotonicTime) -> Duration {
+  @pods.at(player.pod).places.time_until_refill(player.name, now)
+}
+
 pub fn Sea.has_output(self, player: Player) -> Bool {
   @pods.at(player.pod).roster.has_output(player.name)
 }

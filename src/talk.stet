@@ -3,7 +3,6 @@ import net
 import shared_state
 import tasks
 import server/listener
-import ./allowance { Allowance }
 import ./codes
 import ./command { Command }
 import ./names { Identity }
@@ -43,16 +42,24 @@ pub fn handle_connection(edit connection: listener.Connection) {
   connection.send(greeting)
   presence = admit(edit connection)
   connection.idle_timeout = forever  // A player may stay silent. TCP keepalive drops a dead one.
-  var noise = Allowance.after_arrival(Clock.monotonic())
   var failure: listener.EndReason? = none
-  converse(edit connection, presence.player, edit noise) catch reason { failure = reason }
+  converse(edit connection, presence.player) catch reason { failure = reason }
 
   // The place isn't given up until the allowance is full, or reconnecting would get around it.
-  noise.wait_until_full()
+  wait_until_full(presence.player)
   if failure is some(reason) { fail reason }
 }
 
-fn converse(edit connection: listener.Connection, player: Player, edit noise: Allowance) {
+// Waits until all that was spent has come back, unless the server is shutting down.
+fn wait_until_full(player: Player) {
+  while not listener.is_draining() {
+    now = Clock.monotonic()
+    pause = shared_state.read(Shared, state => state.time_until_refill(player, now))
+    if pause == 0s or tasks.sleep(pause) is not :woke { return }
+  }
+}
+
+fn converse(edit connection: listener.Connection, player: Player) {
   var is_line_too_long = false
   loop {
     outbox = shared_state.change(Shared, (state, _) => state.take_outbox(player))
@@ -65,12 +72,7 @@ fn converse(edit connection: listener.Connection, player: Player, edit noise: Al
       break
     }
 
-    if typed is :say(message) | :tell(_, message)
-        and not noise.try_spend(message, Clock.monotonic()) {
-      answer(player, "Shh, whales are sleeping. Nobody heard that.")
-    } else {
-      obey(player, typed)
-    }
+    obey(player, typed)
   }
 
   connection.flush()
@@ -109,8 +111,12 @@ fn obey(player: Player, typed: Command) {
   now = Clock.monotonic()
   match typed {
     :blow(bubbles, side) => change_pod(player, here => here.choose(name, bubbles, side))
-    :say(message) => change_pod(player, here => here.say(name, message))
-    :tell(to, message) => change_pod(player, here => here.whisper(name, to, message))
+    :say(message) => change_pod(player, here => {
+      if here.try_spend(name, message, now) { here.say(name, message) }
+    })
+    :tell(to, message) => change_pod(player, here => {
+      if here.try_spend(name, message, now) { here.whisper(name, to, message) }
+    })
     :start => shared_state.change(Shared, (state, tx) => state.start(edit tx, player, now))
     :look => change_pod(player, here => here.look(name, now))
     :help => change_pod(player, here => here.help(name))
