@@ -22,6 +22,7 @@ fn receive(connection: Str) -> Text { send(connection, "") }
 fn join(name: Str) -> Text { send(name, "{name}\n") }
 
 const add_your_code = "That name is taken. If it's yours, add your code. Another?\n"
+const goodbye = "You've come back on another line. Goodbye.\n"
 const reminder = "If you're cut off, come back as: "
 
 // The line that this text says to come back with, such as `bob@reef K7DM3XWA`.
@@ -604,6 +605,30 @@ test "the line that's shown brings a player back, however the names are spelled"
     close("first")
     wait(1s)
     expect send("again", "{line}\n").contains("Your whale is yours again.")
+  })
+}
+
+test "a player whose link has gone quiet takes their whale over from it" with scenarios {
+  with_server(() => {
+    reef = begin_night_in_reef()
+    began = checkpoint().at
+    _ = send("bob", "l1\n")
+    wait(2s)
+    welcome = send("new", "BOB@reef {code_in(reef.bob).lower_ascii()}\n")
+    expect welcome.contains("Your whale is yours again.") and welcome.contains("\nbreath ")
+    expect welcome.contains("You're at depth 5, bob.") and welcome.ends_with("or 0? (8s)\n")
+
+    old_line = write_bytes("bob", "", 100ms)
+    expect old_line.bytes().utf8_lossy() == goodbye and old_line.is_closed()
+    close("bob")
+    story = send_until("ann", "", "The bubbles rise")
+    expect 9900 < checkpoint().at - began < 10_100
+    expect story.starts_with("bob swims in. Here now: ann, bob.\n\nThe bubbles rise")
+    expect story.contains("bob      blows 1 bubble left, beneath ann\n")
+
+    picture = send_until("ann", "", "Nap 1, turn 2.")
+    breath = picture.lines().first_where(line => line.starts_with("breath"))
+    expect breath?.words().get(2) == "OOOO." and not picture.contains("swims off")
   })
 }
 
