@@ -632,6 +632,59 @@ test "a player whose link has gone quiet takes their whale over from it" with sc
   })
 }
 
+// What becomes of a connection before its player comes back on another.
+type Fate = goes_quiet | stops_in_mid_line | stops_reading | hangs_up | quits
+
+data Stint { bubbles: Int where 1 <= it <= 4, spends_allowance: Bool, fate: Fate }
+
+// What's typed after the fate has struck is `r5` and `stale`, and neither should ever count.
+fn Stint.play(self, line: Str) {
+  expect send(line, "l{@bubbles}\n").starts_with("(Secretly: {@bubbles} bubble")
+  if @spends_allowance { _ = send(line, "say spam\n".repeat(10)) }
+  match @fate {
+    :goes_quiet => {}
+    :stops_in_mid_line => _ = send(line, "r5")
+    :stops_reading => {
+      _ = write_bytes_until(line, "look\n".repeat(400) + "r5\nsay stale\nquit\n", 0s, _ => true)
+      wait(100ms)
+    }
+    :hangs_up => close(line)
+    :quits => _ = send(line, "quit\n")
+  }
+}
+
+test "whatever became of a player's connections, the newest gets in, and it alone acts" (
+  stints: [Stint; 3],
+) with scenarios {
+  with_server(() => {
+    reef = begin_night_in_reef()
+    var line = "bob"
+    for at, stint in stints {
+      stint.play(line)
+      older = replace(edit line, "line{at}")
+      asked = checkpoint().at
+      expect way_back(send_until(line, "{reef.bob}\n", "Your whale is yours again.")) == reef.bob
+      expect checkpoint().at - asked < 1200
+
+      if stint.fate is not :hangs_up | :quits {
+        last_words = write_bytes_until(older, "\n", 1s, reply => reply.is_closed())
+        expect last_words.is_closed() and last_words.bytes().ends_with(goodbye)
+      }
+
+      close(older)
+    }
+
+    heard = send_until("ann", "", "The bubbles rise")
+    expect referee.revealed(heard, "bob") == Choice { bubbles: stints[2].bubbles, side: "left" }
+    expect not heard.contains("stale") and heard.count("bob swims in") == 3
+    expect heard.count("bob swims off") <= stints.count(stint => stint.fate is :hangs_up | :quits)
+
+    wait(10s)
+    _ = send(line, "say still here\n")
+    expect receive("ann").ends_with("<bob> still here\n")
+  })
+}
+
 // Reads on to the end of the next picture that the watcher is sent, and leaves the rest in
 // `unread`.
 fn next_picture(edit unread: Text) -> Text {
