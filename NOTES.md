@@ -60,13 +60,18 @@
   name as first spelled. A held name with no code or a wrong one gets `That name is taken. If it's
   yours, add your code. Another?`, and the pod hears nothing. With a free name a code is ignored,
   and anything else after the pod is refused, as a pod of two words. A line without `@` has no code.
+- Coming back works for watchers, between nights and in a full pod. An old connection that's still
+  open is told `You've come back on another line. Goodbye.` and closed, and what it hadn't been
+  sent is dropped. Nothing more that it sends counts, and its closing doesn't make the player leave.
+- Coming back counts as a message, from the place's allowance. If that's spent, the old connection
+  is cut off at once, and the new one waits, for a second at most, to be announced and obeyed.
 - When a pod's last player leaves, its night is abandoned. Nothing is saved.
 - A name, or a pod's name, is 1 to 16 visible letters or digits, and case doesn't tell two apart.
   The computer whales' names are taken. Another try at a name is for the last pod that was named,
   and the main pod is `@main`. Someone who has no name yet is disconnected after five minutes'
   silence.
 - Only `say` and `tell` reach other players, so a mistyped choice stays secret. Control characters
-  become spaces. A connection may send ten messages at once, and then one a second. Joining counts
+  become spaces. A player may send ten messages at once, and then one a second. Joining counts
   as one, and so does each 400 bytes of a long one. Someone who leaves with some of that spent stays
   in the pod, under their name, until it has come back, which takes ten seconds at most.
 - A line over 1024 bytes is refused, and in place of a name it ends the connection.

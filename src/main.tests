@@ -391,16 +391,31 @@ test "a stranger who keeps reconnecting can't flood a player out of the game" wi
   })
 }
 
-test "someone who floods and hangs up can come back in ten seconds" with scenarios {
+test "someone who floods and hangs up can come back as soon as a message has" with scenarios {
   with_server(() => {
     begin_night(["ann", "bob"])
     bob = ask_way_back("bob")
     _ = send("bob", "say spam\n".repeat(10))
     close("bob")
+    _ = receive("ann")
+    expect join("bob").ends_with(add_your_code)
+    expect send("bob", "{bob}\nsay back\n") == "" and receive("ann") == ""
+    wait(600ms)
+    welcome = receive("bob")
+    expect welcome.contains("Your whale is yours again.") and welcome.ends_with("heard that.\n")
+    expect receive("ann") == "bob swims in. Here now: ann, bob.\n"
+  })
+}
+
+test "the name of someone who floods and hangs up is free in ten seconds" with scenarios {
+  with_server(() => {
+    for name in ["ann", "bob"] { _ = join(name) }
+    _ = send("bob", "say spam\n".repeat(9))
+    close("bob")
     wait(9s)
     expect join("bob").ends_with(add_your_code)
     wait(1s)
-    expect send("bob", "{bob}\n").contains("Your whale is yours again.")
+    expect join("bob").contains("bob swims in")
   })
 }
 
@@ -611,7 +626,7 @@ test "the line that's shown brings a player back, however the names are spelled"
 test "a player whose link has gone quiet takes their whale over from it" with scenarios {
   with_server(() => {
     reef = begin_night_in_reef()
-    began = checkpoint().at
+    began = checkpoint().at - 200  // Ann and bob each took 100ms to read the prompt.
     _ = send("bob", "l1\n")
     wait(2s)
     welcome = send("new", "BOB@reef {code_in(reef.bob).lower_ascii()}\n")
@@ -622,7 +637,7 @@ test "a player whose link has gone quiet takes their whale over from it" with sc
     expect old_line.bytes().utf8_lossy() == goodbye and old_line.is_closed()
     close("bob")
     story = send_until("ann", "", "The bubbles rise")
-    expect 9900 < checkpoint().at - began < 10_100
+    expect 10_000 < checkpoint().at - began < 10_200
     expect story.starts_with("bob swims in. Here now: ann, bob.\n\nThe bubbles rise")
     expect story.contains("bob      blows 1 bubble left, beneath ann\n")
 
@@ -671,7 +686,7 @@ test "whatever became of a player's connections, the newest gets in, and it alon
         expect last_words.is_closed() and last_words.bytes().ends_with(goodbye)
       }
 
-      close(older)
+      if stint.fate is not :hangs_up { close(older) }
     }
 
     heard = send_until("ann", "", "The bubbles rise")

@@ -6,7 +6,11 @@ import ./computer
 import ./names
 import ./roster { JoinRefusal }
 
-data Place { code: Code, allowance: Allowance }
+// Tells one connection from every other.
+pub type Line = distinct Int
+
+// `line` is the newest connection to have taken the place.
+data Place { code: Code, line: Line, allowance: Allowance }
 
 pub type Places { pod_name: Text, held: Map<Text, Place> = Map() }
 
@@ -17,16 +21,21 @@ pub fn Places.find(self, typed: Str) -> Text? {
   @held.keys().first_where(name => names.are_same(name, typed))
 }
 
-pub fn Places.add(edit self, name: Str, code: Code, now: MonotonicTime) {
+pub fn Places.add(edit self, name: Str, code: Code, line: Line, now: MonotonicTime) {
   if computer.has_name(name) { fail JoinRefusal.name_taken }
   if @find(name) is not none { fail JoinRefusal.name_held }
   if @held.size >= roster.max_players { fail JoinRefusal.pod_full }
-  @held[name] = Place { code, allowance: Allowance.full(now) }
+  @held[name] = Place { code, line, allowance: Allowance.full(now) }
 }
 
-pub fn Places.accepts(self, name: Str, guess: Code?) -> Bool {
-  @held.get(name) is some(place) and guess is some(given) and place.code.matches(given)
+// Moves a place to another line, for whoever has its code.
+pub fn Places.take_over(edit self, name: Str, guess: Code?, line: Line) {
+  edit place = @held.get(name) else fail JoinRefusal.name_held
+  if not (guess is some(given) and place.code.matches(given)) { fail JoinRefusal.name_held }
+  place.line = line
 }
+
+pub fn Places.line_of(self, name: Str) -> Line? { @held.get(name)?.line }
 
 pub fn Places.try_arrive(edit self, name: Str, now: MonotonicTime) -> Bool {
   edit place = @held.get(name) else return false

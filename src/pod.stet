@@ -11,7 +11,7 @@ import ./game { Game }
 import ./names
 import ./nap { Blow, Breath, Side }
 import ./night
-import ./places { Places }
+import ./places { Line, Places }
 import ./roster { JoinRefusal, Outbox, Roster }
 import ./story
 
@@ -75,6 +75,7 @@ pub type Pod {
   claim every method except [
     join,
     come_back,
+    try_greet,
     leave,
     try_spend,
     say,
@@ -148,7 +149,7 @@ fn remind(edit present: Roster, held: Places, name: Str) {
 }
 
 // Gives a newcomer a place, which `code` will bring them back to.
-pub fn Pod.join(edit self, name: Str, code: Code, now: MonotonicTime) {
+pub fn Pod.join(edit self, name: Str, code: Code, line: Line, now: MonotonicTime) {
   claim never panics
   claim if fails {
     identical(self, old self)
@@ -156,27 +157,36 @@ pub fn Pod.join(edit self, name: Str, code: Code, now: MonotonicTime) {
     @roster.names() == (old @roster).names() + [name]
   }
 
-  @places.add(name, code, now)
+  @places.add(name, code, line, now)
   @roster.add(name)
   @roster.tell(name, "\n{command.help}\n")
-  @greet(name, now)
+  _ = @try_greet(name, now)
 }
 
-// Gives a player who has left their place back. `name` is spelled as it's held.
-pub fn Pod.come_back(edit self, name: Str, code: Code?, now: MonotonicTime) {
-  if not @places.accepts(name, code) or @roster.names().has(name) { fail JoinRefusal.name_held }
-  @roster.add(name)
-  @greet(name, now)
+// Gives a player their place back, on a new line. `name` is spelled as it's held. Nobody is told
+// until `try_greet`.
+pub fn Pod.come_back(edit self, name: Str, code: Code?, line: Line) {
+  @places.take_over(name, code, line)
+  if @roster.names().has(name) {
+    _ = @roster.take_outbox(name)  // It was for the old line, which may have fallen too far behind.
+  } else {
+    @roster.add(name)
+  }
 }
 
-fn Pod.greet(edit self, name: Str, now: MonotonicTime) {
-  _ = @places.try_arrive(name, now)
+// Announces an arrival and shows them how things stand, unless their allowance is spent.
+pub fn Pod.try_greet(edit self, name: Str, now: MonotonicTime) -> Bool {
+  if not @places.try_arrive(name, now) { return false }
   @roster.tell_everyone(arrival(name, @roster.names()))
   remind(edit @roster, @places, name)
-  play = @play else return @roster.tell(name, start_hint)
+  @roster.tell(name, @welcome(name, now))
+  true
+}
 
-  welcome = if @has_whale(name) { "Your whale is yours again." } else { "You'll play in the next." }
-  @roster.tell(name, "A night is under way. {welcome}\n{play.view(name, now)}")
+fn Pod.welcome(self, name: Str, now: MonotonicTime) -> Text {
+  play = @play else return start_hint
+  role = if @has_whale(name) { "Your whale is yours again." } else { "You'll play in the next." }
+  "A night is under way. {role}\n{play.view(name, now)}"
 }
 
 fn Pod.has_whale(self, name: Str) -> Bool {

@@ -8,7 +8,9 @@ fn code_for(name: Str) -> Code {
   codes.parse(name.pad_end(8, '7')) else panic("{name} is too long")
 }
 
-fn Pod.arrive(edit self, name: Str, now: MonotonicTime) { @join(name, code_for(name), now) }
+fn Pod.arrive(edit self, name: Str, now: MonotonicTime) {
+  @join(name, code_for(name), Line(0), now)
+}
 
 // Lets time pass until the next phase begins, and returns when that is.
 fn Pod.wait(edit self, now: MonotonicTime) -> MonotonicTime {
@@ -233,9 +235,10 @@ test "a player who drops out keeps their place, their whale and their secret" {
   pod.leave("p3")
   expect pod.arrive("stranger", now) fails :pod_full
   expect pod.arrive("P3", now) fails :name_held
-  expect pod.come_back("p3", each(none, code_for("p4")), now) fails :name_held
+  expect pod.come_back("p3", each(none, code_for("p4")), Line(1)) fails :name_held
 
-  pod.come_back("p3", code_for("p3"), now + 4s)
+  pod.come_back("p3", code_for("p3"), Line(1))
+  expect pod.try_greet("p3", now + 4s)
   welcome = pod.read("p3")
   expect welcome.contains("Your whale is yours again.") and welcome.ends_with("(6s)\n")
   expect not welcome.contains("2 bubbles")
@@ -259,8 +262,9 @@ type Step =
 fn Pod.take_step(edit self, step: Step, seed: Int, now: MonotonicTime) -> MonotonicTime {
   match step {
     :join(player) if @places.find(player.name) is none => @arrive(player.name, now)
-    :join(player) => if @roster.find(player.name) is none {
-      @come_back(player.name, code_for(player.name), now)
+    :join(player) => {
+      @come_back(player.name, code_for(player.name), Line(1))
+      _ = @try_greet(player.name, now)
     }
     :leave(player) => @leave(player.name)
     :start(player) => if @roster.find(player.name) is not none {

@@ -8,7 +8,7 @@ pub const max_players = 8
 const max_outbox_size = 64 << 10
 const farewell = "You fell too far behind. Goodbye.\n"
 
-// If `is_last` is set, the player fell too far behind, and their connection ends after this text.
+// If `is_last` is set, the player's connection ends after this text.
 pub data Outbox { text: Text = "", is_last: Bool = false }
 
 data Member { name: Text, outbox: Outbox = Outbox {} }

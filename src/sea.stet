@@ -5,6 +5,7 @@ import shared_state { PriorityQueue, SharedState, Table, Tx, Visitor }
 import tasks
 import ./codes { Code }
 import ./names { Identity }
+import ./places { Line }
 import ./pod { Pod }
 import ./roster { Outbox }
 
@@ -13,13 +14,19 @@ pub const alarm_added = tasks.Notify.new()
 
 pub shared port Shared = SharedState<Sea>
 
-// Someone who has been let in. `pod` is the key of their pod's name.
-pub data Player { name: Text, pod: Text }
+// A connection that has been let in. `pod` is the key of its pod's name.
+pub type Player {
+  pub readonly name: Text,
+  pub readonly pod: Text,
+  pub readonly is_returning: Bool,
+  line: Line,
+}
 
 pub type Sea {
   seed: Int,
   turn_time: Duration,
   nights_started: Int = 0,
+  lines_admitted: Int = 0,
   pods: Table<Text, Pod> = Table(),
   // An alarm is never withdrawn. One that's out of date does nothing, since its pod isn't due.
   alarms: PriorityQueue<(MonotonicTime, Text)> = PriorityQueue(),
@@ -52,6 +59,16 @@ pub fn Sea.change_pod<E>(edit self, edit tx: Tx, pod_name: Str, change: fn(edit 
   }
 }
 
+// Whether a newer connection has taken this one's place. The pod may even have gone since.
+pub fn Sea.is_replaced(self, player: Player) -> Bool {
+  @pods.get(player.pod)?.places.line_of(player.name) != player.line
+}
+
+// All that a connection does to its pod goes through here, so that only the newest one counts.
+pub fn Sea.act(edit self, edit tx: Tx, player: Player, change: fn(edit Pod)) {
+  if not @is_replaced(player) { @change_pod(edit tx, player.pod, change) }
+}
+
 // Returns the name that this player's place is held under, if one is.
 pub fn Sea.find(self, asked: Identity) -> Text? {
   (try @pods.get(names.key(asked.pod))).places.find(asked.name)
@@ -66,22 +83,37 @@ pub fn Sea.join(
   now: MonotonicTime,
 ) -> Player {
   key = names.key(asked.pod)
+  line = Line(@lines_admitted)
+  @lines_admitted += 1
   if @find(asked) is some(name) {
-    @change_pod(edit tx, key, here => here.come_back(name, given, now))
-    return Player { name, pod: key }
+    @change_pod(edit tx, key, here => here.come_back(name, given, line))
+    return Player { name, pod: key, is_returning: true, line }
   }
 
   if not @pods.has(key) { @pods.put(key, Pod.new(asked.pod, @turn_time)) }
   code = Code.draw()
-  @change_pod(edit tx, key, here => here.join(asked.name, code, now))
-  Player { name: asked.name, pod: key }
+  @change_pod(edit tx, key, here => here.join(asked.name, code, line, now))
+  Player { name: asked.name, pod: key, is_returning: false, line }
 }
 
 // Each night draws from its own stream of the seed, so that no two are alike.
 pub fn Sea.start(edit self, edit tx: Tx, player: Player, now: MonotonicTime) {
+  if @is_replaced(player) { return }
   rng = random.stream(@seed, @nights_started)
   if not @pods.at(player.pod).is_playing() { @nights_started += 1 }
-  @change_pod(edit tx, player.pod, started => started.start(player.name, rng, now))
+  @act(edit tx, player, started => started.start(player.name, rng, now))
+}
+
+// Returns how long until it's worth another try, or 0s if there's no need of one.
+pub fn Sea.try_greet(edit self, edit tx: Tx, player: Player, now: MonotonicTime) -> Duration {
+  var pause = 0s
+  @act(edit tx, player, here => {
+    if not here.try_greet(player.name, now) {
+      pause = here.places.time_until_refill(player.name, now)
+    }
+  })
+
+  pause
 }
 
 pub fn Sea.next_alarm(self) -> MonotonicTime? { (try @alarms.first()).0 }
@@ -90,13 +122,15 @@ pub fn Sea.next_alarm(self) -> MonotonicTime? { (try @alarms.first()).0 }
 pub fn Sea.take_alarm(edit self) -> Text? { (try @alarms.pop()).1 }
 
 pub fn Sea.time_until_refill(self, player: Player, now: MonotonicTime) -> Duration {
+  if @is_replaced(player) { return 0s }
   @pods.at(player.pod).places.time_until_refill(player.name, now)
 }
 
 pub fn Sea.has_output(self, player: Player) -> Bool {
-  @pods.at(player.pod).roster.has_output(player.name)
+  @is_replaced(player) or @pods.at(player.pod).roster.has_output(player.name)
 }
 
 pub fn Sea.take_outbox(edit self, player: Player) -> Outbox {
+  if @is_replaced(player) { return Outbox { is_last: true } }
   @pods.at_to_edit(player.pod).take_outbox(player.name)
 }

@@ -27,18 +27,23 @@ fn Sea.code_of(self, player: Identity) -> Code? {
   codes.parse(reminder.last_bytes(8))
 }
 
+fn Sea.newest(self, player: Identity) -> Player {
+  line = @pods.at(player.pod).places.line_of(player.name) else panic("{player.name} has no place")
+  Player { name: player.name, pod: player.pod, is_returning: false, line }
+}
+
 fn World.take_step(edit self, step: Step) {
   var tx = Tx.for_test()
   now = @now
   match step {
-    :join(pod_name, player) => if not @sea.is_here(identity(pod_name, player)) {
+    :join(pod_name, player) => {
       asked = identity(pod_name, player)
       _ = @sea.join(edit tx, asked, @sea.code_of(asked), now)
     }
     :leave(pod_name, player) =>
       @sea.change_pod(edit tx, pod_name.name, here => here.leave(player.name))
     :start(pod_name, player) => if @sea.is_here(identity(pod_name, player)) {
-      @sea.start(edit tx, Player { name: player.name, pod: pod_name.name }, now)
+      @sea.start(edit tx, @sea.newest(identity(pod_name, player)), now)
     }
     :blow(pod_name, player, blow) => @sea.change_pod(edit tx, pod_name.name, here => {
       here.choose(player.name, u64(blow.bubbles), blow.side)

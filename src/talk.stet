@@ -29,25 +29,52 @@ const greeting = """
 const name_rule =
   "A name is one word of up to {names.max_length} letters or digits, and so is a pod's. Yours?\n"
 
-// However the connection ends, even in a panic, this is dropped, and the player leaves their pod.
+// However the connection ends, even in a panic, this is dropped, and the player leaves their pod,
+// unless they've come back on another line.
 unique type Presence { player: Player } cleanup leave(player)
 
 fn leave(player: Player) { change_pod(player, here => here.leave(player.name)) }
 
 fn change_pod(player: Player, change: pure fn(edit Pod)) {
-  shared_state.change(Shared, (state, tx) => state.change_pod(edit tx, player.pod, change))
+  shared_state.change(Shared, (state, tx) => state.act(edit tx, player, change))
 }
 
 pub fn handle_connection(edit connection: listener.Connection) {
   connection.send(greeting)
   presence = admit(edit connection)
+  player = presence.player
   connection.idle_timeout = forever  // A player may stay silent. TCP keepalive drops a dead one.
+  if player.is_returning { wait_for_greeting(player) }
   var failure: listener.EndReason? = none
-  converse(edit connection, presence.player) catch reason { failure = reason }
+  converse(edit connection, player) catch reason { failure = reason }
 
   // The place isn't given up until the allowance is full, or reconnecting would get around it.
-  wait_until_full(presence.player)
+  wait_until_full(player)
+  if is_replaced(player) {
+    return connection.send("You've come back on another line. Goodbye.\n")
+  }
+
   if failure is some(reason) { fail reason }
+}
+
+fn is_replaced(player: Player) -> Bool {
+  shared_state.read(Shared, state => state.is_replaced(player))
+}
+
+// Returns false if the wait was canceled. It ends early if a newer connection takes the place.
+fn pause_for(player: Player, pause: Duration) -> Bool {
+  _ = sea.news_of(player.pod).wait_until(pause, () => is_replaced(player))
+  not tasks.is_canceled()
+}
+
+// A return takes the place at once, and only then waits for the allowance. Otherwise the old line
+// could go on spending it, and of several that were waiting, an older one could get in last.
+fn wait_for_greeting(player: Player) {
+  loop {
+    now = Clock.monotonic()
+    pause = shared_state.change(Shared, (state, tx) => state.try_greet(edit tx, player, now))
+    if pause == 0s or not pause_for(player, pause) { return }
+  }
 }
 
 // Waits until all that was spent has come back, unless the server is shutting down.
@@ -55,7 +82,7 @@ fn wait_until_full(player: Player) {
   while not listener.is_draining() {
     now = Clock.monotonic()
     pause = shared_state.read(Shared, state => state.time_until_refill(player, now))
-    if pause == 0s or tasks.sleep(pause) is not :woke { return }
+    if pause == 0s or not pause_for(player, pause) { return }
   }
 }
 
@@ -67,7 +94,7 @@ fn converse(edit connection: listener.Connection, player: Player) {
     if outbox.is_last { break }
 
     typed = next_command(edit connection, player, edit is_line_too_long) else continue
-    if typed is :quit {
+    if typed is :quit and not is_replaced(player) {
       connection.send("Sleep well.\n")
       break
     }
