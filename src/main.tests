@@ -446,19 +446,22 @@ data Visit {
   size: Int where 1 <= it <= 1000,
   is_text: Bool,
   is_whisper: Bool,
+  uses_code: Bool,
   exit: Exit,
 }
 
-fn Visit.pay(self) {
+fn Visit.pay(self, edit ways_back: Map<Text, Text>) {
   name = "v{@visitor}"
   words = List.filled(@size, if @is_text { u8('z') } else { u8(0xff) })
-  var typed = copy "{name}\n".bytes
+  greeting = if @uses_code { ways_back.get(name) else name } else { name }
+  var typed = copy "{greeting}\n".bytes
   for _ in 0..@messages {
     typed.append(concat([if @is_whisper { "tell ann " } else { "say " }, words, "\n"]))
   }
 
   if @exit is :quit { typed.extend("quit\n") }
-  _ = write_bytes(name, typed, 100ms)
+  reply = write_bytes(name, typed, 100ms).bytes().utf8_lossy()
+  if reply.contains(reminder) { ways_back[name] = way_back(reply) }
   if @exit is not :stay { close(name) }
 }
 
@@ -467,10 +470,10 @@ test "however others come, go and chat, a player is sent only a trickle" (visits
   with_server(() => {
     _ = join("ann")
     began = checkpoint().at
-    var heard = ""
+    var heard = "", ways_back = Map<Text, Text>()
     for round in 0..12 {
       for visit in visits {
-        Visit { ..visit, visitor: (visit.visitor + round) % 10 }.pay()
+        Visit { ..visit, visitor: (visit.visitor + round) % 10 }.pay(edit ways_back)
       }
 
       heard.add(receive("ann"))
@@ -644,6 +647,98 @@ test "a player whose link has gone quiet takes their whale over from it" with sc
     picture = send_until("ann", "", "Nap 1, turn 2.")
     breath = picture.lines().first_where(line => line.starts_with("breath"))
     expect breath?.words().get(2) == "OOOO." and not picture.contains("swims off")
+  })
+}
+
+test "a player can come back to a full pod, between nights" with scenarios {
+  with_server(() => {
+    _ = join("ann@reef")
+    bob = way_back(send("bob", "bob@reef\n"))
+    for i in 0..6 { _ = join("p{i}@reef") }
+    _ = receive("bob")
+    everyone = "Here now: ann, bob, p0, p1, p2, p3, p4, p5."
+    expect send("new", "{bob}\n").contains("bob swims in. {everyone}\n")
+    expect write_bytes("bob", "", 100ms).is_closed()
+    expect send("new", "look\n").starts_with(everyone)
+    expect join("late@reef").contains("That pod is full")
+  })
+}
+
+test "a watcher can come back, but their place isn't kept once they've left" with scenarios {
+  with_server(() => {
+    begin_night(["ann"])
+    cy = way_back(join("cy"))
+    welcome = send("new", "{cy}\n")
+    expect way_back(welcome) == cy and welcome.ends_with("You're watching until the next night.\n")
+    expect receive("cy") == goodbye
+    close("new")
+    wait(2s)
+    expect way_back(send("later", "{cy}\n")) != cy
+  })
+}
+
+test "coming back over and over gives no extra chat" with scenarios {
+  waits_for_welcome = each(true, false)
+  with_server(() => {
+    reef = begin_night_in_reef()
+    began = checkpoint().at
+    var tries = 0
+    while checkpoint().at - began < 5000 {
+      typed = "{reef.bob}\n" + "say hi\n".repeat(10)
+      _ = send_until("line{tries}", typed, if waits_for_welcome { "yours again" } else { "" })
+      tries += 1
+    }
+
+    heard = receive("ann")
+    expect heard.count("bob swims in") + heard.count("<bob> hi") == 15
+    expect heard.lines().size == 15
+  })
+}
+
+test "an old connection can't keep a return waiting by spending the allowance" with scenarios {
+  with_server(() => {
+    reef = begin_night_in_reef()
+    _ = send("bob", "say spam\n".repeat(10))
+    expect not send("new", "{reef.bob}\n").contains("swims in")
+    expect write_bytes("bob", "say spam\n", 100ms).is_closed()
+    wait(800ms)
+    expect receive("new").contains("Your whale is yours again.")
+  })
+}
+
+test "of three who come back at once, one is left, and a rival gets nothing" with scenarios {
+  is_spent = each(true, false)
+  with_server(() => {
+    reef = begin_night_in_reef()
+    if is_spent { _ = send("bob", "say spam\n".repeat(10)) }
+    lines = [reef.bob, reef.bob, reef.bob, "bob@reef {code_in(reef.ann)}"]
+    replies = simulate(only: [], () => {
+      tasks.map_index(4, i => {
+        write_bytes_until("line{i}", "{lines[i]}\nl {i + 1}\n", 2s, reply => reply.is_closed())
+      })
+    })
+
+    expect replies[3].contains(add_your_code) and not replies[3].contains("swims")
+    expect replies[..3].count(reply => reply.is_closed() and reply.bytes().ends_with(goodbye)) == 2
+    newest = replies.find_where(reply => not reply.is_closed()) else panic("all were closed")
+    story = send_until("ann", "", "The bubbles rise")
+    expect referee.revealed(story, "bob").bubbles == newest + 1 and not story.contains("swims off")
+  })
+}
+
+test "a connection that was replaced has no say in a later pod of the same name" with scenarios {
+  with_server(() => {
+    bob = way_back(join("bob"))
+    _ = write_bytes_until("bob", "help\n".repeat(400) + "start\nsay stale\n", 0s, _ => true)
+    wait(100ms)
+    _ = send("new", "{bob}\nquit\n")
+    wait(2s)
+    expect way_back(send("other", "bob\n")) != bob
+
+    last_words = write_bytes_until("bob", "", 1s, reply => reply.is_closed())
+    expect last_words.bytes().ends_with(goodbye)
+    close("bob")
+    expect send("other", "look\n").starts_with("Here now: bob. Type start")
   })
 }
 

@@ -246,6 +246,15 @@ test "a player who drops out keeps their place, their whale and their secret" {
   expect pod.read("p3").contains("p3  blows 2 bubbles left")
 }
 
+test "a player who had fallen too far behind starts afresh on their new line" {
+  var (pod, now) = first_turn(["ann", "bob"], 1)
+  for _ in 0..100 { pod.tell("bob", "z".repeat(1000)) }
+  pod.come_back("bob", code_for("bob"), Line(1))
+  expect pod.try_greet("bob", now)
+  outbox = pod.take_outbox("bob")
+  expect not outbox.is_last and outbox.text.starts_with("bob swims in.")
+}
+
 type Player = ann | bob | cy | di | ed
 
 type Step =
