@@ -60,6 +60,7 @@
   name as first spelled. A held name with no code or a wrong one gets `That name is taken. If it's
   yours, add your code. Another?`, and the pod hears nothing. With a free name a code is ignored,
   and anything else after the pod is refused, as a pod of two words. A line without `@` has no code.
+- A code that's typed by itself is refused as a name in its own pod, which would be told it.
 - Coming back works for watchers, between nights and in a full pod. An old connection that's still
   open is told `You've come back on another line. Goodbye.` and closed, and what it hadn't been
   sent is dropped. Nothing more that it sends counts, and its closing doesn't make the player leave.

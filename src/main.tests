@@ -596,6 +596,16 @@ test "a player who has hung up comes back with their code, and can change their 
   })
 }
 
+test "a code that's typed by itself isn't announced to the pod as a name" with scenarios {
+  with_server(() => {
+    reef = begin_night_in_reef()
+    expect send("new", "bob@reef\n").ends_with(add_your_code)
+    expect send("new", "{code_in(reef.bob).lower_ascii()}\n")
+      == "That's a code. Put it after your name and pod, as in: ann@reef CODE\n"
+    expect receive("ann") == ""
+  })
+}
+
 test "at dawn a leaver's name is free, and their code is forgotten" with scenarios {
   gives_code = each(true, false)
   with_server(() => {

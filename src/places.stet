@@ -21,9 +21,15 @@ pub fn Places.find(self, typed: Str) -> Text? {
   @held.keys().first_where(name => names.are_same(name, typed))
 }
 
+// Someone who's asked for their code may type just that, and everyone is told a newcomer's name.
+fn Places.is_a_code(self, name: Str) -> Bool {
+  codes.parse(name) is some(typed) and @held.any((_, place) => place.code.matches(typed))
+}
+
 pub fn Places.add(edit self, name: Str, code: Code, line: Line, now: MonotonicTime) {
   if computer.has_name(name) { fail JoinRefusal.name_taken }
   if @find(name) is not none { fail JoinRefusal.name_held }
+  if @is_a_code(name) { fail JoinRefusal.name_is_code }
   if @held.size >= roster.max_players { fail JoinRefusal.pod_full }
   @held[name] = Place { code, line, allowance: Allowance.full(now) }
 }

@@ -26,7 +26,7 @@ pub type Roster { members: List<Member> = [] }
   }
 
 // A name that's `name_held` is another player's, unless it comes with their code.
-pub type JoinRefusal = name_taken | name_held | pod_full
+pub type JoinRefusal = name_taken | name_held | name_is_code | pod_full
 
 pub fn Roster.new() -> Roster { Roster {} }
 

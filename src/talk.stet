@@ -194,6 +194,7 @@ fn explain(refusal: roster.JoinRefusal, asked: Identity) -> Text {
   match refusal {
     :name_taken => "That name is taken. Another?"
     :name_held => "That name is taken. If it's yours, add your code. Another?"
+    :name_is_code => "That's a code. Put it after your name and pod, as in: ann@reef CODE"
     :pod_full => "That pod is full. For another, type {asked.name}@ and any word."
   }
 }
