@@ -113,6 +113,7 @@ fn join_both(
   proved require look_the_same(a, b, viewer)
   claim result and look_the_same(a, b, viewer)
 
+  proof maps_go_by_entries()
   var by_a: JoinRefusal? = none, by_b: JoinRefusal? = none
   a.join(name, code, line, now) catch refusal { by_a = refusal }
   b.join(name, code, line, now) catch refusal { by_b = refusal }

@@ -51,6 +51,7 @@ pub fn Game.new(players: [Text], seeded: random.Rng) -> Game {
   proved require players.size * night.nap_count <= story.dreams.size
   claim result.seats.size == max(players.size, min_whales)
   claim every name in players { result.seats.has(Seat { name }) }
+  claim every seat in result.seats { seat.computer is not none or players.has(seat.name) }
 
   // Sorting the players first makes the order that they joined in count for nothing.
   var rng = seeded, seats = players.sorted().map(name => Seat { name })

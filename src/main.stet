@@ -4,8 +4,10 @@ import net
 import tasks
 import server/listener
 import ./ballot
+import ./codes
 import ./game
 import ./metronome
+import ./places
 import ./pod
 import ./sea { Shared }
 import ./talk
@@ -17,6 +19,13 @@ claim never uses pod.Pod.advance except [metronome.run]
 
 // Whether a seat has chosen yet is secret too, and matters only to the clock.
 claim never uses ballot.Ballot.has_chosen except [pod.Pod.due_at]
+
+// A code is only ever put into words as its own player's reminder.
+claim never uses codes.Code.expose except [places.Places.reminder]
+claim never uses places.Places.reminder except [pod.remind]
+
+// Once it's in, a connection changes its pod only through `act`, which ignores all but the newest.
+claim never uses sea.Sea.change_pod except [sea.Sea.act, sea.Sea.join, metronome.run]
 
 type TurnTime = Duration where it >= 1ms
 

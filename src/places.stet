@@ -13,11 +13,29 @@ pub type Line = distinct Int
 data Place { code: Code, line: Line, allowance: Allowance }
 
 pub type Places { pod_name: Text, held: Map<Text, Place> = Map() }
+  claim @held.size <= roster.max_players
+  claim every name, _ in @held { not computer.has_name(name) }
+  claim every name, _ in @held {
+    every other, _ in @held { name == other or not names.are_same(name, other) }
+  }
+
+pub spec fn Places.has(self, name: Str) -> Bool { @held.has(name) }
+
+pub spec fn Places.holders(self) -> [Text] { @held.keys() }
+
+pub spec fn Places.code_of(self, name: Str) -> Code? { @held.get(name)?.code }
+
+pub spec fn Places.allowance_of(self, name: Str) -> Allowance? { @held.get(name)?.allowance }
 
 pub fn Places.new(pod_name: Str) -> Places { Places { pod_name } }
 
 // Returns the name that a place is held under, however it's spelled here.
 pub fn Places.find(self, typed: Str) -> Text? {
+  claim if result is some(name) { @has(name) and names.are_same(name, typed) }
+  claim every name: Text {
+    if @has(name) and names.are_same(name, typed) { result == name }
+  }
+
   @held.keys().first_where(name => names.are_same(name, typed))
 }
 
@@ -65,4 +83,10 @@ pub fn Places.keep_only(edit self, present: [Text]) { @held.retain((name, _) => 
 pub fn Places.reminder(self, name: Str) -> Text? {
   place = try @held.get(name)
   "If you're cut off, come back as: {name}@{@pod_name} {place.code.expose()}"
+}
+
+// A player's reminder tells nothing of anyone else's code.
+pub proof fn reminder_is_ones_own(a: Places, b: Places, name: Str) {
+  require a.pod_name == b.pod_name, a.code_of(name) == b.code_of(name)
+  claim a.reminder(name) == b.reminder(name)
 }

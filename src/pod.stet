@@ -12,7 +12,7 @@ import ./names
 import ./nap { Blow, Breath, Side }
 import ./night
 import ./places { Line, Places }
-import ./roster { JoinRefusal, Outbox, Roster }
+import ./roster { JoinRefusal, Outbox, Roster, Unsent }
 import ./story
 
 const start_hint = "Type start when everyone's here. Computer whales fill the gaps."
@@ -61,6 +61,30 @@ pub type Pod {
         @due_at() == (old self).due_at()
       }
     }
+  }
+  // A place is held for everyone who's here, and until dawn for everyone who has a whale.
+  claim every name in @roster.names() { @places.has(name) }
+  claim if @play is some(play) {
+    every seat in play.game.seats { seat.computer is not none or @places.has(seat.name) }
+  }
+  // While a place is held, its code stays the same, and only that code moves it to another line.
+  claim every method {
+    every name: Text {
+      if (old @places).has(name) and @places.has(name) {
+        @places.code_of(name) == (old @places).code_of(name)
+      }
+    }
+  }
+  claim every method except [come_back] {
+    every name: Text {
+      if (old @places).has(name) and @places.has(name) {
+        @places.line_of(name) == (old @places).line_of(name)
+      }
+    }
+  }
+  // Nobody is put out of the pod.
+  claim every method except [leave] {
+    every name in (old @roster).names() { @roster.names().has(name) }
   }
   // No whale passes to someone who has only given its name. `come_back` asks for the code.
   claim every method except [come_back] {
@@ -144,11 +168,48 @@ fn arrival(name: Str, present: [Text]) -> Text {
   "{name} swims in. Here now: {present.join(", ")}."
 }
 
+// What's waiting for a player once they've been reminded of their code.
+spec fn with_reminder(waiting: Unsent?, held: Places, name: Str) -> Unsent? {
+  if held.reminder(name) is some(line) { roster.with_line(waiting, line) } else { waiting }
+}
+
 fn remind(edit present: Roster, held: Places, name: Str) {
+  // Nobody else is sent the code.
+  claim present.names() == (old present).names() and every player: Text {
+    present.unsent(player)
+      == if player == name {
+        with_reminder((old present).unsent(player), held, name)
+      } else {
+        (old present).unsent(player)
+      }
+  }
+
   if held.reminder(name) is some(line) { present.tell(name, line) }
 }
 
-// Gives a newcomer a place, which `code` will bring them back to.
+fn remind_everyone(edit present: Roster, held: Places) {
+  claim present.names() == (old present).names()
+  claim every player: Text {
+    present.unsent(player) == with_reminder((old present).unsent(player), held, player)
+  }
+
+  players = present.names()
+  for at, name in players {
+    invariant present.names() == players
+    invariant every player: Text {
+      present.unsent(player)
+        == if players[..at].has(player) {
+          with_reminder((old present).unsent(player), held, player)
+        } else {
+          (old present).unsent(player)
+        }
+    }
+
+    remind(edit present, held, name)
+  }
+}
+
+// Gives a newcomer a place, which `code` will bring them back to. `try_greet` announces them.
 pub fn Pod.join(edit self, name: Str, code: Code, line: Line, now: MonotonicTime) {
   claim never panics
   claim if fails {
@@ -157,25 +218,56 @@ pub fn Pod.join(edit self, name: Str, code: Code, line: Line, now: MonotonicTime
     @roster.names() == (old @roster).names() + [name]
   }
 
+  claim if succeeds {
+    @places.code_of(name) == code and @places.line_of(name) == line
+  }
+
   @places.add(name, code, line, now)
+  proof has_room(@roster, @places, name)
   @roster.add(name)
   @roster.tell(name, "\n{command.help}\n")
-  _ = @try_greet(name, now)
 }
 
 // Gives a player their place back, on a new line. `name` is spelled as it's held. Nobody is told
 // until `try_greet`.
 pub fn Pod.come_back(edit self, name: Str, code: Code?, line: Line) {
+  // The right code always works, and no other changes anything.
+  claim succeeds == (code is not none and code == (old @places).code_of(name))
+  claim if fails { identical(self, old self) }
+  claim if succeeds { @places.line_of(name) == line and @roster.names().has(name) }
+  claim never panics
+
+  // It's good for that place alone, and brings no more chat.
+  claim every player: Text {
+    @places.allowance_of(player) == (old @places).allowance_of(player)
+      and (player == name
+        or (@places.line_of(player) == (old @places).line_of(player)
+          and @roster.unsent(player) == (old @roster).unsent(player)))
+  }
+
   @places.take_over(name, code, line)
   if @roster.names().has(name) {
     _ = @roster.take_outbox(name)  // It was for the old line, which may have fallen too far behind.
   } else {
+    proof has_room(@roster, @places, name)
     @roster.add(name)
   }
 }
 
+// The roster can't refuse someone who has a place.
+proof fn has_room(present: Roster, held: Places, name: Text) {
+  require held.has(name), not present.names().has(name)
+  require every player in present.names() { held.has(player) }
+  claim present.names().size < roster.max_players
+  claim present.find(name) is none and not computer.has_name(name)
+
+  pigeonhole(present.names() + [name], player => player, held.holders())
+}
+
 // Announces an arrival and shows them how things stand, unless their allowance is spent.
 pub fn Pod.try_greet(edit self, name: Str, now: MonotonicTime) -> Bool {
+  claim never panics
+
   if not @places.try_arrive(name, now) { return false }
   @roster.tell_everyone(arrival(name, @roster.names()))
   remind(edit @roster, @places, name)
@@ -194,6 +286,8 @@ fn Pod.has_whale(self, name: Str) -> Bool {
 }
 
 pub fn Pod.leave(edit self, name: Str) {
+  claim every player in (old @roster).names() { @roster.names().has(player) == (player != name) }
+
   @roster.remove(name)
   if not @has_whale(name) { @places.release(name) }
   @roster.tell_everyone("{name} swims off.")
@@ -256,7 +350,7 @@ pub fn Pod.start(edit self, name: Str, rng: random.Rng, now: MonotonicTime) {
   dealt = Game.new(@roster.names(), rng)
   @roster.tell_everyone("\n{name} yawns, and the pod tips upright: {dealt.names().join(", ")}.")
   @roster.tell_everyone("It's a ring, so the two ends are neighbors.")
-  for player in @roster.names() { remind(edit @roster, @places, player) }
+  remind_everyone(edit @roster, @places)
   @play = Play { game: dealt, phase: :settling, phase_ends: now + @turn_time * 3 / 10 }
 }
 

@@ -10,6 +10,7 @@ fn code_for(name: Str) -> Code {
 
 fn Pod.arrive(edit self, name: Str, now: MonotonicTime) {
   @join(name, code_for(name), Line(0), now)
+  expect @try_greet(name, now)
 }
 
 // Lets time pass until the next phase begins, and returns when that is.

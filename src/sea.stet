@@ -15,12 +15,7 @@ pub const alarm_added = tasks.Notify.new()
 pub shared port Shared = SharedState<Sea>
 
 // A connection that has been let in. `pod` is the key of its pod's name.
-pub type Player {
-  pub readonly name: Text,
-  pub readonly pod: Text,
-  pub readonly is_returning: Bool,
-  line: Line,
-}
+pub type Player { pub readonly name: Text, pub readonly pod: Text, line: Line }
 
 pub type Sea {
   seed: Int,
@@ -66,6 +61,8 @@ pub fn Sea.is_replaced(self, player: Player) -> Bool {
 
 // All that a connection does to its pod goes through here, so that only the newest one counts.
 pub fn Sea.act(edit self, edit tx: Tx, player: Player, change: fn(edit Pod)) {
+  claim if (old self).is_replaced(player) { identical(self, old self) }
+
   if not @is_replaced(player) { @change_pod(edit tx, player.pod, change) }
 }
 
@@ -87,13 +84,13 @@ pub fn Sea.join(
   @lines_admitted += 1
   if @find(asked) is some(name) {
     @change_pod(edit tx, key, here => here.come_back(name, given, line))
-    return Player { name, pod: key, is_returning: true, line }
+    return Player { name, pod: key, line }
   }
 
   if not @pods.has(key) { @pods.put(key, Pod.new(asked.pod, @turn_time)) }
   code = Code.draw()
   @change_pod(edit tx, key, here => here.join(asked.name, code, line, now))
-  Player { name: asked.name, pod: key, is_returning: false, line }
+  Player { name: asked.name, pod: key, line }
 }
 
 // Each night draws from its own stream of the seed, so that no two are alike.

@@ -29,7 +29,7 @@ fn Sea.code_of(self, player: Identity) -> Code? {
 
 fn Sea.newest(self, player: Identity) -> Player {
   line = @pods.at(player.pod).places.line_of(player.name) else panic("{player.name} has no place")
-  Player { name: player.name, pod: player.pod, is_returning: false, line }
+  Player { name: player.name, pod: player.pod, line }
 }
 
 fn World.take_step(edit self, step: Step) {

@@ -44,7 +44,7 @@ pub fn handle_connection(edit connection: listener.Connection) {
   presence = admit(edit connection)
   player = presence.player
   connection.idle_timeout = forever  // A player may stay silent. TCP keepalive drops a dead one.
-  if player.is_returning { wait_for_greeting(player) }
+  wait_for_greeting(player)
   var failure: listener.EndReason? = none
   converse(edit connection, player) catch reason { failure = reason }
 
