@@ -195,7 +195,6 @@ fn remind_everyone(edit present: Roster, held: Places) {
 
   players = present.names()
   for at, name in players {
-    invariant present.names() == players
     invariant every player: Text {
       present.unsent(player)
         == if players[..at].has(player) {
