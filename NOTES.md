@@ -1,23 +1,13 @@
 # Notes
 
 ## Open questions
-- **Is it right that friends wait out every turn?** Ending it once all had chosen favored whoever
-  typed first, so a night among friends takes about four minutes. The other fair way is to make a
-  choice final, which would let turns end early, but leave no way to mend a typo or heed a plea.
-- **Should a returning player have to prove who they are?** Anyone who gives a leaver's name gets
-  the whale, and may change its choice. And someone whose link died without a close is told that
-  their name is taken until TCP gives up, which takes minutes. A code for rejoining would mend both.
-- **Should a pod be able to throw someone out?** Strangers can fill the main pod and stay for good,
-  and seven together can still scroll the picture away. Today the answer is a pod of your own.
-- **Which names should be allowed?** Any script's letters are, so `Moby` with a Cyrillic o is free.
-  Vowel signs aren't letters, so most Hindi and Thai names are refused. Allowing only ASCII would
-  end the first, and allowing marks the second.
-- **Is a nap one whale's, or the whole pod's?** The spec allows either. The title decided it: a nap
-  is a round for the whole pod. A whale that wakes sits out the rest of it, and the last whale
-  asleep keeps all of its dreams.
-- **Who is the neighbor of a whale beside one that woke?** The next sleeper on that side. Otherwise
-  a bubble would sink one whale and lift nobody.
-- **Which way does half of an odd number go?** The whale keeps the larger half.
+- **Should a night wait for its last player to come back?** A pod still ends when its last player
+  leaves, and its places with it. So someone who plays alone can come back from a link that has gone
+  quiet, but not from one that has closed. Waiting for dawn would keep empty pods running.
+- **Should wrong codes be slowed down?** Nothing limits guesses. There are 150 billion codes, and a
+  flood on the server's own machine tried 400,000 a second. That's one chance in 1,600 of a given
+  player's code over a night, or one in 100 over an hour. A limit for each place would let a stranger
+  lock its owner out, so it would have to be for each address, or the code longer.
 
 ## Rules that must always hold
 1. **Bubbles only trade depth.** Each of mine sinks me a step and lifts the neighbor I aimed at a
@@ -34,6 +24,11 @@
 9. **A score at dawn is the sum of the three naps.**
 10. **Nobody can flood me out of the game,** however often they reconnect. All that the others do
     comes to a few KB a second, after a first burst that fits in my outbox.
+11. **Nobody without my code can play my whale, speak in my name or cut me off,** and my code is
+    sent to nobody else.
+12. **With my code I can always get back to a place that's still held,** and only my newest
+    connection acts for me.
+13. **Coming back gives no breath, no time and no extra chat.**
 
 ## Other rules
 - While two or more players are asleep, connected or not, a turn takes its full time. With one, it
@@ -51,11 +46,12 @@
   told it, since it would give away the computer whales' choices.
 - A pod holds eight players, counting watchers, so that the picture fits in 80 columns if no name
   is over seven. Someone who joins during a night watches, may chat, and plays in the next.
-- A player who leaves keeps their place until dawn, and any choice that they'd made stands.
+- A place and its code are held while the player is connected or waiting out their allowance, and
+  until dawn if they left a whale. Any choice that they'd made stands. Nobody can be thrown out.
 - A player is privately told `If you're cut off, come back as: bob@reef CODE` on joining, when a
-  night starts and after `help`. A code is eight letters or digits, none easily mistaken for another.
-  It's drawn from the system, and not from the seed. The pod is shown in lower case, unless it
-  couldn't be typed that way.
+  night starts and after `help`. A code is eight letters or digits, none easily mistaken for
+  another. It's drawn from the system, and not from the seed. The pod is shown in lower case,
+  unless it couldn't be typed that way.
 - Typing that line at the name prompt, in any case, gives the player their place back, with their
   name as first spelled. A held name with no code or a wrong one gets `That name is taken. If it's
   yours, add your code. Another?`, and the pod hears nothing. With a free name a code is ignored,
@@ -68,9 +64,9 @@
   is cut off at once, and the new one waits, for a second at most, to be announced and obeyed.
 - When a pod's last player leaves, its night is abandoned. Nothing is saved.
 - A name, or a pod's name, is 1 to 16 visible letters or digits, and case doesn't tell two apart.
-  The computer whales' names are taken. Another try at a name is for the last pod that was named,
-  and the main pod is `@main`. Someone who has no name yet is disconnected after five minutes'
-  silence.
+  The computer whales' names get `That name is taken. Another?` Another try at a name is for the
+  last pod that was named, and the main pod is `@main`. Someone who has no name yet is disconnected
+  after five minutes' silence.
 - Only `say` and `tell` reach other players, so a mistyped choice stays secret. Control characters
   become spaces. A player may send ten messages at once, and then one a second. Joining counts
   as one, and so does each 400 bytes of a long one. Someone who leaves with some of that spent stays

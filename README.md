@@ -35,6 +35,18 @@ Each player connects with a line-by-line client, such as `nc 127.0.0.1 4000`, an
 Friends who want a pod to themselves add the same word, as in `ann@reef`. Then anyone types `start`.
 Computer whales bring the pod up to four: greedy Moby, spiteful Gnash and timid Mildred.
 
+A name is up to 16 letters or digits, in any script. Look-alike letters pass, so `Moby` with a
+Cyrillic o is free. Vowel signs and other marks don't, so most Hindi and Thai names are refused.
+
+## Coming back
+As you join, you alone are told a line such as `If you're cut off, come back as: bob@reef K7DM3XWA`,
+and `help` shows it again. Connect and type `bob@reef K7DM3XWA` in place of a name, and you have your
+place back, with your whale and any choice that you'd made. Your old connection is closed if it's
+still open. Keep the code to yourself, since anyone who has it can do the same.
+
+If you leave during a night, your whale is kept until dawn, so long as someone is still in the pod.
+If you lose your code, you can use another name, or wait for dawn.
+
 ## Playing
 A night is three naps, and takes three or four minutes. The most dreams at dawn wins.
 
@@ -72,6 +84,11 @@ soon as you choose.
 - **Choices are secret.** Until a turn ends, nothing that a player, a watcher or a newcomer is sent
   depends on what anyone else has chosen, not even a refusal. Only the end of a turn opens the
   ballot, and no player's choice is in it yet when the computer whales make theirs.
+- **A place is its code's.** One is held for everyone who's in the pod, and until dawn for everyone
+  who has a whale, and its code stays the same meanwhile. That code always moves it to a new
+  connection, even in a full pod. Nothing else does, no newcomer gets a whale in mid-night, and a
+  wrong code changes nothing. Coming back leaves the game and the clock alone, and refills no chat.
+- **A code is put into words only as its own player's reminder,** which goes to them alone.
 - **A whisper** reaches nobody but its speaker and its listener.
 - **Typing first gives no advantage.** In either order, two players' choices leave the same game,
   and everyone is told the same. Nobody else can change when a sleeping player's turn ends.
@@ -80,8 +97,11 @@ soon as you choose.
   is and has chosen. A nap has at most 11 turns, and a night at most 69 turns and pauses.
 
 **Where the proofs stop:**
-- They end at the pod. Passing it each line under the right name, waking it on time and sending what
-  it says are only tested. So is dropping it when its last player leaves, which ends its night.
+- They end at the pod, and at the gate that ignores a replaced connection's changes to it. Passing it
+  each line under the right name, waking it on time and sending what it says to the newest connection
+  are only tested. So is dropping it when its last player leaves, which ends its night and its places.
+- A code can be guessed, at the odds that NOTES.md gives, or given away in chat. That codes are
+  random, and that the line to come back with is read rightly, are only tested.
 - They're about the numbers. That the picture, the story and the scores print them rightly is only
   tested.
 - A player who isn't asleep can tell from the clock whether the only one who is has chosen yet.
@@ -93,7 +113,8 @@ soon as you choose.
 **Checked as it runs, as well as proved:** that no choice is for more breath than its whale has.
 
 **Also only tested:** reading commands, the length of the pauses, how the computer whales play and
-what they say, keeping a place for a player who has left, the limits on chat, arrivals and lines,
-which names are allowed, that a seed repeats its night, and that a slow reader holds up nobody. An
-independent referee checks whole nights on a simulated network, with players who choose, drop out
-and return at random. A script plays 25 full pods at once over real sockets.
+what they say, freeing a leaver's name, closing an old connection, the limits on chat, arrivals,
+returns and lines, which names are allowed, that a seed repeats its night, and that a slow reader
+holds up nobody. An independent referee checks whole nights on a simulated network, with players who
+choose, drop out and return at random. Over real sockets, one script plays 25 full pods at once, and
+another has a full pod come back past connections that have stopped reading.

@@ -391,7 +391,8 @@ test "a stranger who keeps reconnecting can't flood a player out of the game" wi
   })
 }
 
-test "someone who floods and hangs up can come back as soon as a message has" with scenarios {
+test "someone who floods and hangs up can come back once their allowance has a message"
+    with scenarios {
   with_server(() => {
     begin_night(["ann", "bob"])
     bob = ask_way_back("bob")
