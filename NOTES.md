@@ -38,6 +38,8 @@
 - The pause after the reveal is 3/10 of a turn's time, and the one between naps is half.
 - A whale's bubbles count in the turn that wakes it, and it scores nothing in that turn. So the
   last sleepers can wake together, and then nobody keeps everything.
+- A nap is a round for the whole pod. Bubbles skip a woken whale, and lift the next sleeper on that
+  side. A whale that wakes with an odd number of dreams keeps the larger half.
 - A waking whale's loss reads `(no dreams lost)`, `(-1 dream)`, `(-2 dreams)` and so on.
 - With two sleepers left, each is the other's neighbor on both sides.
 - Whales with the same total share a place, even first.

@@ -87,7 +87,7 @@ soon as you choose.
 - **A place is its code's.** One is held for everyone who's in the pod, and until dawn for everyone
   who has a whale, and its code stays the same meanwhile. That code always moves it to a new
   connection, even in a full pod. Nothing else does, no newcomer gets a whale in mid-night, and a
-  wrong code changes nothing. Coming back leaves the game and the clock alone, and refills no chat.
+  wrong code changes nothing. The move leaves the game, the clock and the allowance as they were.
 - **A code is put into words only as its own player's reminder,** which goes to them alone.
 - **A whisper** reaches nobody but its speaker and its listener.
 - **Typing first gives no advantage.** In either order, two players' choices leave the same game,
