@@ -1,13 +1,10 @@
 # Notes
 
 ## Open questions
-- **Should a night wait for its last player to come back?** A pod still ends when its last player
-  leaves, and its places with it. So someone who plays alone can come back from a link that has gone
-  quiet, but not from one that has closed. Waiting for dawn would keep empty pods running.
-- **Should wrong codes be slowed down?** Nothing limits guesses. There are 150 billion codes, and a
-  flood on the server's own machine tried 400,000 a second. That's one chance in 1,600 of a given
-  player's code over a night, or one in 100 over an hour. A limit for each place would let a stranger
-  lock its owner out, so it would have to be for each address, or the code longer.
+- **May Gnash betray a partner whom he can't launch?** The ticket says "only" of Moby and Mildred, and
+  not of him. As built, he does so just when he's cornered like them.
+- **Does Moby's own offer still stand once he's deeper than 3?** As built it does, like anyone's, so
+  a player who answers it in its second turn gets the truce.
 
 ## Rules that must always hold
 1. **Bubbles only trade depth.** Each of mine sinks me a step and lifts the neighbor I aimed at a
@@ -17,7 +14,7 @@
 4. **Typing first gives no advantage.** Nobody can cut my time short, and the clock doesn't tell me
    whether the others have chosen.
 5. **Shallower always dreams more, and waking costs half of this nap's dreams,** never more, and
-   never any from an earlier nap.
+   never any from an earlier nap. A traitor's payment is a separate matter, and comes afterward.
 6. **Nobody can stall the game.** A player who is silent, slow or gone simply drifts.
 7. **The seed sets the starting depths,** and favors nobody.
 8. **The last valid choice that I make in a turn is the one that's played,** and by my own whale.
@@ -29,6 +26,9 @@
 12. **With my code I can always get back to a place that's still held,** and only my newest
     connection acts for me.
 13. **Coming back gives no breath, no time and no extra chat.**
+14. **Betrayal only moves this nap's dreams from traitor to victim.** It never makes or destroys any.
+15. **I pay only for a truce that I offered,** and that was announced before the turn began.
+16. **Nobody, not even a computer whale, learns of a betrayal before the reveal.**
 
 ## Other rules
 - While two or more players are asleep, connected or not, a turn takes its full time. With one, it
@@ -42,6 +42,25 @@
   side. A whale that wakes with an odd number of dreams keeps the larger half.
 - A waking whale's loss reads `(no dreams lost)`, `(-1 dream)`, `(-2 dreams)` and so on.
 - With two sleepers left, each is the other's neighbor on both sides.
+- An offer of a truce is refused when a choice would be, in the same words. The other refusals, in
+  order, are `No truces with only two asleep.`, `That isn't a neighbor.`, `You already have a truce.`
+  and `You've already offered.` All are private and change nothing, so an offer can't be renewed
+  while it stands. `truce NAME` takes a name in any case, and `truce left` means a whale named left.
+- An offer isn't a choice, costs no chat and never moves the clock. Leaving ends no truce or offer.
+- An offer that ends because a whale woke, or fewer than three are asleep, gets no answer and makes
+  no truce. A betrayal in that same turn is still paid for.
+- Each offer that I haven't answered is shown above my prompt, the one from my left first.
+- All of a turn's payments are worked out before any is made, from the dreams as scoring and waking
+  left them. A snort's loss leaves them out. One reads `pays nothing`, `1 dream`, `2 dreams` and so on.
+- After its snorts, a reveal has the betrayals, and then the new truces and refusals together. Each
+  of those two lists goes by the seat of the first whale that a line names, and then of the second.
+  A new truce's pair, and the most treacherous at dawn, are named in seat order.
+- A computer whale deals only with players. Its plea to one comes with an offer, if it would agree
+  and the offer is allowed. It answers any other offer at that turn's reveal, and a refusal ends it.
+- A computer whale that's keeping a truce blows the other way, or not at all if it has a partner on
+  each side. But at depth 1 that corners it, and it betrays one of them. Gnash "could launch" a
+  partner at depth 3 or less, if he has the breath to wake them. A grudge comes before all of this.
+- If no player offers a truce, a seed gives the choices and scores that it gave before truces.
 - Whales with the same total share a place, even first.
 - The seed also sets the seating, the silly dreams and the computer whales' luck. Each night that
   the server starts, in any pod, gets the seed's next deal. The seed is logged, and players aren't
@@ -64,7 +83,10 @@
   sent is dropped. Nothing more that it sends counts, and its closing doesn't make the player leave.
 - Coming back counts as a message, from the place's allowance. If that's spent, the old connection
   is cut off at once, and the new one waits, for a second at most, to be announced and obeyed.
-- When a pod's last player leaves, its night is abandoned. Nothing is saved.
+- Nothing limits or slows down guesses at a code.
+- When a pod's last player leaves, its night is abandoned and its places are gone. So someone who
+  plays alone can come back from a link that has gone quiet, but not from one that has closed.
+  Nothing is saved.
 - A name, or a pod's name, is 1 to 16 visible letters or digits, and case doesn't tell two apart.
   The computer whales' names get `That name is taken. Another?` Another try at a name is for the
   last pod that was named, and the main pod is `@main`. Someone who has no name yet is disconnected

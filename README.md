@@ -47,6 +47,10 @@ still open. Keep the code to yourself, since anyone who has it can do the same.
 If you leave during a night, your whale is kept until dawn, so long as someone is still in the pod.
 If you lose your code, you can use another name, or wait for dawn.
 
+Nothing limits guesses at a code. There are 150 billion codes, and a flood on the server's own
+machine tried 400,000 a second. That's one chance in 1,600 of a given player's code over a night, or
+one in 100 over an hour.
+
 ## Playing
 A night is three naps, and takes three or four minutes. The most dreams at dawn wins.
 
@@ -100,7 +104,7 @@ soon as you choose.
 - They end at the pod, and at the gate that ignores a replaced connection's changes to it. Passing it
   each line under the right name, waking it on time and sending what it says to the newest connection
   are only tested. So is dropping it when its last player leaves, which ends its night and its places.
-- A code can be guessed, at the odds that NOTES.md gives, or given away in chat. That codes are
+- A code can be guessed, at the odds given above, or given away in chat. That codes are
   random, and that the line to come back with is read rightly, are only tested.
 - They're about the numbers. That the picture, the story and the scores print them rightly is only
   tested.
