@@ -1,3 +1,6 @@
+import codec
+import sha256
+
 const four: List<Text> = ["ann", "bob", "cy", "di"]
 
 fn Pod.read(edit self, name: Str) -> Text { @roster.take_outbox(name).text }
@@ -360,4 +363,26 @@ test "with short names, every line of a night fits in 80 columns" {
   var (pod, now) = first_turn(["Annabel"], each(0..30))
   while pod.is_playing() { now = pod.wait(now) }
   for line in pod.read("Annabel").lines() { expect line.size <= 80 }
+}
+
+// The choices, pleas and scores of a night in which the players blow at random, and never offer.
+fn night_without_offers(players: [Text], seed: Int) -> Text {
+  var (pod, now) = first_turn(players, seed)
+  var rng = random.new(seed)
+  while pod.is_playing() {
+    for name in players { pod.choose(name, u64(rng.below(3)), Side.all[rng.below(2)]) }
+    now = pod.wait(now)
+  }
+
+  pod.read(players[0])
+    .lines()
+    .filter(line => ["  ", "<", "dreams ", "total "].any(start => line.starts_with(start)))
+    .join("\n")
+}
+
+// The digest was recorded before there were truces.
+test "if no player offers a truce, a seed gives the night that it always has" {
+  nights = List.filled_by(120, seed => night_without_offers(four[..1 + seed % 4], seed))
+  expect codec.hex(sha256.sha256(nights.join("\n")))
+    == "842006c7e14947925458b3aca5664eed99855a374c964ec0de40fd5d3f4ede70"
 }
