@@ -2,8 +2,12 @@
 import unicode
 import ./nap { Side }
 
+// Who an offer is for.
+pub type Whom = beside(Side) | named(Text)
+
 pub type Command =
   | blow(bubbles: u64, side: Side)
+  | offer(Whom)
   | say(Text)
   | tell(listener: Text, message: Text)
   | start
@@ -72,9 +76,13 @@ pub fn parse(line: Str) -> Command {
   safe = printable(line)
   if parse_chat(safe.trim()) is some(chat) { return chat }
   text = safe.trim().lower_ascii()
+  (verb, name) = first_word(text)
+  if verb == "truce" and not name.is_empty() { return :offer(:named(name)) }
   match text {
     "" => :blank
     "0" | "hold" => :blow(0, :left)
+    "tl" => :offer(:beside(:left))
+    "tr" => :offer(:beside(:right))
     "start" => :start
     "look" => :look
     "help" | "?" => :help
@@ -88,6 +96,9 @@ expect parse(each("r", "r1", "1 RIGHT")) == :blow(1, :right)
 expect parse(each("0", "hold", "l0")) == :blow(0, :left)
 expect parse("r99") == :blow(99, :right)
 expect parse(each("2", "l-1", "1l1", "l 1 1", "lr", "l2x", "l" + "9".repeat(30))) == :unknown
+expect parse("tl") == :offer(:beside(:left)) and parse(" TR ") == :offer(:beside(:right))
+expect parse("Truce  BOB ") == :offer(:named("bob")) and parse("truce l") == :offer(:named("l"))
+expect parse(each("truce", "truce \t", "trucebob", "tl 2", "t")) == :unknown
 expect parse(" Start") == :start and parse("  ") == :blank
 expect parse("Say  Not me, Bob! ") == :say("Not me, Bob!")
 expect parse("tell Bob  l2, on three") == :tell("Bob", "l2, on three")

@@ -14,6 +14,7 @@ pub type Event =
   | tell(name: Text, text: Text)
   | start(name: Text, rng: random.Rng)
   | choose(name: Text, bubbles: u64, side: Side)
+  | offer(name: Text, whom: Whom)
   | look(name: Text)
   | help(name: Text)
   | take_outbox(name: Text)
@@ -85,6 +86,10 @@ pub fn choices_stay_hidden(
     :choose(name, bubbles, side) => {
       a.choose(name, bubbles, side)
       b.choose(name, bubbles, side)
+    }
+    :offer(name, whom) => {
+      a.offer(name, whom)
+      b.offer(name, whom)
     }
     :look(name) => {
       a.look(name, now)

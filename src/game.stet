@@ -7,6 +7,7 @@ import ./nap { Blow }
 import ./night { Night }
 import ./picture { Column }
 import ./story { Turn }
+import ./truces { Truces }
 
 // Computer whales bring a smaller pod up to this size.
 const min_whales = 4
@@ -17,6 +18,7 @@ pub data Seat { name: Text, computer: Computer? = none }
 pub type Game {
   pub readonly seats: List<Seat>,
   pub readonly night: Night,
+  pub readonly truces: Truces,
   dreams: List<Text>,  // one for each seat in each nap
   last_turn: Turn? = none,
   rng: random.Rng,
@@ -62,7 +64,7 @@ pub fn Game.new(players: [Text], seeded: random.Rng) -> Game {
   rng.shuffle(edit seats)
   dealt = Night.new(seats.size, edit rng)
   dreams = rng.sample(story.dreams, seats.size * night.nap_count).map(dream => "{dream}")
-  Game { seats, night: dealt, dreams, rng }
+  Game { truces: Truces.new(seats.size), seats, night: dealt, dreams, rng }
 }
 
 pub fn Game.seat_of(self, name: Str) -> Size? {
@@ -105,6 +107,12 @@ pub fn Game.begin_turn(edit self) -> Ballot {
   choices
 }
 
+// Returns what the pod is told of the offer.
+pub fn Game.offer(edit self, from: Int, to: Size?) -> Text {
+  other = @truces.offer(@night.whales, from, to)
+  story.offer(@seats[from].name, @seats[other].name)
+}
+
 // What the computer whales have to say as a turn begins.
 pub fn Game.banter(edit self) -> List<Text> {
   proved require not @night.is_nap_over()
@@ -138,6 +146,7 @@ pub fn Game.end_turn(edit self, choices: Ballot) -> Text {
   @night.play_turn(blows)
   turn = Turn { before, blows, after: @night.whales }
   @last_turn = turn
+  @truces = @truces.after_turn(turn.after)
   story.recount(@names(), @dreaming(), turn)
 }
 

@@ -806,6 +806,59 @@ test "whatever became of a player's connections, the newest gets in, and it alon
   })
 }
 
+// The seats are dan, bob, ann and cat, at depths 4, 5, 5 and 6.
+const foursome: [Str] = ["ann", "bob", "cat", "dan"]
+
+// Has each of the four read on to `wanted`, and returns what ann read.
+fn all_read_to(wanted: Str) -> Text { foursome.map(name => send_until(name, "", wanted))[0] }
+
+// Has each of the four read what has arrived, which has to be just `text`.
+fn expect_all_read(text: Str) {
+  for name in foursome { expect receive(name) == text }
+}
+
+// Sends a line, and leaves what comes back unread.
+fn type_line(name: Str, line: Str) {
+  _ = write_bytes_until(name, "{line}\n", 0s, _ => true)
+  wait(10ms)
+}
+
+test "an offer is told to all, and shown to its whale until it's answered" with scenarios {
+  with_server(() => {
+    begin_night(foursome)
+    bob = ask_way_back("bob")
+    type_line("ann", "truce BOB")
+    expect_all_read("ann offers bob a truce.\n")
+    asked = "\nann has offered a truce. Type tr to agree.\nNap 1, turn 1. You're at depth 5, bob.\n"
+    expect send("bob", "look\n").contains(asked)
+    expect not send(each("ann", "cat", "dan"), "look\n").contains("has offered")
+
+    close("bob")
+    expect send("bob", "{bob}\n").contains(asked)
+    expect send("bob", "tr\n") == "bob offers ann a truce.\n"
+    expect not (send("bob", "look\n") + send("ann", "look\n")).contains("has offered")
+  })
+}
+
+test "a refused offer is private, and offers cost no chat" with scenarios {
+  with_server(() => {
+    expect send("early", "early@reef\ntl\n").contains("\nNobody's asleep yet. Type start")
+    begin_night(foursome)
+    expect send("ann", "truce dan\ntruce ann\ntruce nobody\n")
+      == "That isn't a neighbor.\n".repeat(3)
+    expect send("ann", "tl\n".repeat(50) + "say hi\n")
+      == "ann offers bob a truce.\n" + "You've already offered.\n".repeat(49) + "<ann> hi\n"
+    for name in foursome[1..] {
+      expect receive(name) == "ann offers bob a truce.\n<ann> hi\n"
+    }
+
+    _ = all_read_to("The bubbles rise")
+    expect send("bob", "tr\n") == "Not now. Wait until you're asked.\n"
+    expect send("eve", "eve\ntr\n").ends_with("\nYou're only watching tonight.\n")
+    expect receive("ann") == "eve swims in. Here now: ann, bob, cat, dan, eve.\n"
+  })
+}
+
 // Reads on to the end of the next picture that the watcher is sent, and leaves the rest in
 // `unread`.
 fn next_picture(edit unread: Text) -> Text {

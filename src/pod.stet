@@ -5,7 +5,7 @@ part fairness
 import random
 import ./ballot { Ballot }
 import ./codes { Code }
-import ./command
+import ./command { Whom }
 import ./computer
 import ./game { Game }
 import ./names
@@ -16,6 +16,7 @@ import ./roster { JoinRefusal, Outbox, Roster, Unsent }
 import ./story
 
 const start_hint = "Type start when everyone's here. Computer whales fill the gaps."
+const no_night = "Nobody's asleep yet. {start_hint}"
 
 // A nap is a pause, and then two phases for each turn.
 const max_phases_per_nap = 1 + 2 * night.max_turns
@@ -35,7 +36,7 @@ pub type Pod {
 }
   claim if @play is some(play) { play.can_go_on() }
   // Coming, going, looking and talking leave the game, the choices and the clock as they were.
-  claim every method except [start, choose, advance] { identical(@play, old @play) }
+  claim every method except [start, choose, offer, advance] { identical(@play, old @play) }
   // A night is never dropped or dealt again before dawn, whoever comes or goes.
   claim every method {
     if old @play is some(before) {
@@ -107,6 +108,7 @@ pub type Pod {
     tell,
     start,
     choose,
+    offer,
     look,
     help,
     take_outbox,
@@ -370,18 +372,32 @@ pub fn Pod.choose(edit self, name: Str, bubbles: u64, side: Side) {
     identical(@play, old @play)
   }
 
-  edit play = @play else return @roster.tell(name, "Nobody's asleep yet. {start_hint}")
+  edit play = @play else return @roster.tell(name, no_night)
   @roster.tell(name, play.choose(name, bubbles, side))
+}
+
+// Why a player can neither choose nor offer a truce.
+table Sidelined | message: Str {
+  watching      | "You're only watching tonight."
+  between_turns | "Not now. Wait until you're asked."
+  awake         | "You're awake until the next nap."
+}
+
+// The seat of a player who may act in this turn.
+fn Play.acting_seat(self, name: Str) -> Size {
+  seat = @game.seat_of(name) else fail Sidelined.watching
+  if @phase is not :choosing(_) { fail Sidelined.between_turns }
+  if not @game.night.whales[seat].is_asleep() { fail Sidelined.awake }
+  seat
 }
 
 // Returns the answer for the player's eyes only.
 fn Play.choose(edit self, name: Str, bubbles: u64, side: Side) -> Text {
   proved require @can_go_on()
 
-  seat = @game.seat_of(name) else return "You're only watching tonight."
-  :choosing(choices) = edit @phase else return "Not now. Wait until you're asked."
+  seat = @acting_seat(name) catch why { return why.message }
+  :choosing(choices) = edit @phase else panic("a player acts only during a turn")
   whales = @game.night.whales
-  if not whales[seat].is_asleep() { return "You're awake until the next nap." }
   if bubbles > whales[seat].breath {
     return "You have only {story.bubbles(whales[seat].breath)} left, so that didn't count."
   }
@@ -391,6 +407,18 @@ fn Play.choose(edit self, name: Str, bubbles: u64, side: Side) -> Text {
   if bubbles == 0 { return "(Secretly: you'll hold your breath.)" }
   target = story.neighbor_name(@game.names(), whales, seat, side)
   "(Secretly: {story.bubbles(blow.bubbles)} {side.name}, beneath {target}.)"
+}
+
+pub fn Pod.offer(edit self, name: Str, whom: Whom) {
+  edit play = @play else return @roster.tell(name, no_night)
+  seat = play.acting_seat(name) catch why { return @roster.tell(name, why.message) }
+  to = match whom {
+    :beside(side) => nap.neighbor(play.game.night.whales, seat, side)
+    :named(other) => play.game.seat_of(other)
+  }
+
+  news = play.game.offer(seat, to) catch refusal { return @roster.tell(name, refusal.message) }
+  @roster.tell_everyone(news)
 }
 
 pub fn Pod.look(edit self, name: Str, now: MonotonicTime) {
@@ -409,6 +437,14 @@ fn Play.view(self, name: Str, now: MonotonicTime) -> Text {
 
 fn forms(letter: Str, breath: Breath) -> Text {
   if breath == 1 { "{letter}1" } else { "{letter}1..{letter}{breath}" }
+}
+
+// A line about the neighbor on that side, if it has made an offer that this seat hasn't answered.
+fn Play.open_offer(self, seat: Int, side: Side) -> Text {
+  other = nap.neighbor(@game.night.whales, seat, side) else return ""
+  if not @game.truces.is_unanswered(other, seat) { return "" }
+  reply = if side is :left { "tl" } else { "tr" }
+  "{@game.seats[other].name} has offered a truce. Type {reply} to agree.\n"
 }
 
 fn Play.prompt(self, name: Str, now: MonotonicTime) -> Text {
@@ -430,7 +466,8 @@ fn Play.prompt(self, name: Str, now: MonotonicTime) -> Text {
     "Your bubbles: {forms("l", me.breath)} lifts {left}, {forms("r", me.breath)} lifts {right}, or 0?"
   }
 
-  "{heading} You're at depth {me.depth}, {name}.{warning}\n{question} ({seconds}s)"
+  offers = @open_offer(seat, :left) + @open_offer(seat, :right)
+  "{offers}{heading} You're at depth {me.depth}, {name}.{warning}\n{question} ({seconds}s)"
 }
 
 // A turn ends early only if no player is asleep, or just one is and has chosen. If it ended once

@@ -269,6 +269,7 @@ type Step =
   | say(Player)
   | whisper(Player, Player)
   | blow(Player, Blow)
+  | offer(Player, Side)
   | wait
 
 // Returns the time afterward.
@@ -287,6 +288,7 @@ fn Pod.take_step(edit self, step: Step, seed: Int, now: MonotonicTime) -> Monoto
     :say(player) => @say(player.name, "not me!")
     :whisper(player, to) => @whisper(player.name, to.name, "get her")
     :blow(player, blow) => @choose(player.name, u64(blow.bubbles), blow.side)
+    :offer(player, side) => @offer(player.name, :beside(side))
     :wait => if @is_playing() { return @wait(now) }
   }
 
@@ -385,4 +387,54 @@ test "if no player offers a truce, a seed gives the night that it always has" {
   nights = List.filled_by(120, seed => night_without_offers(four[..1 + seed % 4], seed))
   expect codec.hex(sha256.sha256(nights.join("\n")))
     == "842006c7e14947925458b3aca5664eed99855a374c964ec0de40fd5d3f4ede70"
+}
+
+// The seats are dan, bob, ann and cat, at depths 4, 5, 5 and 6.
+fn foursome() -> (Pod, MonotonicTime) {
+  (pod, now) = first_turn(["ann", "bob", "cat", "dan"], 7)
+  expect pod.game().names() == ["dan", "bob", "ann", "cat"]
+  expect pod.game().night.whales.map(whale => whale.depth) == [4, 5, 5, 6]
+  (pod, now)
+}
+
+// Lets this turn end and the next begin, and returns what this player is sent meanwhile.
+fn Pod.next_turn(edit self, edit now: MonotonicTime, reader: Str) -> Text {
+  _ = @read(reader)
+  for _ in 0..2 { now = @wait(now) }
+  @read(reader)
+}
+
+// Returns all that the player is told of their offer.
+fn Pod.answer_to_offer(edit self, name: Str, whom: Whom) -> Text {
+  _ = @read(name)
+  @offer(name, whom)
+  @read(name)
+}
+
+test "an offer stands for its turn and the next, and can't be renewed meanwhile" {
+  var (pod, now) = foursome()
+  pod.offer("ann", :beside(:right))
+  pod.offer("dan", :named("CAT"))
+  expect pod.next_turn(edit now, "cat").contains(
+    "\nann has offered a truce. Type tl to agree.\ndan has offered a truce. Type tr to agree.\nNap"
+  )
+
+  expect pod.answer_to_offer("ann", :named("cat")) == "You've already offered.\n"
+  expect not pod.next_turn(edit now, "cat").contains("has offered")
+  expect pod.answer_to_offer("ann", :named("cat")) == "ann offers cat a truce.\n"
+}
+
+test "an offer passes over a whale that's awake, which can't make one" {
+  var (pod, now) = foursome()
+  pod.choose("dan", 4, :right)
+  _ = pod.next_turn(edit now, "ann")
+  expect pod.answer_to_offer("bob", :named("ann")) == "You're awake until the next nap.\n"
+  expect pod.answer_to_offer("ann", :named("bob")) == "That isn't a neighbor.\n"
+  expect pod.answer_to_offer("ann", :beside(:left)) == "ann offers dan a truce.\n"
+}
+
+test "an offer isn't a choice, and doesn't move the clock" {
+  var (pod, now) = first_turn(four[..each(1, 4)], 1)
+  pod.offer("ann", :beside(:left))
+  expect pod.read("ann").starts_with("ann offers ") and pod.due_at() == now + 10s
 }

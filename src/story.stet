@@ -48,6 +48,8 @@ pub fn bubbles(count: Int) -> Text { count.with_noun("bubble", "bubbles") }
 // The brackets keep a player's words from passing for the game's.
 pub fn speech(speaker: Str, words: Str) -> Text { "<{speaker}> {words}" }
 
+pub fn offer(from: Str, to: Str) -> Text { "{from} offers {to} a truce." }
+
 pub fn neighbor_name(names: [Text], whales: [Whale], seat: Int, side: Side) -> Text {
   proved require names.size == whales.size, 0 <= seat < whales.size, not nap.is_over(whales)
 

@@ -138,6 +138,7 @@ fn obey(player: Player, typed: Command) {
   now = Clock.monotonic()
   match typed {
     :blow(bubbles, side) => change_pod(player, here => here.choose(name, bubbles, side))
+    :offer(whom) => change_pod(player, here => here.offer(name, whom))
     :say(message) => change_pod(player, here => {
       if here.try_spend(name, message, now) { here.say(name, message) }
     })

@@ -1,0 +1,62 @@
+// One night's offers and truces, which are no secret. A whale is known by its seat. Two neighbors
+// stay neighbors for as long as both are asleep, so a truce needn't say which side it's on.
+import ./nap { Side, Whale }
+
+// Where one whale stands with another.
+type Stance = uncommitted | offered_this_turn | offered_last_turn
+
+pub table Refusal | message: Str {
+  too_few_asleep  | "No truces with only two asleep."
+  not_a_neighbor  | "That isn't a neighbor."
+  already_offered | "You've already offered."
+}
+
+// `stances[a][b]` is where `a` stands with `b`.
+pub type Truces { stances: List<List<Stance>> }
+  claim every row in @stances { row.size == @stances.size }
+
+pub fn Truces.new(seat_count: Size) -> Truces {
+  Truces { stances: List.filled_by(seat_count, _ => List.filled(seat_count, Stance.uncommitted)) }
+}
+
+pub fn Truces.has_offered(self, from: Int, to: Int) -> Bool {
+  @stances[from][to] is :offered_this_turn | :offered_last_turn
+}
+
+pub fn Truces.is_unanswered(self, from: Int, to: Int) -> Bool {
+  @has_offered(from, to) and not @has_offered(to, from)
+}
+
+fn are_enough_asleep(whales: [Whale]) -> Bool { whales.count(whale => whale.is_asleep()) >= 3 }
+
+// Whether there can be an offer or a truce between these two.
+fn can_deal(whales: [Whale], a: Int, b: Int) -> Bool {
+  are_enough_asleep(whales) and whales[a].is_asleep() and whales[b].is_asleep()
+}
+
+// `to` is none if no whale has the name that was given. Returns the seat that the offer went to.
+pub fn Truces.offer(edit self, whales: [Whale], from: Int, to: Size?) -> Size {
+  if not are_enough_asleep(whales) { fail Refusal.too_few_asleep }
+  other = to else fail Refusal.not_a_neighbor
+  if nap.neighbor(whales, from, :left) != other and nap.neighbor(whales, from, :right) != other {
+    fail Refusal.not_a_neighbor
+  }
+
+  if @has_offered(from, other) { fail Refusal.already_offered }
+  @stances[from][other] = :offered_this_turn
+  other
+}
+
+fn Truces.next_stance(self, whales: [Whale], from: Int, to: Int) -> Stance {
+  if not can_deal(whales, from, to) { return :uncommitted }
+  if @stances[from][to] is :offered_this_turn { :offered_last_turn } else { :uncommitted }
+}
+
+// What stands once a turn has left the whales like this.
+pub fn Truces.after_turn(self, whales: [Whale]) -> Truces {
+  Truces {
+    stances: List.filled_by(whales.size, from => {
+      List.filled_by(whales.size, to => @next_stance(whales, from, to))
+    }),
+  }
+}
