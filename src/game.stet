@@ -146,8 +146,9 @@ pub fn Game.end_turn(edit self, choices: Ballot) -> Text {
   @night.play_turn(blows)
   turn = Turn { before, blows, after: @night.whales }
   @last_turn = turn
-  @truces = @truces.after_turn(turn.after)
-  story.recount(@names(), @dreaming(), turn)
+  earlier = @truces
+  @truces = earlier.after_turn(turn.after)
+  story.recount(@names(), @dreaming(), turn) + story.deals(@names(), earlier, @truces)
 }
 
 pub fn Game.begin_next_nap(edit self) {
@@ -166,7 +167,13 @@ pub fn Game.dawn(self) -> Text { story.dawn(@names(), @night.totals()) }
 pub fn Game.draw(self) -> Text {
   totals = @night.totals()
   var columns = List.filled_by(@seats.size, at => {
-    Column { name: @seats[at].name, whale: @night.whales[at], total: totals[at] }
+    Column {
+      name: @seats[at].name,
+      whale: @night.whales[at],
+      total: totals[at],
+      has_left_partner: @truces.has_partner(@night.whales, at, :left),
+      has_right_partner: @truces.has_partner(@night.whales, at, :right),
+    }
   })
 
   if @last_turn is some(turn) {

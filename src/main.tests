@@ -859,6 +859,55 @@ test "a refused offer is private, and offers cost no chat" with scenarios {
   })
 }
 
+// Plays a first turn in which ann and bob make a truce, and returns what ann reads after the
+// offers.
+fn make_truce(is_ann_first: Bool = true) -> Text {
+  begin_night(foursome)
+  offers: [(Str, Str)] = [("ann", "truce BOB"), ("bob", "tr")]
+  for (name, line) in if is_ann_first { copy offers } else { offers.reversed() } {
+    type_line(name, line)
+  }
+
+  _ = all_read_to(" a truce.\n")
+  wait(8s)
+  expect_all_read("")
+  all_read_to("Nap 1, turn 2.")
+}
+
+test "two offers make a truce as the turn ends, whoever offered first" with scenarios {
+  with_server(() => {
+    heard = [true, false].map(is_ann_first => {
+      scenarios.start(["--listen", "127.0.0.1:8090", "--seed", "7"])
+      text = make_truce(is_ann_first)
+      expect send("ann", "tl\n") == "You already have a truce.\n"
+      night = text + send_until("ann", "", "another night.\n")
+      for name in foursome { close(name) }
+      night
+    })
+
+    expect heard[0].contains("  cat  drifts\nbob and ann make a truce.\n\n~~~")
+    expect heard[0].contains("OOOOO\ntruce               >        <\ndreams ")
+    expect heard[0].count("make a truce") == 1 and heard[0] == heard[1]
+  })
+}
+
+test "when everyone offers at once, each offer is told once, and the whole ring is bound"
+    with scenarios {
+  with_server(() => {
+    begin_night(foursome)
+    replies = simulate(only: [], () => {
+      tasks.map(foursome, name => send_until(name, "tl\ntr\ntl\n", "Nap 1, turn 2."))
+    })
+
+    made = ["dan and bob", "dan and cat", "bob and ann", "ann and cat"]
+    for reply in replies {
+      expect reply.count(" offers ") == 8 and reply.count("You've already offered.") == 1
+      expect reply.contains(made.map(pair => "{pair} make a truce.\n").join(""))
+      expect reply.contains("\ntruce     <>       <>       <>       <>\n")
+    }
+  })
+}
+
 // Reads on to the end of the next picture that the watcher is sent, and leaves the rest in
 // `unread`.
 fn next_picture(edit unread: Text) -> Text {

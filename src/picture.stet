@@ -9,6 +9,8 @@ pub data Column {
   total: Int,
   lift: Int = 0,
   has_just_woken: Bool = false,
+  has_left_partner: Bool = false,
+  has_right_partner: Bool = false,
 }
 
 const min_column_width = 9
@@ -47,6 +49,15 @@ fn Column.breath(self) -> Text {
   "O".repeat(@whale.breath) + ".".repeat(nap.full_breath - @whale.breath)
 }
 
+table arrows(left: Bool, right: Bool) -> Str {
+  true  | true  => "<>"
+  true  | false => "<"
+  false | true  => ">"
+  false | false => ""
+}
+
+fn Column.truce(self) -> Text { arrows(@has_left_partner, @has_right_partner) }
+
 fn line(margin: Str, columns: [Column], fill: Char, cell: fn(Column) -> Text) -> Text {
   var text = unicode.pad_end(margin, margin_width, fill)
   for column in columns {
@@ -75,6 +86,10 @@ pub fn draw(columns: [Column]) -> Text {
   lines.push(line("", columns, ' ', column => column.name))
   lines.push(line("depth", columns, ' ', column => "{max(column.whale.depth, 0)}"))
   lines.push(line("breath", columns, ' ', column => column.breath()))
+  if columns.any(column => not column.truce().is_empty()) {
+    lines.push(line("truce", columns, ' ', column => column.truce()))
+  }
+
   lines.push(line("dreams", columns, ' ', column => "{column.whale.dreams}"))
   lines.push(line("total", columns, ' ', column => "{column.total}"))
   lines.join("\n")

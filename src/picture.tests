@@ -41,3 +41,18 @@ test "a wide name keeps the columns in line" {
   expect picture.lines().has(" +40       .---.       .---.")
   expect picture.lines().has("        鯨鯨鯨鯨鯨鯨    ann")
 }
+
+test "the truce row points to each whale's partners" {
+  sleeping = Column { name: "ann", whale: Whale.new(1), total: 0 }
+  picture = draw([
+    Column { ..sleeping, has_left_partner: true },
+    sleeping,
+    Column { ..sleeping, has_right_partner: true },
+    Column { ..sleeping, has_left_partner: true, has_right_partner: true },
+  ])
+  expect picture.lines().last_items(4)[..3] == [
+    `breath   OOOOO    OOOOO    OOOOO    OOOOO`,
+    `truce      <                 >       <>`,
+    `dreams     0        0        0        0`,
+  ]
+}

@@ -438,3 +438,44 @@ test "an offer isn't a choice, and doesn't move the clock" {
   pod.offer("ann", :beside(:left))
   expect pod.read("ann").starts_with("ann offers ") and pod.due_at() == now + 10s
 }
+
+test "an answer in the next turn makes a truce, and one in the turn after that doesn't" {
+  var (pod, now) = foursome()
+  turns_late = each(1, 2)
+  pod.offer("ann", :beside(:left))
+  for _ in 0..turns_late { _ = pod.next_turn(edit now, "ann") }
+  pod.offer("bob", :beside(:right))
+  text = pod.next_turn(edit now, "ann")
+  expect text.contains("bob and ann make a truce.") == (turns_late == 1)
+  expect text.contains("\ntruce ") == (turns_late == 1)
+  expect text.contains("bob has offered a truce. Type tl to agree.") == (turns_late == 2)
+}
+
+test "offers make no truce if either whale wakes, or fewer than three are left asleep" {
+  var (pod, now) = foursome()
+  pod.offer("ann", :beside(:right))
+  pod.offer("cat", :beside(:left))
+  match each(0..3) {
+    0 => pod.choose("bob", 5, :right)
+    1 => pod.choose("dan", 5, :left)
+    else => {
+      pod.choose("ann", 4, :left)
+      pod.choose("cat", 3, :right)
+    }
+  }
+
+  text = pod.next_turn(edit now, "ann")
+  expect text.contains("SNORT!") and not text.contains("truce")
+}
+
+test "leaving ends no offer and no truce, but waking does" {
+  var (pod, now) = foursome()
+  pod.offer("bob", :beside(:right))
+  pod.leave("bob")
+  pod.offer("ann", :beside(:left))
+  expect pod.next_turn(edit now, "ann").contains("bob and ann make a truce.")
+  expect pod.next_turn(edit now, "ann").contains("\ntruce ")
+  pod.choose("dan", 2, :right)
+  text = pod.next_turn(edit now, "ann")
+  expect text.contains("SNORT! bob") and not text.contains("truce")
+}

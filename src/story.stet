@@ -1,6 +1,7 @@
 // Puts into words what has happened. Every list here has one item for each seat.
 import unicode
 import ./nap { Blow, Side, Whale }
+import ./truces { Truces }
 
 // Each follows "a dream of". There are enough that none comes up twice in a night.
 pub const dreams: [Str] = [
@@ -119,6 +120,21 @@ fn how_it_woke(names: [Text], turn: Turn, seat: Int) -> Text {
     1 => if turn.after[seat].depth < 0 { "is launched by {by}" } else { "is nudged awake by {by}" }
     else => "is LAUNCHED FROM BOTH SIDES by {by}"
   }
+}
+
+// The lines that close a turn's story, given the truces before and after it. Each begins with a
+// line break.
+pub fn deals(names: [Text], earlier: Truces, later: Truces) -> Text {
+  var text = ""
+  for seat, name in names {
+    for other, other_name in names {
+      if seat < other and later.binds(seat, other) and not earlier.binds(seat, other) {
+        text.add("\n{name} and {other_name} make a truce.")
+      }
+    }
+  }
+
+  text
 }
 
 pub fn nap_ending(names: [Text], dreaming: [Text], whales: [Whale]) -> Text {

@@ -3,11 +3,12 @@
 import ./nap { Side, Whale }
 
 // Where one whale stands with another.
-type Stance = uncommitted | offered_this_turn | offered_last_turn
+type Stance = uncommitted | offered_this_turn | offered_last_turn | bound
 
 pub table Refusal | message: Str {
   too_few_asleep  | "No truces with only two asleep."
   not_a_neighbor  | "That isn't a neighbor."
+  already_bound   | "You already have a truce."
   already_offered | "You've already offered."
 }
 
@@ -17,6 +18,13 @@ pub type Truces { stances: List<List<Stance>> }
 
 pub fn Truces.new(seat_count: Size) -> Truces {
   Truces { stances: List.filled_by(seat_count, _ => List.filled(seat_count, Stance.uncommitted)) }
+}
+
+pub fn Truces.binds(self, a: Int, b: Int) -> Bool { @stances[a][b] is :bound }
+
+// Whether this seat has a truce with the nearest sleeper on that side.
+pub fn Truces.has_partner(self, whales: [Whale], seat: Int, side: Side) -> Bool {
+  nap.neighbor(whales, seat, side) is some(other) and @binds(seat, other)
 }
 
 pub fn Truces.has_offered(self, from: Int, to: Int) -> Bool {
@@ -42,6 +50,7 @@ pub fn Truces.offer(edit self, whales: [Whale], from: Int, to: Size?) -> Size {
     fail Refusal.not_a_neighbor
   }
 
+  if @binds(from, other) { fail Refusal.already_bound }
   if @has_offered(from, other) { fail Refusal.already_offered }
   @stances[from][other] = :offered_this_turn
   other
@@ -49,7 +58,12 @@ pub fn Truces.offer(edit self, whales: [Whale], from: Int, to: Size?) -> Size {
 
 fn Truces.next_stance(self, whales: [Whale], from: Int, to: Int) -> Stance {
   if not can_deal(whales, from, to) { return :uncommitted }
-  if @stances[from][to] is :offered_this_turn { :offered_last_turn } else { :uncommitted }
+  if @has_offered(from, to) and @has_offered(to, from) { return :bound }
+  match @stances[from][to] {
+    :bound => :bound
+    :offered_this_turn => :offered_last_turn
+    :offered_last_turn | :uncommitted => :uncommitted
+  }
 }
 
 // What stands once a turn has left the whales like this.
