@@ -3,7 +3,7 @@ import random
 import ./ballot { Ballot }
 import ./computer { Computer }
 import ./names
-import ./nap { Blow }
+import ./nap { Blow, Whale }
 import ./night { Night }
 import ./picture { Column }
 import ./story { Turn }
@@ -132,10 +132,15 @@ pub fn Game.banter(edit self) -> List<Text> {
   lines
 }
 
+// The whales as these choices leave them: scoring and waking come first, and then the fines.
+pub spec fn Game.whales_after(self, blows: [Blow]) -> [Whale] {
+  nap.pay_fines(nap.play_turn(@night.whales, blows), @truces.victims(@night.whales, blows))
+}
+
 // Plays the choices, and returns the story of what happened.
 pub fn Game.end_turn(edit self, choices: Ballot) -> Text {
   proved require not @night.is_nap_over(), choices.fits(@night.whales)
-  claim @night.whales == nap.play_turn((old @night).whales, choices.open())
+  claim @night.whales == (old self).whales_after(choices.open())
   claim @night.nap_index == (old @night).nap_index
   claim @night.turns_played == (old @night).turns_played + 1
 
@@ -146,9 +151,14 @@ pub fn Game.end_turn(edit self, choices: Ballot) -> Text {
   @night.play_turn(blows)
   turn = Turn { before, blows, after: @night.whales }
   @last_turn = turn
+
   earlier = @truces
-  @truces = earlier.after_turn(turn.after)
-  story.recount(@names(), @dreaming(), turn) + story.deals(@names(), earlier, @truces)
+  victims = earlier.victims(turn.before, turn.blows)
+  @night.pay_fines(victims)
+  @truces = earlier.after_turn(turn.after, victims)
+  story.recount(@names(), @dreaming(), turn)
+    + story.betrayals(@names(), turn.after, victims)
+    + story.deals(@names(), earlier, @truces)
 }
 
 pub fn Game.begin_next_nap(edit self) {

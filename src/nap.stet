@@ -5,7 +5,7 @@
 pub const full_breath = 5
 pub const deepest_start = 6
 
-// No whale dreams more in one nap.
+// No whale scores more in one nap, though a traitor's fine may leave it with more.
 pub const max_dreams = dreams_at(1) * (deepest_start + full_breath)
 
 pub type Breath = Int where 0 <= it <= full_breath
@@ -30,8 +30,12 @@ pub type Whale {
 }
   claim @depth + @breath <= deepest_start + full_breath
   claim @dreams >= 0
-  // A turn costs a sleeper a step of depth or of breath, and earns it the top score at most.
-  claim @dreams + dreams_at(1) * (if @depth > 0 { @depth + @breath } else { 0 }) <= max_dreams
+
+// Its dreams, and the most that it could still score in this nap. A turn costs a sleeper a step of
+// depth or of breath, and earns it the top score at most.
+pub spec fn Whale.prospects(self) -> Int {
+  @dreams + dreams_at(1) * (if @depth > 0 { @depth + @breath } else { 0 })
+}
 
 pub fn Whale.new(depth: StartDepth) -> Whale {
   claim result.depth == depth and result.breath == full_breath and result.dreams == 0
@@ -180,6 +184,26 @@ pub fn play_turn(whales: [Whale], blows: [Blow]) -> List<Whale> {
         - lifted[..seat].sum()
 
     after.push(whale.after_turn(blows[seat].bubbles, lifted[seat]))
+  }
+
+  after
+}
+
+// What it would pay for breaking a truce.
+pub fn Whale.fine(self) -> Int { @dreams / 4 }
+
+// Has each traitor pay its victim. `victims` has the seat that each whale betrayed, if any. Every
+// fine is worked out from `whales`, so none depends on another.
+pub fn pay_fines(whales: [Whale], victims: [Size?]) -> List<Whale> {
+  var received = List.filled(whales.size, 0)
+  for traitor, victim in victims {
+    if victim is some(seat) { received[seat] += whales[traitor].fine() }
+  }
+
+  var after = List<Whale>()
+  for seat, whale in whales {
+    paid = if victims[seat] is none { 0 } else { whale.fine() }
+    after.push(Whale { ..whale, dreams: whale.dreams - paid + received[seat] })
   }
 
   after

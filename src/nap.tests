@@ -81,3 +81,13 @@ test "a whole nap agrees with a plain model, and ends" (
 
   expect is_over(whales)
 }
+
+fn with_dreams(amounts: [Int]) -> List<Whale> {
+  amounts.map(dreams => Whale { depth: 3, breath: full_breath, dreams })
+}
+
+test "every fine is worked out before any is paid" {
+  whales = with_dreams([16, 23, 3, 40])
+  expect pay_fines(whales, [1, 2, none, none]) == with_dreams([12, 22, 8, 40])
+  expect pay_fines(whales, [3, none, 3, 0]) == with_dreams([22, 23, 3, 34])
+}

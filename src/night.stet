@@ -23,7 +23,9 @@ pub type Night {
   claim @whales.size == @starts.size and @banked.size == @starts.size
   // The seed favors nobody.
   claim every depths in @starts { is_permutation(depths, start_depths) }
-  claim every dreams in @banked { 0 <= dreams <= @nap_index * nap.max_dreams }
+  // Fines move dreams about, so it's the pod as a whole that can have only so many.
+  claim @whales.sum(whale => whale.prospects()) <= @starts.size * nap.max_dreams
+  claim every dreams in @banked { 0 <= dreams <= @nap_index * @starts.size * nap.max_dreams }
   // No nap can be dragged out.
   claim 0 <= @turns_played <= max_turns
   claim every whale in @whales {
@@ -80,6 +82,8 @@ pub fn Night.play_turn(edit self, blows: [Blow]) {
   @whales = nap.play_turn(@whales, blows)
   @turns_played += 1
 }
+
+pub fn Night.pay_fines(edit self, victims: [Size?]) { @whales = nap.pay_fines(@whales, victims) }
 
 pub fn Night.begin_next_nap(edit self) {
   require @is_nap_over(), not @is_over()

@@ -533,7 +533,7 @@ pub fn Pod.advance(edit self, now: MonotonicTime) {
     identical(self, old self)
       or (@play is some(after)
         and after.phase is :revealing
-        and after.game.night.whales == nap.play_turn(before.game.night.whales, choices.open()))
+        and after.game.night.whales == before.game.whales_after(choices.open()))
   }
 
   // Between turns, no whale moves, dreams or breathes until the next nap.

@@ -479,3 +479,131 @@ test "leaving ends no offer and no truce, but waking does" {
   text = pod.next_turn(edit now, "ann")
   expect text.contains("SNORT! bob") and not text.contains("truce")
 }
+
+// Obeys each line, such as `ann l2` or `bob tr`.
+fn Pod.type_lines(edit self, lines: [Str]) {
+  for line in lines {
+    (name, typed) = line.cut(' ')
+    match command.parse(typed else "") {
+      :blow(bubbles, side) => @choose(name, bubbles, side)
+      :offer(whom) => @offer(name, whom)
+      else => panic("{line} is neither a choice nor an offer")
+    }
+  }
+}
+
+// Plays a turn with these lines in it, and returns what ann is sent from the reveal on.
+fn Pod.turn_with(edit self, edit now: MonotonicTime, lines: [Str]) -> Text {
+  @type_lines(lines)
+  @next_turn(edit now, "ann")
+}
+
+// The words in a row of the last picture in this text, such as "2 2 4 4" for `depth`.
+fn row(text: Str, label: Str) -> Text? {
+  line = try text.lines().last_where(each => each.starts_with("{label} "))
+  line.words().list()[1..].join(" ")
+}
+
+test "a bubble beneath a partner works as usual, ends the truce and costs a quarter" {
+  var (pod, now) = foursome()
+  _ = pod.turn_with(edit now, ["ann truce BOB", "bob tr"])
+  text = pod.turn_with(edit now, ["ann l1"])
+  expect text.contains("drifts\nBETRAYAL! ann breaks a truce with bob, and pays 4 dreams.\n\n")
+  expect row(text, "depth") == "2 2 4 4" and row(text, "dreams") == "32 32 12 14"
+  expect row(text, "truce") is none and row(text, "total") == "32 32 12 14"
+
+  expect not pod.turn_with(edit now, ["ann l1"]).contains("BETRAYAL")
+}
+
+test "a betrayal that's taken back in time is none" {
+  var (pod, now) = foursome()
+  _ = pod.turn_with(edit now, ["ann tl", "bob tr"])
+  text = pod.turn_with(edit now, ["ann l1", each("ann 0", "ann l0")])
+  expect row(text, "dreams") == "32 20 20 14" and row(text, "truce") == "> <"
+  expect not text.contains("BETRAYAL")
+}
+
+test "a victim is paid after waking, and keeps all of the payment" {
+  var (pod, now) = foursome()
+  _ = pod.turn_with(edit now, ["ann tl", "bob tr"])
+  _ = pod.turn_with(edit now, [])
+  text = pod.turn_with(edit now, ["ann l2"])
+  expect told(text) == [
+    "SNORT! bob is nudged awake by ann. (-10 dreams)",
+    "BETRAYAL! ann breaks a truce with bob, and pays 7 dreams.",
+  ]
+
+  expect row(text, "dreams") == "72 17 21 26"
+}
+
+// The lines of a reveal that tell of snorts and truces.
+fn told(text: Str) -> List<Text> {
+  marks: [Str] = ["SNORT! ", "BETRAYAL! ", " make a truce.", " turns "]
+  text.lines().filter(line => marks.any(mark => line.contains(mark))).map(line => "{line}")
+}
+
+test "two who betray each other both pay, even one who has just woken" {
+  var (pod, now) = foursome()
+  _ = pod.turn_with(edit now, ["ann tl", "bob tr"])
+  _ = pod.turn_with(edit now, [])
+  text = pod.turn_with(edit now, ["ann l2", "bob r4"])
+  expect told(text) == [
+    "SNORT! ann is nudged awake by bob. (-10 dreams)",
+    "BETRAYAL! bob breaks a truce with ann, and pays 7 dreams.",
+    "BETRAYAL! ann breaks a truce with bob, and pays 2 dreams.",
+  ]
+
+  expect row(text, "dreams") == "72 23 15 26"
+}
+
+test "a traitor's fine leaves out what it's paid in the same turn" {
+  var (pod, now) = foursome()
+  made = pod.turn_with(edit now, ["ann tl", "ann tr", "bob tr", "cat tl"])
+  expect row(made, "truce") == "> <> <"
+  text = pod.turn_with(edit now, ["bob r1", "ann r1"])
+  expect told(text) == [
+    "BETRAYAL! bob breaks a truce with ann, and pays 4 dreams.",
+    "BETRAYAL! ann breaks a truce with cat, and pays 5 dreams.",
+  ]
+
+  expect row(text, "dreams") == "32 12 19 23"
+}
+
+test "betraying one partner leaves the truce with the other" {
+  var (pod, now) = foursome()
+  _ = pod.turn_with(edit now, ["ann tl", "ann tr", "bob tr", "cat tl"])
+  text = pod.turn_with(edit now, ["ann l1", "dan tl", "cat tr"])
+  expect told(text)
+    == ["BETRAYAL! ann breaks a truce with bob, and pays 4 dreams.", "dan and cat make a truce."]
+  expect row(text, "truce") == "< > <>"
+}
+
+test "a truce doesn't bind in the turn that makes it" {
+  var (pod, now) = foursome()
+  _ = pod.turn_with(edit now, ["ann tl"])
+  text = pod.turn_with(edit now, ["bob tr", "ann l1"])
+  expect told(text) == ["bob and ann make a truce."] and row(text, "dreams") == "32 28 16 14"
+}
+
+test "a truce is over once only two are asleep" {
+  var (pod, now) = foursome()
+  _ = pod.turn_with(edit now, ["ann tr", "cat tl"])
+  _ = pod.turn_with(edit now, [])
+  expect row(pod.turn_with(edit now, ["dan r2"]), "truce") == "> <"
+  text = pod.turn_with(edit now, ["cat r2", "ann l1"])
+  expect row(text, "depth") == "0 0 2 4" and not text.contains("truce")
+
+  expect pod.answer_to_offer("ann", each(Whom.beside(:right), Whom.named("nobody")))
+    == "No truces with only two asleep.\n"
+  expect not pod.turn_with(edit now, ["ann r1"]).contains("BETRAYAL")
+}
+
+test "a betrayal that leaves only two asleep is still paid for" {
+  var (pod, now) = foursome()
+  _ = pod.turn_with(edit now, ["ann tl", "bob tr"])
+  for _ in 0..2 { _ = pod.turn_with(edit now, []) }
+
+  // Bob wakes with 20 of his 40 dreams, and ann sinks to depth 2 and scores 20 more than her 40.
+  text = pod.turn_with(edit now, ["ann l1"])
+  expect row(text, "depth") == "0 0 2 2" and row(text, "dreams") == "36 35 45 46"
+}

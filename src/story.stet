@@ -57,7 +57,7 @@ pub fn neighbor_name(names: [Text], whales: [Whale], seat: Int, side: Side) -> T
   names[nap.neighbor(whales, seat, side) else panic("a turn has at least two sleepers")]
 }
 
-// One turn, with the whales as they were before and after it.
+// One turn, with the whales as they were before it, and after it but before any fines.
 pub data Turn { before: List<Whale>, blows: List<Blow>, after: List<Whale> }
 
 // Whether it's a turn that this many whales could have played.
@@ -120,6 +120,19 @@ fn how_it_woke(names: [Text], turn: Turn, seat: Int) -> Text {
     1 => if turn.after[seat].depth < 0 { "is launched by {by}" } else { "is nudged awake by {by}" }
     else => "is LAUNCHED FROM BOTH SIDES by {by}"
   }
+}
+
+// A line for each traitor, given the whales before any of them pays. Each begins with a line break.
+pub fn betrayals(names: [Text], whales: [Whale], victims: [Size?]) -> Text {
+  var text = ""
+  for traitor, name in names {
+    victim = victims[traitor] else continue
+    fine = whales[traitor].fine()
+    price = if fine == 0 { "nothing" } else { fine.with_noun("dream", "dreams") }
+    text.add("\nBETRAYAL! {name} breaks a truce with {names[victim]}, and pays {price}.")
+  }
+
+  text
 }
 
 // The lines that close a turn's story, given the truces before and after it. Each begins with a

@@ -85,3 +85,16 @@ test "dawn lists every whale once, beside its own total, best first" (totals: [u
     expect shown[row] == totals[seat]
   }
 }
+
+test "a fine of nothing, or of one dream, is told in good English" {
+  // Ann has 6 dreams, and bob, who has woken, has 3.
+  var blows = [nap.no_bubbles; 4]
+  blows[2] = Blow { bubbles: 4, side: :left }
+  turn = turn_from([6, 6, 6, 6], blows)
+  whales = [turn.before[0], turn.after[1], turn.after[2], turn.after[3]]
+  expect betrayals(four, whales, [1, 0, none, none]).lines() == [
+    "",
+    "BETRAYAL! ann breaks a truce with bob, and pays 1 dream.",
+    "BETRAYAL! bob breaks a truce with ann, and pays nothing.",
+  ]
+}

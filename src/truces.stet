@@ -1,6 +1,6 @@
 // One night's offers and truces, which are no secret. A whale is known by its seat. Two neighbors
 // stay neighbors for as long as both are asleep, so a truce needn't say which side it's on.
-import ./nap { Side, Whale }
+import ./nap { Blow, Side, Whale }
 
 // Where one whale stands with another.
 type Stance = uncommitted | offered_this_turn | offered_last_turn | bound
@@ -56,8 +56,19 @@ pub fn Truces.offer(edit self, whales: [Whale], from: Int, to: Size?) -> Size {
   other
 }
 
-fn Truces.next_stance(self, whales: [Whale], from: Int, to: Int) -> Stance {
+// The partner that this choice would betray, if any.
+pub fn Truces.victim_of(self, whales: [Whale], seat: Int, blow: Blow) -> Size? {
+  target = try nap.neighbor(whales, seat, blow.side)
+  if blow.bubbles > 0 and @binds(seat, target) { target } else { none }
+}
+
+pub fn Truces.victims(self, whales: [Whale], blows: [Blow]) -> List<Size?> {
+  List.filled_by(whales.size, seat => @victim_of(whales, seat, blows[seat]))
+}
+
+fn Truces.next_stance(self, whales: [Whale], victims: [Size?], from: Int, to: Int) -> Stance {
   if not can_deal(whales, from, to) { return :uncommitted }
+  if victims[from] == to or victims[to] == from { return :uncommitted }
   if @has_offered(from, to) and @has_offered(to, from) { return :bound }
   match @stances[from][to] {
     :bound => :bound
@@ -66,11 +77,11 @@ fn Truces.next_stance(self, whales: [Whale], from: Int, to: Int) -> Stance {
   }
 }
 
-// What stands once a turn has left the whales like this.
-pub fn Truces.after_turn(self, whales: [Whale]) -> Truces {
+// What stands once a turn with these betrayals has left the whales like this.
+pub fn Truces.after_turn(self, whales: [Whale], victims: [Size?]) -> Truces {
   Truces {
     stances: List.filled_by(whales.size, from => {
-      List.filled_by(whales.size, to => @next_stance(whales, from, to))
+      List.filled_by(whales.size, to => @next_stance(whales, victims, from, to))
     }),
   }
 }
