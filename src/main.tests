@@ -887,7 +887,32 @@ test "two offers make a truce as the turn ends, whoever offered first" with scen
 
     expect heard[0].contains("  cat  drifts\nbob and ann make a truce.\n\n~~~")
     expect heard[0].contains("OOOOO\ntruce               >        <\ndreams ")
+    expect heard[0].contains("\nYour bubbles: l1..l5 BETRAYS bob, r1..r5 lifts cat, or 0? (10s)\n")
     expect heard[0].count("make a truce") == 1 and heard[0] == heard[1]
+  })
+}
+
+test "a traitor is warned, and their victim is told nothing until the reveal" with scenarios {
+  with_server(() => {
+    _ = make_truce()
+    bob = ask_way_back("bob")
+    before = send("bob", "look\n")
+    expect send("ann", "r1\nl0\nl1\n").lines() == [
+      "(Secretly: 1 bubble right, beneath cat.)",
+      "(Secretly: you'll hold your breath.)",
+      "(Secretly: 1 bubble left, beneath bob. That breaks your truce.)",
+    ]
+
+    expect_all_read("")
+    close("bob")
+    welcome = send("bob", "{bob}\n")
+    expect welcome.contains(before.cut_last('(').0) and welcome.contains("\ntruce ")
+    expect welcome.contains("l1..l5 lifts dan, r1..r5 BETRAYS ann, or 0?")
+    expect send("bob", "tr\n") == "You already have a truce.\n"
+
+    story = all_read_to("Nap 1, turn 3.")
+    expect story.contains("\nBETRAYAL! ann breaks a truce with bob, and pays 4 dreams.\n")
+    expect story.contains("l1..l4 lifts bob") and not story.contains("\ntruce ")
   })
 }
 

@@ -406,7 +406,13 @@ fn Play.choose(edit self, name: Str, bubbles: u64, side: Side) -> Text {
   choices.cast(seat, blow)
   if bubbles == 0 { return "(Secretly: you'll hold your breath.)" }
   target = story.neighbor_name(@game.names(), whales, seat, side)
-  "(Secretly: {story.bubbles(blow.bubbles)} {side.name}, beneath {target}.)"
+  warning = if @game.truces.has_partner(whales, seat, side) {
+    " That breaks your truce."
+  } else {
+    ""
+  }
+
+  "(Secretly: {story.bubbles(blow.bubbles)} {side.name}, beneath {target}.{warning})"
 }
 
 pub fn Pod.offer(edit self, name: Str, whom: Whom) {
@@ -439,6 +445,13 @@ fn forms(letter: Str, breath: Breath) -> Text {
   if breath == 1 { "{letter}1" } else { "{letter}1..{letter}{breath}" }
 }
 
+// What this seat's bubbles would do on that side, such as `lifts bob`.
+fn Play.effect(self, seat: Int, side: Side) -> Text {
+  whales = @game.night.whales
+  verb = if @game.truces.has_partner(whales, seat, side) { "BETRAYS" } else { "lifts" }
+  "{verb} {story.neighbor_name(@game.names(), whales, seat, side)}"
+}
+
 // A line about the neighbor on that side, if it has made an offer that this seat hasn't answered.
 fn Play.open_offer(self, seat: Int, side: Side) -> Text {
   other = nap.neighbor(@game.night.whales, seat, side) else return ""
@@ -456,14 +469,14 @@ fn Play.prompt(self, name: Str, now: MonotonicTime) -> Text {
   me = tonight.whales[seat]
   if not me.is_asleep() { return "{heading} You're awake until the next nap." }
 
-  left = story.neighbor_name(@game.names(), tonight.whales, seat, :left)
-  right = story.neighbor_name(@game.names(), tonight.whales, seat, :right)
+  left = @effect(seat, :left)
+  right = @effect(seat, :right)
   seconds = max((@phase_ends - now).ms(), 0).ceil_div(1000)
   warning = if me.depth == 1 { " The air is one step away!" } else { "" }
   question = if me.breath == 0 {
     "You're out of breath. Plead, or type 0."
   } else {
-    "Your bubbles: {forms("l", me.breath)} lifts {left}, {forms("r", me.breath)} lifts {right}, or 0?"
+    "Your bubbles: {forms("l", me.breath)} {left}, {forms("r", me.breath)} {right}, or 0?"
   }
 
   offers = @open_offer(seat, :left) + @open_offer(seat, :right)

@@ -607,3 +607,19 @@ test "a betrayal that leaves only two asleep is still paid for" {
   text = pod.turn_with(edit now, ["ann l1"])
   expect row(text, "depth") == "0 0 2 2" and row(text, "dreams") == "36 35 45 46"
 }
+
+test "nobody else can tell that ann means to betray bob, whatever they do" (steps: List<Step>) {
+  var (loyal, now) = foursome()
+  _ = loyal.turn_with(edit now, ["ann tl", "bob tr"])
+  var false_friend = copy loyal
+  false_friend.choose("ann", 1, :left)
+  for step in steps.filter(each => each is not :wait)
+      + [Step.look(:bob), Step.offer(:bob, :right)] {
+    _ = loyal.take_step(step, 7, now)
+    _ = false_friend.take_step(step, 7, now)
+  }
+
+  for name in loyal.roster.names() {
+    expect loyal.read(name) == false_friend.read(name) or name == "ann"
+  }
+}
