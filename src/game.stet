@@ -172,7 +172,10 @@ pub fn Game.begin_next_nap(edit self) {
 
 pub fn Game.nap_ending(self) -> Text { story.nap_ending(@names(), @dreaming(), @night.whales) }
 
-pub fn Game.dawn(self) -> Text { story.dawn(@names(), @night.totals()) }
+pub fn Game.dawn(self) -> Text {
+  counts = List.filled_by(@seats.size, seat => @truces.betrayals_by(seat))
+  story.dawn(@names(), @night.totals()) + story.most_treacherous(@names(), counts)
+}
 
 pub fn Game.draw(self) -> Text {
   totals = @night.totals()

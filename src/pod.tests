@@ -504,6 +504,14 @@ fn row(text: Str, label: Str) -> Text? {
   line.words().list()[1..].join(" ")
 }
 
+// Lets the night run out, and returns the lines that ann is sent after the winner's.
+fn Pod.last_words(edit self, edit now: MonotonicTime) -> Text {
+  while @is_playing() { now = @wait(now) }
+  text = @read("ann")
+  after = text.cut_text("at breakfast.\n").1 else panic("there's no winner in {text}")
+  after.trim_suffix("Type start for another night.\n")
+}
+
 test "a bubble beneath a partner works as usual, ends the truce and costs a quarter" {
   var (pod, now) = foursome()
   _ = pod.turn_with(edit now, ["ann truce BOB", "bob tr"])
@@ -513,6 +521,7 @@ test "a bubble beneath a partner works as usual, ends the truce and costs a quar
   expect row(text, "truce") is none and row(text, "total") == "32 32 12 14"
 
   expect not pod.turn_with(edit now, ["ann l1"]).contains("BETRAYAL")
+  expect pod.last_words(edit now) == "Most treacherous: ann (1 betrayal).\n"
 }
 
 test "a betrayal that's taken back in time is none" {
@@ -520,7 +529,7 @@ test "a betrayal that's taken back in time is none" {
   _ = pod.turn_with(edit now, ["ann tl", "bob tr"])
   text = pod.turn_with(edit now, ["ann l1", each("ann 0", "ann l0")])
   expect row(text, "dreams") == "32 20 20 14" and row(text, "truce") == "> <"
-  expect not text.contains("BETRAYAL")
+  expect not text.contains("BETRAYAL") and pod.last_words(edit now) == ""
 }
 
 test "a victim is paid after waking, and keeps all of the payment" {
@@ -567,6 +576,7 @@ test "a traitor's fine leaves out what it's paid in the same turn" {
   ]
 
   expect row(text, "dreams") == "32 12 19 23"
+  expect pod.last_words(edit now) == "Most treacherous: bob and ann (1 betrayal).\n"
 }
 
 test "betraying one partner leaves the truce with the other" {
@@ -622,4 +632,17 @@ test "nobody else can tell that ann means to betray bob, whatever they do" (step
   for name in loyal.roster.names() {
     expect loyal.read(name) == false_friend.read(name) or name == "ann"
   }
+}
+
+test "betrayals are counted across naps, but not across nights" {
+  var (pod, now) = foursome()
+  for nap_index in 0..2 {
+    while pod.game().night.nap_index < nap_index { now = pod.wait(now) }
+    expect pod.turn_with(edit now, ["ann tl", "bob tr"]).contains("make a truce")
+    _ = pod.turn_with(edit now, ["ann l1", if nap_index == 0 { "bob r1" } else { "bob 0" }])
+  }
+
+  expect pod.last_words(edit now) == "Most treacherous: ann (2 betrayals).\n"
+  pod.start("ann", random.new(7), now)
+  expect pod.last_words(edit now) == ""
 }

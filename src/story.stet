@@ -174,3 +174,14 @@ pub fn dawn(names: [Text], totals: [Int]) -> Text {
   lines.push("{listed(winners)} {verb} the night, and the smug look at breakfast.")
   lines.join("\n")
 }
+
+// Dawn's last line, after a line break, given how often each whale betrayed. It's empty if none
+// did.
+pub fn most_treacherous(names: [Text], counts: [Int]) -> Text {
+  proved require counts.size == names.size
+
+  most = counts.max() else 0
+  if most == 0 { return "" }
+  worst = seats(names.size).filter(seat => counts[seat] == most).map(seat => names[seat])
+  "\nMost treacherous: {listed(worst)} ({most.with_noun("betrayal", "betrayals")})."
+}

@@ -98,3 +98,7 @@ test "a fine of nothing, or of one dream, is told in good English" {
     "BETRAYAL! bob breaks a truce with ann, and pays nothing.",
   ]
 }
+
+expect most_treacherous(four, [0, 0, 0, 0]) == ""
+expect most_treacherous(four, [1, 0, 2, 0]) == "\nMost treacherous: cy (2 betrayals)."
+expect most_treacherous(four, [1, 1, 0, 1]) == "\nMost treacherous: ann, bob and Moby (1 betrayal)."

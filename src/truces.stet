@@ -12,8 +12,12 @@ pub table Refusal | message: Str {
   already_offered | "You've already offered."
 }
 
-// `stances[a][b]` is where `a` stands with `b`.
-pub type Truces { stances: List<List<Stance>> }
+data Betrayal { traitor: Int, victim: Int }
+
+pub type Truces {
+  stances: List<List<Stance>>,     // `stances[a][b]` is where `a` stands with `b`
+  betrayals: List<Betrayal> = [],  // all that tonight's reveals have shown
+}
   claim every row in @stances { row.size == @stances.size }
 
 pub fn Truces.new(seat_count: Size) -> Truces {
@@ -33,6 +37,10 @@ pub fn Truces.has_offered(self, from: Int, to: Int) -> Bool {
 
 pub fn Truces.is_unanswered(self, from: Int, to: Int) -> Bool {
   @has_offered(from, to) and not @has_offered(to, from)
+}
+
+pub fn Truces.betrayals_by(self, seat: Int) -> Int {
+  @betrayals.count(betrayal => betrayal.traitor == seat)
 }
 
 fn are_enough_asleep(whales: [Whale]) -> Bool { whales.count(whale => whale.is_asleep()) >= 3 }
@@ -79,7 +87,13 @@ fn Truces.next_stance(self, whales: [Whale], victims: [Size?], from: Int, to: In
 
 // What stands once a turn with these betrayals has left the whales like this.
 pub fn Truces.after_turn(self, whales: [Whale], victims: [Size?]) -> Truces {
+  var betrayals = @betrayals
+  for traitor, betrayed in victims {
+    if betrayed is some(victim) { betrayals.push(Betrayal { traitor, victim }) }
+  }
+
   Truces {
+    betrayals,
     stances: List.filled_by(whales.size, from => {
       List.filled_by(whales.size, to => @next_stance(whales, victims, from, to))
     }),
