@@ -1,8 +1,8 @@
-// The computer whales. They decide from the whales alone, which is what everyone sees in the
-// picture.
+// The computer whales. They decide from the whales and the truces alone, which everyone can see.
 import random
 import ./names
 import ./nap { Blow, Side, Whale }
+import ./truces { Regard }
 
 // `comfort` is the depth that one likes to end a turn at. `malice` is how often, in percent, it
 // takes a chance to launch a neighbor.
@@ -15,7 +15,15 @@ pub table Computer | title: Str | comfort: Int | malice: Int {
 // They only pick on a neighbor that's this shallow, so none is a bully on the first turn.
 const tempting_depth = 3
 
+// Any deeper, and Moby sees no need of friends.
+const needy_depth = 3
+
 pub fn has_name(name: Str) -> Bool { Computer.all.any(each => names.are_same(each.title, name)) }
+
+// `me` is this whale as the turn began.
+pub fn Computer.would_agree(self, me: Whale, regard: Regard) -> Bool {
+  regard is not :traitor and (self is not :greedy or me.depth <= needy_depth)
+}
 
 pub fn Computer.choose(self, whales: [Whale], seat: Int, edit rng: random.Rng) -> Blow {
   require 0 <= seat < whales.size, whales[seat].is_asleep(), not nap.is_over(whales)

@@ -64,3 +64,10 @@ test "one pleads now and then, but only near the air" {
   expect 15 <= pleas.size <= 45 and Set.of(pleas).size == 3
   expect pleas.all(plea => plea.contains("ann"))
 }
+
+test "all agree to a truce but Moby in deep water, and none with a traitor" {
+  (computer, depth) = (each(Computer.all), each(1..=6))
+  is_aloof = computer.title == "Moby" and depth >= 4
+  expect computer.would_agree(Whale.new(depth), :neutral) == not is_aloof
+  expect not computer.would_agree(Whale.new(depth), :traitor)
+}

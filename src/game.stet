@@ -7,7 +7,7 @@ import ./nap { Blow, Whale }
 import ./night { Night }
 import ./picture { Column }
 import ./story { Turn }
-import ./truces { Truces }
+import ./truces { Answer, Truces }
 
 // Computer whales bring a smaller pod up to this size.
 const min_whales = 4
@@ -132,6 +132,16 @@ pub fn Game.banter(edit self) -> List<Text> {
   lines
 }
 
+// What the whale at `seat` says as this turn ends to an offer from `other`. A player says nothing.
+fn Game.answer(self, turn: Turn, seat: Int, other: Int) -> Answer {
+  mind = @seats[seat].computer else return :silence
+  if not (@truces.is_unanswered(other, seat) and truces.can_deal(turn.after, seat, other)) {
+    return :silence
+  }
+
+  if mind.would_agree(turn.before[seat], @truces.regard(seat, other)) { :agrees } else { :refuses }
+}
+
 // The whales as these choices leave them: scoring and waking come first, and then the fines.
 pub spec fn Game.whales_after(self, blows: [Blow]) -> [Whale] {
   nap.pay_fines(nap.play_turn(@night.whales, blows), @truces.victims(@night.whales, blows))
@@ -154,11 +164,15 @@ pub fn Game.end_turn(edit self, choices: Ballot) -> Text {
 
   earlier = @truces
   victims = earlier.victims(turn.before, turn.blows)
+  answers = List.filled_by(@seats.size, seat => {
+    List.filled_by(@seats.size, other => @answer(turn, seat, other))
+  })
+
   @night.pay_fines(victims)
-  @truces = earlier.after_turn(turn.after, victims)
+  @truces = earlier.after_turn(turn.after, victims, answers)
   story.recount(@names(), @dreaming(), turn)
     + story.betrayals(@names(), turn.after, victims)
-    + story.deals(@names(), earlier, @truces)
+    + story.deals(@names(), answers, earlier, @truces)
 }
 
 pub fn Game.begin_next_nap(edit self) {

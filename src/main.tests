@@ -933,6 +933,16 @@ test "when everyone offers at once, each offer is told once, and the whole ring 
   })
 }
 
+test "computer whales answer at the reveal, which waits for a lone player's choice" with scenarios {
+  with_server(() => {
+    begin_night(["ann"])
+    expect send("ann", "tl\ntr\n") == "ann offers Moby a truce.\nann offers Mildred a truce.\n"
+    wait(5s)
+    expect receive("ann") == ""
+    expect send("ann", "0\n").ends_with("\nann and Mildred make a truce.\nMoby turns ann down.\n")
+  })
+}
+
 // Reads on to the end of the next picture that the watcher is sent, and leaves the rest in
 // `unread`.
 fn next_picture(edit unread: Text) -> Text {

@@ -646,3 +646,26 @@ test "betrayals are counted across naps, but not across nights" {
   pod.start("ann", random.new(7), now)
   expect pod.last_words(edit now) == ""
 }
+
+// The seats are ann, Mildred, Gnash and Moby, at depths 5, 6, 4 and 4.
+fn alone() -> (Pod, MonotonicTime) {
+  (pod, now) = first_turn(["ann"], 7)
+  expect pod.game().names() == ["ann", "Mildred", "Gnash", "Moby"]
+  (pod, now)
+}
+
+test "a refusal ends the offer, and Moby goes by his depth as the turn began" {
+  var (pod, now) = alone()
+  refused = pod.turn_with(edit now, ["ann truce moby", "ann 0"])
+  expect told(refused) == ["Moby turns ann down."] and row(refused, "depth") == "4 5 3 3"
+
+  expect pod.answer_to_offer("ann", :beside(:left)) == "ann offers Moby a truce.\n"
+  agreed = pod.turn_with(edit now, ["ann 0"])
+  expect told(agreed) == ["ann and Moby make a truce."] and row(agreed, "truce") == "< >"
+}
+
+test "a computer whale that wakes gives no answer" {
+  var (pod, now) = alone()
+  text = pod.turn_with(edit now, each(["ann tl", "ann l5"], ["ann tr", "ann r5"]))
+  expect told(text).size == 1 and told(text)[0].starts_with("SNORT! M")
+}

@@ -1,7 +1,7 @@
 // Puts into words what has happened. Every list here has one item for each seat.
 import unicode
 import ./nap { Blow, Side, Whale }
-import ./truces { Truces }
+import ./truces { Answers, Truces }
 
 // Each follows "a dream of". There are enough that none comes up twice in a night.
 pub const dreams: [Str] = [
@@ -137,13 +137,15 @@ pub fn betrayals(names: [Text], whales: [Whale], victims: [Size?]) -> Text {
 
 // The lines that close a turn's story, given the truces before and after it. Each begins with a
 // line break.
-pub fn deals(names: [Text], earlier: Truces, later: Truces) -> Text {
+pub fn deals(names: [Text], answers: Answers, earlier: Truces, later: Truces) -> Text {
   var text = ""
   for seat, name in names {
     for other, other_name in names {
       if seat < other and later.binds(seat, other) and not earlier.binds(seat, other) {
         text.add("\n{name} and {other_name} make a truce.")
       }
+
+      if answers[seat][other] is :refuses { text.add("\n{name} turns {other_name} down.") }
     }
   }
 

@@ -12,6 +12,15 @@ pub table Refusal | message: Str {
   already_offered | "You've already offered."
 }
 
+// How one whale thinks of another. A `traitor` has betrayed it tonight.
+pub type Regard = neutral | partner | traitor
+
+// What a computer whale says to an offer, at the reveal.
+pub type Answer = silence | agrees | refuses
+
+// `answers[a][b]` is what `a` says to `b`.
+pub type Answers = List<List<Answer>>
+
 data Betrayal { traitor: Int, victim: Int }
 
 pub type Truces {
@@ -43,10 +52,15 @@ pub fn Truces.betrayals_by(self, seat: Int) -> Int {
   @betrayals.count(betrayal => betrayal.traitor == seat)
 }
 
+pub fn Truces.regard(self, seat: Int, other: Int) -> Regard {
+  if @binds(seat, other) { return :partner }
+  if @betrayals.has(Betrayal { traitor: other, victim: seat }) { :traitor } else { :neutral }
+}
+
 fn are_enough_asleep(whales: [Whale]) -> Bool { whales.count(whale => whale.is_asleep()) >= 3 }
 
 // Whether there can be an offer or a truce between these two.
-fn can_deal(whales: [Whale], a: Int, b: Int) -> Bool {
+pub fn can_deal(whales: [Whale], a: Int, b: Int) -> Bool {
   are_enough_asleep(whales) and whales[a].is_asleep() and whales[b].is_asleep()
 }
 
@@ -74,10 +88,10 @@ pub fn Truces.victims(self, whales: [Whale], blows: [Blow]) -> List<Size?> {
   List.filled_by(whales.size, seat => @victim_of(whales, seat, blows[seat]))
 }
 
-fn Truces.next_stance(self, whales: [Whale], victims: [Size?], from: Int, to: Int) -> Stance {
-  if not can_deal(whales, from, to) { return :uncommitted }
-  if victims[from] == to or victims[to] == from { return :uncommitted }
-  if @has_offered(from, to) and @has_offered(to, from) { return :bound }
+fn Truces.next_stance(self, answers: Answers, from: Int, to: Int) -> Stance {
+  is_willing = @has_offered(from, to) or answers[from][to] is :agrees
+  if is_willing and (@has_offered(to, from) or answers[to][from] is :agrees) { return :bound }
+  if answers[to][from] is :refuses { return :uncommitted }
   match @stances[from][to] {
     :bound => :bound
     :offered_this_turn => :offered_last_turn
@@ -85,8 +99,8 @@ fn Truces.next_stance(self, whales: [Whale], victims: [Size?], from: Int, to: In
   }
 }
 
-// What stands once a turn with these betrayals has left the whales like this.
-pub fn Truces.after_turn(self, whales: [Whale], victims: [Size?]) -> Truces {
+// What stands once a turn with these betrayals and answers has left the whales like this.
+pub fn Truces.after_turn(self, whales: [Whale], victims: [Size?], answers: Answers) -> Truces {
   var betrayals = @betrayals
   for traitor, betrayed in victims {
     if betrayed is some(victim) { betrayals.push(Betrayal { traitor, victim }) }
@@ -95,7 +109,10 @@ pub fn Truces.after_turn(self, whales: [Whale], victims: [Size?]) -> Truces {
   Truces {
     betrayals,
     stances: List.filled_by(whales.size, from => {
-      List.filled_by(whales.size, to => @next_stance(whales, victims, from, to))
+      List.filled_by(whales.size, to => {
+        is_over = not can_deal(whales, from, to) or victims[from] == to or victims[to] == from
+        if is_over { Stance.uncommitted } else { @next_stance(answers, from, to) }
+      })
     }),
   }
 }
