@@ -2,10 +2,13 @@ import ./night { Night }
 
 // What a computer whale does from the middle of three seats, under a hundred seeds.
 fn choices(computer: Computer, depths: [nap.StartDepth]) -> List<Blow> {
-  whales = depths.map(depth => Whale.new(depth))
+  choices_beside(computer, depths.map(depth => Whale.new(depth)), :neutral, :neutral)
+}
+
+fn choices_beside(computer: Computer, whales: [Whale], left: Regard, right: Regard) -> List<Blow> {
   List.filled_by(100, seed => {
     var rng = random.new(seed)
-    computer.choose(whales, 1, edit rng)
+    computer.choose(whales, [left, :neutral, right], 1, edit rng)
   })
 }
 
@@ -32,7 +35,7 @@ fn totals_beside_a_drifter(seed: Int) -> List<Int> {
     var blows = List.filled(4, nap.no_bubbles)
     for at, computer in order {
       if played.whales[at + 1].is_asleep() {
-        blows[at + 1] = computer.choose(played.whales, at + 1, edit rng)
+        blows[at + 1] = computer.choose(played.whales, [Regard.neutral; 4], at + 1, edit rng)
       }
     }
 
@@ -70,4 +73,58 @@ test "all agree to a truce but Moby in deep water, and none with a traitor" {
   is_aloof = computer.title == "Moby" and depth >= 4
   expect computer.would_agree(Whale.new(depth), :neutral) == not is_aloof
   expect not computer.would_agree(Whale.new(depth), :traitor)
+}
+
+type Depth = Int where 1 <= it <= 5
+
+// Three whales that have each drifted up to these depths, so that the shallower have more dreams.
+fn dozing(depths: [Depth]) -> List<Whale> {
+  nap.play_turn(depths.map(depth => Whale.new(depth + 1)), [nap.no_bubbles; 3])
+}
+
+fn times_blown(blows: [Blow], side: Side) -> Int {
+  blows.count(blow => blow.side == side and blow.bubbles > 0)
+}
+
+test "Mildred betrays only at depth 1, with a partner on each side" (depths: [Depth; 3]) {
+  whales = dozing(depths)
+  expect times_blown(choices_beside(:timid, whales, :partner, :neutral), :left) == 0
+  expect times_blown(choices_beside(:timid, whales, :neutral, :partner), :right) == 0
+  between = choices_beside(:timid, whales, :partner, :partner)
+  expect between.all(blow => (blow.bubbles > 0) == (depths[1] == 1))
+}
+
+test "Moby sometimes betrays a richer partner, and no other unless he's cornered" (
+  depths: [Depth; 3],
+) {
+  whales = dozing(depths)
+  other = each(Regard.neutral, Regard.partner)
+  betrayals = times_blown(choices_beside(:greedy, whales, :partner, other), :left)
+  is_cornered = depths[1] == 1 and other is :partner
+  expect betrayals == 0 or whales[0].dreams > whales[1].dreams or is_cornered
+  expect 20 <= times_blown(choices_beside(:greedy, dozing([1, 2, 3]), :partner, other), :left) <= 50
+}
+
+test "Gnash often betrays a partner whom he could launch, even beside an easier mark" {
+  other = each(Regard.neutral, Regard.partner)
+  blows = choices_beside(
+    :spiteful,
+    dozing([3, 2, if other is :neutral { 1 } else { 5 }]),
+    :partner,
+    other,
+  )
+  expect 50 <= times_blown(blows, :left) <= 80
+  expect blows.all(blow => blow.side is :right or blow.bubbles is 0 | 3)
+  expect times_blown(choices_beside(:spiteful, dozing([4, 2, 5]), :partner, other), :left) == 0
+}
+
+test "none drifts into the air to keep a truce" {
+  blows = choices_beside(each(Computer.all), dozing([5, 1, 5]), :partner, each(Regard.all))
+  expect blows.all(blow => blow.bubbles >= 1)
+}
+
+test "every bubble goes beneath a traitor, whoever is on the other side" (depths: [Depth; 3]) {
+  (computer, other) = (each(Computer.all), each(Regard.neutral, Regard.partner))
+  expect times_blown(choices_beside(computer, dozing(depths), :traitor, other), :right) == 0
+  expect times_blown(choices_beside(computer, dozing(depths), other, :traitor), :left) == 0
 }

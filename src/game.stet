@@ -99,8 +99,10 @@ pub fn Game.begin_turn(edit self) -> Ballot {
   var choices = Ballot.new(@seats.size)
   for at, seat in @seats {
     if seat.computer is some(mind) and @night.whales[at].is_asleep() {
+      regards = List.filled_by(@seats.size, other => @truces.regard(at, other))
+
       // allow(slow-guard): a pod has at most eight whales.
-      choices.cast(at, mind.choose(@night.whales, at, edit @rng))
+      choices.cast(at, mind.choose(@night.whales, regards, at, edit @rng))
     }
   }
 

@@ -669,3 +669,34 @@ test "a computer whale that wakes gives no answer" {
   text = pod.turn_with(edit now, each(["ann tl", "ann l5"], ["ann tr", "ann r5"]))
   expect told(text).size == 1 and told(text)[0].starts_with("SNORT! M")
 }
+
+test "Mildred keeps her truce, holds a grudge until dawn, and is willing again the next night" {
+  var (pod, now) = alone()
+  _ = pod.turn_with(edit now, ["ann tl", "ann tr", "ann 0"])
+  betrayed = pod.turn_with(edit now, ["ann r1"])
+  expect betrayed.contains("BETRAYAL! ann breaks a truce with Mildred, and pays 4 dreams.")
+  expect not betrayed.lines().any(line => line.starts_with("  Mildred") and line.ends_with("ann"))
+
+  // The two sit side by side, so they're neighbors whenever both are asleep.
+  var text = "", blown = 0
+  while pod.is_playing() {
+    is_ann_asleep = pod.game().night.whales[0].is_asleep()
+    pod.type_lines(["ann truce Mildred"])
+    now = pod.wait(now)
+    news = pod.read("ann")
+    for line in news.lines()
+        .filter(each => is_ann_asleep and each.starts_with("  Mildred  blows")) {
+      expect line.ends_with("beneath ann")
+      blown += 1
+    }
+
+    text.add(news)
+  }
+
+  expect blown > 0 and text.contains("Mildred turns ann down.")
+  expect not text.contains("make a truce") and not text.contains("Mildred offers")
+
+  pod.start("ann", random.new(7), now)
+  now = pod.wait(now)
+  expect told(pod.turn_with(edit now, ["ann tr"])) == ["ann and Mildred make a truce."]
+}
