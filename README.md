@@ -63,12 +63,33 @@ A night is three naps, and takes three or four minutes. The most dreams at dawn 
 |-|-|
 | `l2`, `r1`, `2 left`, `r` | secretly blow that many bubbles, or one |
 | `0` | hold your breath, as saying nothing does |
+| `tl`, `tr`, `truce bob` | offer a truce to the nearest sleeper on that side, or by name |
 | `say not me!` | plead with the pod |
 | `tell bob get her` | whisper to one player |
 | `start`, `look`, `help`, `quit` | begin a night, see the picture or the rules again, or leave |
 
 You can change your choice until time's up. But if you're the only player asleep, the turn ends as
 soon as you choose.
+
+## Truces
+- Everyone hears an offer at once. It stands for this turn and the next, and isn't your choice.
+- If two neighbors' offers both stand as a turn ends, they have a truce from the next turn on. You
+  can have one on each side, and the picture's `truce` row points to each whale's partners.
+- Blowing any bubbles beneath a partner is betrayal. They work as usual, and the truce ends. After
+  that turn's scoring and waking, you pay your victim a quarter of your dreams from this nap,
+  rounded down. Your prompt warns you, and nobody else knows until the reveal.
+- A truce or an offer also ends when either whale wakes, or fewer than three are asleep.
+- Dawn names the most treacherous.
+
+Computer whales deal only with players. They answer at the reveal, and may offer as they plead.
+
+| Whale | Agrees | Betrays |
+|-|-|-|
+| Mildred | always | only when cornered: at depth 1, with a partner on each side |
+| Moby | if he began the turn at depth 3 or less | when cornered, and in up to 35% of turns a partner with more dreams this nap |
+| Gnash | always | when cornered, and in 65% of turns a partner at depth 3 or less whom he could launch |
+
+But betray one, and until dawn it refuses you, and aims every bubble at you while you're neighbors.
 
 ## What's proved, and what isn't
 **Proved, for a turn and a night:**

@@ -23,8 +23,12 @@ pub const help = """
   losing half of this nap's dreams. The last whale asleep keeps them all.
   Each bubble that you blow sinks you a step, and lifts that neighbor a step.
   You get {nap.full_breath} bubbles a nap. The most dreams after three naps wins.
+  Neighbors who both offer a truce, in one turn or the next, have one from the
+  turn after. Blow beneath a partner, and you pay them a quarter of this nap's
+  dreams. A truce ends then, or when either wakes, or with only two asleep.
     l2, r1, ...     secretly blow that many bubbles to the left or right
     0               hold your breath (so does saying nothing)
+    tl, tr          offer a truce to the left or right (or: truce NAME)
     say TEXT        plead with the pod
     tell NAME TEXT  whisper to one player
     start, look, help, quit
@@ -90,6 +94,8 @@ pub fn parse(line: Str) -> Command {
     else => parse_blow(text) else :unknown
   }
 }
+
+expect help.contains("truce NAME") and help.lines().all(line => line.size <= 80)
 
 expect parse(each("l2", "2l", "L 2", " left 2 ", "2 left", "left2")) == :blow(2, :left)
 expect parse(each("r", "r1", "1 RIGHT")) == :blow(1, :right)

@@ -115,7 +115,7 @@ pub fn Game.offer(edit self, from: Int, to: Size?) -> Text {
   story.offer(@seats[from].name, @seats[other].name)
 }
 
-// What the computer whales have to say as a turn begins.
+// What the computer whales have to say as a turn begins, with any offers that they make.
 pub fn Game.banter(edit self) -> List<Text> {
   proved require not @night.is_nap_over()
 
@@ -125,9 +125,14 @@ pub fn Game.banter(edit self) -> List<Text> {
     if not @night.whales[at].is_asleep() { continue }
     beside = nap.Side.all.filter_map(side => nap.neighbor(@night.whales, at, side))
     players = beside.filter(other => @seats[other].computer is none)
-    friend = @seats[@rng.choice(players) else beside[0]].name  // A player is the better audience.
-    if mind.banter(@night.whales[at], friend, edit @rng) is some(plea) {
-      lines.push(story.speech(seat.name, plea))
+    friend = @rng.choice(players) else beside[0]  // A player is the better audience.
+    plea = mind.banter(@night.whales[at], @seats[friend].name, edit @rng) else continue
+    lines.push(story.speech(seat.name, plea))
+
+    is_player = @seats[friend].computer is none
+    if is_player and mind.would_agree(@night.whales[at], @truces.regard(at, friend)) {
+      _ = @truces.offer(@night.whales, at, friend) catch _ { continue }
+      lines.push(story.offer(seat.name, @seats[friend].name))
     }
   }
 

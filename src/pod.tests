@@ -700,3 +700,63 @@ test "Mildred keeps her truce, holds a grudge until dawn, and is willing again t
   now = pod.wait(now)
   expect told(pod.turn_with(edit now, ["ann tr"])) == ["ann and Mildred make a truce."]
 }
+
+test "a plea to a player comes with an offer if one is allowed, and nothing else does" {
+  var offers = 0, bare_pleas = 0
+  for seed in 0..120 {
+    var (pod, now) = first_turn(["ann"], seed)
+    var last_offers = List<Text>()
+    while pod.is_playing() {
+      now = pod.wait(now)
+      text = pod.read("ann")
+      if pod.play?.phase is not some(:choosing(_)) { continue }
+
+      lines = text.lines()
+      is_crowded = pod.game().night.whales.count(whale => whale.is_asleep()) >= 3
+      var expected = List<Text>()
+      for at, line in lines {
+        if not (line.starts_with("<") and line.contains(" ann")) { continue }
+        pleader = line[1..].cut('>').0
+        offer = "{pleader} offers ann a truce."
+        if is_crowded and not last_offers.has(offer) {
+          expect lines[at + 1] == offer and text.contains("\n{pleader} has offered a truce.")
+          expected.push(offer)
+        } else {
+          bare_pleas += 1
+        }
+      }
+
+      expect text.count(" offers ") == expected.size
+      offers += expected.size
+      last_offers = expected
+      pod.choose(
+        "ann",
+        if pod.game().night.whales.any(whale => whale.depth == 1) { 1 } else { 0 },
+        :left,
+      )
+    }
+  }
+
+  expect offers >= 30 and bare_pleas >= 10
+}
+
+test "a computer whale's offer binds only if the player answers it" {
+  does_answer = each(true, false)
+  var truces_made = 0
+  for seed in 0..40 {
+    var (pod, now) = first_turn(["ann"], seed)
+    while pod.is_playing() {
+      now = pod.wait(now)
+      text = pod.read("ann")
+      expect not text.contains("turns ann down")
+      truces_made += text.count("make a truce")
+      for reply in ["tl", "tr"] {
+        if does_answer and text.contains("Type {reply} to agree.") {
+          pod.type_lines(["ann {reply}"])
+        }
+      }
+    }
+  }
+
+  expect if does_answer { truces_made >= 5 } else { truces_made == 0 }
+}

@@ -26,7 +26,7 @@ fn come_back(port: net.Port, name: Str) -> net.Conn {
   first.add("{name}@reef\n".bytes)
   way_back = read_to(first, edit first_lines, reminder)
 
-  // That asks for 27 MB.
+  // That asks for 38 MB.
   first.add(("?\n".repeat(40_000) + "say stale\n").bytes)
   _ = tasks.sleep(1s)
 
