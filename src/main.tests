@@ -996,6 +996,21 @@ fn act_at_random(
   chosen
 }
 
+// Has players offer truces at random, and checks what each is told. It leaves `whales` as they are,
+// since the referee hears of the offers from the watcher.
+fn offer_at_random(present: Set<Text>, whales: [referee.Whale], news: Str, edit rng: random.Rng) {
+  var known = copy whales
+  referee.hear_offers(edit known, news)
+  for seat, whale in whales {
+    for side in ["left", "right"] {
+      if not present.has(whale.name) or rng.below(2) == 0 { continue }
+      answer = referee.answer_to_offer(known, seat, side)
+      expect send(whale.name, "t{side[..1]}\n").ends_with("{answer}\n")
+      referee.hear_offers(edit known, answer)
+    }
+  }
+}
+
 type PlayerCount = Int where 1 <= it <= 7
 
 test "a whole night, as it's printed, agrees with a referee" (seed: u32, count: PlayerCount)
@@ -1017,6 +1032,10 @@ test "a whole night, as it's printed, agrees with a referee" (seed: u32, count: 
       expect referee.rows_under(picture) == referee.expected_rows(whales)
       while referee.sleepers(whales).size > 1 {
         began = checkpoint().at
+        if not should_end_early(players, whales, Map()) {
+          offer_at_random(present, whales, unread, edit rng)
+        }
+
         chosen = act_at_random(ways_back, whales, edit present, edit rng)
         acted = checkpoint().at
         story = next_picture(edit unread)
@@ -1033,12 +1052,14 @@ test "a whole night, as it's printed, agrees with a referee" (seed: u32, count: 
           expect referee.revealed(story, whale.name) == (chosen.get(whale.name) else Choice {})
         }
 
+        referee.hear_offers(edit whales, story)
         referee.play_turn(edit whales, story)
         expect referee.rows_under(story) == referee.expected_rows(whales)
       }
     }
 
     expect unread.contains("=== Dawn ===")
+    expect unread.contains("at breakfast.\n{referee.most_treacherous(whales)}Type start")
     for whale in whales {
       expect unread.contains(" {whale.banked + whale.dreams}  {whale.name}\n")
     }

@@ -1,5 +1,6 @@
 import codec
 import sha256
+import ./referee
 
 const four: List<Text> = ["ann", "bob", "cy", "di"]
 
@@ -759,4 +760,39 @@ test "a computer whale's offer binds only if the player answers it" {
   }
 
   expect if does_answer { truces_made >= 5 } else { truces_made == 0 }
+}
+
+test "in many nights of dealing and betrayal, every turn agrees with the referee" {
+  var text = ""
+  for seed in 0..600 {
+    players = List.filled_by([1, 2, 2, 3, 3, 5][seed % 6], i => "p{i}")
+    var (pod, now) = first_turn(players, seed)
+    var rng = random.new(seed), whales = referee.begin_nap(pod.game().draw(), [])
+    while pod.is_playing() {
+      for name in players {
+        for side in Side.all {
+          if rng.below(3) > 0 { pod.offer(name, :beside(side)) }
+        }
+
+        pod.choose(name, u64([0, 0, 0, 1, 1, 1, 2, 5][rng.below(8)]), Side.all[rng.below(2)])
+      }
+
+      now = pod.wait(now)
+      news = pod.read("p0")
+      if news.contains("=== Nap") { whales = referee.begin_nap(pod.game().draw(), whales) }
+      referee.hear_offers(edit whales, news)
+      if news.contains("The bubbles rise") {
+        referee.play_turn(edit whales, news)
+        expect referee.rows_under(pod.game().draw()) == referee.expected_rows(whales)
+      }
+
+      text.add(news)
+    }
+
+    expect text.ends_with("{referee.most_treacherous(whales)}Type start for another night.\n")
+  }
+
+  for sign in ["Moby breaks", "Gnash breaks", "Mildred breaks", "Gnash turns", "pays nothing"] {
+    expect text.contains(sign)
+  }
 }
