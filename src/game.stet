@@ -24,6 +24,7 @@ pub type Game {
   rng: random.Rng,
 }
   claim @seats.size == @night.whales.size and @seats.size >= min_whales
+  claim @truces.seat_count() == @seats.size
   claim @dreams.size == @seats.size * night.nap_count
   claim if @last_turn is some(turn) { turn.is_for(@seats.size) }
   claim every seat in @seats {
@@ -111,6 +112,8 @@ pub fn Game.begin_turn(edit self) -> Ballot {
 
 // Returns what the pod is told of the offer.
 pub fn Game.offer(edit self, from: Int, to: Size?) -> Text {
+  proved require 0 <= from < @seats.size
+
   other = @truces.offer(@night.whales, from, to)
   story.offer(@seats[from].name, @seats[other].name)
 }
@@ -141,6 +144,8 @@ pub fn Game.banter(edit self) -> List<Text> {
 
 // What the whale at `seat` says as this turn ends to an offer from `other`. A player says nothing.
 fn Game.answer(self, turn: Turn, seat: Int, other: Int) -> Answer {
+  proved require turn.is_for(@seats.size), 0 <= seat < @seats.size, 0 <= other < @seats.size
+
   mind = @seats[seat].computer else return :silence
   if not (@truces.is_unanswered(other, seat) and truces.can_deal(turn.after, seat, other)) {
     return :silence

@@ -171,10 +171,13 @@ pub fn play_turn(whales: [Whale], blows: [Blow]) -> List<Whale> {
     }
   }
 
+  claim result.sum(whale => whale.prospects()) <= whales.sum(whale => whale.prospects())
+
   lifted = lifts(whales, blows)
   var after = List<Whale>()
   for seat, whale in whales {
     invariant after.size == seat
+    invariant after.sum(each => each.prospects()) <= whales[..seat].sum(each => each.prospects())
 
     // The last two sums cancel at the end, since every bubble lifts someone.
     invariant after.sum(each => each.depth)
@@ -192,18 +195,80 @@ pub fn play_turn(whales: [Whale], blows: [Blow]) -> List<Whale> {
 // What it would pay for breaking a truce.
 pub fn Whale.fine(self) -> Int { @dreams / 4 }
 
+// Whether it names one of this many seats, or none, for each of them.
+pub spec fn are_victims(victims: [Size?], seat_count: Int) -> Bool {
+  victims.size == seat_count and every victim in victims {
+    if victim is some(seat) { seat < seat_count }
+  }
+}
+
+// What the whale at `seat` owes: a quarter of its own dreams, rounded down, if it betrayed anyone.
+spec fn owed_by(whales: [Whale], victims: [Size?], seat: Int) -> Int {
+  if 0 <= seat < whales.size and seat < victims.size and victims[seat] is not none {
+    whales[seat].dreams / 4
+  } else {
+    0
+  }
+}
+
+// What the first `count` whales owe to the one at `seat`.
+spec fn owed_to(whales: [Whale], victims: [Size?], seat: Int, count: Int) -> Int {
+  claim result >= 0
+
+  from = count - 1
+  if not (0 <= from < victims.size) { return 0 }
+  is_owed_here = victims[from] is some(victim) and victim == seat
+  owed_to(whales, victims, seat, from)
+    + if is_owed_here { owed_by(whales, victims, from) } else { 0 }
+}
+
 // Has each traitor pay its victim. `victims` has the seat that each whale betrayed, if any. Every
 // fine is worked out from `whales`, so none depends on another.
 pub fn pay_fines(whales: [Whale], victims: [Size?]) -> List<Whale> {
-  var received = List.filled(whales.size, 0)
+  proved require are_victims(victims, whales.size)
+  proved require whales.sum(whale => whale.dreams) <= whales.size * max_dreams
+  claim never panics
+  claim result.size == whales.size
+
+  // A whale loses just its own fine, and gains just the fines of those who betrayed it.
+  claim every seat, whale in whales {
+    result[seat].depth == whale.depth
+      and result[seat].breath == whale.breath
+      and result[seat].dreams
+        == whale.dreams
+          - owed_by(whales, victims, seat)
+          + owed_to(whales, victims, seat, whales.size)
+  }
+
+  // Betrayal never makes dreams or destroys them.
+  claim result.sum(whale => whale.dreams) == whales.sum(whale => whale.dreams)
+  claim result.sum(whale => whale.prospects()) == whales.sum(whale => whale.prospects())
+
+  var paid = List.filled(whales.size, 0), received = List.filled(whales.size, 0)
   for traitor, victim in victims {
-    if victim is some(seat) { received[seat] += whales[traitor].fine() }
+    invariant paid.sum() == received.sum()
+    invariant paid.sum() <= whales[..traitor].sum(each => each.dreams)
+    invariant every seat, fine in paid {
+      fine == if seat < traitor { owed_by(whales, victims, seat) } else { 0 }
+    }
+
+    invariant every seat, fines in received { fines == owed_to(whales, victims, seat, traitor) }
+
+    seat = victim else continue
+    paid[traitor] = whales[traitor].fine()
+    received[seat] += paid[traitor]
   }
 
   var after = List<Whale>()
   for seat, whale in whales {
-    paid = if victims[seat] is none { 0 } else { whale.fine() }
-    after.push(Whale { ..whale, dreams: whale.dreams - paid + received[seat] })
+    invariant after.size == seat
+    invariant after.sum(each => each.dreams)
+      == whales[..seat].sum(each => each.dreams) - paid[..seat].sum() + received[..seat].sum()
+    invariant after.sum(each => each.prospects())
+      == whales[..seat].sum(each => each.prospects()) - paid[..seat].sum() + received[..seat].sum()
+
+    prove whale.dreams <= whales.sum(each => each.dreams) and received[seat] <= received.sum()
+    after.push(Whale { ..whale, dreams: whale.dreams - paid[seat] + received[seat] })
   }
 
   after

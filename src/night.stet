@@ -83,7 +83,17 @@ pub fn Night.play_turn(edit self, blows: [Blow]) {
   @turns_played += 1
 }
 
-pub fn Night.pay_fines(edit self, victims: [Size?]) { @whales = nap.pay_fines(@whales, victims) }
+pub fn Night.pay_fines(edit self, victims: [Size?]) {
+  proved require nap.are_victims(victims, @whales.size)
+  claim @whales == nap.pay_fines(old @whales, victims)
+
+  // A fine never reaches the dreams of an earlier nap.
+  claim @banked == old @banked and @nap_index == old @nap_index
+  claim @turns_played == old @turns_played and @starts == old @starts
+
+  proof sum_le(@whales, whale => whale.dreams, whale => whale.prospects())
+  @whales = nap.pay_fines(@whales, victims)
+}
 
 pub fn Night.begin_next_nap(edit self) {
   require @is_nap_over(), not @is_over()

@@ -447,6 +447,8 @@ fn forms(letter: Str, breath: Breath) -> Text {
 
 // What this seat's bubbles would do on that side, such as `lifts bob`.
 fn Play.effect(self, seat: Int, side: Side) -> Text {
+  proved require 0 <= seat < @game.seats.size, not @game.night.is_nap_over()
+
   whales = @game.night.whales
   verb = if @game.truces.has_partner(whales, seat, side) { "BETRAYS" } else { "lifts" }
   "{verb} {story.neighbor_name(@game.names(), whales, seat, side)}"

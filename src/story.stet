@@ -124,6 +124,8 @@ fn how_it_woke(names: [Text], turn: Turn, seat: Int) -> Text {
 
 // A line for each traitor, given the whales before any of them pays. Each begins with a line break.
 pub fn betrayals(names: [Text], whales: [Whale], victims: [Size?]) -> Text {
+  proved require whales.size == names.size, nap.are_victims(victims, names.size)
+
   var text = ""
   for traitor, name in names {
     victim = victims[traitor] else continue
@@ -138,6 +140,9 @@ pub fn betrayals(names: [Text], whales: [Whale], victims: [Size?]) -> Text {
 // The lines that close a turn's story, given the truces before and after it. Each begins with a
 // line break.
 pub fn deals(names: [Text], answers: Answers, earlier: Truces, later: Truces) -> Text {
+  proved require earlier.seat_count() == names.size, later.seat_count() == names.size
+  proved require truces.are_answers(answers, names.size)
+
   var text = ""
   for seat, name in names {
     for other, other_name in names {

@@ -29,7 +29,15 @@ pub type Truces {
 }
   claim every row in @stances { row.size == @stances.size }
 
+pub spec fn Truces.seat_count(self) -> Int { @stances.size }
+
+pub spec fn are_answers(answers: Answers, seat_count: Int) -> Bool {
+  answers.size == seat_count and every row in answers { row.size == seat_count }
+}
+
 pub fn Truces.new(seat_count: Size) -> Truces {
+  claim result.seat_count() == seat_count
+
   Truces { stances: List.filled_by(seat_count, _ => List.filled(seat_count, Stance.uncommitted)) }
 }
 
@@ -66,6 +74,10 @@ pub fn can_deal(whales: [Whale], a: Int, b: Int) -> Bool {
 
 // `to` is none if no whale has the name that was given. Returns the seat that the offer went to.
 pub fn Truces.offer(edit self, whales: [Whale], from: Int, to: Size?) -> Size {
+  proved require whales.size == @seat_count(), 0 <= from < whales.size
+  claim @seat_count() == (old self).seat_count()
+  claim if succeeds { result < whales.size }
+
   if not are_enough_asleep(whales) { fail Refusal.too_few_asleep }
   other = to else fail Refusal.not_a_neighbor
   if nap.neighbor(whales, from, :left) != other and nap.neighbor(whales, from, :right) != other {
@@ -80,11 +92,16 @@ pub fn Truces.offer(edit self, whales: [Whale], from: Int, to: Size?) -> Size {
 
 // The partner that this choice would betray, if any.
 pub fn Truces.victim_of(self, whales: [Whale], seat: Int, blow: Blow) -> Size? {
+  proved require whales.size == @seat_count(), 0 <= seat < whales.size
+
   target = try nap.neighbor(whales, seat, blow.side)
   if blow.bubbles > 0 and @binds(seat, target) { target } else { none }
 }
 
 pub fn Truces.victims(self, whales: [Whale], blows: [Blow]) -> List<Size?> {
+  proved require whales.size == @seat_count(), blows.size == whales.size
+  claim nap.are_victims(result, whales.size)
+
   List.filled_by(whales.size, seat => @victim_of(whales, seat, blows[seat]))
 }
 
@@ -101,6 +118,11 @@ fn Truces.next_stance(self, answers: Answers, from: Int, to: Int) -> Stance {
 
 // What stands once a turn with these betrayals and answers has left the whales like this.
 pub fn Truces.after_turn(self, whales: [Whale], victims: [Size?], answers: Answers) -> Truces {
+  proved require whales.size == @seat_count(),
+    victims.size == whales.size,
+    are_answers(answers, whales.size)
+  claim result.seat_count() == @seat_count()
+
   var betrayals = @betrayals
   for traitor, betrayed in victims {
     if betrayed is some(victim) { betrayals.push(Betrayal { traitor, victim }) }
