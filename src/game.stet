@@ -31,6 +31,29 @@ pub type Game {
     if seat.computer is some(mind) { seat.name == mind.title }
   }
   claim every method { @follows(old self) }
+  // Only an offer of their own commits a player to a truce, and it binds only once a turn has
+  // ended.
+  claim every method except [offer] {
+    every seat: Int {
+      every other: Int {
+        if @commits_player(seat, other) { (old self).commits_player(seat, other) }
+      }
+    }
+  }
+  claim every method except [end_turn] {
+    every a: Int {
+      every b: Int {
+        (@truces.stance(a, b) is :bound) == ((old @truces).stance(a, b) is :bound)
+      }
+    }
+  }
+
+// Whether this is a player's seat, and has an offer standing to the other or a truce with it.
+pub spec fn Game.commits_player(self, seat: Int, other: Int) -> Bool {
+  0 <= seat < @seats.size
+    and @seats[seat].computer is none
+    and @truces.stance(seat, other) is not :uncommitted
+}
 
 // Whether it has the same seats, spent breath still spent, and earlier naps' dreams intact. Only a
 // nap that's over gives way to the next, which banks its dreams and brings back all the breath.
@@ -55,6 +78,9 @@ pub fn Game.new(players: [Text], seeded: random.Rng) -> Game {
   claim result.seats.size == max(players.size, min_whales)
   claim every name in players { result.seats.has(Seat { name }) }
   claim every seat in result.seats { seat.computer is not none or players.has(seat.name) }
+  claim every a: Int {
+    every b: Int { result.truces.stance(a, b) is :uncommitted }
+  }
 
   // Sorting the players first makes the order that they joined in count for nothing.
   var rng = seeded, seats = players.sorted().map(name => Seat { name })
@@ -113,6 +139,13 @@ pub fn Game.begin_turn(edit self) -> Ballot {
 // Returns what the pod is told of the offer.
 pub fn Game.offer(edit self, from: Int, to: Size?) -> Text {
   proved require 0 <= from < @seats.size
+  claim identical(self, Game { ..old self, truces: @truces })
+  claim if fails { identical(self, old self) }
+  claim every a: Int {
+    every b: Int {
+      a == from or @truces.stance(a, b) == (old @truces).stance(a, b)
+    }
+  }
 
   other = @truces.offer(@night.whales, from, to)
   story.offer(@seats[from].name, @seats[other].name)
@@ -145,6 +178,7 @@ pub fn Game.banter(edit self) -> List<Text> {
 // What the whale at `seat` says as this turn ends to an offer from `other`. A player says nothing.
 fn Game.answer(self, turn: Turn, seat: Int, other: Int) -> Answer {
   proved require turn.is_for(@seats.size), 0 <= seat < @seats.size, 0 <= other < @seats.size
+  claim @seats[seat].computer is not none or result is :silence
 
   mind = @seats[seat].computer else return :silence
   if not (@truces.is_unanswered(other, seat) and truces.can_deal(turn.after, seat, other)) {
@@ -166,6 +200,20 @@ pub fn Game.end_turn(edit self, choices: Ballot) -> Text {
   claim @night.nap_index == (old @night).nap_index
   claim @night.turns_played == (old @night).turns_played + 1
 
+  // The pod as a whole keeps all that it scored. A whale ends up with less only if it blew beneath
+  // one that was its partner as the turn began, and even then it keeps three quarters.
+  claim @night.whales.sum(whale => whale.dreams)
+    == nap.play_turn((old @night).whales, choices.open()).sum(whale => whale.dreams)
+  claim every seat, scored in nap.play_turn((old @night).whales, choices.open()) {
+    kept = @night.whales[seat].dreams
+    blow = choices.open()[seat]
+    kept >= scored.dreams
+      or (4 * kept >= 3 * scored.dreams
+        and blow.bubbles > 0
+        and nap.neighbor((old @night).whales, seat, blow.side) is some(target)
+        and (old @truces).stance(seat, target) is :bound)
+  }
+
   blows = choices.open()
   before = @night.whales
 
@@ -179,6 +227,12 @@ pub fn Game.end_turn(edit self, choices: Ballot) -> Text {
   answers = List.filled_by(@seats.size, seat => {
     List.filled_by(@seats.size, other => @answer(turn, seat, other))
   })
+
+  prove every seat in 0..@seats.size {
+    every other in 0..@seats.size {
+      @seats[seat].computer is not none or answers[seat][other] is :silence
+    }
+  }
 
   @night.pay_fines(victims)
   @truces = earlier.after_turn(turn.after, victims, answers)

@@ -95,6 +95,23 @@ pub type Pod {
       }
     }
   }
+  // Nothing but `offer` commits a player to a truce, and one begins to bind only as a turn ends.
+  claim every method except [offer] {
+    every seat: Int {
+      every other: Int {
+        if @commits_player(seat, other) { (old self).commits_player(seat, other) }
+      }
+    }
+  }
+  claim every method {
+    every a: Int {
+      every b: Int {
+        if @binds(a, b) and not (old self).binds(a, b) {
+          not (old self).slots().is_empty() and @slots().is_empty()
+        }
+      }
+    }
+  }
   // These are the `Event`s that fairness.stet proves to keep the choices secret. During a turn, any
   // other method has to do nothing, or end it.
   claim every method except [
@@ -148,6 +165,14 @@ spec fn Pod.has_sleeping_player_at(self, seat: Int) -> Bool {
     and 0 <= seat < play.game.seats.size
     and play.game.seats[seat].computer is none
     and play.game.night.whales[seat].depth > 0
+}
+
+spec fn Pod.commits_player(self, seat: Int, other: Int) -> Bool {
+  @play is some(play) and play.game.commits_player(seat, other)
+}
+
+spec fn Pod.binds(self, a: Int, b: Int) -> Bool {
+  @play is some(play) and play.game.truces.stance(a, b) is :bound
 }
 
 // Whether nothing but its ballot's slots sets this pod's game apart from the other's.
@@ -416,6 +441,29 @@ fn Play.choose(edit self, name: Str, bubbles: u64, side: Side) -> Text {
 }
 
 pub fn Pod.offer(edit self, name: Str, whom: Whom) {
+  claim never panics
+
+  // It commits no whale but this player's own.
+  claim every seat: Int {
+    every other: Int {
+      if @commits_player(seat, other) and not (old self).commits_player(seat, other) {
+        old @play is some(play) and play.game.seat_of(name) == seat
+      }
+    }
+  }
+
+  // It isn't a choice, costs no chat and never moves the clock.
+  claim @slots() == (old self).slots() and @due_at() == (old self).due_at()
+  claim identical(@places, old @places)
+  claim if old @play is some(before) {
+    @play is some(after)
+      and identical(after.game.night, before.game.night)
+      and after.phase_ends == before.phase_ends
+  }
+
+  // One that changes nothing is told to nobody else.
+  claim if identical(@play, old @play) { @roster.has_told_only(name, old @roster) }
+
   edit play = @play else return @roster.tell(name, no_night)
   seat = play.acting_seat(name) catch why { return @roster.tell(name, why.message) }
   to = match whom {

@@ -3,7 +3,7 @@
 import ./nap { Blow, Side, Whale }
 
 // Where one whale stands with another.
-type Stance = uncommitted | offered_this_turn | offered_last_turn | bound
+pub type Stance = uncommitted | offered_this_turn | offered_last_turn | bound
 
 pub table Refusal | message: Str {
   too_few_asleep  | "No truces with only two asleep."
@@ -28,8 +28,21 @@ pub type Truces {
   betrayals: List<Betrayal> = [],  // all that tonight's reveals have shown
 }
   claim every row in @stances { row.size == @stances.size }
+  // A truce binds both whales or neither.
+  claim every a in 0..@stances.size {
+    every b in 0..@stances.size { (@stances[a][b] is :bound) == (@stances[b][a] is :bound) }
+  }
 
 pub spec fn Truces.seat_count(self) -> Int { @stances.size }
+
+// For claims. Code can't call this.
+pub spec fn Truces.stance(self, from: Int, to: Int) -> Stance {
+  if 0 <= from < @stances.size and 0 <= to < @stances[from].size {
+    @stances[from][to]
+  } else {
+    :uncommitted
+  }
+}
 
 pub spec fn are_answers(answers: Answers, seat_count: Int) -> Bool {
   answers.size == seat_count and every row in answers { row.size == seat_count }
@@ -37,6 +50,9 @@ pub spec fn are_answers(answers: Answers, seat_count: Int) -> Bool {
 
 pub fn Truces.new(seat_count: Size) -> Truces {
   claim result.seat_count() == seat_count
+  claim every a: Int {
+    every b: Int { result.stance(a, b) is :uncommitted }
+  }
 
   Truces { stances: List.filled_by(seat_count, _ => List.filled(seat_count, Stance.uncommitted)) }
 }
@@ -76,7 +92,28 @@ pub fn can_deal(whales: [Whale], a: Int, b: Int) -> Bool {
 pub fn Truces.offer(edit self, whales: [Whale], from: Int, to: Size?) -> Size {
   proved require whales.size == @seat_count(), 0 <= from < whales.size
   claim @seat_count() == (old self).seat_count()
-  claim if succeeds { result < whales.size }
+  claim if succeeds { result < whales.size and to == result }
+  claim if fails { identical(self, old self) }
+
+  // It's allowed just once, to a neighbor, and commits nobody but the whale that makes it.
+  claim succeeds
+    == (whales.count(whale => whale.depth > 0) >= 3
+      and to is some(other)
+      and (nap.neighbor(whales, from, :left) == other
+        or nap.neighbor(whales, from, :right) == other)
+      and (old self).stance(from, other) is :uncommitted)
+  claim if succeeds {
+    every a: Int {
+      every b: Int {
+        @stance(a, b)
+          == if a == from and b == result {
+            Stance.offered_this_turn
+          } else {
+            (old self).stance(a, b)
+          }
+      }
+    }
+  }
 
   if not are_enough_asleep(whales) { fail Refusal.too_few_asleep }
   other = to else fail Refusal.not_a_neighbor
@@ -102,18 +139,26 @@ pub fn Truces.victims(self, whales: [Whale], blows: [Blow]) -> List<Size?> {
   proved require whales.size == @seat_count(), blows.size == whales.size
   claim nap.are_victims(result, whales.size)
 
+  // Blowing any bubbles beneath a partner is betrayal, and nothing else is.
+  claim every seat, blow in blows {
+    if blow.bubbles > 0
+        and nap.neighbor(whales, seat, blow.side) is some(target)
+        and @stance(seat, target) is :bound {
+      result[seat] == target
+    } else {
+      result[seat] is none
+    }
+  }
+
   List.filled_by(whales.size, seat => @victim_of(whales, seat, blows[seat]))
 }
 
 fn Truces.next_stance(self, answers: Answers, from: Int, to: Int) -> Stance {
+  if @binds(from, to) { return :bound }
   is_willing = @has_offered(from, to) or answers[from][to] is :agrees
   if is_willing and (@has_offered(to, from) or answers[to][from] is :agrees) { return :bound }
   if answers[to][from] is :refuses { return :uncommitted }
-  match @stances[from][to] {
-    :bound => :bound
-    :offered_this_turn => :offered_last_turn
-    :offered_last_turn | :uncommitted => :uncommitted
-  }
+  if @stances[from][to] is :offered_this_turn { :offered_last_turn } else { :uncommitted }
 }
 
 // What stands once a turn with these betrayals and answers has left the whales like this.
@@ -122,6 +167,15 @@ pub fn Truces.after_turn(self, whales: [Whale], victims: [Size?], answers: Answe
     victims.size == whales.size,
     are_answers(answers, whales.size)
   claim result.seat_count() == @seat_count()
+
+  // A whale that gives no answer is committed to nothing that it hadn't offered.
+  claim every a in 0..whales.size {
+    every b in 0..whales.size {
+      if @stance(a, b) is :uncommitted and answers[a][b] is not :agrees {
+        result.stance(a, b) is :uncommitted
+      }
+    }
+  }
 
   var betrayals = @betrayals
   for traitor, betrayed in victims {
