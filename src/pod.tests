@@ -796,3 +796,16 @@ test "in many nights of dealing and betrayal, every turn agrees with the referee
     expect text.contains(sign)
   }
 }
+
+test "a truce can be offered to any name, however it's typed" {
+  (name, typed) = each(("José", "JOSE\u{301}"), ("İpek", "İPEK"), ("鯨", "鯨"), ("left", "Left"))
+  var pod = Pod.new("reef", 10s)
+  for at, player in ["ann", name] {
+    pod.join(player, code_for("p{at}"), Line(at), Clock.monotonic())
+  }
+
+  pod.start("ann", random.new(7), Clock.monotonic())
+  _ = pod.wait(Clock.monotonic())
+  pod.type_lines(["ann truce {typed}"])
+  expect pod.read("ann").ends_with("\nann offers {name} a truce.\n")
+}

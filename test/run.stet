@@ -7,13 +7,15 @@ import tasks
 
 const pod_count = 25
 const pod_size = 8
+const traitors = "Most treacherous: "
 
-// Plays one night under the longest name allowed, and returns the lines from dawn on.
+// Plays one night under the longest name allowed, and returns the lines from dawn on. In every
+// other pod, the players offer truces over and over, and then blow just the same.
 fn play(port: net.Port, player: Int) -> Text {
   seat = player % pod_size
   client = net.connect("127.0.0.1", port)
   client.add("{"p{seat}".pad_end(16, 'z')}@pod{player / pod_size}\n".bytes)
-  var lines = streams.LineReader.new_fail_fast(4096), dawn = ""
+  var lines = streams.LineReader.new_fail_fast(4096), dawn = "", has_seen_betrayal = false
   while client.next_line(edit lines) {
     line = lines.line().utf8_lossy()
     if seat == 0 and line.contains("Here now") and line.count(",") == pod_size - 1 {
@@ -22,10 +24,16 @@ fn play(port: net.Port, player: Int) -> Text {
 
     // The last seat stays silent, so that some whale always drifts.
     if line.starts_with("Your bubbles") and seat < pod_size - 1 {
+      if (player / pod_size) % 2 == 1 { client.add("tl\ntr\n".repeat(20).bytes) }
       client.add((if seat % 2 == 0 { "l1\n" } else { "r1\n" }).bytes)
     }
 
-    if line.contains("another night") { return dawn }
+    if line.starts_with("BETRAYAL!") { has_seen_betrayal = true }
+    if line.contains("another night") {
+      if dawn.contains(traitors) != has_seen_betrayal { panic("the traitors are wrong: {dawn}") }
+      return dawn
+    }
+
     if line == "=== Dawn ===" or not dawn.is_empty() { dawn.add("{line}\n") }
   }
 
@@ -46,9 +54,11 @@ fn main() {
   })
 
   for scores in dawns.chunks(pod_size) {
-    if scores[0].lines().size != pod_size + 2 { panic("the scores are incomplete: {scores[0]}") }
+    line_count = pod_size + 2 + scores[0].count(traitors)
+    if scores[0].lines().size != line_count { panic("the scores are incomplete: {scores[0]}") }
     if scores.any(each => each != scores[0]) { panic("a pod's players saw different scores") }
   }
 
+  if not dawns.any(dawn => dawn.contains(traitors)) { panic("nobody betrayed anyone") }
   if exec.stop(server, :term, 10s) is not :exited(0) { panic("the server didn't stop cleanly") }
 }
