@@ -248,9 +248,6 @@ pub fn pay_fines(whales: [Whale], victims: [Size?]) -> List<Whale> {
   for traitor, victim in victims {
     invariant paid.sum() == received.sum()
     invariant paid.sum() <= whales[..traitor].sum(each => each.dreams)
-    invariant every seat, fine in paid {
-      fine == if seat < traitor { owed_by(whales, victims, seat) } else { 0 }
-    }
 
     invariant every seat, fines in received { fines == owed_to(whales, victims, seat, traitor) }
 

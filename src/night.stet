@@ -91,7 +91,6 @@ pub fn Night.pay_fines(edit self, victims: [Size?]) {
   claim @banked == old @banked and @nap_index == old @nap_index
   claim @turns_played == old @turns_played and @starts == old @starts
 
-  proof sum_le(@whales, whale => whale.dreams, whale => whale.prospects())
   @whales = nap.pay_fines(@whales, victims)
 }
 
