@@ -154,6 +154,7 @@ pub fn Game.offer(edit self, from: Int, to: Size?) -> Text {
 // What the computer whales have to say as a turn begins, with any offers that they make.
 pub fn Game.banter(edit self) -> List<Text> {
   proved require not @night.is_nap_over()
+  claim identical(@night, old @night)
 
   var lines = List<Text>()
   for at, seat in @seats {

@@ -644,6 +644,8 @@ fn Play.enter(edit self, take phase: Phase, ends: MonotonicTime) {
 
 fn Play.begin_turn(edit self, edit present: Roster, ends: MonotonicTime, now: MonotonicTime) {
   proved require not @game.night.is_nap_over()
+  claim @can_go_on() and @phase is :choosing(_) and @phase_ends == ends
+  claim identical(@game.night, (old @game).night)
 
   choices = @game.begin_turn()
   @enter(:choosing(choices), ends)
