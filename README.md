@@ -96,6 +96,9 @@ But betray one, and until dawn it refuses you, and aims every bubble at you whil
 - A sleeper moves by just the drift, its own bubbles and those that its neighbors aimed at it. So
   bubbles never make or destroy depth.
 - Shallower always scores more. Waking costs half of this nap's dreams, and none from earlier naps.
+- **Betrayal only moves this nap's dreams.** Just those who blew beneath a partner pay. Each pays
+  its victim a quarter of what it had after scoring and waking, rounded down, whatever else is paid
+  in that turn. No dreams are made or destroyed, and no depth, breath or earlier nap is touched.
 - Whatever the seed, every whale starts once at each of the depths 4, 5 and 6.
 - A whale's total at dawn is the sum of what it had as each of the three naps ended.
 
@@ -108,7 +111,11 @@ But betray one, and until dawn it refuses you, and aims every bubble at you whil
   not even a computer whale. Only a new nap gives any back. Leaving, returning or `start` doesn't.
 - **Choices are secret.** Until a turn ends, nothing that a player, a watcher or a newcomer is sent
   depends on what anyone else has chosen, not even a refusal. Only the end of a turn opens the
-  ballot, and no player's choice is in it yet when the computer whales make theirs.
+  ballot, and no player's choice is in it yet when the computer whales make theirs. A betrayal is a
+  choice, so all of that holds for it too, whatever truces are offered meanwhile.
+- **You pay only for a truce that you offered,** and that bound you before the turn began. A truce
+  binds both whales or neither, and begins only as a turn ends. That it's announced then is only
+  tested. An offer leaves the whales, the choices, the clock and your chat allowance as they were.
 - **A place is its code's.** One is held for everyone who's in the pod, and until dawn for everyone
   who has a whale, and its code stays the same meanwhile. That code always moves it to a new
   connection, even in a full pod. Nothing else does, no newcomer gets a whale in mid-night, and a
@@ -137,9 +144,12 @@ But betray one, and until dawn it refuses you, and aims every bubble at you whil
 
 **Checked as it runs, as well as proved:** that no choice is for more breath than its whale has.
 
-**Also only tested:** reading commands, the length of the pauses, how the computer whales play and
-what they say, freeing a leaver's name, closing an old connection, the limits on chat, arrivals,
-returns and lines, which names are allowed, that a seed repeats its night, and that a slow reader
-holds up nobody. An independent referee checks whole nights on a simulated network, with players who
-choose, drop out and return at random. Over real sockets, one script plays 25 full pods at once, and
-another has a full pod come back past connections that have stopped reading.
+**Also only tested:** that two offers do make a truce, when offers and truces end, that the order of
+offers doesn't matter, who's named most treacherous, and that a night in which no player offers is
+as it was before truces. So are reading commands, the length of the pauses, how the computer whales
+play, deal and talk, freeing a leaver's name, closing an old connection, the limits on chat,
+arrivals, returns and lines, which names are allowed, that a seed repeats its night, and that a slow
+reader holds up nobody. An independent referee checks whole nights on a simulated network, with
+players who choose, offer truces, drop out and return at random. Over real sockets, one script plays
+25 full pods at once, and another has a full pod come back past connections that have stopped
+reading.
