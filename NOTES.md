@@ -1,10 +1,9 @@
 # Notes
 
 ## Open questions
-- **May Gnash betray a partner whom he can't launch?** The ticket says "only" of Moby and Mildred, and
-  not of him. As built, he does so just when he's cornered like them.
-- **Does Moby's own offer still stand once he's deeper than 3?** As built it does, like anyone's, so
-  a player who answers it in its second turn gets the truce.
+- **May a player change their bet without limit?** The ticket gives none, but everyone reads each
+  change, so a script that swapped between two whales would overflow the others' outboxes, against
+  rule 10. As built, rule 10 wins, and a flood of changes is refused. See the last rule on bets below.
 
 ## Rules that must always hold
 1. **Bubbles only trade depth.** Each of mine sinks me a step and lifts the neighbor I aimed at a
@@ -29,6 +28,8 @@
 14. **Betrayal only moves this nap's dreams from traitor to victim.** It never makes or destroys any.
 15. **I pay only for a truce that I offered,** and that was announced before the turn began.
 16. **Nobody, not even a computer whale, learns of a betrayal before the reveal.**
+17. **A bet never changes anyone's depth, breath, dreams or truces, or when a turn ends.**
+18. **I'm named only for a bet that I placed in this nap, and that still stood as it ended.**
 
 ## Other rules
 - While two or more players are asleep, connected or not, a turn takes its full time. With one, it
@@ -57,10 +58,22 @@
   A new truce's pair, and the most treacherous at dawn, are named in seat order.
 - A computer whale deals only with players. Its plea to one comes with an offer, if it would agree
   and the offer is allowed. It answers any other offer at that turn's reveal, and a refusal ends it.
+  Its own offer stands like anyone's, even Moby's once he's deeper than 3.
 - A computer whale that's keeping a truce blows the other way, or not at all if it has a partner on
   each side. But at depth 1 that corners it, and it betrays one of them. Gnash "could launch" a
   partner at depth 3 or less, if he has the breath to wake them. A grudge comes before all of this.
 - If no player offers a truce, a seed gives the choices and scores that it gave before truces.
+- With no night, from a watcher, before a nap's first turn or after its last reveal, a bet is refused
+  in the same words as a choice. The other refusals, in order, are `Only the woken may bet.`,
+  `That isn't a sleeping whale.` and `That's already your bet.` All are private and change nothing.
+  `bet NAME` takes a name in any case.
+- A woken player's prompt has a second line: `Your bet is on bob.`, or with no bet, `Type bet NAME to
+  pick the last whale asleep.`
+- `Called it:` follows the lines about the last whale asleep, and is left out if nobody was right. It
+  goes in seat order. A bet's turn is the one in which it was placed, or the next if it came in a pause.
+- Bets cost no chat, and a player's first for a turn is never limited. They may change it for that same
+  turn ten times at once, and then once a second, and coming back gives no more. A change beyond that
+  is privately refused, after the other refusals, with `Too many bets at once, so that didn't count.`
 - Whales with the same total share a place, even first.
 - The seed also sets the seating, the silly dreams and the computer whales' luck. Each night that
   the server starts, in any pod, gets the seed's next deal. The seed is logged, and players aren't
