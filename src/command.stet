@@ -8,6 +8,7 @@ pub type Whom = beside(Side) | named(Text)
 pub type Command =
   | blow(bubbles: u64, side: Side)
   | offer(Whom)
+  | bet(on: Text)
   | say(Text)
   | tell(listener: Text, message: Text)
   | start
@@ -82,6 +83,7 @@ pub fn parse(line: Str) -> Command {
   text = safe.trim().lower_ascii()
   (verb, name) = first_word(text)
   if verb == "truce" and not name.is_empty() { return :offer(:named(name)) }
+  if verb == "bet" and not name.is_empty() { return :bet(name) }
   match text {
     "" => :blank
     "0" | "hold" => :blow(0, :left)
@@ -105,6 +107,7 @@ expect parse(each("2", "l-1", "1l1", "l 1 1", "lr", "l2x", "l" + "9".repeat(30))
 expect parse("tl") == :offer(:beside(:left)) and parse(" TR ") == :offer(:beside(:right))
 expect parse("Truce  BOB ") == :offer(:named("bob")) and parse("truce l") == :offer(:named("l"))
 expect parse(each("truce", "truce \t", "trucebob", "tl 2", "t")) == :unknown
+expect parse(" Bet  BOB ") == :bet("bob") and parse(each("bet", "bet \t", "betbob")) == :unknown
 expect parse(" Start") == :start and parse("  ") == :blank
 expect parse("Say  Not me, Bob! ") == :say("Not me, Bob!")
 expect parse("tell Bob  l2, on three") == :tell("Bob", "l2, on three")

@@ -15,6 +15,7 @@ pub type Event =
   | start(name: Text, rng: random.Rng)
   | choose(name: Text, bubbles: u64, side: Side)
   | offer(name: Text, whom: Whom)
+  | bet(name: Text, on: Text)
   | look(name: Text)
   | help(name: Text)
   | take_outbox(name: Text)
@@ -90,6 +91,10 @@ pub fn choices_stay_hidden(
     :offer(name, whom) => {
       a.offer(name, whom)
       b.offer(name, whom)
+    }
+    :bet(name, on) => {
+      a.bet(name, on)
+      b.bet(name, on)
     }
     :look(name) => {
       a.look(name, now)

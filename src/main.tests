@@ -1065,3 +1065,75 @@ test "a whole night, as it's printed, agrees with a referee" (seed: u32, count: 
     }
   })
 }
+
+const how_to_bet = "Type bet NAME to pick the last whale asleep.\n"
+const not_now = "Not now. Wait until you're asked.\n"
+
+// Plays a first turn in which bob wakes dan, and returns in the pause after it. If all stay silent,
+// ann wakes in turn 5 and cat in turn 6, which leaves bob.
+fn wake_dan() {
+  begin_night(foursome)
+  type_line("bob", "l3")
+  _ = all_read_to("SNORT! dan")
+}
+
+// Has each of the four read on to their prompt in this turn, and returns what dan read.
+fn reach_turn(turn: Int, nap: Int = 1) -> Text {
+  foursome.map(name => send_until(name, "", "Nap {nap}, turn {turn}."))[3]
+}
+
+// Has a player bet, which has to be all that the four read.
+fn place_bet(name: Str, on: Str) {
+  type_line(name, "bet {on}")
+  expect_all_read("{name} bets on {on.lower_ascii()}.\n")
+}
+
+test "a woken player is asked for a bet, which all read, and their prompt shows it" with scenarios {
+  with_server(() => {
+    wake_dan()
+    expect reach_turn(2)
+      .ends_with("\nNap 1, turn 2. You're awake until the next nap.\n{how_to_bet}")
+    place_bet("dan", "BOB")
+    expect send("dan", "look\n").ends_with("until the next nap.\nYour bet is on bob.\n")
+    expect not send("bob", "look\n").contains("bet")
+    place_bet("dan", "cat")
+    expect reach_turn(3).ends_with("\nYour bet is on cat.\n")
+  })
+}
+
+test "a refused bet is private, and changes nothing" with scenarios {
+  with_server(() => {
+    for name in foursome { _ = join(name) }
+    for name in foursome { _ = receive(name) }
+    expect send("ann", "bet bob\n")
+      == "Nobody's asleep yet. Type start when everyone's here. Computer whales fill the gaps.\n"
+    expect_all_read("")
+
+    type_line("ann", "start")
+    _ = all_read_to("It's a ring")
+    expect send("dan", "bet bob\n") == not_now
+    expect_all_read("")
+
+    _ = reach_turn(1)
+    type_line("bob", "l3")
+    _ = reach_turn(2)
+    expect send("ann", "bet nobody\nbet bob\n") == "Only the woken may bet.\n".repeat(2)
+    expect send("eve", "eve\nbet bob\n").ends_with("\nYou're only watching tonight.\n")
+    expect_all_read("eve swims in. Here now: ann, bob, cat, dan, eve.\n")
+    place_bet("dan", "bob")
+    expect send("dan", "bet dan\nbet nobody\nbet eve\nbet Bob\n")
+      == "That isn't a sleeping whale.\n".repeat(3) + "That's already your bet.\n"
+    expect_all_read("")
+    expect receive("eve") == "dan bets on bob.\n"
+
+    expect reach_turn(6).ends_with("\nYour bet is on bob.\n")
+    _ = all_read_to("SNORT! cat")
+    for name in foursome { expect send(name, "bet bob\n") == not_now }
+    expect send("eve", "bet bob\n").ends_with("\nYou're only watching tonight.\n")
+    expect_all_read("")
+
+    _ = all_read_to("LAST WHALE ASLEEP")
+    expect send("cat", "bet bob\n") == not_now
+    expect_all_read("")
+  })
+}

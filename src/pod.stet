@@ -4,6 +4,7 @@ part fairness
 
 import random
 import ./ballot { Ballot }
+import ./bets { Bet, Bets }
 import ./codes { Code }
 import ./command { Whom }
 import ./computer
@@ -26,7 +27,9 @@ type Phase =
   | choosing(Ballot)
   | revealing  // while players read what everyone chose
 
-data Play { game: Game, phase: Phase, phase_ends: MonotonicTime }
+// The bets are kept beside the game, so that neither its rules nor its computer whales can see
+// them.
+data Play { game: Game, bets: Bets, phase: Phase, phase_ends: MonotonicTime }
 
 pub type Pod {
   pub readonly roster: Roster = Roster.new(),
@@ -36,7 +39,7 @@ pub type Pod {
 }
   claim if @play is some(play) { play.can_go_on() }
   // Coming, going, looking and talking leave the game, the choices and the clock as they were.
-  claim every method except [start, choose, offer, advance] { identical(@play, old @play) }
+  claim every method except [start, choose, offer, bet, advance] { identical(@play, old @play) }
   // A night is never dropped or dealt again before dawn, whoever comes or goes.
   claim every method {
     if old @play is some(before) {
@@ -126,6 +129,7 @@ pub type Pod {
     start,
     choose,
     offer,
+    bet,
     look,
     help,
     take_outbox,
@@ -148,7 +152,7 @@ spec fn Pod.phases_left(self) -> Int {
 
 // Whether the next phase can follow this one. Nobody can have chosen more than they can blow.
 spec fn Play.can_go_on(self) -> Bool {
-  match @phase {
+  @bets.seat_count() == @game.seats.size and match @phase {
     :settling => not @game.night.is_over()
     :choosing(choices) => not @game.night.is_nap_over() and choices.fits(@game.night.whales)
     :revealing => true
@@ -181,6 +185,7 @@ spec fn Pod.is_same_but_for_choices(self, other: Pod) -> Bool {
     other.play is some(theirs)
       and theirs.phase is :choosing(_)
       and identical(mine.game, theirs.game)
+      and identical(mine.bets, theirs.bets)
       and mine.phase_ends == theirs.phase_ends
   } else {
     identical(@play, other.play)
@@ -377,7 +382,12 @@ pub fn Pod.start(edit self, name: Str, rng: random.Rng, now: MonotonicTime) {
   @roster.tell_everyone("\n{name} yawns, and the pod tips upright: {dealt.names().join(", ")}.")
   @roster.tell_everyone("It's a ring, so the two ends are neighbors.")
   remind_everyone(edit @roster, @places)
-  @play = Play { game: dealt, phase: :settling, phase_ends: now + @turn_time * 3 / 10 }
+  @play = Play {
+    bets: Bets.new(dealt.seats.size),
+    game: dealt,
+    phase: :settling,
+    phase_ends: now + @turn_time * 3 / 10,
+  }
 }
 
 pub fn Pod.choose(edit self, name: Str, bubbles: u64, side: Side) {
@@ -401,7 +411,7 @@ pub fn Pod.choose(edit self, name: Str, bubbles: u64, side: Side) {
   @roster.tell(name, play.choose(name, bubbles, side))
 }
 
-// Why a player can neither choose nor offer a truce.
+// Why a player can't choose, offer a truce or bet.
 table Sidelined | message: Str {
   watching      | "You're only watching tonight."
   between_turns | "Not now. Wait until you're asked."
@@ -475,6 +485,26 @@ pub fn Pod.offer(edit self, name: Str, whom: Whom) {
   @roster.tell_everyone(news)
 }
 
+// The seat of a player whose nap is under way, in a turn or in a pause between two.
+fn Play.betting_seat(self, name: Str) -> Size {
+  seat = @game.seat_of(name) else fail Sidelined.watching
+  if @phase is :settling or @game.night.is_nap_over() { fail Sidelined.between_turns }
+  seat
+}
+
+pub fn Pod.bet(edit self, name: Str, on: Str) {
+  edit play = @play else return @roster.tell(name, no_night)
+  seat = play.betting_seat(name) catch why { return @roster.tell(name, why.message) }
+  pick = play.bets.check(play.game.night.whales, seat, play.game.seat_of(on)) catch refusal {
+    return @roster.tell(name, refusal.message)
+  }
+
+  // A turn counts as played from its reveal on, so in a pause this is the next one.
+  turn = play.game.night.turns_played + 1
+  play.bets.place(seat, Bet { on: pick, turn })
+  @roster.tell_everyone(story.bet(name, play.game.seats[pick].name))
+}
+
 pub fn Pod.look(edit self, name: Str, now: MonotonicTime) {
   claim never panics
 
@@ -510,14 +540,24 @@ fn Play.open_offer(self, seat: Int, side: Side) -> Text {
   "{@game.seats[other].name} has offered a truce. Type {reply} to agree.\n"
 }
 
+fn Play.bet_line(self, seat: Int) -> Text {
+  proved require 0 <= seat < @game.seats.size, @bets.seat_count() == @game.seats.size
+
+  bet = @bets.standing(@game.night.whales, seat)
+    else return "Type bet NAME to pick the last whale asleep."
+  "Your bet is on {@game.seats[bet.on].name}."
+}
+
 fn Play.prompt(self, name: Str, now: MonotonicTime) -> Text {
-  proved require not @game.night.is_nap_over()
+  proved require not @game.night.is_nap_over(), @bets.seat_count() == @game.seats.size
 
   tonight = @game.night
   heading = "Nap {tonight.nap_index + 1}, turn {tonight.turns_played + 1}."
   seat = @game.seat_of(name) else return "{heading} You're watching until the next night."
   me = tonight.whales[seat]
-  if not me.is_asleep() { return "{heading} You're awake until the next nap." }
+  if not me.is_asleep() {
+    return "{heading} You're awake until the next nap.\n{@bet_line(seat)}"
+  }
 
   left = @effect(seat, :left)
   right = @effect(seat, :right)
@@ -616,7 +656,11 @@ pub fn Pod.advance(edit self, now: MonotonicTime) {
   edit play = @play else panic("only a game falls due")
   match play.phase {
     :settling => {
-      if play.game.night.is_nap_over() { play.game.begin_next_nap() }
+      if play.game.night.is_nap_over() {
+        play.game.begin_next_nap()
+        play.bets = Bets.new(play.game.seats.size)
+      }
+
       @roster.tell_everyone("\n=== Nap {play.game.night.nap_index + 1} of {night.nap_count} ===")
       play.begin_turn(edit @roster, now + @turn_time, now)
     }
@@ -643,7 +687,7 @@ fn Play.enter(edit self, take phase: Phase, ends: MonotonicTime) {
 }
 
 fn Play.begin_turn(edit self, edit present: Roster, ends: MonotonicTime, now: MonotonicTime) {
-  proved require not @game.night.is_nap_over()
+  proved require not @game.night.is_nap_over(), @bets.seat_count() == @game.seats.size
   claim @can_go_on() and @phase is :choosing(_) and @phase_ends == ends
   claim identical(@game.night, (old @game).night)
 

@@ -3,6 +3,7 @@ import sha256
 import ./referee
 
 const four: List<Text> = ["ann", "bob", "cy", "di"]
+const how_to_bet = "Type bet NAME to pick the last whale asleep.\n"
 
 fn Pod.read(edit self, name: Str) -> Text { @roster.take_outbox(name).text }
 
@@ -90,8 +91,9 @@ test "a whale that's awake can't blow, and its neighbors meet across it" {
   now = pod.wait(now)
   now = pod.wait(now)
   pod.choose(seated[1], 1, :left)
-  expect pod.read(seated[1])
-    .ends_with("turn 2. You're awake until the next nap.\nYou're awake until the next nap.\n")
+  expect pod.read(seated[1]).ends_with(
+    "turn 2. You're awake until the next nap.\n{how_to_bet}You're awake until the next nap.\n"
+  )
   expect pod.read(seated[2])
     .contains("l1..l5 lifts {seated[0]}, r1..r5 lifts {seated[3]}, or 0? (10s)")
 }
@@ -102,7 +104,7 @@ test "the only player still asleep doesn't wait for one who's awake" {
   pod.choose("ann", 5, :right)
   now = pod.wait(now)
   now = pod.wait(now)
-  expect pod.read("bob").ends_with("turn 2. You're awake until the next nap.\n")
+  expect pod.read("bob").ends_with("turn 2. You're awake until the next nap.\n{how_to_bet}")
   expect pod.due_at() == now + 10s
 
   pod.choose("ann", 0, :left)
@@ -271,6 +273,7 @@ type Step =
   | whisper(Player, Player)
   | blow(Player, Blow)
   | offer(Player, Side)
+  | bet(Player, Player)
   | wait
 
 // Returns the time afterward.
@@ -290,6 +293,7 @@ fn Pod.take_step(edit self, step: Step, seed: Int, now: MonotonicTime) -> Monoto
     :whisper(player, to) => @whisper(player.name, to.name, "get her")
     :blow(player, blow) => @choose(player.name, u64(blow.bubbles), blow.side)
     :offer(player, side) => @offer(player.name, :beside(side))
+    :bet(player, on) => @bet(player.name, on.name)
     :wait => if @is_playing() { return @wait(now) }
   }
 
@@ -488,7 +492,8 @@ fn Pod.type_lines(edit self, lines: [Str]) {
     match command.parse(typed else "") {
       :blow(bubbles, side) => @choose(name, bubbles, side)
       :offer(whom) => @offer(name, whom)
-      else => panic("{line} is neither a choice nor an offer")
+      :bet(on) => @bet(name, on)
+      else => panic("{line} isn't a choice, an offer or a bet")
     }
   }
 }
@@ -808,4 +813,20 @@ test "a truce can be offered to any name, however it's typed" {
   _ = pod.wait(Clock.monotonic())
   pod.type_lines(["ann truce {typed}"])
   expect pod.read("ann").ends_with("\nann offers {name} a truce.\n")
+}
+
+test "a bet can be on any name, however it's typed" {
+  (name, typed) = each(("José", "JOSE\u{301}"), ("İpek", "İPEK"), ("鯨", "鯨"), ("bet", "Bet"))
+  var pod = Pod.new("reef", 10s)
+  for at, player in ["Ann", name] {
+    pod.join(player, code_for("p{at}"), Line(at), Clock.monotonic())
+  }
+
+  pod.start("Ann", random.new(7), Clock.monotonic())
+  now = pod.wait(Clock.monotonic())
+  expect pod.game().names()[..2] == ["Ann", name]
+  pod.choose(name, 5, :left)
+  _ = pod.wait(now)
+  pod.type_lines(["Ann bet {typed}"])
+  expect pod.read("Ann").ends_with("\nAnn bets on {name}.\n")
 }

@@ -51,6 +51,8 @@ pub fn speech(speaker: Str, words: Str) -> Text { "<{speaker}> {words}" }
 
 pub fn offer(from: Str, to: Str) -> Text { "{from} offers {to} a truce." }
 
+pub fn bet(bettor: Str, on: Str) -> Text { "{bettor} bets on {on}." }
+
 pub fn neighbor_name(names: [Text], whales: [Whale], seat: Int, side: Side) -> Text {
   proved require names.size == whales.size, 0 <= seat < whales.size, not nap.is_over(whales)
 

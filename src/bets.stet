@@ -1,0 +1,49 @@
+// One nap's bets on the last whale asleep, which are no secret. A whale is known by its seat.
+import ./nap { Whale }
+
+// `turn` counts from 1, as players read it.
+pub data Bet { on: Size, turn: Int }
+
+pub table Refusal | message: Str {
+  still_asleep    | "Only the woken may bet."
+  not_a_sleeper   | "That isn't a sleeping whale."
+  already_placed  | "That's already your bet."
+}
+
+// The last bet that each seat placed, whether or not it still stands.
+pub type Bets { latest: List<Bet?> }
+  claim every placed in @latest {
+    if placed is some(bet) { bet.on < @latest.size }
+  }
+
+pub spec fn Bets.seat_count(self) -> Int { @latest.size }
+
+pub fn Bets.new(seat_count: Size) -> Bets { Bets { latest: List.filled_by(seat_count, _ => none) } }
+
+// A bet ends when the whale that it's on wakes, and no whale goes back to sleep within a nap.
+pub fn Bets.standing(self, whales: [Whale], seat: Int) -> Bet? {
+  proved require whales.size == @seat_count(), 0 <= seat < whales.size
+
+  bet = try @latest[seat]
+  if whales[bet.on].is_asleep() { bet } else { none }
+}
+
+// Returns the seat that's picked, if this one may bet on it. `on` is none if no whale has the name
+// that was given.
+pub fn Bets.check(self, whales: [Whale], seat: Int, on: Size?) -> Size {
+  proved require whales.size == @seat_count(), 0 <= seat < whales.size
+  proved require if on is some(pick) { pick < whales.size }
+
+  if whales[seat].is_asleep() { fail Refusal.still_asleep }
+  pick = on else fail Refusal.not_a_sleeper
+  if not whales[pick].is_asleep() { fail Refusal.not_a_sleeper }
+  if @latest[seat]?.on == pick { fail Refusal.already_placed }
+  pick
+}
+
+// Replaces any earlier bet from this seat.
+pub fn Bets.place(edit self, seat: Int, bet: Bet) {
+  proved require 0 <= seat < @seat_count(), bet.on < @seat_count()
+
+  @latest[seat] = bet
+}
