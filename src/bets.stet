@@ -28,6 +28,13 @@ pub fn Bets.standing(self, whales: [Whale], seat: Int) -> Bet? {
   if whales[bet.on].is_asleep() { bet } else { none }
 }
 
+// Each seat's bet, if it's on the last whale asleep.
+pub fn Bets.won(self, whales: [Whale]) -> List<Bet?> {
+  proved require whales.size == @seat_count(), nap.is_over(whales)
+
+  List.filled_by(whales.size, seat => @standing(whales, seat))
+}
+
 // Returns the seat that's picked, if this one may bet on it. `on` is none if no whale has the name
 // that was given.
 pub fn Bets.check(self, whales: [Whale], seat: Int, on: Size?) -> Size {

@@ -1137,3 +1137,133 @@ test "a refused bet is private, and changes nothing" with scenarios {
     expect_all_read("")
   })
 }
+
+// The lines that follow those about the last whale asleep, in text that ends with the nap.
+fn after_winner(text: Str) -> Text {
+  dream = text.cut_text("\n  including one of ").1 else panic("no whale is left in {text}")
+  "{dream.cut('\n').1 else ""}"
+}
+
+test "a bet that's right is named as the nap ends, and changes nothing else" with scenarios {
+  with_server(() => {
+    heard = [true, false].map(does_bet => {
+      scenarios.start(["--listen", "127.0.0.1:8090", "--seed", "7"])
+      wake_dan()
+      _ = send_until("ann", "", "Nap 1, turn 2.")
+      began = checkpoint().at
+      if does_bet {
+        expect send("dan", "bet BOB\n").ends_with("\ndan bets on bob.\n")
+      }
+
+      text = send_until("ann", "", "LAST WHALE ASLEEP")
+
+      // Five full turns have passed, each with its pause.
+      expect 64_900 < checkpoint().at - began < 65_100
+      for name in foursome { close(name) }
+      text
+    })
+
+    expect heard[1].contains("\ndreams     0       55       40       43\n")
+    expect heard[1].contains("\nbob is the LAST WHALE ASLEEP") and after_winner(heard[1]) == ""
+    expect heard[0] == "dan bets on bob.\n{heard[1]}Called it: dan (turn 2).\n"
+  })
+}
+
+test "a player's last bet counts, and one in a pause is for the next turn" with scenarios {
+  with_server(() => {
+    wake_dan()
+    place_bet("dan", "bob")
+    _ = reach_turn(3)
+    place_bet("dan", "cat")
+    _ = reach_turn(4)
+    place_bet("dan", "bob")
+    _ = all_read_to("SNORT! ann")
+    place_bet("ann", "bob")
+    expect after_winner(all_read_to("LAST WHALE ASLEEP"))
+      == "Called it: dan (turn 4) and ann (turn 6).\n"
+  })
+}
+
+test "a bet ends silently when its whale wakes" with scenarios {
+  with_server(() => {
+    wake_dan()
+    _ = reach_turn(2)
+    place_bet("dan", "ann")
+    expect reach_turn(5).ends_with("\nYour bet is on ann.\n")
+    text = reach_turn(6)
+    expect text.ends_with("\n{how_to_bet}") and text.count("bet") == 1
+    expect send("dan", "bet ann\n") == "That isn't a sleeping whale.\n"
+    expect after_winner(all_read_to("LAST WHALE ASLEEP")) == ""
+  })
+}
+
+test "nobody called it if the last two wake together" with scenarios {
+  with_server(() => {
+    wake_dan()
+    _ = reach_turn(2)
+    place_bet("dan", "bob")
+    _ = reach_turn(6)
+    type_line("cat", "l1")
+    expect reach_turn(7).ends_with("\nYour bet is on bob.\n")
+    expect all_read_to("Nobody is left asleep.").ends_with(" awkward silence.\n")
+  })
+}
+
+test "a bet keeps its turn if it's repeated, and outlasts a hang-up" with scenarios {
+  comes_back = each(true, false)
+  with_server(() => {
+    wake_dan()
+    dan = ask_way_back("dan")
+    _ = reach_turn(2)
+    place_bet("dan", "bob")
+    _ = reach_turn(3)
+    expect send("dan", "bet bob\n") == "That's already your bet.\n"
+    _ = reach_turn(4)
+    close("dan")
+    _ = send_until("ann", "", "Nap 1, turn 5.")
+    if comes_back {
+      expect send("dan", "{dan}\n").ends_with("\nYour bet is on bob.\n")
+    }
+
+    expect after_winner(send_until("ann", "", "LAST WHALE ASLEEP")) == "Called it: dan (turn 2).\n"
+  })
+}
+
+test "a bet isn't carried into the next nap" with scenarios {
+  with_server(() => {
+    wake_dan()
+    _ = reach_turn(2)
+    place_bet("dan", "bob")
+    _ = reach_turn(1, nap: 2)
+    type_line("cat", "r4")
+    expect reach_turn(2, nap: 2).ends_with("\n{how_to_bet}")
+    expect send("bob", "look\n").contains("Nap 2, turn 2. You're at depth ")
+    expect not all_read_to("=== Nap 3").contains("Called it")
+  })
+}
+
+test "a lone player can bet on a computer whale, and the turns still end at once" with scenarios {
+  with_server(() => {
+    heard = [true, false].map(does_bet => {
+      scenarios.start(["--listen", "127.0.0.1:8090", "--seed", "7"])
+      begin_night(["ann"])
+      for turn in 2..=4 { _ = send_until("ann", "0\n", "Nap 1, turn {turn}.") }
+      expect send("ann", "0\n").contains("SNORT! ann is launched by Gnash.")
+      began = checkpoint().at
+      if does_bet {
+        expect send("ann", "bet mildred\n") == "ann bets on Mildred.\n"
+      }
+
+      text = send_until("ann", "", "LAST WHALE ASLEEP")
+
+      // Only the pauses after turns 4, 5 and 6 have passed.
+      expect 8900 < checkpoint().at - began < 9100
+      close("ann")
+      text
+    })
+
+    expect heard[1].contains("\nMildred is the LAST WHALE ASLEEP, and keeps all 70 dreams,\n")
+    expect heard[0]
+      == heard[1].replace(how_to_bet, "Your bet is on Mildred.\n") + "Called it: ann (turn 5).\n"
+  })
+}

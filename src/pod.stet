@@ -672,7 +672,8 @@ pub fn Pod.advance(edit self, now: MonotonicTime) {
       play.begin_turn(edit @roster, now + @turn_time, now)
     }
     :revealing => {
-      @roster.tell_everyone("{play.game.draw()}\n{play.game.nap_ending()}")
+      callers = story.called_it(play.game.names(), play.bets.won(play.game.night.whales))
+      @roster.tell_everyone("{play.game.draw()}\n{play.game.nap_ending()}{callers}")
       if not play.game.night.is_over() { return play.enter(:settling, now + @turn_time / 2) }
       @roster.tell_everyone("{play.game.dawn()}\nType start for another night.")
       @play = none

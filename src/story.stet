@@ -1,5 +1,6 @@
 // Puts into words what has happened. Every list here has one item for each seat.
 import unicode
+import ./bets { Bet }
 import ./nap { Blow, Side, Whale }
 import ./truces { Answers, Truces }
 
@@ -166,6 +167,14 @@ pub fn nap_ending(names: [Text], dreaming: [Text], whales: [Whale]) -> Text {
     else return "Nobody is left asleep. There is a long and awkward silence."
   "{names[last]} is the LAST WHALE ASLEEP, and keeps all {whales[last].dreams} dreams,\n"
     + "  including one of {dreaming[last]}."
+}
+
+// A nap's last line, after a line break, given each seat's winning bet. It's empty if none won.
+pub fn called_it(names: [Text], won: [Bet?]) -> Text {
+  proved require won.size == names.size
+
+  callers = seats(names.size).filter_map(seat => "{names[seat]} (turn {(try won[seat]).turn})")
+  if callers.is_empty() { "" } else { "\nCalled it: {listed(callers)}." }
 }
 
 // The final scores, best first. Whales with the same total share a place.

@@ -102,3 +102,11 @@ test "a fine of nothing, or of one dream, is told in good English" {
 expect most_treacherous(four, [0, 0, 0, 0]) == ""
 expect most_treacherous(four, [1, 0, 2, 0]) == "\nMost treacherous: cy (2 betrayals)."
 expect most_treacherous(four, [1, 1, 0, 1]) == "\nMost treacherous: ann, bob and Moby (1 betrayal)."
+
+fn won_in(turns: [Int?]) -> List<Bet?> { turns.map(turn => Bet { on: 3, turn: try turn }) }
+
+expect called_it(four, won_in([none, none, none, none])) == ""
+expect called_it(four, won_in([none, 2, none, none])) == "\nCalled it: bob (turn 2)."
+
+expect called_it(four, won_in([10, 2, 4, none]))
+  == "\nCalled it: ann (turn 10), bob (turn 2) and cy (turn 4)."
