@@ -13,8 +13,8 @@ pub fn Allowance.full(now: MonotonicTime) -> Allowance {
   Allowance { bucket: rate_limit.Bucket.full(limit, now) }
 }
 
-// Everyone hears of an arrival, so it counts as a message.
-pub fn Allowance.try_arrive(edit self, now: MonotonicTime) -> Bool {
+// Everyone hears of an arrival or a change of bet, so it counts as a message.
+pub fn Allowance.try_announce(edit self, now: MonotonicTime) -> Bool {
   @bucket.try_take(limit, now) is :allowed
 }
 

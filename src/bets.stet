@@ -48,6 +48,12 @@ pub fn Bets.check(self, whales: [Whale], seat: Int, on: Size?) -> Size {
   pick
 }
 
+pub fn Bets.has_placed_for(self, seat: Int, turn: Int) -> Bool {
+  proved require 0 <= seat < @seat_count()
+
+  @latest[seat]?.turn == turn
+}
+
 // Replaces any earlier bet from this seat.
 pub fn Bets.place(edit self, seat: Int, bet: Bet) {
   proved require 0 <= seat < @seat_count(), bet.on < @seat_count()

@@ -93,8 +93,8 @@ pub fn choices_stay_hidden(
       b.offer(name, whom)
     }
     :bet(name, on) => {
-      a.bet(name, on)
-      b.bet(name, on)
+      a.bet(name, on, now)
+      b.bet(name, on, now)
     }
     :look(name) => {
       a.look(name, now)

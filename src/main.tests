@@ -1267,3 +1267,54 @@ test "a lone player can bet on a computer whale, and the turns still end at once
       == heard[1].replace(how_to_bet, "Your bet is on Mildred.\n") + "Called it: ann (turn 5).\n"
   })
 }
+
+const too_many_bets = "Too many bets at once, so that didn't count.\n"
+
+test "a player who keeps changing their bet can't flood another out of the game" with scenarios {
+  with_server(() => {
+    wake_dan()
+    _ = reach_turn(2)
+    for _ in 0..30 { _ = send("dan", "bet bob\nbet cat\n".repeat(200)) }
+
+    // Ann's link is slow, and she has read nothing for those three seconds.
+    heard = send("ann", "r1\n")
+    expect heard.contains("(Secretly: 1 bubble right") and heard.count("dan bets on") <= 15
+  })
+}
+
+test "changes of bet and chat don't use each other up, and coming back gives no more"
+    with scenarios {
+  is_chat_first = each(true, false)
+  with_server(() => {
+    wake_dan()
+    dan = ask_way_back("dan")
+    _ = reach_turn(2)
+    if is_chat_first { _ = send("dan", "say hi\n".repeat(9)) }
+    announced = "dan bets on bob.\ndan bets on cat.\n".repeat(5) + "dan bets on bob.\n"
+    expect send("dan", "bet bob\nbet cat\n".repeat(6) + "bet bob\nbet dan\n")
+      == "{announced}{too_many_bets}That's already your bet.\nThat isn't a sleeping whale.\n"
+    if not is_chat_first { _ = send("dan", "say hi\n".repeat(9)) }
+
+    expect send("new", "{dan}\nbet cat\n").ends_with("\nYour bet is on bob.\n{too_many_bets}")
+    heard = receive("ann")
+    expect heard.count("dan bets on") == 11 and heard.count("<dan> hi") == 9
+    wait(1s)
+    expect send("new", "bet cat\nbet ann\n") == "dan bets on cat.\n{too_many_bets}"
+  })
+}
+
+test "two who change their bets at once are told to all in one order" with scenarios {
+  with_server(() => {
+    wake_dan()
+    _ = reach_turn(6)
+    replies = simulate(only: [], () => {
+      tasks.map(foursome, name => send_until(name, "bet cat\nbet bob\n".repeat(2), "LAST WHALE"))
+    })
+
+    told = replies.map(reply => reply.lines().filter(line => line.contains(" bets on ")).join("\n"))
+    expect told.all(text => text == told[0]) and told[0].lines().size == 8
+    for reply in replies {
+      expect after_winner(reply) == "Called it: dan (turn 6) and ann (turn 6).\n"
+    }
+  })
+}

@@ -9,8 +9,9 @@ import ./roster { JoinRefusal }
 // Tells one connection from every other.
 pub type Line = distinct Int
 
-// `line` is the newest connection to have taken the place.
-data Place { code: Code, line: Line, allowance: Allowance }
+// `line` is the newest connection to have taken the place. Changes of bet have an allowance of
+// their own, so that neither they nor chat can use up the other.
+data Place { code: Code, line: Line, allowance: Allowance, bet_changes: Allowance }
 
 pub type Places { pod_name: Text, held: Map<Text, Place> = Map() }
   claim @held.size <= roster.max_players
@@ -49,7 +50,12 @@ pub fn Places.add(edit self, name: Str, code: Code, line: Line, now: MonotonicTi
   if @find(name) is not none { fail JoinRefusal.name_held }
   if @is_a_code(name) { fail JoinRefusal.name_is_code }
   if @held.size >= roster.max_players { fail JoinRefusal.pod_full }
-  @held[name] = Place { code, line, allowance: Allowance.full(now) }
+  @held[name] = Place {
+    code,
+    line,
+    allowance: Allowance.full(now),
+    bet_changes: Allowance.full(now),
+  }
 }
 
 // Moves a place to another line, for whoever has its code.
@@ -63,12 +69,17 @@ pub fn Places.line_of(self, name: Str) -> Line? { @held.get(name)?.line }
 
 pub fn Places.try_arrive(edit self, name: Str, now: MonotonicTime) -> Bool {
   edit place = @held.get(name) else return false
-  place.allowance.try_arrive(now)
+  place.allowance.try_announce(now)
 }
 
 pub fn Places.try_spend(edit self, name: Str, message: Str, now: MonotonicTime) -> Bool {
   edit place = @held.get(name) else return false
   place.allowance.try_spend(message, now)
+}
+
+pub fn Places.try_change_bet(edit self, name: Str, now: MonotonicTime) -> Bool {
+  edit place = @held.get(name) else return false
+  place.bet_changes.try_announce(now)
 }
 
 pub fn Places.time_until_refill(self, name: Str, now: MonotonicTime) -> Duration {

@@ -492,7 +492,7 @@ fn Play.betting_seat(self, name: Str) -> Size {
   seat
 }
 
-pub fn Pod.bet(edit self, name: Str, on: Str) {
+pub fn Pod.bet(edit self, name: Str, on: Str, now: MonotonicTime) {
   edit play = @play else return @roster.tell(name, no_night)
   seat = play.betting_seat(name) catch why { return @roster.tell(name, why.message) }
   pick = play.bets.check(play.game.night.whales, seat, play.game.seat_of(on)) catch refusal {
@@ -501,6 +501,12 @@ pub fn Pod.bet(edit self, name: Str, on: Str) {
 
   // A turn counts as played from its reveal on, so in a pause this is the next one.
   turn = play.game.night.turns_played + 1
+
+  // Everyone reads each bet, so changes without end would flood a slow reader out of the game.
+  if play.bets.has_placed_for(seat, turn) and not @places.try_change_bet(name, now) {
+    return @roster.tell(name, "Too many bets at once, so that didn't count.")
+  }
+
   play.bets.place(seat, Bet { on: pick, turn })
   @roster.tell_everyone(story.bet(name, play.game.seats[pick].name))
 }

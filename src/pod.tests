@@ -293,7 +293,7 @@ fn Pod.take_step(edit self, step: Step, seed: Int, now: MonotonicTime) -> Monoto
     :whisper(player, to) => @whisper(player.name, to.name, "get her")
     :blow(player, blow) => @choose(player.name, u64(blow.bubbles), blow.side)
     :offer(player, side) => @offer(player.name, :beside(side))
-    :bet(player, on) => @bet(player.name, on.name)
+    :bet(player, on) => @bet(player.name, on.name, now)
     :wait => if @is_playing() { return @wait(now) }
   }
 
@@ -492,7 +492,7 @@ fn Pod.type_lines(edit self, lines: [Str]) {
     match command.parse(typed else "") {
       :blow(bubbles, side) => @choose(name, bubbles, side)
       :offer(whom) => @offer(name, whom)
-      :bet(on) => @bet(name, on)
+      :bet(on) => @bet(name, on, Clock.monotonic())
       else => panic("{line} isn't a choice, an offer or a bet")
     }
   }
@@ -829,4 +829,16 @@ test "a bet can be on any name, however it's typed" {
   _ = pod.wait(now)
   pod.type_lines(["Ann bet {typed}"])
   expect pod.read("Ann").ends_with("\nAnn bets on {name}.\n")
+}
+
+test "a turn's first bet counts, however many came just before it" {
+  var (pod, now) = foursome()
+  _ = pod.turn_with(edit now, ["bob l3"])
+  for at in 0..12 { pod.bet("dan", ["bob", "cat"][at % 2], now) }
+  expect pod.read("dan").ends_with("Too many bets at once, so that didn't count.\n")
+
+  // No time has passed for the allowance, as if turns were very short.
+  _ = pod.wait(now)
+  pod.bet("dan", "ann", now)
+  expect pod.read("dan").ends_with("\ndan bets on ann.\n")
 }

@@ -139,7 +139,7 @@ fn obey(player: Player, typed: Command) {
   match typed {
     :blow(bubbles, side) => change_pod(player, here => here.choose(name, bubbles, side))
     :offer(whom) => change_pod(player, here => here.offer(name, whom))
-    :bet(on) => change_pod(player, here => here.bet(name, on))
+    :bet(on) => change_pod(player, here => here.bet(name, on, now))
     :say(message) => change_pod(player, here => {
       if here.try_spend(name, message, now) { here.say(name, message) }
     })
