@@ -6,6 +6,7 @@ const dreams_by_depth = [40, 20, 12, 8, 6, 5, 4, 3, 2, 1]
 const computers: [Str] = ["Moby", "Gnash", "Mildred"]
 
 // `offers` has the seats that its offers stand to, and how many more turns each will see end.
+// `bet` has the seat that it's on, and the turn that it was placed for.
 pub data Whale {
   name: Text,
   depth: Int,
@@ -15,6 +16,7 @@ pub data Whale {
   offers: Map<Int, Int> = Map(),
   partners: Set<Int> = Set(),
   victims: List<Int> = [],
+  bet: (Int, Int)? = none,
 }
 
 // `side` is "left" or "right".
@@ -94,6 +96,48 @@ pub fn hear_offers(edit whales: List<Whale>, text: Str) {
   }
 }
 
+// What a player should be told on betting on `on` while a nap is under way.
+pub fn answer_to_bet(whales: [Whale], seat: Int, on: Int) -> Text {
+  if whales[seat].depth > 0 { return "Only the woken may bet." }
+  if whales[on].depth <= 0 { return "That isn't a sleeping whale." }
+  if whales[seat].bet is some((pick, _)) and pick == on { return "That's already your bet." }
+  "{whales[seat].name} bets on {whales[on].name}."
+}
+
+// Notes each bet in this text, and checks that it was allowed.
+pub fn hear_bets(edit whales: List<Whale>, text: Str, turn: Int) {
+  for line in text.lines() {
+    [name, "bets", "on", pick] = line.words().list() else continue
+    seat = whales.find_where(whale => whale.name == name) else panic("{line}")
+    on = whales.find_where(whale => "{whale.name}." == pick) else panic("{line}")
+    expect answer_to_bet(whales, seat, on) == line and not computers.has(name)
+    whales[seat].bet = (on, turn)
+  }
+}
+
+// What the last line of a woken player's prompt should be.
+pub fn bet_line(whales: [Whale], seat: Int) -> Text {
+  (on, _) = whales[seat].bet else return "Type bet NAME to pick the last whale asleep."
+  "Your bet is on {whales[on].name}."
+}
+
+// What should follow the lines about the last whale asleep, if anything should.
+pub fn called_it(whales: [Whale]) -> Text? {
+  var callers = List<Text>()
+  for whale in whales {
+    if whale.bet is some((on, turn)) and sleepers(whales) == [on] {
+      callers.push("{whale.name} (turn {turn})")
+    }
+  }
+
+  last = try callers.pop()
+  if callers.is_empty() {
+    "Called it: {last}."
+  } else {
+    "Called it: {callers.join(", ")} and {last}."
+  }
+}
+
 fn would_agree(whales: [Whale], computer: Int, player: Int) -> Bool {
   me = whales[computer]
   not whales[player].victims.has(computer) and (me.name != "Moby" or me.depth <= 3)
@@ -147,6 +191,12 @@ pub fn play_turn(edit whales: List<Whale>, story: Str) {
       kept = (whale.dreams + 1) / 2
       expect loss_told(story, whale.name) == whale.dreams - kept
       whale.dreams = kept
+    }
+  }
+
+  for edit whale in whales {
+    if whale.bet is some((on, _)) and story.contains("SNORT! {before[on].name} ") {
+      whale.bet = none
     }
   }
 
