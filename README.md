@@ -56,7 +56,7 @@ A night is three naps, and takes three or four minutes. The most dreams at dawn 
 
 - Each turn, every sleeper drifts up a step, and then scores the dreams in the margin beside its nose.
 - Each bubble sinks you a step, and lifts the nearest sleeper on that side. You get five a nap.
-- Touch the air and you wake, lose half of this nap's dreams, and can only heckle until the next.
+- Touch the air and you wake, lose half of this nap's dreams, and can only heckle and bet until the next.
 - A nap ends when at most one whale is asleep. That one keeps all of its dreams.
 
 | Type | To |
@@ -64,6 +64,7 @@ A night is three naps, and takes three or four minutes. The most dreams at dawn 
 | `l2`, `r1`, `2 left`, `r` | secretly blow that many bubbles, or one |
 | `0` | hold your breath, as saying nothing does |
 | `tl`, `tr`, `truce bob` | offer a truce to the nearest sleeper on that side, or by name |
+| `bet bob` | pick the last whale asleep, once you've woken |
 | `say not me!` | plead with the pod |
 | `tell bob get her` | whisper to one player |
 | `start`, `look`, `help`, `quit` | begin a night, see the picture or the rules again, or leave |
@@ -90,6 +91,14 @@ Computer whales deal only with players. They answer at the reveal, and may offer
 | Gnash | always | when cornered, and in 65% of turns a partner at depth 3 or less whom he could launch |
 
 But betray one, and until dawn it refuses you, and aims every bubble at you while you're neighbors.
+
+## Bets
+- Once your whale has woken, bet on any sleeper to be the last, even a computer whale. It's just for
+  glory, and computer whales neither bet nor care.
+- You can bet in a turn, or in the pause between two. Everyone hears it at once.
+- A bet on another sleeper replaces your old one. A flood of changes is cut short, as chat is.
+- A bet ends silently when its whale wakes, and after the nap. Leaving doesn't end it.
+- The nap ends by naming those who were right, and when: `Called it: dan (turn 4) and ann (turn 6).`
 
 ## What's proved, and what isn't
 **Proved, for a turn and a night:**

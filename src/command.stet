@@ -27,9 +27,11 @@ pub const help = """
   Neighbors who both offer a truce, in one turn or the next, have one from the
   turn after. Blow beneath a partner, and you pay them a quarter of this nap's
   dreams. A truce ends then, or when either wakes, or with only two asleep.
+  Once you've woken, you can bet on the last whale asleep, just for glory.
     l2, r1, ...     secretly blow that many bubbles to the left or right
     0               hold your breath (so does saying nothing)
     tl, tr          offer a truce to the left or right (or: truce NAME)
+    bet NAME        pick the last whale asleep, or change your pick
     say TEXT        plead with the pod
     tell NAME TEXT  whisper to one player
     start, look, help, quit
@@ -97,7 +99,8 @@ pub fn parse(line: Str) -> Command {
   }
 }
 
-expect help.contains("truce NAME") and help.lines().all(line => line.size <= 80)
+expect help.contains(each("truce NAME", "bet NAME"))
+expect help.lines().all(line => line.size <= 80)
 
 expect parse(each("l2", "2l", "L 2", " left 2 ", "2 left", "left2")) == :blow(2, :left)
 expect parse(each("r", "r1", "1 RIGHT")) == :blow(1, :right)
