@@ -1318,3 +1318,26 @@ test "two who change their bets at once are told to all in one order" with scena
     }
   })
 }
+
+test "a full pod's largest burst of bets and chat fits in an outbox" with scenarios {
+  // This seed leaves just two asleep in turn 6, so that six can bet.
+  scenarios.run(main, settings: ["--listen", "127.0.0.1:8090", "--seed", "3"], () => {
+    // Each of these letters takes four bytes.
+    players = List.filled_by(8, i => "{"\u{20000}".repeat(15)}{i}")
+    begin_night(players.map(name => name[..]))
+    for name in players { _ = send_until(name, "", "Nap 1, turn 6.") }
+    asleep = players.filter(name => send(name, "look\n").contains("You're at depth"))
+    expect asleep.size == 2
+
+    // A byte that isn't text is passed on as three.
+    chat = concat(["say ", List.filled(133, u8(0xff)), "\n"])
+    swaps = "bet {asleep[0]}\nbet {asleep[1]}\n".repeat(20)
+    for name in players.filter(each => each != asleep[0]) {
+      _ = write_bytes(name, concat([swaps, List.filled(20, chat).join("")]), 10ms)
+    }
+
+    heard = receive(asleep[0])
+    expect heard.count(" bets on ") == 6 * 11 and heard.count("> ") == 7 * 10
+    expect heard.size < 48 << 10
+  })
+}

@@ -9,13 +9,21 @@ const pod_count = 25
 const pod_size = 8
 const traitors = "Most treacherous: "
 
-// Plays one night under the longest name allowed, and returns the lines from dawn on. In every
-// other pod, the players offer truces over and over, and then blow just the same.
-fn play(port: net.Port, player: Int) -> Text {
+// What a player read: each nap's line about who called it, and the lines from dawn on.
+data Ending { calls: Text, dawn: Text }
+
+fn name_at(seat: Int) -> Text { "p{seat}".pad_end(16, 'z') }
+
+// Plays one night under the longest name allowed. In every other pod, the players offer truces over
+// and over, and then blow just the same. A player who has woken bets on everyone in turn.
+fn play(port: net.Port, player: Int) -> Ending {
   seat = player % pod_size
   client = net.connect("127.0.0.1", port)
-  client.add("{"p{seat}".pad_end(16, 'z')}@pod{player / pod_size}\n".bytes)
-  var lines = streams.LineReader.new_fail_fast(4096), dawn = "", has_seen_betrayal = false
+  client.add("{name_at(seat)}@pod{player / pod_size}\n".bytes)
+  var lines = streams.LineReader.new_fail_fast(4096)
+  var calls = ""
+  var dawn = ""
+  var has_seen_betrayal = false
   while client.next_line(edit lines) {
     line = lines.line().utf8_lossy()
     if seat == 0 and line.contains("Here now") and line.count(",") == pod_size - 1 {
@@ -28,10 +36,15 @@ fn play(port: net.Port, player: Int) -> Text {
       client.add((if seat % 2 == 0 { "l1\n" } else { "r1\n" }).bytes)
     }
 
+    if line.starts_with("Type bet NAME") {
+      for pick in 0..3 * pod_size { client.add("bet {name_at(pick % pod_size)}\n".bytes) }
+    }
+
+    if line.starts_with("Called it: ") { calls.add("{line}\n") }
     if line.starts_with("BETRAYAL!") { has_seen_betrayal = true }
     if line.contains("another night") {
       if dawn.contains(traitors) != has_seen_betrayal { panic("the traitors are wrong: {dawn}") }
-      return dawn
+      return Ending { calls, dawn }
     }
 
     if line == "=== Dawn ===" or not dawn.is_empty() { dawn.add("{line}\n") }
@@ -49,10 +62,16 @@ fn main() {
   if Exec.stream(server, :output)?.next() is none { panic("the server didn't start") }
 
   player_count = pod_count * pod_size
-  dawns = tasks.limit_waits(60s, () => {
+  endings = tasks.limit_waits(60s, () => {
     tasks.map_index(player_count, max_tasks: player_count, player => play(port, player))
   })
 
+  for pod in endings.chunks(pod_size) {
+    if pod.any(each => each.calls != pod[0].calls) { panic("a pod's players saw different calls") }
+  }
+
+  if endings.all(ending => ending.calls.is_empty()) { panic("nobody called it") }
+  dawns = endings.map(ending => ending.dawn)
   for scores in dawns.chunks(pod_size) {
     line_count = pod_size + 2 + scores[0].count(traitors)
     if scores[0].lines().size != line_count { panic("the scores are incomplete: {scores[0]}") }
