@@ -125,6 +125,12 @@ But betray one, and until dawn it refuses you, and aims every bubble at you whil
 - **You pay only for a truce that you offered,** and that bound you before the turn began. A truce
   binds both whales or neither, and begins only as a turn ends. That it's announced then is only
   tested. An offer leaves the whales, the choices, the clock and your chat allowance as they were.
+- **Bets are just for glory.** One leaves every whale, truce and choice, the clock and your chat
+  allowance as they were.
+- **You win only by a bet that you placed in this nap.** Nothing but your own `bet` places or changes
+  one, and only while you're awake and your pick is asleep. Each nap begins with none, and leaving
+  drops none. The winners are just those whose last bet is on the only whale still asleep. That the
+  nap's last line names them is only tested.
 - **A place is its code's.** One is held for everyone who's in the pod, and until dawn for everyone
   who has a whale, and its code stays the same meanwhile. That code always moves it to a new
   connection, even in a full pod. Nothing else does, no newcomer gets a whale in mid-night, and a
@@ -155,10 +161,11 @@ But betray one, and until dawn it refuses you, and aims every bubble at you whil
 
 **Also only tested:** that two offers do make a truce, when offers and truces end, that the order of
 offers doesn't matter, who's named most treacherous, and that a night in which no player offers is
-as it was before truces. So are reading commands, the length of the pauses, how the computer whales
-play, deal and talk, freeing a leaver's name, closing an old connection, the limits on chat,
-arrivals, returns and lines, which names are allowed, that a seed repeats its night, and that a slow
-reader holds up nobody. An independent referee checks whole nights on a simulated network, with
-players who choose, offer truces, drop out and return at random. Over real sockets, one script plays
-25 full pods at once, and another has a full pod come back past connections that have stopped
-reading.
+as it was before truces. So are the wording and order of a bet's refusals, that a whole night goes
+the same with bets as without, reading commands, the length of the pauses, how the computer whales
+play, deal and talk, freeing a leaver's name, closing an old connection, the limits on chat, changes
+of bet, arrivals, returns and lines, which names are allowed, that a seed repeats its night, and
+that a slow reader holds up nobody. An independent referee checks whole nights on a simulated
+network, with players who choose, offer truces, drop out and return at random. It also checks nights
+of random bets, without the network. Over real sockets, one script plays 25 full pods at once, and
+another has a full pod come back past connections that have stopped reading.

@@ -18,7 +18,16 @@ pub type Bets { latest: List<Bet?> }
 
 pub spec fn Bets.seat_count(self) -> Int { @latest.size }
 
-pub fn Bets.new(seat_count: Size) -> Bets { Bets { latest: List.filled_by(seat_count, _ => none) } }
+// For claims. Code can't call this.
+pub spec fn Bets.latest_of(self, seat: Int) -> Bet? {
+  if 0 <= seat < @latest.size { @latest[seat] } else { none }
+}
+
+pub fn Bets.new(seat_count: Size) -> Bets {
+  claim result.seat_count() == seat_count and every seat: Int { result.latest_of(seat) is none }
+
+  Bets { latest: List.filled_by(seat_count, _ => none) }
+}
 
 // A bet ends when the whale that it's on wakes, and no whale goes back to sleep within a nap.
 pub fn Bets.standing(self, whales: [Whale], seat: Int) -> Bet? {
@@ -31,6 +40,23 @@ pub fn Bets.standing(self, whales: [Whale], seat: Int) -> Bet? {
 // Each seat's bet, if it's on the last whale asleep.
 pub fn Bets.won(self, whales: [Whale]) -> List<Bet?> {
   proved require whales.size == @seat_count(), nap.is_over(whales)
+  claim result.size == whales.size
+
+  // A seat wins just if its last bet is on a whale that's still asleep.
+  claim every seat, winner in result {
+    if @latest_of(seat) is some(bet) and whales[bet.on].depth > 0 {
+      winner == bet
+    } else {
+      winner is none
+    }
+  }
+
+  // Nobody is named for a whale that wasn't the very last.
+  claim every winner in result {
+    if winner is some(bet) {
+      every seat, whale in whales { (whale.depth > 0) == (seat == bet.on) }
+    }
+  }
 
   List.filled_by(whales.size, seat => @standing(whales, seat))
 }

@@ -115,6 +115,13 @@ pub type Pod {
       }
     }
   }
+  // Nothing but `bet` places, changes or drops a bet within a nap, and each nap begins with none.
+  claim every method except [bet] {
+    every seat: Int {
+      @latest_bet(seat)
+        == if @nap_index() == (old self).nap_index() { (old self).latest_bet(seat) } else { none }
+    }
+  }
   // These are the `Event`s that fairness.stet proves to keep the choices secret. During a turn, any
   // other method has to do nothing, or end it.
   claim every method except [
@@ -178,6 +185,10 @@ spec fn Pod.commits_player(self, seat: Int, other: Int) -> Bool {
 spec fn Pod.binds(self, a: Int, b: Int) -> Bool {
   @play is some(play) and play.game.truces.stance(a, b) is :bound
 }
+
+spec fn Pod.nap_index(self) -> Int? { (try @play).game.night.nap_index }
+
+spec fn Pod.latest_bet(self, seat: Int) -> Bet? { (try @play).bets.latest_of(seat) }
 
 // Whether nothing but its ballot's slots sets this pod's game apart from the other's.
 spec fn Pod.is_same_but_for_choices(self, other: Pod) -> Bool {
@@ -493,6 +504,49 @@ fn Play.betting_seat(self, name: Str) -> Size {
 }
 
 pub fn Pod.bet(edit self, name: Str, on: Str, now: MonotonicTime) {
+  claim never panics
+
+  // It changes no whale, truce or choice, costs no chat and never moves the clock.
+  claim if old @play is some(before) {
+    @play is some(after) and identical(after, Play { ..before, bets: after.bets })
+  } else {
+    @play is none
+  }
+
+  claim @due_at() == (old self).due_at()
+  claim every player: Text {
+    @places.allowance_of(player) == (old @places).allowance_of(player)
+  }
+
+  // It's placed for nobody but this player, who has woken, and is on the sleeper that they named.
+  claim every seat: Int {
+    if @latest_bet(seat) != (old self).latest_bet(seat) {
+      old @play is some(play)
+        and play.game.seat_of(name) == seat
+        and play.game.night.whales[seat].depth <= 0
+        and @latest_bet(seat) is some(bet)
+        and play.game.seat_of(on) == bet.on
+        and play.game.night.whales[bet.on].depth > 0
+        and bet.turn == play.game.night.turns_played + 1
+    }
+  }
+
+  // While a nap is under way, a woken player's first new pick for a turn always counts.
+  claim if old @play is some(play)
+      and play.phase is not :settling
+      and play.game.night.whales.count(whale => whale.depth > 0) >= 2
+      and play.game.seat_of(name) is some(seat)
+      and play.game.night.whales[seat].depth <= 0
+      and play.game.seat_of(on) is some(pick)
+      and play.game.night.whales[pick].depth > 0
+      and (old self).latest_bet(seat)?.on != pick
+      and (old self).latest_bet(seat)?.turn != play.game.night.turns_played + 1 {
+    @latest_bet(seat)?.on == pick
+  }
+
+  // One that changes nothing is told to nobody else.
+  claim if identical(@play, old @play) { @roster.has_told_only(name, old @roster) }
+
   edit play = @play else return @roster.tell(name, no_night)
   seat = play.betting_seat(name) catch why { return @roster.tell(name, why.message) }
   pick = play.bets.check(play.game.night.whales, seat, play.game.seat_of(on)) catch refusal {
