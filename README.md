@@ -118,24 +118,24 @@ But betray one, and until dawn it refuses you, and aims every bubble at you whil
   plays just those choices, a silent player blows nothing, and no choice is kept for the next turn.
 - **Spent breath stays spent.** Each bubble costs one breath, and nobody blows more than they have,
   not even a computer whale. Only a new nap gives any back. Leaving, returning or `start` doesn't.
-- **Choices are secret.** Until a turn ends, nothing that a player, a watcher or a newcomer is sent
-  depends on what anyone else has chosen, not even a refusal. Only the end of a turn opens the
-  ballot, and no player's choice is in it yet when the computer whales make theirs. A betrayal is a
-  choice, so all of that holds for it too, whatever truces are offered meanwhile.
+- **Your choice is secret,** even if it's a betrayal. Until the turn ends, nothing that anyone else is
+  sent depends on it, not even a refusal. The computer whales choose before any player can.
 - **You pay only for a truce that you offered,** and that bound you before the turn began. A truce
-  binds both whales or neither, and begins only as a turn ends. That it's announced then is only
-  tested. An offer leaves the whales, the choices, the clock and your chat allowance as they were.
+  binds both whales or neither, and begins only as a turn ends. An offer leaves the whales, the
+  choices, the clock and your chat allowance as they were. That your offer goes to the neighbor you
+  meant is only tested.
 - **Bets are just for glory.** One leaves every whale, truce and choice, the clock and your chat
   allowance as they were.
 - **You win only by a bet that you placed in this nap.** Nothing but your own `bet` places or changes
   one, and only while you're awake and your pick is asleep. Each nap begins with none, and leaving
-  drops none. The winners are just those whose last bet is on the only whale still asleep. That the
-  nap's last line names them is only tested.
-- **A place is its code's.** One is held for everyone who's in the pod, and until dawn for everyone
-  who has a whale, and its code stays the same meanwhile. That code always moves it to a new
-  connection, even in a full pod. Nothing else does, no newcomer gets a whale in mid-night, and a
-  wrong code changes nothing. The move leaves the game, the clock and the allowance as they were.
-- **A code is put into words only as its own player's reminder,** which goes to them alone.
+  drops none. The winners are just those whose last accepted bet is on the only whale still asleep.
+  Your first valid bet for a turn is always accepted. That you can change it in the same turn is
+  only tested.
+- **Your code, and nothing else, gets your place back,** even in a full pod. Your place is held, with
+  the same code, while you're in the pod, and until dawn if you have a whale. A wrong code changes
+  nothing, and no newcomer gets a whale in mid-night. Coming back leaves the game, the clock and your
+  chat allowance as they were, though announcing it then counts as a message.
+- **The reminder of your code goes to you alone,** and no other message is made from the code.
 - **A whisper** reaches nobody but its speaker and its listener.
 - **Typing first gives no advantage.** In either order, two players' choices leave the same game,
   and everyone is told the same. Nobody else can change when a sleeping player's turn ends.
@@ -144,28 +144,32 @@ But betray one, and until dawn it refuses you, and aims every bubble at you whil
   is and has chosen. A nap has at most 11 turns, and a night at most 69 turns and pauses.
 
 **Where the proofs stop:**
-- They end at the pod, and at the gate that ignores a replaced connection's changes to it. Passing it
-  each line under the right name, waking it on time and sending what it says to the newest connection
-  are only tested. So is dropping it when its last player leaves, which ends its night and its places.
-- A code can be guessed, at the odds given above, or given away in chat. That codes are
-  random, and that the line to come back with is read rightly, are only tested.
-- They're about the numbers. That the picture, the story and the scores print them rightly is only
-  tested.
+- They cover a pod's rules, and that a connection can't play or speak once it has been replaced. The
+  rest of the server is only tested: reading each line and acting on it under the right name, waking
+  a pod on time, and sending its news to each player's newest connection. So is ending a pod, with
+  its night and its places, when its last player leaves.
+- They're about what happens, and not how it's told. That the picture, the story and the scores are
+  printed rightly is only tested, and so are the lines that announce a truce or who called it.
+- Only players' choices are proved secret. It isn't proved that what you read as a turn begins, such
+  as a computer whale's plea, gives no clue to that whale's choice.
 - A player who isn't asleep can tell from the clock whether the only one who is has chosen yet.
-- The proof of secrecy covers the commands that are listed in src/fairness.stet. Anything else that
-  a pod is given to do fails the proofs if it sends something in mid-turn.
-- They take the libraries at their word, including on which names are the same, and suppose that
-  memory doesn't run out.
+- A code can be guessed, or given away by typing it in chat or as a name in another pod. That codes
+  are random is only tested.
+- They trust the libraries, and suppose that memory doesn't run out.
 
 **Checked as it runs, as well as proved:** that no choice is for more breath than its whale has.
 
-**Also only tested:** that two offers do make a truce, when offers and truces end, that the order of
-offers doesn't matter, who's named most treacherous, and that a night in which no player offers is
-as it was before truces. So are the wording and order of a bet's refusals, that a whole night goes
-the same with bets as without, reading commands, the length of the pauses, how the computer whales
-play, deal and talk, freeing a leaver's name, closing an old connection, the limits on chat, changes
-of bet, arrivals, returns and lines, which names are allowed, that a seed repeats its night, and
-that a slow reader holds up nobody. An independent referee checks whole nights on a simulated
-network, with players who choose, offer truces, drop out and return at random. It also checks nights
-of random bets, without the network. Over real sockets, one script plays 25 full pods at once, and
-another has a full pod come back past connections that have stopped reading.
+**Also only tested:**
+- Truces: that two offers make one, in either order, when offers and truces end, who's named most
+  treacherous, and that a night in which no player offers is as it was before truces.
+- Bets: the wording and order of refusals, and that a whole night goes the same with bets as without.
+- Names: which are allowed, which spellings count as the same name, and freeing a leaver's.
+- The limits on chat, changes of bet, arrivals, returns and the length of a line.
+- Closing an old connection, and that a slow reader holds up nobody.
+- How the computer whales play, deal and talk, the length of the pauses, and that a seed repeats its
+  night.
+
+In the tests, an independent referee checks whole nights on a simulated network, with players who
+choose, offer truces, drop out and return at random. It also checks nights of random bets, without
+the network. Over real sockets, one script plays 25 full pods at once, and another has a full pod
+come back past connections that have stopped reading.
