@@ -1,5 +1,6 @@
-// Times a pod's first turns on the built server, while thousands of strangers play in pods of their
-// own and some of them flood it.
+// Times the first turn of a night on the built server, while thousands of strangers play in pods of
+// their own and some of them flood it.
+import error
 import exec
 import net
 import settings
@@ -9,6 +10,23 @@ import tasks
 const stranger_count = 6000
 const flooder_count = 1000
 const max_delay = 2s
+
+// All that a player can keep the server busy with. The last isn't a command, and is too long.
+const player_floods: List<Text> = [
+  "look\n",
+  "help\n",
+  "start\n",
+  "\n",
+  "say hi\n",
+  "tell s hi\n",
+  "0\nl1\n",
+  "tl\n",
+  "bet Moby\n",
+  "z".repeat(100),
+]
+
+// The same for someone who has no name yet.
+const newcomer_floods: List<Text> = ["\n", "s@pod1 K7DM3XWA\n", "Moby@pod1\n"]
 
 // The first phases of a night: how long each should take, and the line that follows it.
 table Phase | time: Duration | next_line: Str {
@@ -70,30 +88,60 @@ fn flood(client: net.Conn, typed: Str) {
   )
 }
 
-fn main() {
+fn join_own_pods(port: net.Port, count: Int, first_pod: Int, typed: Str) -> List<net.Conn> {
+  tasks.map_index(count, max_tasks: 100, i => join(port, "s@pod{first_pod + i}\n{typed}"))
+}
+
+// Keeps these strangers reading, and sending what `floods` has for each, until it's canceled.
+fn crowd(strangers: [net.Conn], floods: [Text]) {
+  tasks.each_index(strangers.size, i => {
+    if floods.get(i) is some(typed) {
+      flood(strangers[i], typed)
+    } else {
+      read_everything(strangers[i])
+    }
+  }) catch e {
+    if not tasks.is_canceled() { panic("a stranger was cut off: {e}") }
+  }
+}
+
+fn time_reef_in_flood_of_looks(port: net.Port) {
+  reef = ["ann", "bob"].map(name => join(port, "{name}@reef\n"))
+  strangers = join_own_pods(port, stranger_count, 0, "start\n")
+  floods = List<Text>.filled(flooder_count, "look\n")
+  tasks.cancel_when(() => time_night(reef[0]), () => crowd(strangers, floods))
+}
+
+// The quiet pods all start at once, so each of them falls due along with all the others.
+fn time_all_pods_in_mixed_flood(port: net.Port) {
+  quiet_count = stranger_count - flooder_count
+  quiet = join_own_pods(port, quiet_count, 0, "")
+  var flooders = join_own_pods(port, flooder_count * 3 / 4, quiet_count, "start\n")
+  var floods = List.filled_by(flooders.size, i => player_floods[i % player_floods.size])
+  while flooders.size < flooder_count {
+    floods.push(newcomer_floods[flooders.size % newcomer_floods.size])
+    flooders.push(net.connect("127.0.0.1", port))
+  }
+
+  tasks.cancel_when(
+    () => tasks.each_index(quiet_count, i => time_night(quiet[i])),
+    () => crowd(flooders, floods),
+  )
+}
+
+fn with_server(port: net.Port, trial: fn(net.Port) fails error.Error) {
   program = Env.get("PROGRAM") else panic("PROGRAM isn't set")
-  port = settings.port("PORT") else panic("PORT isn't set")
   command = exec.any_program(program, ["--listen", "127.0.0.1:{port}", "--seed", "7"])
   :started(server) = exec.start(command, exec.Start { output: :pipe, error: :inherit })
     else panic("the server didn't start")
   if Exec.stream(server, :output)?.next() is none { panic("the server didn't start") }
 
-  reef = ["ann", "bob"].map(name => join(port, "{name}@reef\n"))
-  strangers = tasks.map_index(stranger_count, max_tasks: 100, i => join(port, "s@pod{i}\nstart\n"))
-  tasks.cancel_when(
-    () => time_night(reef[0]),
-    () => {
-      tasks.each_index(stranger_count, i => {
-        if i < flooder_count {
-          flood(strangers[i], "look\n")
-        } else {
-          read_everything(strangers[i])
-        }
-      }) catch e {
-        if not tasks.is_canceled() { panic("a stranger was cut off: {e}") }
-      }
-    },
-  )
-
+  trial(port)
   _ = exec.stop(server, :kill, 10s)
+}
+
+fn main() {
+  port = settings.port("PORT") else panic("PORT isn't set")
+  with_server(port, time_all_pods_in_mixed_flood)
+  with_server(port, time_reef_in_flood_of_looks)
 }
