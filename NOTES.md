@@ -14,7 +14,9 @@
    whether the others have chosen.
 5. **Shallower always dreams more, and waking costs half of this nap's dreams,** never more, and
    never any from an earlier nap. A traitor's payment is a separate matter, and comes afterward.
-6. **Nobody can stall the game.** A player who is silent, slow or gone simply drifts.
+6. **Nobody can stall my night, in my pod or from another.** A player who is silent, slow or gone
+   simply drifts. With 6,000 strangers in other pods, 1,000 of them flooding, each turn and pause
+   ends within two seconds of its time.
 7. **The seed sets the starting depths,** and favors nobody.
 8. **The last valid choice that I make in a turn is the one that's played,** and by my own whale.
 9. **A score at dawn is the sum of the three naps.**

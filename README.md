@@ -172,4 +172,5 @@ But betray one, and until dawn it refuses you, and aims every bubble at you whil
 In the tests, an independent referee checks whole nights on a simulated network, with players who
 choose, offer truces, drop out and return at random. It also checks nights of random bets, without
 the network. Over real sockets, one script plays 25 full pods at once, and another has a full pod
-come back past connections that have stopped reading.
+come back past connections that have stopped reading. A third checks that a night's first turn and
+pauses end within two seconds of their time, among 6,000 strangers of whom 1,000 are flooding.

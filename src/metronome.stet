@@ -3,27 +3,29 @@ import shared_state
 import tasks
 import ./sea { Shared }
 
-// Each step is its own unit of work, so a panic in one pod leaves the others playing.
-pub fn run() {
-  tasks.workers(max_tasks: 1, wait_for_alarm, pod_name => {
+// Each round is its own unit of work, so a panic in one pod leaves the others to the next round.
+pub fn run() { tasks.workers(max_tasks: 1, wait_for_alarm, ring_alarms) }
+
+// Moves on every pod that was due by this time. It mustn't wait or start a task between two pods,
+// since each time that it did, every busy connection would get to go first.
+fn ring_alarms(due_by: MonotonicTime) {
+  while shared_state.change(Shared, (state, _) => state.take_alarm(due_by)) is some(pod_name) {
     now = Clock.monotonic()
     shared_state.change(Shared, (state, tx) => {
       state.change_pod(edit tx, pod_name, due => due.advance(now))
     })
-  })
+  }
 }
 
 fn next_alarm() -> MonotonicTime? { shared_state.read(Shared, state => state.next_alarm()) }
 
-fn wait_for_alarm() -> tasks.Next<Text> {
+// Returns the time, once an alarm is due.
+fn wait_for_alarm() -> tasks.Next<MonotonicTime> {
   while not tasks.is_canceled() {
     alarm = next_alarm()
-    time_left = if alarm is some(due) { due - Clock.monotonic() } else { forever }
-    if time_left <= 0s {
-      pod_name = shared_state.change(Shared, (state, _) => state.take_alarm())
-      return :ok(pod_name else panic("only this task takes alarms"))
-    }
-
+    now = Clock.monotonic()
+    time_left = if alarm is some(due) { due - now } else { forever }
+    if time_left <= 0s { return :ok(now) }
     _ = sea.alarm_added.wait_until(time_left, () => next_alarm() != alarm)
   }
 

@@ -115,8 +115,11 @@ pub fn Sea.try_greet(edit self, edit tx: Tx, player: Player, now: MonotonicTime)
 
 pub fn Sea.next_alarm(self) -> MonotonicTime? { (try @alarms.first()).0 }
 
-// Removes the earliest alarm, and returns its pod's name.
-pub fn Sea.take_alarm(edit self) -> Text? { (try @alarms.pop()).1 }
+// Removes the earliest alarm if it was due by this time, and returns its pod's name.
+pub fn Sea.take_alarm(edit self, due_by: MonotonicTime) -> Text? {
+  if (try @next_alarm()) > due_by { return none }
+  (try @alarms.pop()).1
+}
 
 pub fn Sea.time_until_refill(self, player: Player, now: MonotonicTime) -> Duration {
   if @is_replaced(player) { return 0s }

@@ -50,7 +50,7 @@ fn World.take_step(edit self, step: Step) {
     })
     :take_alarm => if @taken is none and @sea.next_alarm() is some(due) {
       @now = max(now, due)
-      @taken = @sea.take_alarm()
+      @taken = @sea.take_alarm(@now)
     }
     :ring => if @taken.take() is some(pod_name) {
       @sea.change_pod(edit tx, pod_name, due => due.advance(now))
