@@ -82,7 +82,49 @@ async def recovers_in_a_night(port, pod):
     assert prompt.sub("", heard[0]) == prompt.sub("", heard[1]), "bob missed some text"
 
 
-TRIALS = [(dies_in_a_night,), (recovers_in_a_night,)]
+async def cut_after_quiet(port, pod, quiet):
+    """Cuts bob's link after so many seconds. If they're odd, it's one that he came back on."""
+    ann, first = [await Player.join(port, f"{name}@{pod}") for name in ["ann", "bob"]]
+    bob = await Player.join(port, f"bob@{pod} {first.code}") if quiet % 2 else first
+    await asyncio.sleep(quiet + 0.5)
+    bob.cut_link()
+    return ann, bob
+
+
+def say_later(player, seconds):
+    if seconds is not None:
+        asyncio.get_running_loop().call_later(seconds, player.type, "say well?")
+
+
+async def dies(port, pod, quiet, news_after):
+    ann, bob = await cut_after_quiet(port, pod, quiet)
+    died = time.monotonic()
+    say_later(ann, news_after)
+    await ann.read_to("bob swims off.", 180)
+    return time.monotonic() - died
+
+
+async def recovers(port, pod, quiet, news_after):
+    ann, bob = await cut_after_quiet(port, pod, quiet)
+    say_later(ann, news_after)
+    await asyncio.sleep(30)
+    bob.mend_link()
+    await asyncio.sleep(160)
+    bob.type("say still here")
+    for player in [ann, bob]:
+        heard = await player.read_to("<bob> still here")
+        assert "swims off" not in heard, "someone was dropped"
+        assert ("<ann> well?" in heard) == (news_after is not None), "some text was missed"
+
+
+# TCP has one timer for a quiet link and another for unacknowledged text. So a link is cut after each
+# length of quiet, and the next text for it comes at each time after that, or never.
+TRIALS = [
+    (dies_in_a_night,),
+    (recovers_in_a_night,),
+    *[(dies, quiet, news) for quiet in [0, 1, 19, 40] for news in [None, *range(0, 180, 4)]],
+    *[(recovers, quiet, news) for quiet in range(0, 45, 3) for news in [None, *range(0, 35, 4)]],
+]
 
 
 async def main(program):
