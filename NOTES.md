@@ -113,3 +113,6 @@
 - A line over 1024 bytes is refused, and in place of a name it ends the connection.
 - A player who stops reading is disconnected after a minute's stall. One who falls 64 KB behind
   gets what was waiting, and is then disconnected.
+- A player whose link has died leaves within three minutes, night or no night, just as if they'd hung
+  up. A link that recovers within half a minute isn't dropped, and a silent player stays. A client
+  that has had no room for more text for 75 seconds may count as a dead link.

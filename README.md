@@ -45,7 +45,8 @@ place back, with your whale and any choice that you'd made. Your old connection 
 still open. Keep the code to yourself, since anyone who has it can do the same.
 
 If you leave during a night, your whale is kept until dawn, so long as someone is still in the pod.
-If you lose your code, you can use another name, or wait for dawn.
+If you lose your code, you can use another name, or wait for dawn. A link that dies counts as leaving
+within three minutes, and one that recovers within half a minute isn't dropped.
 
 Nothing limits guesses at a code. There are 150 billion codes, and a flood on the server's own
 machine tried 400,000 a second. That's one chance in 1,600 of a given player's code over a night, or
@@ -166,6 +167,7 @@ But betray one, and until dawn it refuses you, and aims every bubble at you whil
 - Names: which are allowed, which spellings count as the same name, and freeing a leaver's.
 - The limits on chat, changes of bet, arrivals, returns and the length of a line.
 - Closing an old connection, and that a slow reader holds up nobody.
+- Dropping a dead link, on Linux. That takes four minutes, so run `slow/dead_link.py tmp/main` by hand.
 - How the computer whales play, deal and talk, the length of the pauses, and that a seed repeats its
   night.
 

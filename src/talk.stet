@@ -5,6 +5,7 @@ import tasks
 import server/listener
 import ./codes
 import ./command { Command }
+import ./link
 import ./names { Identity }
 import ./pod { Pod }
 import ./roster
@@ -40,10 +41,14 @@ fn change_pod(player: Player, change: pure fn(edit Pod)) {
 }
 
 pub fn handle_connection(edit connection: listener.Connection) {
+  // Nothing else ends a silent player's connection, and only slow/dead_link.py would notice.
+  claim before converse(_, _) { link.drop_when_dead called }
+
   connection.send(greeting)
   presence = admit(edit connection)
   player = presence.player
-  connection.idle_timeout = forever  // A player may stay silent. TCP keepalive drops a dead one.
+  connection.idle_timeout = forever  // A player may stay silent.
+  link.drop_when_dead(connection.socket)
   wait_for_greeting(player)
   var failure: listener.EndReason? = none
   converse(edit connection, player) catch reason { failure = reason }
