@@ -22,6 +22,11 @@ fn receive(connection: Str) -> Text { send(connection, "") }
 fn join(name: Str) -> Text { send(name, "{name}\n") }
 
 const add_your_code = "That name is taken. If it's yours, add your code. Another?\n"
+const name_rule = "A name is one word of up to 16 letters or digits, and so is a pod's. Yours?\n"
+
+const pod_rule =
+  "A pod's name is one word of up to 16 letters or digits. Try again, as in: ann@reef\n"
+
 const goodbye = "You've come back on another line. Goodbye.\n"
 const reminder = "If you're cut off, come back as: "
 
@@ -557,13 +562,18 @@ test "a player whose connection drops comes back to the same whale" with scenari
 // The lines that ann and bob are told to come back with, and all that ann has been sent.
 data Friends { ann: Text, bob: Text, ann_heard: Text }
 
+fn join_reef() -> Friends {
+  welcome = send("ann", "ann@reef\n")
+  bob = way_back(send("bob", "bob@reef\n"))
+  Friends { ann: way_back(welcome), bob, ann_heard: welcome + receive("ann") }
+}
+
 // Ann and bob join reef, and have been asked for a first choice.
 fn begin_night_in_reef() -> Friends {
-  var ann_heard = send("ann", "ann@reef\n")
-  bob = way_back(send("bob", "bob@reef\n"))
-  ann_heard.add(send_until("ann", "start\n", "or 0? (10s)\n"))
+  var reef = join_reef()
+  reef.ann_heard.add(send_until("ann", "start\n", "or 0? (10s)\n"))
   _ = send_until("bob", "", "or 0? (10s)\n")
-  Friends { ann: way_back(ann_heard), bob, ann_heard }
+  reef
 }
 
 test "a rival can't play the whale of a player who has hung up" with scenarios {
@@ -623,6 +633,32 @@ test "a name or a pod of two words is refused, and isn't taken for a code" with 
   line = each("Mary Caroline", "mary@coral reef", "mary@reef K7DM3XWA K7DM3XWA")
   with_server(() => {
     expect send("new", "{line}\n").contains("A name is one word")
+  })
+}
+
+test "after a pod is refused, a player is asked for one until they name one that's allowed"
+    with scenarios {
+  (pod, company) = each(("reef", "ann, bob"), ("main", "zoe"))
+  with_server(() => {
+    _ = join_reef()
+    _ = join("zoe") + receive("zed")
+    for line in ["zed@my-pod", "zed", "zed@the reef", "zed", "zed@the atlantic", "zed@"] {
+      expect send("zed", "{line}\n") == pod_rule
+    }
+
+    expect receive("zoe") == "" and receive("ann") == ""
+    expect send("zed", "zed@{pod}\n").contains("Here now: {company}, zed.\n")
+  })
+}
+
+test "a good pod outlasts a bad name, and a code after a free name is ignored" with scenarios {
+  with_server(() => {
+    _ = join_reef()
+    expect send("mary", "Mary Caroline@reef\n").ends_with(name_rule)
+    expect join("mary").contains("Here now: ann, bob, mary.\n")
+    welcome = send("yan", "yan@reef k7dm3xwa\n")
+    expect welcome.contains("Here now: ann, bob, mary, yan.\n")
+    expect code_in(way_back(welcome)) != "K7DM3XWA"
   })
 }
 
