@@ -651,6 +651,77 @@ test "after a pod is refused, a player is asked for one until they name one that
   })
 }
 
+// Each of these spoils a pod's name that it's added to.
+table Flaw      | ending: Str {
+  hyphen        | "-pod"
+  second_at     | "@reef"
+  too_long      | "4567890123456"
+  invisible     | "\u{3164}"
+  second_word   | " bed"
+  wide_space    | "\u{3000}bed"
+  eight_letters | " atlantic"
+  short_code    | " K7DM3XW"
+  word_and_code | " bed K7DM3XWA"
+  code_and_word | " K7DM3XWA bed"
+}
+
+table Misnomer | typed: Str {
+  computer     | "Moby"
+  two_words    | "mary ann"
+  blank        | ""
+}
+
+type Destination = unnamed | allowed(Reef, has_code: Bool) | spoiled(Reef, Flaw)
+
+fn Destination.typed(self) -> Text {
+  match self {
+    :unnamed => ""
+    :allowed(pod, has_code) => suffix(pod) + if has_code { " k7dm3XWA" } else { "" }
+    :spoiled(pod, flaw) => suffix(pod) + flaw.ending
+  }
+}
+
+test "whatever was refused, a player joins no pod but the last that they named, as they named it" (
+  refused: [(Misnomer, Destination); 3],
+  last: Destination,
+) with scenarios {
+  ending = each(last, :unnamed)
+  with_server(() => {
+    for reef in Reef.all { _ = send(reef.name, "sam@{reef.name}\n") }
+    _ = receive("new")
+    var wanted: Reef? = :main
+    tries = refused.map(((name, to)) => (name.typed, to))
+    for (name, to) in tries + [("zed", ending)] {
+      wanted = match to {
+        :unnamed => wanted
+        :allowed(pod, _) => pod
+        :spoiled(_, _) => none
+      }
+
+      reply = send("new", "{name}{to.typed()}\n")
+      expect (reply == pod_rule) == (wanted is none)
+      expect reply.contains("swims in") == (name == "zed" and wanted is not none)
+    }
+
+    for reef in Reef.all {
+      expect receive(reef.name)
+        == if reef == wanted { "zed swims in. Here now: sam, zed.\n" } else { "" }
+    }
+  })
+}
+
+test "a word after the pod is ignored just if it could be a code" with scenarios {
+  with_server(() => {
+    for byte in 33..127 {
+      c = u8(byte)
+      reply = send("new", "zed@pod{byte} K7DM3XW{Char(c)}\n")
+      could_be_code = "23456789ACDEFHJKMNPRTVWXY".has(c.upper_ascii())
+      expect if could_be_code { reply.contains("zed swims in") } else { reply.ends_with(pod_rule) }
+      close("new")
+    }
+  })
+}
+
 test "a good pod outlasts a bad name, and a code after a free name is ignored" with scenarios {
   with_server(() => {
     _ = join_reef()
