@@ -32,6 +32,7 @@
 16. **Nobody, not even a computer whale, learns of a betrayal before the reveal.**
 17. **A bet never changes anyone's depth, breath, dreams or truces, or when a turn ends.**
 18. **I'm named only for a bet that I placed in this nap, and that still stood as it ended.**
+19. **A refused pod name never leads me into another pod.**
 
 ## Other rules
 - While two or more players are asleep, connected or not, a turn takes its full time. With one, it
@@ -90,8 +91,7 @@
   unless it couldn't be typed that way.
 - Typing that line at the name prompt, in any case, gives the player their place back, with their
   name as first spelled. A held name with no code or a wrong one gets `That name is taken. If it's
-  yours, add your code. Another?`, and the pod hears nothing. With a free name a code is ignored,
-  and anything else after the pod is refused, as a pod of two words. A line without `@` has no code.
+  yours, add your code. Another?`, and the pod hears nothing. A line without `@` has no code.
 - A code that's typed by itself is refused as a name in its own pod, which would be told it.
 - Coming back works for watchers, between nights and in a full pod. An old connection that's still
   open is told `You've come back on another line. Goodbye.` and closed, and what it hadn't been
@@ -106,6 +106,10 @@
   The computer whales' names get `That name is taken. Another?` Another try at a name is for the
   last pod that was named, and the main pod is `@main`. Someone who has no name yet is disconnected
   after five minutes' silence.
+- A line whose pod is refused gets `A pod's name is one word of up to 16 letters or digits. Try again,
+  as in: ann@reef`, whatever its name. So does each later line without `@`, until one names a pod
+  that's allowed. After a free name and its pod, a word that could be a code is ignored, and anything
+  else makes it a pod of two words. After a held name and its pod, anything is a try at the code.
 - Only `say` and `tell` reach other players, so a mistyped choice stays secret. Control characters
   become spaces. A player may send ten messages at once, and then one a second. Joining counts
   as one, and so does each 400 bytes of a long one. Someone who leaves with some of that spent stays

@@ -38,6 +38,11 @@ Computer whales bring the pod up to four: greedy Moby, spiteful Gnash and timid 
 A name is up to 16 letters or digits, in any script. Look-alike letters pass, so `Moby` with a
 Cyrillic o is free. Vowel signs and other marks don't, so most Hindi and Thai names are refused.
 
+A pod's name follows the same rule. If yours is refused, you're asked again until you name one that's
+allowed, and `@main` is the main pod. A pod of two words is refused, unless the second could be a
+code: eight of `23456789ACDEFHJKMNPRTVWXY`, in either case. That word is ignored, so
+`zed@the pavement` joins the pod `the`.
+
 ## Coming back
 As you join, you alone are told a line such as `If you're cut off, come back as: bob@reef K7DM3XWA`,
 and `help` shows it again. Connect and type `bob@reef K7DM3XWA` in place of a name, and you have your

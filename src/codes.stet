@@ -15,9 +15,9 @@ pub fn Code.draw() -> Code {
   Code { letters: List.filled_by(length, _ => alphabet[clock.random_id(alphabet.size)]) }
 }
 
-// Reads any eight letters or digits, in either case.
+// Reads any word that could be a code, in either case.
 pub fn parse(word: Str) -> Code? {
-  if word.size != length or not word.bytes.all(c => c.is_letter() or c.is_digit()) { return none }
+  if word.size != length or not word.bytes.all(c => alphabet.has(c.upper_ascii())) { return none }
   Code { letters: word.bytes.upper_ascii() }
 }
 
@@ -31,7 +31,7 @@ pub fn Code.matches(self, guess: Code) -> Bool {
 pub fn Code.expose(self) -> Text { @letters.utf8_lossy() }
 
 expect parse("k7dM3xwa")?.expose() == "K7DM3XWA"
-expect parse(each("", "K7DM3XW", "K7DM3XWAA", "K7DM XWA", "K7DM3Xé")) is none
+expect parse(each("", "K7DM3XW", "K7DM3XWAA", "K7DM XWA", "K7DM3Xé", "atlantic")) is none
 
 test "codes are eight characters that can't be mixed up, and each position takes them all" {
   drawn = List.filled_by(1000, _ => Code.draw().expose())

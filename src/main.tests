@@ -630,10 +630,12 @@ test "at dawn a leaver's name is free, and their code is forgotten" with scenari
 }
 
 test "a name or a pod of two words is refused, and isn't taken for a code" with scenarios {
-  line = each("Mary Caroline", "mary@coral reef", "mary@reef K7DM3XWA K7DM3XWA")
-  with_server(() => {
-    expect send("new", "{line}\n").contains("A name is one word")
-  })
+  (line, rule) = each(
+    ("Mary Caroline", name_rule),
+    ("mary@coral reef", pod_rule),
+    ("mary@reef K7DM3XWA K7DM3XWA", pod_rule),
+  )
+  with_server(() => { expect send("new", "{line}\n").ends_with(rule) })
 }
 
 test "after a pod is refused, a player is asked for one until they name one that's allowed"

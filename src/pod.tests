@@ -10,7 +10,8 @@ fn Pod.read(edit self, name: Str) -> Text { @roster.take_outbox(name).text }
 fn Pod.game(self) -> Game { (@play else panic("there's no game")).game }
 
 fn code_for(name: Str) -> Code {
-  codes.parse(name.pad_end(8, '7')) else panic("{name} is too long")
+  letters = name.bytes.map(byte => "23456789ACDEFHJK"[byte % 16]).utf8_lossy()
+  codes.parse(letters.pad_end(8, 'X')) else panic("{name} is too long")
 }
 
 fn Pod.arrive(edit self, name: Str, now: MonotonicTime) {

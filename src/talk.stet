@@ -3,8 +3,8 @@ import net
 import shared_state
 import tasks
 import server/listener
-import ./codes
 import ./command { Command }
+import ./door
 import ./link
 import ./names { Identity }
 import ./pod { Pod }
@@ -27,8 +27,9 @@ const greeting = """
 
   """
 
-const name_rule =
-  "A name is one word of up to {names.max_length} letters or digits, and so is a pod's. Yours?\n"
+const one_word = "one word of up to {names.max_length} letters or digits"
+const name_rule = "A name is {one_word}, and so is a pod's. Yours?\n"
+const pod_rule = "A pod's name is {one_word}. Try again, as in: ann@reef\n"
 
 // However the connection ends, even in a panic, this is dropped, and the player leaves their pod,
 // unless they've come back on another line.
@@ -161,22 +162,14 @@ fn obey(player: Player, typed: Command) {
 
 // Asks for a name until the player gives one that their pod accepts.
 fn admit(edit connection: listener.Connection) -> Presence {
-  var pod_name: Text = names.main_pod
+  var last_pod: Text? = names.main_pod
   loop {
     connection.mark_idle()
     line = connection.read_line(max_line_size).utf8_lossy()
-    (address, rest) = names.cut_code(line)
-    pod_name = names.parse_pod(address) else pod_name  // Another try needn't name the pod again.
-    asked = names.parse_identity(address, pod_name) else {
-      connection.send(name_rule)
-      continue
-    }
-
-    // After a name that's held, anything is a try at its code. Otherwise it may be a pod's name
-    // of two words.
-    code = codes.parse(rest)
-    if code is none and not rest.is_empty() and not is_held(asked) {
-      connection.send(name_rule)
+    reading = shared_state.read(Shared, state => door.read(line, last_pod, state))
+    last_pod = reading.pod()
+    :asks(asked, code) = reading else {
+      connection.send(if reading is :bad_pod { pod_rule } else { name_rule })
       continue
     }
 
@@ -191,10 +184,6 @@ fn admit(edit connection: listener.Connection) -> Presence {
 
     return Presence { player }
   }
-}
-
-fn is_held(asked: Identity) -> Bool {
-  shared_state.read(Shared, state => state.find(asked) is not none)
 }
 
 fn explain(refusal: roster.JoinRefusal, asked: Identity) -> Text {

@@ -1,0 +1,18 @@
+import shared_state
+
+// Reads a first line, with nobody in any pod.
+fn read_first(line: Str) -> Reading {
+  with sea.Shared = sea.new(7, 10s) {
+    shared_state.read(sea.Shared, state => read(line, names.main_pod, state))
+  }
+}
+
+expect read_first(" Ann ") == :asks(Identity { name: "Ann", pod: "main" }, none)
+expect read_first("Jose\u{301} @ Reef") == :asks(Identity { name: "José", pod: "reef" }, none)
+
+expect read_first("ann @ reef \t K7DM3XWA ")
+  == :asks(Identity { name: "ann", pod: "reef" }, codes.parse("K7DM3XWA"))
+
+expect read_first(each("", "a b", "Mary Caroline")) == :bad_name("main")
+expect read_first("@reef") == :bad_name("reef")
+expect read_first(each("ann@", "ann@ ", "a@b@c", "a b@c d")) == :bad_pod
