@@ -27,6 +27,7 @@ const name_rule = "A name is one word of up to 16 letters or digits, and so is a
 const pod_rule =
   "A pod's name is one word of up to 16 letters or digits. Try again, as in: ann@reef\n"
 
+const thats_a_code = "That's a code. Put it after your name and pod, as in: ann@reef CODE\n"
 const goodbye = "You've come back on another line. Goodbye.\n"
 const reminder = "If you're cut off, come back as: "
 
@@ -611,9 +612,40 @@ test "a code that's typed by itself isn't announced to the pod as a name" with s
   with_server(() => {
     reef = begin_night_in_reef()
     expect send("new", "bob@reef\n").ends_with(add_your_code)
-    expect send("new", "{code_in(reef.bob).lower_ascii()}\n")
-      == "That's a code. Put it after your name and pod, as in: ann@reef CODE\n"
+    expect send("new", "{code_in(reef.bob).lower_ascii()}\n") == thats_a_code
     expect receive("ann") == ""
+  })
+}
+
+test "a player who is asked for their code can give it after their name" with scenarios {
+  (is_asked, form) = each((true, "bob CODE"), (true, "bobCODE"), (false, "BOBCODE@reef"))
+  with_server(() => {
+    reef = join_reef()
+    if is_asked {
+      expect send("new", "bob@reef\n").ends_with(add_your_code)
+      expect send("new", "bob {code_in(reef.ann)}\n") == add_your_code
+    }
+
+    expect way_back(send("new", "{form.replace("CODE", code_in(reef.bob))}\n")) == reef.bob
+    expect receive("bob") == goodbye
+    expect not (reef.ann_heard + receive("ann")).contains(code_in(reef.bob))
+  })
+}
+
+test "a player who is asked for a code can take another name instead" with scenarios {
+  with_server(() => {
+    reef = join_reef()
+    expect send("new", "bob@reef\n").ends_with(add_your_code)
+    expect send("new", "{code_in(reef.bob)}\n") == thats_a_code
+    expect send("new", "Mary Caroline\n") == name_rule
+    expect send("new", "bobby\n").contains("Here now: ann, bob, bobby.\n")
+  })
+}
+
+test "a name and code with no pod aren't tried beyond the main pod" with scenarios {
+  with_server(() => {
+    reef = join_reef()
+    expect send("new", "bob {code_in(reef.bob)}\n").ends_with(name_rule)
   })
 }
 
