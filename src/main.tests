@@ -2,6 +2,7 @@
 // race can be repeated.
 import random
 import tasks
+import unicode
 import server/scenarios {
   checkpoint, close, run_command, send_sigterm, wait, write_bytes, write_bytes_until,
 }
@@ -646,6 +647,90 @@ test "a name and code with no pod aren't tried beyond the main pod" with scenari
   with_server(() => {
     reef = join_reef()
     expect send("new", "bob {code_in(reef.bob)}\n").ends_with(name_rule)
+  })
+}
+
+table Gap  | typed: Str {
+  no_space | ""
+  space    | " "
+  several  | " \t "
+  wide     | "\u{3000}"
+}
+
+// Where a player puts their code, and whether the line names their pod.
+type Layout = after_name | before_pod | after_pod | twice
+
+data Return { layout: Layout, gap: Gap, capitals: u32 }
+
+fn Return.typed(self, name: Str, pod: Str, code: Str) -> Text {
+  tail = "{@gap.typed}{code}"
+  line = match @layout {
+    :after_name => "{name}{tail}"
+    :before_pod => "{name}{tail}@{pod}"
+    :after_pod => "{name}@{pod}{tail}"
+    :twice => "{name}{tail}@{pod} {code}"
+  }
+
+  in_mixed_case(line, @capitals)
+}
+
+// Each bit says whether a character is in capitals.
+fn in_mixed_case(text: Str, capitals: u32) -> Text {
+  var mixed = ""
+  for at, c in text.char_list() {
+    is_capital = ((capitals >> (at % 32)) & 1) == 1
+    mixed.add(if is_capital { unicode.upper("{c}") } else { unicode.lower("{c}") })
+  }
+
+  mixed
+}
+
+test "however a player types their name and code, they get their place, and the pod is told just that" (
+  typing: Return,
+  pod: Reef,
+  has_hung_up: Bool,
+) with scenarios {
+  with_server(() => {
+    bob = way_back(send("bob", "bob@{pod.name}\n"))
+    code = code_in(bob)
+
+    // Their names begin as bob's line does.
+    others = ["bo", "bob{code[..1]}"].map(name => "{name}@{pod.name}")
+    for other in others { _ = join(other) }
+    _ = send("bob", "start\n")
+    if has_hung_up { close("bob") }
+    for other in others { _ = receive(other) }
+
+    if typing.layout is :after_name and pod is not :main {
+      expect send("new", "bob@{pod.name}\n").ends_with(add_your_code)
+    }
+
+    expect send("new", "{typing.typed("bob", pod.name, code)}\n").contains("{reminder}{bob}\n")
+    for other in others {
+      heard = receive(other)
+      expect heard.starts_with("bob swims in.") and heard.lines().size == 1
+      expect not heard.upper_ascii().contains(code)
+    }
+  })
+}
+
+test "whatever else is typed around a code, its pod is told nothing" (capitals: u32)
+    with scenarios {
+  with_server(() => {
+    reef = join_reef()
+    code = in_mixed_case(code_in(reef.bob), capitals)
+    expect send("new", "bob@reef\n").ends_with(add_your_code)
+    for form in ["bbo#", "ann#", "#bob", "bob#x", "é#é", "##", "bbo#@reef"] {
+      expect send("new", "{form.replace("#", code)}\n") == thats_a_code
+    }
+
+    for form in [
+      "ann #", "bob # x", "bob x #", "bob x#", "bob #x", "bob x@reef #", "bob x #@reef",
+    ] {
+      expect send("new", "{form.replace("#", code)}\n") == add_your_code
+    }
+
+    expect receive("ann") == "" and receive("bob") == ""
   })
 }
 
