@@ -863,6 +863,32 @@ test "the line that's shown brings a player back, however the names are spelled"
   })
 }
 
+test "a held name is known in capitals, even if that makes it too long for a new one"
+    with scenarios {
+  with_server(() => {
+    _ = join_reef()
+    line = way_back(join("Weißwurstkönigin@q"))
+    expect send("new", "WEISSWURSTKÖNIGIN@reef\n").ends_with(name_rule)
+    expect send("new", "WEISSWURSTKÖNIGIN@Q\n") == add_your_code
+    expect way_back(send("new", "WEISSWURSTKÖNIGIN@Q {code_in(line)}\n")) == line
+  })
+}
+
+test "a pod's name may be too long only in a line that names a held place" with scenarios {
+  with_server(() => {
+    line = way_back(join("zed@Weißwurstkönigin"))
+    expect send("new", "yan@WEISSWURSTKÖNIGIN\n").ends_with(pod_rule)
+    expect send("new", "ZED@WEISSWURSTKÖNIGIN {code_in(line)}\n").contains("{reminder}{line}\n")
+
+    // Another try is for the pod as it was spelled, even once that has emptied.
+    expect send("yan", "ZED@WEISSWURSTKÖNIGIN\n").ends_with(add_your_code)
+    close("new")
+    wait(3s)
+    welcome = join("yan")
+    expect welcome.contains("Here now: yan.\n{reminder}yan@Weißwurstkönigin ")
+  })
+}
+
 test "a player whose link has gone quiet takes their whale over from it" with scenarios {
   with_server(() => {
     reef = begin_night_in_reef()
