@@ -889,6 +889,31 @@ test "a pod's name may be too long only in a line that names a held place" with 
   })
 }
 
+// In another case, most of these become several letters, a letter and a mark, or a different
+// letter.
+const awkward_letters = "aßẞﬃŉǰΐᾳςǅİ"
+
+data Spelling { letters: [u8; 16], size: Int where 1 <= it <= 16 }
+
+fn Spelling.text(self) -> Text {
+  choices = awkward_letters.char_list()
+  @letters[..@size].map(pick => "{choices[Int(pick) % choices.size]}").join("")
+}
+
+test "any name and pod that a player can join with bring them back, in any case" (
+  name: Spelling,
+  pod: Spelling,
+  typing: Return,
+) with scenarios {
+  with_server(() => {
+    address = "{name.text()}@{pod.text()}"
+    line = way_back(send("first", "{address}\n"))
+    expect send("new", "{unicode.upper(address)}\n").ends_with(add_your_code)
+    typed = typing.typed(name.text(), pod.text(), code_in(line))
+    expect send("new", "{typed}\n").contains("{reminder}{line}\n")
+  })
+}
+
 test "a player whose link has gone quiet takes their whale over from it" with scenarios {
   with_server(() => {
     reef = begin_night_in_reef()
