@@ -33,6 +33,7 @@
 17. **A bet never changes anyone's depth, breath, dreams or truces, or when a turn ends.**
 18. **I'm named only for a bet that I placed in this nap, and that still stood as it ended.**
 19. **A refused pod name never leads me into another pod.**
+20. **My own name and code get my place back, in any case, and the pod is never told that code.**
 
 ## Other rules
 - While two or more players are asleep, connected or not, a turn takes its full time. With one, it
@@ -91,8 +92,11 @@
   unless it couldn't be typed that way.
 - Typing that line at the name prompt, in any case, gives the player their place back, with their
   name as first spelled. A held name with no code or a wrong one gets `That name is taken. If it's
-  yours, add your code. Another?`, and the pod hears nothing. A line without `@` has no code.
-- A code that's typed by itself is refused as a name in its own pod, which would be told it.
+  yours, add your code. Another?`, and the pod hears nothing.
+- A place's own code counts after its name or after its pod, with or without a space. A held name, a
+  space and anything else gets the request for a code. With no space, anything else is another name.
+- A code that's typed by itself, or anywhere in a newcomer's name, is refused in its own pod, which
+  would be told it: `That's a code. Put it after your name and pod, as in: ann@reef CODE`
 - Coming back works for watchers, between nights and in a full pod. An old connection that's still
   open is told `You've come back on another line. Goodbye.` and closed, and what it hadn't been
   sent is dropped. Nothing more that it sends counts, and its closing doesn't make the player leave.

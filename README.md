@@ -49,6 +49,11 @@ and `help` shows it again. Connect and type `bob@reef K7DM3XWA` in place of a na
 place back, with your whale and any choice that you'd made. Your old connection is closed if it's
 still open. Keep the code to yourself, since anyone who has it can do the same.
 
+The code can also follow your name, with or without a space. `bob K7DM3XWA` is for the last pod that
+you named on this connection, or else the main pod. Type it with care. A pod refuses a new name with
+one of its codes in it, but a mistyped code can still be taken for a name, and announced. So can the
+right code in the wrong pod.
+
 If you leave during a night, your whale is kept until dawn, so long as someone is still in the pod.
 If you lose your code, you can use another name, or wait for dawn. A link that dies counts as leaving
 within three minutes, and one that recovers within half a minute isn't dropped.

@@ -1,6 +1,7 @@
 // The codes that players come back with.
 import clock
 import sha256
+import unicode
 
 const length = 8
 
@@ -21,6 +22,18 @@ pub fn parse(word: Str) -> Code? {
   Code { letters: word.bytes.upper_ascii() }
 }
 
+// Splits off the end of a text, if it could be a code.
+pub fn cut_last(text: Str) -> (Str, Code)? {
+  typed = unicode.trim(text)
+  ending = typed.last_bytes(length)
+  (typed.trim_suffix(ending), try parse(ending))
+}
+
+// Every part of a text that could be a code.
+pub fn all_in(text: Str) -> List<Code> {
+  List.filled_by(text.size, at => at).filter_map(at => parse(try text.slice(at, at + length)))
+}
+
 // It takes as long however much of a guess is right.
 pub fn Code.matches(self, guess: Code) -> Bool {
   claim result == (self == guess)
@@ -32,6 +45,13 @@ pub fn Code.expose(self) -> Text { @letters.utf8_lossy() }
 
 expect parse("k7dM3xwa")?.expose() == "K7DM3XWA"
 expect parse(each("", "K7DM3XW", "K7DM3XWAA", "K7DM XWA", "K7DM3Xé", "atlantic")) is none
+
+expect cut_last("zoë k7dm3xwa ") is some((rest, code))
+  and rest == "zoë "
+  and code.expose() == "K7DM3XWA"
+
+expect cut_last(each("", "K7DM3XW", "bob atlantic", "鯨鯨鯨")) is none
+expect all_in("éK7DM3XWA2").map(code => code.expose()) == ["K7DM3XWA", "7DM3XWA2"]
 
 test "codes are eight characters that can't be mixed up, and each position takes them all" {
   drawn = List.filled_by(1000, _ => Code.draw().expose())

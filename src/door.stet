@@ -20,20 +20,36 @@ fn first_word(text: Str) -> (Str, Str) {
   (word, unicode.trim(rest))
 }
 
-// Reads `ann`, `ann@reef` or `ann@reef CODE`.
+// Finds a held place's own code at the end of the name or of the pod, with or without a space. Only
+// its being right tells such a code from the rest of a name.
+fn with_own_code(who: Str, destination: Str, state: Sea) -> Reading? {
+  if codes.cut_last(who) is some((name, code)) {
+    asked = Identity { name, pod: first_word(destination).0 }
+    if state.is_code_for(asked, code) { return :asks(asked, code) }
+  }
+
+  (pod, code) = try codes.cut_last(destination)
+  asked = Identity { name: who, pod }
+  if state.is_code_for(asked, code) { :asks(asked, code) } else { none }
+}
+
+// Reads `ann` or `ann@reef`, and any code that comes with it.
 pub fn read(line: Str, last_pod: Text?, state: Sea) -> Reading {
   // Once a pod is refused, so is every line until one names another.
   claim if last_pod is none and not line.has('@') { result is :bad_pod }
 
   (who, after_at) = line.cut('@')
-  (pod, after_pod) = first_word(after_at else last_pod else return :bad_pod)
-  code = codes.parse(after_pod)
+  destination = after_at else last_pod else return :bad_pod
+  if with_own_code(who, destination, state) is some(reading) { return reading }
 
-  // After a name that's held, anything is a try at its code. Otherwise it may be the rest of a
-  // pod's name.
-  is_held = state.find(Identity { name: who, pod }) is not none
-  if code is none and not after_pod.is_empty() and not is_held { return :bad_pod }
+  // After a name that's held, anything else is a wrong code.
+  (pod, after_pod) = first_word(destination)
+  if state.find(Identity { name: first_word(who).0, pod }) is some(held) {
+    return :asks(held, none)
+  }
+
+  if not after_pod.is_empty() and codes.parse(after_pod) is none { return :bad_pod }
   allowed = names.parse_pod(pod) else return :bad_pod
   name = names.parse(who) else return :bad_name(allowed)
-  :asks(Identity { name, pod: allowed }, code)
+  :asks(Identity { name, pod: allowed }, none)
 }

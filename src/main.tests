@@ -734,6 +734,15 @@ test "whatever else is typed around a code, its pod is told nothing" (capitals: 
   })
 }
 
+test "a full pod doesn't say whether a longer name has a code in it" with scenarios {
+  with_server(() => {
+    reef = join_reef()
+    for i in 0..6 { _ = join("p{i}@reef") }
+    expect send("new", "x{code_in(reef.bob)}@reef\n").contains("That pod is full")
+    expect way_back(send("new", "bob{code_in(reef.bob)}\n")) == reef.bob
+  })
+}
+
 test "at dawn a leaver's name is free, and their code is forgotten" with scenarios {
   gives_code = each(true, false)
   with_server(() => {

@@ -13,7 +13,7 @@ pub type Line = distinct Int
 // their own, so that neither they nor chat can use up the other.
 data Place { code: Code, line: Line, allowance: Allowance, bet_changes: Allowance }
 
-pub type Places { pod_name: Text, held: Map<Text, Place> = Map() }
+pub type Places { pub readonly pod_name: Text, held: Map<Text, Place> = Map() }
   claim @held.size <= roster.max_players
   claim every name, _ in @held { not computer.has_name(name) }
   claim every name, _ in @held {
@@ -40,16 +40,22 @@ pub fn Places.find(self, typed: Str) -> Text? {
   @held.keys().first_where(name => names.are_same(name, typed))
 }
 
-// Someone who's asked for their code may type just that, and everyone is told a newcomer's name.
-fn Places.is_a_code(self, name: Str) -> Bool {
-  codes.parse(name) is some(typed) and @held.any((_, place) => place.code.matches(typed))
+// Whether this is the code of the place that's held under that name, however it's spelled.
+pub fn Places.is_code_for(self, typed: Str, guess: Code) -> Bool {
+  @find(typed) is some(name) and @held[name].code.matches(guess)
 }
 
+fn Places.has_code(self, typed: Code) -> Bool { @held.any((_, place) => place.code.matches(typed)) }
+
+// Everyone is told a newcomer's name, so it can't have anyone's code in it.
 pub fn Places.add(edit self, name: Str, code: Code, line: Line, now: MonotonicTime) {
   if computer.has_name(name) { fail JoinRefusal.name_taken }
   if @find(name) is not none { fail JoinRefusal.name_held }
-  if @is_a_code(name) { fail JoinRefusal.name_is_code }
+  if codes.parse(name) is some(typed) and @has_code(typed) { fail JoinRefusal.name_is_code }
   if @held.size >= roster.max_players { fail JoinRefusal.pod_full }
+
+  // This comes last, or at a full pod a long name would be many guesses at once, for free.
+  if codes.all_in(name).any(typed => @has_code(typed)) { fail JoinRefusal.name_is_code }
   @held[name] = Place {
     code,
     line,

@@ -66,9 +66,14 @@ pub fn Sea.act(edit self, edit tx: Tx, player: Player, change: fn(edit Pod)) {
   if not @is_replaced(player) { @change_pod(edit tx, player.pod, change) }
 }
 
-// Returns the name that this player's place is held under, if one is.
-pub fn Sea.find(self, asked: Identity) -> Text? {
-  (try @pods.get(names.key(asked.pod))).places.find(asked.name)
+// Returns the name and pod that this player's place is held under, if one is.
+pub fn Sea.find(self, asked: Identity) -> Identity? {
+  held = (try @pods.get(names.key(asked.pod))).places
+  Identity { name: try held.find(asked.name), pod: held.pod_name }
+}
+
+pub fn Sea.is_code_for(self, asked: Identity, guess: Code) -> Bool {
+  @pods.get(names.key(asked.pod)) is some(here) and here.places.is_code_for(asked.name, guess)
 }
 
 // A place that's held takes its code. With a name that's free, `given` is ignored.
@@ -82,7 +87,7 @@ pub fn Sea.join(
   key = names.key(asked.pod)
   line = Line(@lines_admitted)
   @lines_admitted += 1
-  if @find(asked) is some(name) {
+  if @find(asked) is some(Identity { name, .. }) {
     @change_pod(edit tx, key, here => here.come_back(name, given, line))
     return Player { name, pod: key, line }
   }
