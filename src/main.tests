@@ -898,6 +898,34 @@ test "a pod's name may be too long only in a line that names a held place" with 
   })
 }
 
+test "a name is known whichever kind of i it's typed with" with scenarios {
+  with_server(() => {
+    _ = join_reef()
+    line = way_back(send("Işık", "Işık@reef\n"))
+    _ = join("İpek@reef") + send("ann", "start\n")
+    _ = send_until("Işık", "", "Nap 1, turn 1.") + send("Işık", "l5\n")
+    expect send_until("ann", "", "Nap 1, turn 2.").contains("SNORT! ann")
+    expect send("ann", "bet IŞIK\nbet ipek\n") == "ann bets on Işık.\nann bets on İpek.\n"
+    _ = send("ann", "tell ışık hi\n")
+    expect receive("Işık").ends_with("<ann whispers to Işık> hi\n")
+
+    welcome = send("new", "IŞIK@REEF {code_in(line)}\n")
+    expect way_back(welcome) == line and welcome.contains("Your whale is yours again.")
+    expect send("other", "ipek@reef\n").ends_with(add_your_code)
+    expect send("other", "Mıldred\n") == "That name is taken. Another?\n"
+    expect send("other", "Isik@reef\n").contains("You'll play in the next.")
+  })
+}
+
+test "a pod is known whichever kind of i it's typed with, and is shown with its own"
+    with scenarios {
+  with_server(() => {
+    line = way_back(join("zed@ılık"))
+    expect line.starts_with("zed@ılık ")
+    expect way_back(send("new", "ZED@ILIK {code_in(line)}\n")) == line
+  })
+}
+
 // In another case, most of these become several letters, a letter and a mark, or a different
 // letter.
 const awkward_letters = "aßẞﬃŉǰΐᾳςǅİ"
