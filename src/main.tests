@@ -928,7 +928,7 @@ test "a pod is known whichever kind of i it's typed with, and is shown with its 
 
 // In another case, most of these become several letters, a letter and a mark, or a different
 // letter.
-const awkward_letters = "aßẞﬃŉǰΐᾳςǅİ"
+const awkward_letters = "aßẞﬃŉǰΐᾳςǅİı"
 
 data Spelling { letters: [u8; 16], size: Int where 1 <= it <= 16 }
 

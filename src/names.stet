@@ -44,6 +44,19 @@ expect parse(each("", "a b", "\u{1b}[2J", "a".repeat(17))) is none
 
 expect are_same("JOSÉ", "josé") and not are_same("ann", "anna")
 
+expect are_same(each("I", "i", "İ", "ı"), each("I", "i", "İ", "ı", "I\u{307}"))
+expect not are_same("i", each("í", "Ï", "î", "į", "ị", "l")) and not are_same("z", "ż")
+
+test "every letter that a name may hold is the same in each of its cases" {
+  for code in 0..0x11_0000 {
+    c = Char.of(u32(code)) else continue
+    name = parse("{c}") else continue
+    for other in [unicode.upper(name), unicode.lower(name), "{unicode.title_char(c)}"] {
+      expect key(other) == key(name)
+    }
+  }
+}
+
 test "every character that a name may hold can be seen" {
   for code in 0..0x11_0000 {
     c = Char.of(u32(code)) else continue
