@@ -107,6 +107,8 @@
   plays alone can come back from a link that has gone quiet, but not from one that has closed.
   Nothing is saved.
 - A name, or a pod's name, is 1 to 16 visible letters or digits, and case doesn't tell two apart.
+  `I`, `i`, `İ` and `ı` count as one letter, and other accents count. A line that names a held place
+  needn't pass the rule for names, since capitals can make a name or a pod longer.
   The computer whales' names get `That name is taken. Another?` Another try at a name is for the
   last pod that was named, and the main pod is `@main`. Someone who has no name yet is disconnected
   after five minutes' silence.

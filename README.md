@@ -37,6 +37,8 @@ Computer whales bring the pod up to four: greedy Moby, spiteful Gnash and timid 
 
 A name is up to 16 letters or digits, in any script. Look-alike letters pass, so `Moby` with a
 Cyrillic o is free. Vowel signs and other marks don't, so most Hindi and Thai names are refused.
+Case never matters, and `I`, `i`, `İ` and `ı` count as one letter. A place that's held is known in
+capitals even if they make it longer than 16, as `WEISSWURSTKÖNIGIN` is.
 
 A pod's name follows the same rule. If yours is refused, you're asked again until you name one that's
 allowed, and `@main` is the main pod. A pod of two words is refused, unless the second could be a

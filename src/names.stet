@@ -18,8 +18,11 @@ fn is_name(text: Str) -> Bool {
     and text.char_list().all(c => (unicode.is_letter(c) or unicode.is_digit(c)) and is_visible(c))
 }
 
-// What every spelling of a name has in common.
-pub fn key(name: Str) -> Text { unicode.name_key(name) }
+// What every spelling of a name has in common. Turkish pairs I with ı and İ with i, where other
+// languages pair I with i, so all four are one letter. `name_key` leaves İ as an i and a dot.
+pub fn key(name: Str) -> Text {
+  unicode.name_key(name).replace("i\u{307}", "i").replace("ı", "i")
+}
 
 pub fn are_same(a: Str, b: Str) -> Bool { key(a) == key(b) }
 
@@ -32,7 +35,8 @@ pub fn parse(typed: Str) -> Text? {
 // way: `İzmir` isn't.
 pub fn parse_pod(typed: Str) -> Text? {
   pod = try parse(typed)
-  if is_name(key(pod)) { key(pod) } else { pod }
+  lower = unicode.name_key(pod)
+  if is_name(lower) { lower } else { pod }
 }
 
 expect parse("a".repeat(16)) is not none
