@@ -25,8 +25,14 @@ const player_floods: List<Text> = [
   "z".repeat(100),
 ]
 
-// The same for someone who has no name yet.
-const newcomer_floods: List<Text> = ["\n", "s@pod1 K7DM3XWA\n", "Moby@pod1\n"]
+// The same for someone who has no name yet. The last is as long as a line may be, and is slow to
+// compare with a held name, since its marks are out of order.
+const newcomer_floods: List<Text> = [
+  "\n",
+  "s@pod1 K7DM3XWA\n",
+  "Moby@pod1\n",
+  "ss{"\u{301}\u{323}".repeat(250)}K7DM3XWA@pod1 K7DM3XWA\n",
+]
 
 // The first phases of a night: how long each should take, and the line that follows it.
 table Phase | time: Duration | next_line: Str {
