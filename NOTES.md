@@ -1,9 +1,8 @@
 # Notes
 
 ## Open questions
-- **May a player change their bet without limit?** The ticket gives none, but everyone reads each
-  change, so a script that swapped between two whales would overflow the others' outboxes, against
-  rule 10. As built, rule 10 wins, and a flood of changes is refused. See the last rule on bets below.
+- **Is `zed@the reef` a pod of two words, if a zed is held in the pod `the`?** It can't be told from
+  a mistyped code. As built, it gets the request for a code, so another name then joins `the`.
 
 ## Rules that must always hold
 1. **Bubbles only trade depth.** Each of mine sinks me a step and lifts the neighbor I aimed at a
@@ -25,7 +24,8 @@
 11. **Nobody without my code can play my whale, speak in my name or cut me off,** and my code is
     sent to nobody else.
 12. **With my code I can always get back to a place that's still held,** and only my newest
-    connection acts for me.
+    connection acts for me. The one exception is a full server, which turns away even a player with
+    a code.
 13. **Coming back gives no breath, no time and no extra chat.**
 14. **Betrayal only moves this nap's dreams from traitor to victim.** It never makes or destroys any.
 15. **I pay only for a truce that I offered,** and that was announced before the turn began.
@@ -75,7 +75,8 @@
   pick the last whale asleep.`
 - `Called it:` follows the lines about the last whale asleep, and is left out if nobody was right. It
   goes in seat order. A bet's turn is the one in which it was placed, or the next if it came in a pause.
-- Bets cost no chat, and a player's first for a turn is never limited. They may change it for that same
+- A flood of changes of bet is refused, since everyone reads each one (rule 10).
+  Bets cost no chat, and a player's first for a turn is never limited. They may change it for that same
   turn ten times at once, and then once a second, and coming back gives no more. A change beyond that
   is privately refused, after the other refusals, with `Too many bets at once, so that didn't count.`
 - Whales with the same total share a place, even first.

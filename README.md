@@ -166,8 +166,9 @@ But betray one, and until dawn it refuses you, and aims every bubble at you whil
 - Only players' choices are proved secret. It isn't proved that what you read as a turn begins, such
   as a computer whale's plea, gives no clue to that whale's choice.
 - A player who isn't asleep can tell from the clock whether the only one who is has chosen yet.
-- A code can be guessed, or given away by typing it in chat or as a name in another pod. That codes
-  are random is only tested.
+- A code can be guessed, or given away in chat, in a name in another pod, or mistyped in a name in its
+  own. That codes are random is only tested.
+- A full server turns away even a player with a code.
 - They trust the libraries, and suppose that memory doesn't run out.
 
 **Checked as it runs, as well as proved:** that no choice is for more breath than its whale has.
@@ -177,6 +178,8 @@ But betray one, and until dawn it refuses you, and aims every bubble at you whil
   treacherous, and that a night in which no player offers is as it was before truces.
 - Bets: the wording and order of refusals, and that a whole night goes the same with bets as without.
 - Names: which are allowed, which spellings count as the same name, and freeing a leaver's.
+- The name prompt: finding your code in a line, refusing a new name that has a code in it, and which
+  pod a line leads to. All that's proved is that a line without `@` is refused after a refused pod.
 - The limits on chat, changes of bet, arrivals, returns and the length of a line.
 - Closing an old connection, and that a slow reader holds up nobody.
 - Dropping a dead link, on Linux. That takes four minutes, so run `slow/dead_link.py tmp/main` by hand.
