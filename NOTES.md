@@ -1,39 +1,37 @@
 # Notes
 
 ## Open questions
-- **Is `zed@the reef` a pod of two words, if a zed is held in the pod `the`?** It can't be told from
-  a mistyped code. As built, it gets the request for a code, so another name then joins `the`.
+There are none.
 
 ## Rules that must always hold
 1. **Bubbles only trade depth.** Each of mine sinks me a step and lifts the neighbor I aimed at a
    step. Apart from that, every sleeper drifts up exactly one step a turn.
 2. **Spent breath stays spent until the next nap,** and nobody blows more than they have.
-3. **My choice is secret until all are revealed at once.** The computer whales can't see it either.
+3. **My choice is secret until all are revealed at once,** even if it's a betrayal. The computer
+   whales can't see it either.
 4. **Typing first gives no advantage.** Nobody can cut my time short, and the clock doesn't tell me
    whether the others have chosen.
-5. **Shallower always dreams more, and waking costs half of this nap's dreams,** never more, and
-   never any from an earlier nap. A traitor's payment is a separate matter, and comes afterward.
-6. **Nobody can stall my night, in my pod or from another.** A player who is silent, slow or gone
-   simply drifts. With 6,000 strangers in other pods, 1,000 of them flooding, each turn and pause
-   ends within two seconds of its time.
+5. **The last valid choice that I make in a turn is the one that's played,** and by my own whale.
+6. **Shallower always dreams more, and waking costs half of this nap's dreams,** never more, and
+   never any from an earlier nap. A score at dawn is the sum of the three naps.
 7. **The seed sets the starting depths,** and favors nobody.
-8. **The last valid choice that I make in a turn is the one that's played,** and by my own whale.
-9. **A score at dawn is the sum of the three naps.**
-10. **Nobody can flood me out of the game,** however often they reconnect. All that the others do
+8. **Betrayal only moves this nap's dreams from traitor to victim,** after scoring and waking. It
+   never makes or destroys any. I pay only for a truce that I offered, and that was announced before
+   the turn began.
+9. **A bet never changes anyone's depth, breath, dreams or truces, or when a turn ends.**
+10. **I'm named only for a bet that I placed in this nap, and that still stood as it ended.**
+11. **Nobody can stall my night, in my pod or from another.** A player who is silent, slow or gone
+    simply drifts. With 6,000 strangers in other pods, 1,000 of them flooding, each turn and pause
+    ends within two seconds of its time.
+12. **Nobody can flood me out of the game,** however often they reconnect. All that the others do
     comes to a few KB a second, after a first burst that fits in my outbox.
-11. **Nobody without my code can play my whale, speak in my name or cut me off,** and my code is
-    sent to nobody else.
-12. **With my code I can always get back to a place that's still held,** and only my newest
-    connection acts for me. The one exception is a full server, which turns away even a player with
-    a code.
-13. **Coming back gives no breath, no time and no extra chat.**
-14. **Betrayal only moves this nap's dreams from traitor to victim.** It never makes or destroys any.
-15. **I pay only for a truce that I offered,** and that was announced before the turn began.
-16. **Nobody, not even a computer whale, learns of a betrayal before the reveal.**
-17. **A bet never changes anyone's depth, breath, dreams or truces, or when a turn ends.**
-18. **I'm named only for a bet that I placed in this nap, and that still stood as it ended.**
-19. **A refused pod name never leads me into another pod.**
-20. **My own name and code get my place back, in any case, and the pod is never told that code.**
+13. **Nobody without my code can play my whale, speak in my name or cut me off.** My code is sent to
+    nobody else, and the pod is never told it when I type it with my name.
+14. **My own name and code, in any case, always get me back to a place that's still held,** and only
+    my newest connection acts for me. The one exception is a full server, which turns away even a
+    player with a code.
+15. **Coming back gives no breath, no time and no extra chat.**
+16. **A refused pod name never leads me into another pod.**
 
 ## Other rules
 - While two or more players are asleep, connected or not, a turn takes its full time. With one, it
@@ -66,7 +64,6 @@
 - A computer whale that's keeping a truce blows the other way, or not at all if it has a partner on
   each side. But at depth 1 that corners it, and it betrays one of them. Gnash "could launch" a
   partner at depth 3 or less, if he has the breath to wake them. A grudge comes before all of this.
-- If no player offers a truce, a seed gives the choices and scores that it gave before truces.
 - With no night, from a watcher, before a nap's first turn or after its last reveal, a bet is refused
   in the same words as a choice. The other refusals, in order, are `Only the woken may bet.`,
   `That isn't a sleeping whale.` and `That's already your bet.` All are private and change nothing.
@@ -75,7 +72,7 @@
   pick the last whale asleep.`
 - `Called it:` follows the lines about the last whale asleep, and is left out if nobody was right. It
   goes in seat order. A bet's turn is the one in which it was placed, or the next if it came in a pause.
-- A flood of changes of bet is refused, since everyone reads each one (rule 10).
+- A flood of changes of bet is refused, since everyone reads each one (rule 12).
   Bets cost no chat, and a player's first for a turn is never limited. They may change it for that same
   turn ten times at once, and then once a second, and coming back gives no more. A change beyond that
   is privately refused, after the other refusals, with `Too many bets at once, so that didn't count.`

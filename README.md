@@ -43,7 +43,9 @@ capitals even if they make it longer than 16, as `WEISSWURSTKÖNIGIN` is.
 A pod's name follows the same rule. If yours is refused, you're asked again until you name one that's
 allowed, and `@main` is the main pod. A pod of two words is refused, unless the second could be a
 code: eight of `23456789ACDEFHJKMNPRTVWXY`, in either case. That word is ignored, so
-`zed@the pavement` joins the pod `the`.
+`zed@the pavement` joins the pod `the`. After a held name and its pod, anything more is a try at the
+code. So if a zed is in the pod `the`, `zed@the reef` is asked for a code, and another name then
+joins `the`.
 
 ## Coming back
 As you join, you alone are told a line such as `If you're cut off, come back as: bob@reef K7DM3XWA`,
