@@ -1655,3 +1655,95 @@ test "a full pod's largest burst of bets and chat fits in an outbox" with scenar
     expect heard.size < 48 << 10
   })
 }
+
+// Ann and bob have joined reef, and have all of their chat allowance.
+fn settle_in_reef() {
+  _ = join_reef()
+  wait(2s)
+}
+
+test "the prompt offers a last bubble as just l1 or r1, and then none" with scenarios {
+  with_server(() => {
+    settle_in_reef()
+    _ = send("ann", "start\n") + send_until("bob", "", "Nap 1, turn 1.")
+    expect send_until("bob", "r4\n", "Nap 1, turn 2.")
+      .ends_with("\nYour bubbles: l1 lifts ann, r1 lifts Mildred, or 0? (10s)\n")
+    expect send_until("bob", "r1\n", "Nap 1, turn 3.")
+      .ends_with("\nYou're out of breath. Plead, or type 0. (10s)\n")
+  })
+}
+
+test "the prompt warns only a whale at depth 1 of the air" with scenarios {
+  with_server(() => {
+    settle_in_reef()
+    expect send_until("ann", "start\n", "Nap 1, turn 4.")
+      .contains("\nNap 1, turn 4. You're at depth 1, ann. The air is one step away!\n")
+    expect send_until("bob", "", "Nap 1, turn 4.")
+      .contains("\nNap 1, turn 4. You're at depth 2, bob.\n")
+  })
+}
+
+test "at the name prompt, a line that's too long ends the connection" with scenarios {
+  with_server(() => {
+    settle_in_reef()
+    _ = receive("new")
+    expect send("new", "{"z".repeat(1024)}\n") == name_rule
+    reply = write_bytes("new", "{"z".repeat(1025)}\n", 100ms)
+    expect reply.bytes().utf8_lossy() == "That line is too long. Goodbye.\n" and reply.is_closed()
+  })
+}
+
+test "a full pod refuses each name that's tried, and says how to ask for another" with scenarios {
+  with_server(() => {
+    settle_in_reef()
+    for i in 0..6 { _ = join("p{i}@reef") }
+    _ = receive("new")
+    expect send("new", "Late@reef\n") == "That pod is full. For another, type Late@ and any word.\n"
+    expect send("new", "zed\n") == "That pod is full. For another, type zed@ and any word.\n"
+  })
+}
+
+const hush = "Shh, whales are sleeping. Nobody heard that.\n"
+
+test "each 400 bytes of a message count as one, and only its speaker hears of a refusal"
+    with scenarios {
+  (size, heard_count) = each((400, 10), (401, 5), (801, 3))
+  with_server(() => {
+    settle_in_reef()
+    words = "z".repeat(size)
+    heard = "<ann> {words}\n".repeat(heard_count)
+    expect send("ann", "say {words}\n".repeat(11)) == heard + hush.repeat(11 - heard_count)
+    expect receive("bob") == heard
+  })
+}
+
+test "a whisper to oneself is told once, and one to nobody still counts as a message"
+    with scenarios {
+  with_server(() => {
+    settle_in_reef()
+    expect send("ann", "tell ANN hi\n") == "<ann whispers to ann> hi\n"
+    wait(2s)
+    expect send("ann", "tell zed hi\n".repeat(10) + "say hi\n")
+      == "zed isn't here.\n".repeat(10) + hush
+    expect receive("bob") == ""
+  })
+}
+
+test "after a held name and its pod, a second word is a try at the code" with scenarios {
+  with_server(() => {
+    settle_in_reef()
+    _ = join("zed@the") + receive("new")
+    expect send("new", "zed@the reef\n") == add_your_code
+    expect send("new", "yan\n").contains("Here now: zed, yan.\n{reminder}yan@the ")
+  })
+}
+
+test "a full-width space ends a word at the name prompt, but not in a command" with scenarios {
+  with_server(() => {
+    settle_in_reef()
+    expect send("ann", "say\thi\n") == "<ann> hi\n"
+    expect send("ann", "say\u{3000}hi\n") == "Eh? Try l2, r1, 0, say TEXT or help.\n"
+    _ = receive("new")
+    expect send("new", "bob@reef\u{3000}oops\n") == add_your_code
+  })
+}
