@@ -8,9 +8,15 @@ import server/scenarios {
 }
 import ./referee { Choice }
 
-fn with_server(scenario: fn()) {
-  scenarios.run(main, settings: ["--listen", "127.0.0.1:8090", "--seed", "7"], scenario)
+const listen_address = "127.0.0.1:8090"
+
+fn arguments(seed: Int) -> List<Text> { ["--listen", listen_address, "--seed", "{seed}"] }
+
+fn with_server(seed: Int = 7, scenario: fn()) {
+  scenarios.run(main, settings: arguments(seed), scenario)
 }
+
+fn restart_server(seed: Int = 7) { scenarios.start(arguments(seed)) }
 
 // Sends text on the named connection, which stays open, and returns what arrives at once.
 fn send(connection: Str, text: Str) -> Text {
@@ -190,10 +196,10 @@ fn send_until(connection: Str, text: Str, wanted: Str) -> Text {
 }
 
 // Joins these players, and returns once each has been asked for a first choice.
-fn begin_night(players: [Str]) {
+fn begin_night(players: [Text]) {
   for name in players { _ = join(name) }
   _ = send(players[0], "start\n")
-  for name in players { _ = send_until(name, "", "or 0? (10s)\n") }
+  _ = all_read_to("or 0? (10s)\n", players)
 }
 
 fn ask_way_back(name: Str) -> Text { way_back(send(name, "help\n")) }
@@ -209,8 +215,8 @@ test "a silent player drifts through to dawn, and the next night is a new one" w
 
 test "the same seed gives the same night after a restart, but other codes" with scenarios {
   with_server(() => {
-    nights = ["7", "7", "8"].map(seed => {
-      scenarios.start(["--listen", "127.0.0.1:8090", "--seed", seed])
+    nights = [7, 7, 8].map(seed => {
+      restart_server(seed)
       _ = join("ann")
       night = send_until("ann", "start\n", "another night.\n")
       close("ann")
@@ -247,9 +253,9 @@ test "a choice is secret until the turn's time is up" with scenarios {
 test "until a turn ends, the others are sent the same bytes whatever ann types" with scenarios {
   with_server(() => {
     heard = ["", "0\n", "l5\n", "r2\nr9\n", "l 2 x\n", "r1\nlook\ntell ann r1\n"].map(typed => {
-      scenarios.start(["--listen", "127.0.0.1:8090", "--seed", "7"])
+      restart_server()
       begin_night(["ann", "bob", "cy"])
-      for name in ["ann", "bob", "cy"] { _ = send_until(name, "", "Nap 1, turn 2.") }
+      _ = all_read_to("Nap 1, turn 2.", ["ann", "bob", "cy"])
       _ = send("ann", typed)
       text = join("watcher")
         + send("bob", "look\nsay well?\ntell ann well?\nl9\nl1\nstart\n")
@@ -266,7 +272,7 @@ test "until a turn ends, the others are sent the same bytes whatever ann types" 
 
 test "players who choose at once all see the same turn, with every choice in it" with scenarios {
   with_server(() => {
-    players: [Str] = ["p0", "p1", "p2", "p3"]
+    players: List<Text> = ["p0", "p1", "p2", "p3"]
     begin_night(players)
     replies = simulate(only: [], () => {
       tasks.map(players, name => send_until(name, "r1\n", "The bubbles rise"))
@@ -358,7 +364,7 @@ test "a pod that empties ends its night" with scenarios {
 
 test "a turn can't take no time" with scenarios {
   scenarios.run(main, autostart: false, () => {
-    expect run_command("--listen 127.0.0.1:8090 --turn 0s").exit_code == 2
+    expect run_command("--listen {listen_address} --turn 0s").exit_code == 2
   })
 }
 
@@ -1121,10 +1127,12 @@ test "whatever became of a player's connections, the newest gets in, and it alon
 }
 
 // The seats are dan, bob, ann and cat, at depths 4, 5, 5 and 6.
-const foursome: [Str] = ["ann", "bob", "cat", "dan"]
+const foursome: List<Text> = ["ann", "bob", "cat", "dan"]
 
-// Has each of the four read on to `wanted`, and returns what ann read.
-fn all_read_to(wanted: Str) -> Text { foursome.map(name => send_until(name, "", wanted))[0] }
+// Has each player read on to `wanted`, and returns what each of them read.
+fn all_read_to(wanted: Str, players: [Text] = foursome) -> Map<Text, Text> {
+  Map.of(players, name => (name, send_until(name, "", wanted)))
+}
 
 // Has each of the four read what has arrived, which has to be just `text`.
 fn expect_all_read(text: Str) {
@@ -1185,13 +1193,13 @@ fn make_truce(is_ann_first: Bool = true) -> Text {
   _ = all_read_to(" a truce.\n")
   wait(8s)
   expect_all_read("")
-  all_read_to("Nap 1, turn 2.")
+  all_read_to("Nap 1, turn 2.")["ann"]
 }
 
 test "two offers make a truce as the turn ends, whoever offered first" with scenarios {
   with_server(() => {
     heard = [true, false].map(is_ann_first => {
-      scenarios.start(["--listen", "127.0.0.1:8090", "--seed", "7"])
+      restart_server()
       text = make_truce(is_ann_first)
       expect send("ann", "tl\n") == "You already have a truce.\n"
       night = text + send_until("ann", "", "another night.\n")
@@ -1224,7 +1232,7 @@ test "a traitor is warned, and their victim is told nothing until the reveal" wi
     expect welcome.contains("l1..l5 lifts dan, r1..r5 BETRAYS ann, or 0?")
     expect send("bob", "tr\n") == "You already have a truce.\n"
 
-    story = all_read_to("Nap 1, turn 3.")
+    story = all_read_to("Nap 1, turn 3.")["ann"]
     expect story.contains("\nBETRAYAL! ann breaks a truce with bob, and pays 4 dreams.\n")
     expect story.contains("l1..l4 lifts bob") and not story.contains("\ntruce ")
   })
@@ -1329,7 +1337,7 @@ type PlayerCount = Int where 1 <= it <= 7
 
 test "a whole night, as it's printed, agrees with a referee" (seed: u32, count: PlayerCount)
     with scenarios {
-  scenarios.run(main, settings: ["--listen", "127.0.0.1:8090", "--seed", "{seed}"], () => {
+  with_server(seed: seed, () => {
     players = List.filled_by(count, i => "p{i}")
     ways_back = Map.of(players, name => (name, way_back(join(name))))
     _ = send(players[0], "start\n")
@@ -1391,11 +1399,6 @@ fn wake_dan() {
   _ = all_read_to("SNORT! dan")
 }
 
-// Has each of the four read on to their prompt in this turn, and returns what dan read.
-fn reach_turn(turn: Int, nap: Int = 1) -> Text {
-  foursome.map(name => send_until(name, "", "Nap {nap}, turn {turn}."))[3]
-}
-
 // Has a player bet, which has to be all that the four read.
 fn place_bet(name: Str, on: Str) {
   type_line(name, "bet {on}")
@@ -1405,13 +1408,13 @@ fn place_bet(name: Str, on: Str) {
 test "a woken player is asked for a bet, which all read, and their prompt shows it" with scenarios {
   with_server(() => {
     wake_dan()
-    expect reach_turn(2)
+    expect all_read_to("Nap 1, turn 2.")["dan"]
       .ends_with("\nNap 1, turn 2. You're awake until the next nap.\n{how_to_bet}")
     place_bet("dan", "BOB")
     expect send("dan", "look\n").ends_with("until the next nap.\nYour bet is on bob.\n")
     expect not send("bob", "look\n").contains("bet")
     place_bet("dan", "cat")
-    expect reach_turn(3).ends_with("\nYour bet is on cat.\n")
+    expect all_read_to("Nap 1, turn 3.")["dan"].ends_with("\nYour bet is on cat.\n")
   })
 }
 
@@ -1428,9 +1431,9 @@ test "a refused bet is private, and changes nothing" with scenarios {
     expect send("dan", "bet bob\n") == not_now
     expect_all_read("")
 
-    _ = reach_turn(1)
+    _ = all_read_to("Nap 1, turn 1.")
     type_line("bob", "l3")
-    _ = reach_turn(2)
+    _ = all_read_to("Nap 1, turn 2.")
     expect send("ann", "bet nobody\nbet bob\n") == "Only the woken may bet.\n".repeat(2)
     expect send("eve", "eve\nbet bob\n").ends_with("\nYou're only watching tonight.\n")
     expect_all_read("eve swims in. Here now: ann, bob, cat, dan, eve.\n")
@@ -1440,7 +1443,7 @@ test "a refused bet is private, and changes nothing" with scenarios {
     expect_all_read("")
     expect receive("eve") == "dan bets on bob.\n"
 
-    expect reach_turn(6).ends_with("\nYour bet is on bob.\n")
+    expect all_read_to("Nap 1, turn 6.")["dan"].ends_with("\nYour bet is on bob.\n")
     _ = all_read_to("SNORT! cat")
     for name in foursome { expect send(name, "bet bob\n") == not_now }
     expect send("eve", "bet bob\n").ends_with("\nYou're only watching tonight.\n")
@@ -1461,7 +1464,7 @@ fn after_winner(text: Str) -> Text {
 test "a bet that's right is named as the nap ends, and changes nothing else" with scenarios {
   with_server(() => {
     heard = [true, false].map(does_bet => {
-      scenarios.start(["--listen", "127.0.0.1:8090", "--seed", "7"])
+      restart_server()
       wake_dan()
       _ = send_until("ann", "", "Nap 1, turn 2.")
       began = checkpoint().at
@@ -1487,13 +1490,13 @@ test "a player's last bet counts, and one in a pause is for the next turn" with 
   with_server(() => {
     wake_dan()
     place_bet("dan", "bob")
-    _ = reach_turn(3)
+    _ = all_read_to("Nap 1, turn 3.")
     place_bet("dan", "cat")
-    _ = reach_turn(4)
+    _ = all_read_to("Nap 1, turn 4.")
     place_bet("dan", "bob")
     _ = all_read_to("SNORT! ann")
     place_bet("ann", "bob")
-    expect after_winner(all_read_to("LAST WHALE ASLEEP"))
+    expect after_winner(all_read_to("LAST WHALE ASLEEP")["ann"])
       == "Called it: dan (turn 4) and ann (turn 6).\n"
   })
 }
@@ -1501,25 +1504,25 @@ test "a player's last bet counts, and one in a pause is for the next turn" with 
 test "a bet ends silently when its whale wakes" with scenarios {
   with_server(() => {
     wake_dan()
-    _ = reach_turn(2)
+    _ = all_read_to("Nap 1, turn 2.")
     place_bet("dan", "ann")
-    expect reach_turn(5).ends_with("\nYour bet is on ann.\n")
-    text = reach_turn(6)
+    expect all_read_to("Nap 1, turn 5.")["dan"].ends_with("\nYour bet is on ann.\n")
+    text = all_read_to("Nap 1, turn 6.")["dan"]
     expect text.ends_with("\n{how_to_bet}") and text.count("bet") == 1
     expect send("dan", "bet ann\n") == "That isn't a sleeping whale.\n"
-    expect after_winner(all_read_to("LAST WHALE ASLEEP")) == ""
+    expect after_winner(all_read_to("LAST WHALE ASLEEP")["ann"]) == ""
   })
 }
 
 test "nobody called it if the last two wake together" with scenarios {
   with_server(() => {
     wake_dan()
-    _ = reach_turn(2)
+    _ = all_read_to("Nap 1, turn 2.")
     place_bet("dan", "bob")
-    _ = reach_turn(6)
+    _ = all_read_to("Nap 1, turn 6.")
     type_line("cat", "l1")
-    expect reach_turn(7).ends_with("\nYour bet is on bob.\n")
-    expect all_read_to("Nobody is left asleep.").ends_with(" awkward silence.\n")
+    expect all_read_to("Nap 1, turn 7.")["dan"].ends_with("\nYour bet is on bob.\n")
+    expect all_read_to("Nobody is left asleep.")["ann"].ends_with(" awkward silence.\n")
   })
 }
 
@@ -1528,11 +1531,11 @@ test "a bet keeps its turn if it's repeated, and outlasts a hang-up" with scenar
   with_server(() => {
     wake_dan()
     dan = ask_way_back("dan")
-    _ = reach_turn(2)
+    _ = all_read_to("Nap 1, turn 2.")
     place_bet("dan", "bob")
-    _ = reach_turn(3)
+    _ = all_read_to("Nap 1, turn 3.")
     expect send("dan", "bet bob\n") == "That's already your bet.\n"
-    _ = reach_turn(4)
+    _ = all_read_to("Nap 1, turn 4.")
     close("dan")
     _ = send_until("ann", "", "Nap 1, turn 5.")
     if comes_back {
@@ -1546,20 +1549,20 @@ test "a bet keeps its turn if it's repeated, and outlasts a hang-up" with scenar
 test "a bet isn't carried into the next nap" with scenarios {
   with_server(() => {
     wake_dan()
-    _ = reach_turn(2)
+    _ = all_read_to("Nap 1, turn 2.")
     place_bet("dan", "bob")
-    _ = reach_turn(1, nap: 2)
+    _ = all_read_to("Nap 2, turn 1.")
     type_line("cat", "r4")
-    expect reach_turn(2, nap: 2).ends_with("\n{how_to_bet}")
+    expect all_read_to("Nap 2, turn 2.")["dan"].ends_with("\n{how_to_bet}")
     expect send("bob", "look\n").contains("Nap 2, turn 2. You're at depth ")
-    expect not all_read_to("=== Nap 3").contains("Called it")
+    expect not all_read_to("=== Nap 3")["ann"].contains("Called it")
   })
 }
 
 test "a lone player can bet on a computer whale, and the turns still end at once" with scenarios {
   with_server(() => {
     heard = [true, false].map(does_bet => {
-      scenarios.start(["--listen", "127.0.0.1:8090", "--seed", "7"])
+      restart_server()
       begin_night(["ann"])
       for turn in 2..=4 { _ = send_until("ann", "0\n", "Nap 1, turn {turn}.") }
       expect send("ann", "0\n").contains("SNORT! ann is launched by Gnash.")
@@ -1587,7 +1590,7 @@ const too_many_bets = "Too many bets at once, so that didn't count.\n"
 test "a player who keeps changing their bet can't flood another out of the game" with scenarios {
   with_server(() => {
     wake_dan()
-    _ = reach_turn(2)
+    _ = all_read_to("Nap 1, turn 2.")
     for _ in 0..30 { _ = send("dan", "bet bob\nbet cat\n".repeat(200)) }
 
     // Ann's link is slow, and she has read nothing for those three seconds.
@@ -1602,7 +1605,7 @@ test "changes of bet and chat don't use each other up, and coming back gives no 
   with_server(() => {
     wake_dan()
     dan = ask_way_back("dan")
-    _ = reach_turn(2)
+    _ = all_read_to("Nap 1, turn 2.")
     if is_chat_first { _ = send("dan", "say hi\n".repeat(9)) }
     announced = "dan bets on bob.\ndan bets on cat.\n".repeat(5) + "dan bets on bob.\n"
     expect send("dan", "bet bob\nbet cat\n".repeat(6) + "bet bob\nbet dan\n")
@@ -1620,7 +1623,7 @@ test "changes of bet and chat don't use each other up, and coming back gives no 
 test "two who change their bets at once are told to all in one order" with scenarios {
   with_server(() => {
     wake_dan()
-    _ = reach_turn(6)
+    _ = all_read_to("Nap 1, turn 6.")
     replies = simulate(only: [], () => {
       tasks.map(foursome, name => send_until(name, "bet cat\nbet bob\n".repeat(2), "LAST WHALE"))
     })
@@ -1635,11 +1638,11 @@ test "two who change their bets at once are told to all in one order" with scena
 
 test "a full pod's largest burst of bets and chat fits in an outbox" with scenarios {
   // This seed leaves just two asleep in turn 6, so that six can bet.
-  scenarios.run(main, settings: ["--listen", "127.0.0.1:8090", "--seed", "3"], () => {
+  with_server(seed: 3, () => {
     // Each of these letters takes four bytes.
     players = List.filled_by(8, i => "{"\u{20000}".repeat(15)}{i}")
-    begin_night(players.map(name => name[..]))
-    for name in players { _ = send_until(name, "", "Nap 1, turn 6.") }
+    begin_night(players)
+    _ = all_read_to("Nap 1, turn 6.", players)
     asleep = players.filter(name => send(name, "look\n").contains("You're at depth"))
     expect asleep.size == 2
 
