@@ -195,11 +195,26 @@ fn send_until(connection: Str, text: Str, wanted: Str) -> Text {
   reply.bytes().utf8_lossy()
 }
 
-// Joins these players, and returns once each has been asked for a first choice.
-fn begin_night(players: [Text]) {
-  for name in players { _ = join(name) }
-  _ = send(players[0], "start\n")
-  _ = all_read_to("or 0? (10s)\n", players)
+// Players who have joined one pod, each on a connection of their own name, and what each has read.
+data Party { heard: Map<Text, Text> }
+
+fn Party.way_back(self, name: Str) -> Text { way_back(@heard[name]) }
+
+fn Party.code(self, name: Str) -> Text { code_in(@way_back(name)) }
+
+// Joins these players, and leaves them nothing to read.
+fn gather(players: [Text], pod: Str = "main") -> Party {
+  var heard = Map.of(players, name => (name, send(name, "{name}@{pod}\n")))
+  for name in players { heard[name].add(receive(name)) }
+  Party { heard }
+}
+
+// Gathers these players, and returns once each has been asked for a first choice.
+fn begin_night(players: [Text], pod: Str = "main") -> Party {
+  var party = gather(players, pod)
+  type_line(players[0], "start")
+  for name, text in all_read_to("or 0? (10s)\n", players) { party.heard[name].add(text) }
+  party
 }
 
 fn ask_way_back(name: Str) -> Text { way_back(send(name, "help\n")) }
@@ -231,7 +246,7 @@ test "the same seed gives the same night after a restart, but other codes" with 
 
 test "a whale that's launched in the first turn loses no dreams" with scenarios {
   with_server(() => {
-    begin_night(["ann", "bob"])
+    _ = begin_night(["ann", "bob"])
     expect send_until("ann", "l5\n", "The bubbles rise")
       .contains("SNORT! Gnash is launched by ann. (no dreams lost)\n")
   })
@@ -239,7 +254,7 @@ test "a whale that's launched in the first turn loses no dreams" with scenarios 
 
 test "a choice is secret until the turn's time is up" with scenarios {
   with_server(() => {
-    begin_night(["ann", "bob"])
+    _ = begin_night(["ann", "bob"])
     expect send("ann", "l2\n").starts_with("(Secretly: 2 bubbles left, beneath ")
     expect send("ann", "l2x\n").starts_with("Eh?")
     expect send("ann", "start\n") == "A night is already under way.\n"
@@ -254,7 +269,7 @@ test "until a turn ends, the others are sent the same bytes whatever ann types" 
   with_server(() => {
     heard = ["", "0\n", "l5\n", "r2\nr9\n", "l 2 x\n", "r1\nlook\ntell ann r1\n"].map(typed => {
       restart_server()
-      begin_night(["ann", "bob", "cy"])
+      _ = begin_night(["ann", "bob", "cy"])
       _ = all_read_to("Nap 1, turn 2.", ["ann", "bob", "cy"])
       _ = send("ann", typed)
       text = join("watcher")
@@ -273,7 +288,7 @@ test "until a turn ends, the others are sent the same bytes whatever ann types" 
 test "players who choose at once all see the same turn, with every choice in it" with scenarios {
   with_server(() => {
     players: List<Text> = ["p0", "p1", "p2", "p3"]
-    begin_night(players)
+    _ = begin_night(players)
     replies = simulate(only: [], () => {
       tasks.map(players, name => send_until(name, "r1\n", "The bubbles rise"))
     })
@@ -286,7 +301,7 @@ test "players who choose at once all see the same turn, with every choice in it"
 test "a player can correct a choice, whether they typed first or last" with scenarios {
   is_ann_first = each(true, false)
   with_server(() => {
-    begin_night(["ann", "bob"])
+    _ = begin_night(["ann", "bob"])
     if not is_ann_first { _ = send("bob", "0\n") }
     _ = send("ann", "l3\n")
     _ = send("ann", "l1\n")
@@ -297,8 +312,7 @@ test "a player can correct a choice, whether they typed first or last" with scen
 
 test "a quick choice doesn't take the turn from a player who is reconnecting" with scenarios {
   with_server(() => {
-    begin_night(["ann", "bob"])
-    bob = ask_way_back("bob")
+    bob = begin_night(["ann", "bob"]).way_back("bob")
     close("bob")
     _ = send("ann", "0\n")
     wait(1s)
@@ -312,7 +326,7 @@ test "a choice that races the clock is played just if it was accepted" with scen
   near_end = 12_890ms + 1ms * each(0..10)
   delays = [near_end - 50ms, near_end, near_end, near_end + 50ms]
   with_server(() => {
-    for name in ["p0", "p1", "p2", "p3", "silent"] { _ = join(name) }
+    _ = gather(["p0", "p1", "p2", "p3", "silent"])
     _ = send("p0", "start\n")
     replies = simulate(only: [], () => {
       tasks.map_index(delays.size, i => {
@@ -333,7 +347,7 @@ test "a choice that races the clock is played just if it was accepted" with scen
 
 test "of two who type start at once, one starts the night" with scenarios {
   with_server(() => {
-    for name in ["ann", "bob"] { _ = join(name) }
+    _ = gather(["ann", "bob"])
     replies = simulate(only: [], () => {
       tasks.map(["ann", "bob"], name => send_until(name, "start\n", "or 0? (10s)\n"))
     })
@@ -345,7 +359,7 @@ test "of two who type start at once, one starts the night" with scenarios {
 
 test "a player who stops reading, or stops in mid-line, holds up nobody" with scenarios {
   with_server(() => {
-    begin_night(["ann", "deaf", "halting"])
+    _ = begin_night(["ann", "deaf", "halting"])
     _ = send("halting", "l")
     _ = write_bytes_until("deaf", "look\n".repeat(1000), 1s, _ => true)
     _ = send_until("ann", "", "another night.\n")
@@ -354,7 +368,7 @@ test "a player who stops reading, or stops in mid-line, holds up nobody" with sc
 
 test "a pod that empties ends its night" with scenarios {
   with_server(() => {
-    begin_night(["ann"])
+    _ = begin_night(["ann"])
     expect write_bytes("ann", "quit\n", 1s).is_closed()
     expect join("bob").contains("Type start")
     wait(30s)
@@ -371,7 +385,7 @@ test "a turn can't take no time" with scenarios {
 test "a plea reaches the pod, and a whisper only its listener" with scenarios {
   with_server(() => {
     _ = join("far@reef")
-    begin_night(["ann", "bob", "cy"])
+    _ = begin_night(["ann", "bob", "cy"])
     expect send("ann", "say not me!\n") == "<ann> not me!\n"
     expect send("bob", "tell CY get her\n") == "<ann> not me!\n<bob whispers to cy> get her\n"
     expect receive("cy") == "<ann> not me!\n<bob whispers to cy> get her\n"
@@ -383,7 +397,7 @@ test "a plea reaches the pod, and a whisper only its listener" with scenarios {
 
 test "a flood of chat is cut short, and the player can still choose" with scenarios {
   with_server(() => {
-    begin_night(["ann", "bob"])
+    _ = begin_night(["ann", "bob"])
     expect send("ann", "say spam\n".repeat(200) + "r1\n").contains("(Secretly: 1 bubble right")
     expect receive("bob") == "<ann> spam\n".repeat(10)
     wait(1s)
@@ -393,7 +407,7 @@ test "a flood of chat is cut short, and the player can still choose" with scenar
 
 test "a stranger who keeps reconnecting can't flood a player out of the game" with scenarios {
   with_server(() => {
-    begin_night(["ann"])
+    _ = begin_night(["ann"])
     for _ in 0..20 {
       _ = send("pest", "pest\n" + "say {"z".repeat(1000)}\n".repeat(10))
       close("pest")
@@ -407,8 +421,7 @@ test "a stranger who keeps reconnecting can't flood a player out of the game" wi
 test "someone who floods and hangs up can come back once their allowance has a message"
     with scenarios {
   with_server(() => {
-    begin_night(["ann", "bob"])
-    bob = ask_way_back("bob")
+    bob = begin_night(["ann", "bob"]).way_back("bob")
     _ = send("bob", "say spam\n".repeat(10))
     close("bob")
     _ = receive("ann")
@@ -423,7 +436,7 @@ test "someone who floods and hangs up can come back once their allowance has a m
 
 test "the name of someone who floods and hangs up is free in ten seconds" with scenarios {
   with_server(() => {
-    for name in ["ann", "bob"] { _ = join(name) }
+    _ = gather(["ann", "bob"])
     _ = send("bob", "say spam\n".repeat(9))
     close("bob")
     wait(9s)
@@ -510,7 +523,7 @@ test "a line that's too long, or isn't text, is only refused" with scenarios {
 
 test "a paste that's too long doesn't freeze the game until Enter is pressed" with scenarios {
   with_server(() => {
-    begin_night(["ann"])
+    _ = begin_night(["ann"])
     _ = send("ann", "z".repeat(2000))
     wait(11s)
     expect receive("ann").contains("The bubbles rise")
@@ -526,7 +539,7 @@ test "news arrives wherever a line is cut, and it counts only if it's short" (
   // Besides the drawn sizes, the whole line is just at the limit, or just over it.
   paddings = [pieces[0], each(pieces[1], max(1018 - pieces[0], 0), max(1019 - pieces[0], 0))]
   with_server(() => {
-    for name in ["bob", "ann"] { _ = join(name) }
+    _ = gather(["bob", "ann"])
     for padding in paddings {
       _ = send("ann", " ".repeat(padding))
       _ = send("bob", "say well?\n")
@@ -541,8 +554,7 @@ test "news arrives wherever a line is cut, and it counts only if it's short" (
 
 test "leaving and coming back brings no breath back, but the next nap does" with scenarios {
   with_server(() => {
-    begin_night(["ann", "bob"])
-    bob = ask_way_back("bob")
+    bob = begin_night(["ann", "bob"]).way_back("bob")
     _ = send("bob", "r3\n")
     _ = send_until("ann", "0\n", "blows 3 bubbles right")
     close("bob")
@@ -557,8 +569,7 @@ test "leaving and coming back brings no breath back, but the next nap does" with
 
 test "a player whose connection drops comes back to the same whale" with scenarios {
   with_server(() => {
-    begin_night(["ann", "bob"])
-    bob = ask_way_back("bob")
+    bob = begin_night(["ann", "bob"]).way_back("bob")
     close("bob")
     wait(1s)
     expect send("bob", "{bob}\n").contains("Your whale is yours again.")
@@ -567,31 +578,14 @@ test "a player whose connection drops comes back to the same whale" with scenari
   })
 }
 
-// The lines that ann and bob are told to come back with, and all that ann has been sent.
-data Friends { ann: Text, bob: Text, ann_heard: Text }
-
-fn join_reef() -> Friends {
-  welcome = send("ann", "ann@reef\n")
-  bob = way_back(send("bob", "bob@reef\n"))
-  Friends { ann: way_back(welcome), bob, ann_heard: welcome + receive("ann") }
-}
-
-// Ann and bob join reef, and have been asked for a first choice.
-fn begin_night_in_reef() -> Friends {
-  var reef = join_reef()
-  reef.ann_heard.add(send_until("ann", "start\n", "or 0? (10s)\n"))
-  _ = send_until("bob", "", "or 0? (10s)\n")
-  reef
-}
-
 test "a rival can't play the whale of a player who has hung up" with scenarios {
   with_server(() => {
-    reef = begin_night_in_reef()
+    reef = begin_night(["ann", "bob"], "reef")
     _ = send("bob", "l1\n")
     close("bob")
     expect receive("ann") == "bob swims off.\n"
     expect send("rival", "bob@reef\n").ends_with(add_your_code)
-    expect send("rival", "bob@reef {code_in(reef.ann)}\n") == add_your_code
+    expect send("rival", "bob@reef {reef.code("ann")}\n") == add_your_code
     expect receive("ann") == ""
     expect send_until("ann", "", "The bubbles rise").contains("bob      blows 1 bubble left")
   })
@@ -600,26 +594,26 @@ test "a rival can't play the whale of a player who has hung up" with scenarios {
 test "a player who has hung up comes back with their code, and can change their choice"
     with scenarios {
   with_server(() => {
-    reef = begin_night_in_reef()
+    reef = begin_night(["ann", "bob"], "reef")
     _ = send("bob", "l1\n")
     close("bob")
-    for guess in ["", code_in(reef.ann), "oops", code_in(reef.bob)[..7], "{code_in(reef.bob)} x"] {
+    for guess in ["", reef.code("ann"), "oops", reef.code("bob")[..7], "{reef.code("bob")} x"] {
       expect send("rival", "bob@reef {guess}\n").ends_with(add_your_code)
     }
 
-    expect send("bob", "{reef.bob}\nr2\n").contains("Your whale is yours again.")
+    expect send("bob", "{reef.way_back("bob")}\nr2\n").contains("Your whale is yours again.")
     story = send_until("ann", "", "The bubbles rise")
     expect story.contains("bob      blows 2 bubbles right, beneath Mildred\n")
-    expect ask_way_back("bob") == reef.bob
-    expect not (reef.ann_heard + story).upper_ascii().contains(code_in(reef.bob))
+    expect ask_way_back("bob") == reef.way_back("bob")
+    expect not (reef.heard["ann"] + story).upper_ascii().contains(reef.code("bob"))
   })
 }
 
 test "a code that's typed by itself isn't announced to the pod as a name" with scenarios {
   with_server(() => {
-    reef = begin_night_in_reef()
+    reef = begin_night(["ann", "bob"], "reef")
     expect send("new", "bob@reef\n").ends_with(add_your_code)
-    expect send("new", "{code_in(reef.bob).lower_ascii()}\n") == thats_a_code
+    expect send("new", "{reef.code("bob").lower_ascii()}\n") == thats_a_code
     expect receive("ann") == ""
   })
 }
@@ -627,23 +621,24 @@ test "a code that's typed by itself isn't announced to the pod as a name" with s
 test "a player who is asked for their code can give it after their name" with scenarios {
   (is_asked, form) = each((true, "bob CODE"), (true, "bobCODE"), (false, "BOBCODE@reef"))
   with_server(() => {
-    reef = join_reef()
+    reef = gather(["ann", "bob"], "reef")
     if is_asked {
       expect send("new", "bob@reef\n").ends_with(add_your_code)
-      expect send("new", "bob {code_in(reef.ann)}\n") == add_your_code
+      expect send("new", "bob {reef.code("ann")}\n") == add_your_code
     }
 
-    expect way_back(send("new", "{form.replace("CODE", code_in(reef.bob))}\n")) == reef.bob
+    expect way_back(send("new", "{form.replace("CODE", reef.code("bob"))}\n"))
+      == reef.way_back("bob")
     expect receive("bob") == goodbye
-    expect not (reef.ann_heard + receive("ann")).contains(code_in(reef.bob))
+    expect not (reef.heard["ann"] + receive("ann")).contains(reef.code("bob"))
   })
 }
 
 test "a player who is asked for a code can take another name instead" with scenarios {
   with_server(() => {
-    reef = join_reef()
+    reef = gather(["ann", "bob"], "reef")
     expect send("new", "bob@reef\n").ends_with(add_your_code)
-    expect send("new", "{code_in(reef.bob)}\n") == thats_a_code
+    expect send("new", "{reef.code("bob")}\n") == thats_a_code
     expect send("new", "Mary Caroline\n") == name_rule
     expect send("new", "bobby\n").contains("Here now: ann, bob, bobby.\n")
   })
@@ -651,8 +646,8 @@ test "a player who is asked for a code can take another name instead" with scena
 
 test "a name and code with no pod aren't tried beyond the main pod" with scenarios {
   with_server(() => {
-    reef = join_reef()
-    expect send("new", "bob {code_in(reef.bob)}\n").ends_with(name_rule)
+    reef = gather(["ann", "bob"], "reef")
+    expect send("new", "bob {reef.code("bob")}\n").ends_with(name_rule)
   })
 }
 
@@ -723,8 +718,8 @@ test "however a player types their name and code, they get their place, and the 
 test "whatever else is typed around a code, its pod is told nothing" (capitals: u32)
     with scenarios {
   with_server(() => {
-    reef = join_reef()
-    code = in_mixed_case(code_in(reef.bob), capitals)
+    reef = gather(["ann", "bob"], "reef")
+    code = in_mixed_case(reef.code("bob"), capitals)
     expect send("new", "bob@reef\n").ends_with(add_your_code)
     for form in ["bbo#", "ann#", "#bob", "bob#x", "é#é", "##", "bbo#@reef"] {
       expect send("new", "{form.replace("#", code)}\n") == thats_a_code
@@ -742,22 +737,22 @@ test "whatever else is typed around a code, its pod is told nothing" (capitals: 
 
 test "a full pod doesn't say whether a longer name has a code in it" with scenarios {
   with_server(() => {
-    reef = join_reef()
+    reef = gather(["ann", "bob"], "reef")
     for i in 0..6 { _ = join("p{i}@reef") }
-    expect send("new", "x{code_in(reef.bob)}@reef\n").contains("That pod is full")
-    expect way_back(send("new", "bob{code_in(reef.bob)}\n")) == reef.bob
+    expect send("new", "x{reef.code("bob")}@reef\n").contains("That pod is full")
+    expect way_back(send("new", "bob{reef.code("bob")}\n")) == reef.way_back("bob")
   })
 }
 
 test "at dawn a leaver's name is free, and their code is forgotten" with scenarios {
   gives_code = each(true, false)
   with_server(() => {
-    reef = begin_night_in_reef()
+    reef = begin_night(["ann", "bob"], "reef")
     close("bob")
     _ = send_until("ann", "", "another night.\n")
-    welcome = send("new", if gives_code { "{reef.bob}\n" } else { "bob@reef\n" })
-    expect way_back(welcome).starts_with("bob@reef ") and way_back(welcome) != reef.bob
-    expect ask_way_back("ann") == reef.ann
+    welcome = send("new", if gives_code { "{reef.way_back("bob")}\n" } else { "bob@reef\n" })
+    expect way_back(welcome).starts_with("bob@reef ") and way_back(welcome) != reef.way_back("bob")
+    expect ask_way_back("ann") == reef.way_back("ann")
   })
 }
 
@@ -774,7 +769,7 @@ test "after a pod is refused, a player is asked for one until they name one that
     with scenarios {
   (pod, company) = each(("reef", "ann, bob"), ("main", "zoe"))
   with_server(() => {
-    _ = join_reef()
+    _ = gather(["ann", "bob"], "reef")
     _ = join("zoe") + receive("zed")
     for line in ["zed@my-pod", "zed", "zed@the reef", "zed", "zed@the atlantic", "zed@"] {
       expect send("zed", "{line}\n") == pod_rule
@@ -858,7 +853,7 @@ test "a word after the pod is ignored just if it could be a code" with scenarios
 
 test "a good pod outlasts a bad name, and a code after a free name is ignored" with scenarios {
   with_server(() => {
-    _ = join_reef()
+    _ = gather(["ann", "bob"], "reef")
     expect send("mary", "Mary Caroline@reef\n").ends_with(name_rule)
     expect join("mary").contains("Here now: ann, bob, mary.\n")
     welcome = send("yan", "yan@reef k7dm3xwa\n")
@@ -881,7 +876,7 @@ test "the line that's shown brings a player back, however the names are spelled"
 test "a held name is known in capitals, even if that makes it too long for a new one"
     with scenarios {
   with_server(() => {
-    _ = join_reef()
+    _ = gather(["ann", "bob"], "reef")
     line = way_back(join("Weißwurstkönigin@q"))
     expect send("new", "WEISSWURSTKÖNIGIN@reef\n").ends_with(name_rule)
     expect send("new", "WEISSWURSTKÖNIGIN@Q\n") == add_your_code
@@ -906,7 +901,7 @@ test "a pod's name may be too long only in a line that names a held place" with 
 
 test "a name is known whichever kind of i it's typed with" with scenarios {
   with_server(() => {
-    _ = join_reef()
+    _ = gather(["ann", "bob"], "reef")
     line = way_back(send("Işık", "Işık@reef\n"))
     _ = join("İpek@reef") + send("ann", "start\n")
     _ = send_until("Işık", "", "Nap 1, turn 1.") + send("Işık", "l5\n")
@@ -959,11 +954,11 @@ test "any name and pod that a player can join with bring them back, in any case"
 
 test "a player whose link has gone quiet takes their whale over from it" with scenarios {
   with_server(() => {
-    reef = begin_night_in_reef()
+    reef = begin_night(["ann", "bob"], "reef")
     began = checkpoint().at - 200  // Ann and bob each took 100ms to read the prompt.
     _ = send("bob", "l1\n")
     wait(2s)
-    welcome = send("new", "BOB@reef {code_in(reef.bob).lower_ascii()}\n")
+    welcome = send("new", "BOB@reef {reef.code("bob").lower_ascii()}\n")
     expect welcome.contains("Your whale is yours again.") and welcome.contains("\nbreath ")
     expect welcome.contains("You're at depth 5, bob.") and welcome.ends_with("or 0? (8s)\n")
 
@@ -997,7 +992,7 @@ test "a player can come back to a full pod, between nights" with scenarios {
 
 test "a watcher can come back, but their place isn't kept once they've left" with scenarios {
   with_server(() => {
-    begin_night(["ann"])
+    _ = begin_night(["ann"])
     cy = way_back(join("cy"))
     welcome = send("new", "{cy}\n")
     expect way_back(welcome) == cy and welcome.ends_with("You're watching until the next night.\n")
@@ -1011,11 +1006,11 @@ test "a watcher can come back, but their place isn't kept once they've left" wit
 test "coming back over and over gives no extra chat" with scenarios {
   waits_for_welcome = each(true, false)
   with_server(() => {
-    reef = begin_night_in_reef()
+    reef = begin_night(["ann", "bob"], "reef")
     began = checkpoint().at
     var tries = 0
     while checkpoint().at - began < 5000 {
-      typed = "{reef.bob}\n" + "say hi\n".repeat(10)
+      typed = "{reef.way_back("bob")}\n" + "say hi\n".repeat(10)
       _ = send_until("line{tries}", typed, if waits_for_welcome { "yours again" } else { "" })
       tries += 1
     }
@@ -1028,9 +1023,9 @@ test "coming back over and over gives no extra chat" with scenarios {
 
 test "an old connection can't keep a return waiting by spending the allowance" with scenarios {
   with_server(() => {
-    reef = begin_night_in_reef()
+    reef = begin_night(["ann", "bob"], "reef")
     _ = send("bob", "say spam\n".repeat(10))
-    expect not send("new", "{reef.bob}\n").contains("swims in")
+    expect not send("new", "{reef.way_back("bob")}\n").contains("swims in")
     expect write_bytes("bob", "say spam\n", 100ms).is_closed()
     wait(800ms)
     expect receive("new").contains("Your whale is yours again.")
@@ -1040,9 +1035,14 @@ test "an old connection can't keep a return waiting by spending the allowance" w
 test "of three who come back at once, one is left, and a rival gets nothing" with scenarios {
   is_spent = each(true, false)
   with_server(() => {
-    reef = begin_night_in_reef()
+    reef = begin_night(["ann", "bob"], "reef")
     if is_spent { _ = send("bob", "say spam\n".repeat(10)) }
-    lines = [reef.bob, reef.bob, reef.bob, "bob@reef {code_in(reef.ann)}"]
+    lines = [
+      reef.way_back("bob"),
+      reef.way_back("bob"),
+      reef.way_back("bob"),
+      "bob@reef {reef.code("ann")}",
+    ]
     replies = simulate(only: [], () => {
       tasks.map_index(4, i => {
         write_bytes_until("line{i}", "{lines[i]}\nl {i + 1}\n", 2s, reply => reply.is_closed())
@@ -1098,13 +1098,14 @@ test "whatever became of a player's connections, the newest gets in, and it alon
   stints: [Stint; 3],
 ) with scenarios {
   with_server(() => {
-    reef = begin_night_in_reef()
+    reef = begin_night(["ann", "bob"], "reef")
     var line = "bob"
     for at, stint in stints {
       stint.play(line)
       older = replace(edit line, "line{at}")
       asked = checkpoint().at
-      expect way_back(send_until(line, "{reef.bob}\n", "Your whale is yours again.")) == reef.bob
+      expect way_back(send_until(line, "{reef.way_back("bob")}\n", "Your whale is yours again."))
+        == reef.way_back("bob")
       expect checkpoint().at - asked < 1200
 
       if stint.fate is not :hangs_up | :quits {
@@ -1147,8 +1148,7 @@ fn type_line(name: Str, line: Str) {
 
 test "an offer is told to all, and shown to its whale until it's answered" with scenarios {
   with_server(() => {
-    begin_night(foursome)
-    bob = ask_way_back("bob")
+    bob = begin_night(foursome).way_back("bob")
     type_line("ann", "truce BOB")
     expect_all_read("ann offers bob a truce.\n")
     asked = "\nann has offered a truce. Type tr to agree.\nNap 1, turn 1. You're at depth 5, bob.\n"
@@ -1165,7 +1165,7 @@ test "an offer is told to all, and shown to its whale until it's answered" with 
 test "a refused offer is private, and offers cost no chat" with scenarios {
   with_server(() => {
     expect send("early", "early@reef\ntl\n").contains("\nNobody's asleep yet. Type start")
-    begin_night(foursome)
+    _ = begin_night(foursome)
     expect send("ann", "truce dan\ntruce ann\ntruce nobody\n")
       == "That isn't a neighbor.\n".repeat(3)
     expect send("ann", "tl\n".repeat(50) + "say hi\n")
@@ -1184,7 +1184,7 @@ test "a refused offer is private, and offers cost no chat" with scenarios {
 // Plays a first turn in which ann and bob make a truce, and returns what ann reads after the
 // offers.
 fn make_truce(is_ann_first: Bool = true) -> Text {
-  begin_night(foursome)
+  _ = begin_night(foursome)
   offers: [(Str, Str)] = [("ann", "truce BOB"), ("bob", "tr")]
   for (name, line) in if is_ann_first { copy offers } else { offers.reversed() } {
     type_line(name, line)
@@ -1241,7 +1241,7 @@ test "a traitor is warned, and their victim is told nothing until the reveal" wi
 test "when everyone offers at once, each offer is told once, and the whole ring is bound"
     with scenarios {
   with_server(() => {
-    begin_night(foursome)
+    _ = begin_night(foursome)
     replies = simulate(only: [], () => {
       tasks.map(foursome, name => send_until(name, "tl\ntr\ntl\n", "Nap 1, turn 2."))
     })
@@ -1257,7 +1257,7 @@ test "when everyone offers at once, each offer is told once, and the whole ring 
 
 test "computer whales answer at the reveal, which waits for a lone player's choice" with scenarios {
   with_server(() => {
-    begin_night(["ann"])
+    _ = begin_night(["ann"])
     expect send("ann", "tl\ntr\n") == "ann offers Moby a truce.\nann offers Mildred a truce.\n"
     wait(5s)
     expect receive("ann") == ""
@@ -1394,7 +1394,7 @@ const not_now = "Not now. Wait until you're asked.\n"
 // Plays a first turn in which bob wakes dan, and returns in the pause after it. If all stay silent,
 // ann wakes in turn 5 and cat in turn 6, which leaves bob.
 fn wake_dan() {
-  begin_night(foursome)
+  _ = begin_night(foursome)
   type_line("bob", "l3")
   _ = all_read_to("SNORT! dan")
 }
@@ -1420,8 +1420,7 @@ test "a woken player is asked for a bet, which all read, and their prompt shows 
 
 test "a refused bet is private, and changes nothing" with scenarios {
   with_server(() => {
-    for name in foursome { _ = join(name) }
-    for name in foursome { _ = receive(name) }
+    _ = gather(foursome)
     expect send("ann", "bet bob\n")
       == "Nobody's asleep yet. Type start when everyone's here. Computer whales fill the gaps.\n"
     expect_all_read("")
@@ -1563,7 +1562,7 @@ test "a lone player can bet on a computer whale, and the turns still end at once
   with_server(() => {
     heard = [true, false].map(does_bet => {
       restart_server()
-      begin_night(["ann"])
+      _ = begin_night(["ann"])
       for turn in 2..=4 { _ = send_until("ann", "0\n", "Nap 1, turn {turn}.") }
       expect send("ann", "0\n").contains("SNORT! ann is launched by Gnash.")
       began = checkpoint().at
@@ -1641,7 +1640,7 @@ test "a full pod's largest burst of bets and chat fits in an outbox" with scenar
   with_server(seed: 3, () => {
     // Each of these letters takes four bytes.
     players = List.filled_by(8, i => "{"\u{20000}".repeat(15)}{i}")
-    begin_night(players)
+    _ = begin_night(players)
     _ = all_read_to("Nap 1, turn 6.", players)
     asleep = players.filter(name => send(name, "look\n").contains("You're at depth"))
     expect asleep.size == 2
@@ -1661,7 +1660,7 @@ test "a full pod's largest burst of bets and chat fits in an outbox" with scenar
 
 // Ann and bob have joined reef, and have all of their chat allowance.
 fn settle_in_reef() {
-  _ = join_reef()
+  _ = gather(["ann", "bob"], "reef")
   wait(2s)
 }
 
