@@ -103,33 +103,7 @@ test "a second try at a name joins the pod that was asked for" with scenarios {
   })
 }
 
-type BadName = taken | computer | two_words | blank
 type Reef = kelp | coral | main
-data Attempt { name: BadName, pod: Reef? }
-
-test "however many names are refused, a player joins the last pod that they named" (
-  refused: [Attempt; 3],
-  last: Reef?,
-) with scenarios {
-  with_server(() => {
-    for reef in Reef.all { _ = send(reef.name, "sam@{reef.name}\n") }
-    var wanted = Reef.main
-    for attempt in refused {
-      name = ["Sam", "Moby", "mary ann", ""][Int(attempt.name)]
-      expect not send("new", "{name}{suffix(attempt.pod)}\n").contains("swims in")
-      wanted = attempt.pod else wanted
-    }
-
-    _ = send("new", "zed{suffix(last)}\n")
-    for reef in Reef.all {
-      expect receive(reef.name).contains("zed swims in") == (reef == (last else wanted))
-    }
-  })
-}
-
-fn suffix(pod: Reef?) -> Text {
-  if pod is some(reef) { "@{reef.name}" } else { "" }
-}
 
 test "an invisible letter doesn't make a taken name free" with scenarios {
   name = each("ann\u{1160}", "Moby\u{3164}", "\u{3164}")
@@ -794,10 +768,14 @@ table Flaw      | ending: Str {
   code_and_word | " K7DM3XWA bed"
 }
 
-table Misnomer | typed: Str {
-  computer     | "Moby"
-  two_words    | "mary ann"
-  blank        | ""
+fn Flaw.adds_a_word(self) -> Bool { @ending.starts_with(" ") or self is :wide_space }
+
+// Every pod holds a place for sam.
+table Misnomer | typed: Str | answer: Str {
+  held         | "Sam"      | add_your_code
+  computer     | "Moby"     | "That name is taken. Another?\n"
+  two_words    | "mary ann" | name_rule
+  blank        | ""         | name_rule
 }
 
 type Destination = unnamed | allowed(Reef, has_code: Bool) | spoiled(Reef, Flaw)
@@ -805,8 +783,18 @@ type Destination = unnamed | allowed(Reef, has_code: Bool) | spoiled(Reef, Flaw)
 fn Destination.typed(self) -> Text {
   match self {
     :unnamed => ""
-    :allowed(pod, has_code) => suffix(pod) + if has_code { " k7dm3XWA" } else { "" }
-    :spoiled(pod, flaw) => suffix(pod) + flaw.ending
+    :allowed(pod, has_code) => "@{pod.name}" + if has_code { " k7dm3XWA" } else { "" }
+    :spoiled(pod, flaw) => "@{pod.name}{flaw.ending}"
+  }
+}
+
+// The pod that a line with this ending is for, or none if its pod is refused. After a held name and
+// its pod, another word is a try at the code.
+fn Destination.leads_to(self, last_named: Reef?, is_name_held: Bool) -> Reef? {
+  match self {
+    :unnamed => last_named
+    :allowed(pod, _) => pod
+    :spoiled(pod, flaw) => if is_name_held and flaw.adds_a_word() { pod } else { none }
   }
 }
 
@@ -819,19 +807,15 @@ test "whatever was refused, a player joins no pod but the last that they named, 
     for reef in Reef.all { _ = send(reef.name, "sam@{reef.name}\n") }
     _ = receive("new")
     var wanted: Reef? = :main
-    tries = refused.map(((name, to)) => (name.typed, to))
-    for (name, to) in tries + [("zed", ending)] {
-      wanted = match to {
-        :unnamed => wanted
-        :allowed(pod, _) => pod
-        :spoiled(_, _) => none
-      }
-
-      reply = send("new", "{name}{to.typed()}\n")
-      expect (reply == pod_rule) == (wanted is none)
-      expect reply.contains("swims in") == (name == "zed" and wanted is not none)
+    for (name, to) in refused {
+      wanted = to.leads_to(wanted, name is :held)
+      expect send("new", "{name.typed}{to.typed()}\n")
+        == if wanted is none { pod_rule } else { name.answer }
     }
 
+    wanted = ending.leads_to(wanted, false)
+    reply = send("new", "zed{ending.typed()}\n")
+    expect if wanted is none { reply == pod_rule } else { reply.contains("zed swims in") }
     for reef in Reef.all {
       expect receive(reef.name)
         == if reef == wanted { "zed swims in. Here now: sam, zed.\n" } else { "" }
