@@ -7,50 +7,21 @@ import server/scenarios {
   checkpoint, close, run_command, send_sigterm, wait, write_bytes, write_bytes_until,
 }
 import ./referee { Choice }
+import ./scenes/client {
+  Reef, add_your_code, all_read_to, ask_way_back, begin_night, code_in, expect_all_read, foursome,
+  gather, goodbye, join, name_rule, not_now, pod_rule, receive, reminder, send, send_until,
+  settle_in_reef, thats_a_code, type_line, way_back, without_codes,
+}
 
 const listen_address = "127.0.0.1:8090"
 
 fn arguments(seed: Int) -> List<Text> { ["--listen", listen_address, "--seed", "{seed}"] }
 
-fn with_server(seed: Int = 7, scenario: fn()) {
+pub fn with_server(seed: Int = 7, scenario: fn()) {
   scenarios.run(main, settings: arguments(seed), scenario)
 }
 
-fn restart_server(seed: Int = 7) { scenarios.start(arguments(seed)) }
-
-// Sends text on the named connection, which stays open, and returns what arrives at once.
-fn send(connection: Str, text: Str) -> Text {
-  write_bytes(connection, text, 100ms).bytes().utf8_lossy()
-}
-
-fn receive(connection: Str) -> Text { send(connection, "") }
-
-// Connects, and gives the connection's own name as the player's.
-fn join(name: Str) -> Text { send(name, "{name}\n") }
-
-const add_your_code = "That name is taken. If it's yours, add your code. Another?\n"
-const name_rule = "A name is one word of up to 16 letters or digits, and so is a pod's. Yours?\n"
-
-const pod_rule =
-  "A pod's name is one word of up to 16 letters or digits. Try again, as in: ann@reef\n"
-
-const thats_a_code = "That's a code. Put it after your name and pod, as in: ann@reef CODE\n"
-const goodbye = "You've come back on another line. Goodbye.\n"
-const reminder = "If you're cut off, come back as: "
-
-// The line that this text says to come back with, such as `bob@reef K7DM3XWA`.
-fn way_back(text: Str) -> Text {
-  rest = text.cut_text(reminder).1 else panic("there's no code in {text}")
-  "{rest.cut('\n').0}"
-}
-
-fn code_in(line: Str) -> Text { "{line.cut(' ').1 else panic("there's no code in {line}")}" }
-
-fn without_codes(text: Str) -> Text {
-  text.lines()
-    .map(line => if line.starts_with(reminder) { line.cut_last(' ').0 } else { line })
-    .join("\n")
-}
+pub fn restart_server(seed: Int = 7) { scenarios.start(arguments(seed)) }
 
 test "friends in a pod see each other come and go, and other pods don't" with scenarios {
   with_server(() => {
@@ -102,8 +73,6 @@ test "a second try at a name joins the pod that was asked for" with scenarios {
     expect receive("stranger") == ""
   })
 }
-
-type Reef = kelp | coral | main
 
 test "an invisible letter doesn't make a taken name free" with scenarios {
   name = each("ann\u{1160}", "Moby\u{3164}", "\u{3164}")
@@ -161,37 +130,6 @@ test "a shutdown says goodbye, and doesn't wait for the players" with scenarios 
     expect receive("ann") == "The server is shutting down. Sleep well.\n"
   })
 }
-
-// Sends text, and reads until `wanted` has arrived.
-fn send_until(connection: Str, text: Str, wanted: Str) -> Text {
-  reply = write_bytes_until(connection, text, 10m, so_far => so_far.contains(wanted))
-  expect reply.contains(wanted)
-  reply.bytes().utf8_lossy()
-}
-
-// Players who have joined one pod, each on a connection of their own name, and what each has read.
-data Party { heard: Map<Text, Text> }
-
-fn Party.way_back(self, name: Str) -> Text { way_back(@heard[name]) }
-
-fn Party.code(self, name: Str) -> Text { code_in(@way_back(name)) }
-
-// Joins these players, and leaves them nothing to read.
-fn gather(players: [Text], pod: Str = "main") -> Party {
-  var heard = Map.of(players, name => (name, send(name, "{name}@{pod}\n")))
-  for name in players { heard[name].add(receive(name)) }
-  Party { heard }
-}
-
-// Gathers these players, and returns once each has been asked for a first choice.
-fn begin_night(players: [Text], pod: Str = "main") -> Party {
-  var party = gather(players, pod)
-  type_line(players[0], "start")
-  for name, text in all_read_to("or 0? (10s)\n", players) { party.heard[name].add(text) }
-  party
-}
-
-fn ask_way_back(name: Str) -> Text { way_back(send(name, "help\n")) }
 
 test "a silent player drifts through to dawn, and the next night is a new one" with scenarios {
   with_server(() => {
@@ -1111,25 +1049,6 @@ test "whatever became of a player's connections, the newest gets in, and it alon
   })
 }
 
-// The seats are dan, bob, ann and cat, at depths 4, 5, 5 and 6.
-const foursome: List<Text> = ["ann", "bob", "cat", "dan"]
-
-// Has each player read on to `wanted`, and returns what each of them read.
-fn all_read_to(wanted: Str, players: [Text] = foursome) -> Map<Text, Text> {
-  Map.of(players, name => (name, send_until(name, "", wanted)))
-}
-
-// Has each of the four read what has arrived, which has to be just `text`.
-fn expect_all_read(text: Str) {
-  for name in foursome { expect receive(name) == text }
-}
-
-// Sends a line, and leaves what comes back unread.
-fn type_line(name: Str, line: Str) {
-  _ = write_bytes_until(name, "{line}\n", 0s, _ => true)
-  wait(10ms)
-}
-
 test "an offer is told to all, and shown to its whale until it's answered" with scenarios {
   with_server(() => {
     bob = begin_night(foursome).way_back("bob")
@@ -1373,7 +1292,6 @@ test "a whole night, as it's printed, agrees with a referee" (seed: u32, count: 
 }
 
 const how_to_bet = "Type bet NAME to pick the last whale asleep.\n"
-const not_now = "Not now. Wait until you're asked.\n"
 
 // Plays a first turn in which bob wakes dan, and returns in the pause after it. If all stay silent,
 // ann wakes in turn 5 and cat in turn 6, which leaves bob.
@@ -1640,12 +1558,6 @@ test "a full pod's largest burst of bets and chat fits in an outbox" with scenar
     expect heard.count(" bets on ") == 6 * 11 and heard.count("> ") == 7 * 10
     expect heard.size < 48 << 10
   })
-}
-
-// Ann and bob have joined reef, and have all of their chat allowance.
-fn settle_in_reef() {
-  _ = gather(["ann", "bob"], "reef")
-  wait(2s)
 }
 
 test "the prompt offers a last bubble as just l1 or r1, and then none" with scenarios {
