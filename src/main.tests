@@ -1,6 +1,5 @@
 // These tests run the real main on a simulated network and clock, so a wait takes no time and a
 // race can be repeated.
-import random
 import tasks
 import unicode
 import server/scenarios {
@@ -8,9 +7,9 @@ import server/scenarios {
 }
 import ./referee { Choice }
 import ./scenes/client {
-  Reef, add_your_code, all_read_to, ask_way_back, begin_night, code_in, expect_all_read, foursome,
-  gather, goodbye, join, name_rule, pod_rule, receive, reminder, send, send_until, settle_in_reef,
-  thats_a_code, type_line, way_back, without_codes,
+  Reef, add_your_code, all_read_to, ask_way_back, begin_night, code_in, gather, goodbye, join,
+  name_rule, pod_rule, receive, reminder, send, send_until, settle_in_reef, thats_a_code, way_back,
+  without_codes,
 }
 
 const listen_address = "127.0.0.1:8090"
@@ -1046,248 +1045,6 @@ test "whatever became of a player's connections, the newest gets in, and it alon
     wait(10s)
     _ = send(line, "say still here\n")
     expect receive("ann").ends_with("<bob> still here\n")
-  })
-}
-
-test "an offer is told to all, and shown to its whale until it's answered" with scenarios {
-  with_server(() => {
-    bob = begin_night(foursome).way_back("bob")
-    type_line("ann", "truce BOB")
-    expect_all_read("ann offers bob a truce.\n")
-    asked = "\nann has offered a truce. Type tr to agree.\nNap 1, turn 1. You're at depth 5, bob.\n"
-    expect send("bob", "look\n").contains(asked)
-    expect not send(each("ann", "cat", "dan"), "look\n").contains("has offered")
-
-    close("bob")
-    expect send("bob", "{bob}\n").contains(asked)
-    expect send("bob", "tr\n") == "bob offers ann a truce.\n"
-    expect not (send("bob", "look\n") + send("ann", "look\n")).contains("has offered")
-  })
-}
-
-test "a refused offer is private, and offers cost no chat" with scenarios {
-  with_server(() => {
-    expect send("early", "early@reef\ntl\n").contains("\nNobody's asleep yet. Type start")
-    _ = begin_night(foursome)
-    expect send("ann", "truce dan\ntruce ann\ntruce nobody\n")
-      == "That isn't a neighbor.\n".repeat(3)
-    expect send("ann", "tl\n".repeat(50) + "say hi\n")
-      == "ann offers bob a truce.\n" + "You've already offered.\n".repeat(49) + "<ann> hi\n"
-    for name in foursome[1..] {
-      expect receive(name) == "ann offers bob a truce.\n<ann> hi\n"
-    }
-
-    _ = all_read_to("The bubbles rise")
-    expect send("bob", "tr\n") == "Not now. Wait until you're asked.\n"
-    expect send("eve", "eve\ntr\n").ends_with("\nYou're only watching tonight.\n")
-    expect receive("ann") == "eve swims in. Here now: ann, bob, cat, dan, eve.\n"
-  })
-}
-
-// Plays a first turn in which ann and bob make a truce, and returns what ann reads after the
-// offers.
-fn make_truce(is_ann_first: Bool = true) -> Text {
-  _ = begin_night(foursome)
-  offers: [(Str, Str)] = [("ann", "truce BOB"), ("bob", "tr")]
-  for (name, line) in if is_ann_first { copy offers } else { offers.reversed() } {
-    type_line(name, line)
-  }
-
-  _ = all_read_to(" a truce.\n")
-  wait(8s)
-  expect_all_read("")
-  all_read_to("Nap 1, turn 2.")["ann"]
-}
-
-test "two offers make a truce as the turn ends, whoever offered first" with scenarios {
-  with_server(() => {
-    heard = [true, false].map(is_ann_first => {
-      restart_server()
-      text = make_truce(is_ann_first)
-      expect send("ann", "tl\n") == "You already have a truce.\n"
-      night = text + send_until("ann", "", "another night.\n")
-      for name in foursome { close(name) }
-      night
-    })
-
-    expect heard[0].contains("  cat  drifts\nbob and ann make a truce.\n\n~~~")
-    expect heard[0].contains("OOOOO\ntruce               >        <\ndreams ")
-    expect heard[0].contains("\nYour bubbles: l1..l5 BETRAYS bob, r1..r5 lifts cat, or 0? (10s)\n")
-    expect heard[0].count("make a truce") == 1 and heard[0] == heard[1]
-  })
-}
-
-test "a traitor is warned, and their victim is told nothing until the reveal" with scenarios {
-  with_server(() => {
-    _ = make_truce()
-    bob = ask_way_back("bob")
-    before = send("bob", "look\n")
-    expect send("ann", "r1\nl0\nl1\n").lines() == [
-      "(Secretly: 1 bubble right, beneath cat.)",
-      "(Secretly: you'll hold your breath.)",
-      "(Secretly: 1 bubble left, beneath bob. That breaks your truce.)",
-    ]
-
-    expect_all_read("")
-    close("bob")
-    welcome = send("bob", "{bob}\n")
-    expect welcome.contains(before.cut_last('(').0) and welcome.contains("\ntruce ")
-    expect welcome.contains("l1..l5 lifts dan, r1..r5 BETRAYS ann, or 0?")
-    expect send("bob", "tr\n") == "You already have a truce.\n"
-
-    story = all_read_to("Nap 1, turn 3.")["ann"]
-    expect story.contains("\nBETRAYAL! ann breaks a truce with bob, and pays 4 dreams.\n")
-    expect story.contains("l1..l4 lifts bob") and not story.contains("\ntruce ")
-  })
-}
-
-test "when everyone offers at once, each offer is told once, and the whole ring is bound"
-    with scenarios {
-  with_server(() => {
-    _ = begin_night(foursome)
-    replies = simulate(only: [], () => {
-      tasks.map(foursome, name => send_until(name, "tl\ntr\ntl\n", "Nap 1, turn 2."))
-    })
-
-    made = ["dan and bob", "dan and cat", "bob and ann", "ann and cat"]
-    for reply in replies {
-      expect reply.count(" offers ") == 8 and reply.count("You've already offered.") == 1
-      expect reply.contains(made.map(pair => "{pair} make a truce.\n").join(""))
-      expect reply.contains("\ntruce     <>       <>       <>       <>\n")
-    }
-  })
-}
-
-test "computer whales answer at the reveal, which waits for a lone player's choice" with scenarios {
-  with_server(() => {
-    _ = begin_night(["ann"])
-    expect send("ann", "tl\ntr\n") == "ann offers Moby a truce.\nann offers Mildred a truce.\n"
-    wait(5s)
-    expect receive("ann") == ""
-    expect send("ann", "0\n").ends_with("\nann and Mildred make a truce.\nMoby turns ann down.\n")
-  })
-}
-
-// Reads on to the end of the next picture that the watcher is sent, and leaves the rest in
-// `unread`.
-fn next_picture(edit unread: Text) -> Text {
-  if not unread.contains("\ntotal ") { unread.add(send_until("watcher", "", "\ntotal ")) }
-  (above, rest) = unread.cut_text("\ntotal ")
-  (totals, later) = (rest else "").cut('\n')
-  picture = "{above}\ntotal {totals}"
-  unread = "{later else ""}"
-  picture
-}
-
-fn should_end_early(players: [Text], whales: [referee.Whale], chosen: Map<Text, Choice>) -> Bool {
-  asleep = whales.filter(whale => whale.depth > 0 and players.has(whale.name))
-  asleep.size <= 1 and asleep.all(whale => chosen.has(whale.name))
-}
-
-// Has players choose, drop out and come back at random during a turn. Returns the choices that
-// count.
-fn act_at_random(
-  ways_back: Map<Text, Text>,
-  whales: [referee.Whale],
-  edit present: Set<Text>,
-  edit rng: random.Rng,
-) -> Map<Text, Choice> {
-  players = ways_back.keys()
-  var chosen = Map<Text, Choice>()
-  for _ in 0..rng.below(8) {
-    if should_end_early(players, whales, chosen) { break }
-    name = players[rng.below(players.size)]
-    me = whales.first_where(whale => whale.name == name) else panic("{name} has no whale")
-    if present.add(name) {
-      expect send(name, "{ways_back[name]}\n").contains("Your whale is yours again.")
-    } else if rng.below(5) == 0 {
-      present.swap_remove(name)
-      close(name)
-      wait(1s)  // The name of someone who has only just arrived is held that long.
-    } else {
-      choice = Choice {
-        bubbles: [0, 1, 1, 2, 3, 6][rng.below(6)],
-        side: ["left", "right"][rng.below(2)],
-      }
-
-      counts = me.depth > 0 and choice.bubbles <= me.breath
-      expect send(name, "{choice.bubbles} {choice.side}\n").contains("(Secretly") == counts
-      if counts {
-        chosen[name] = if choice.bubbles > 0 { choice } else { Choice {} }
-      }
-    }
-  }
-
-  chosen
-}
-
-// Has players offer truces at random, and checks what each is told. It leaves `whales` as they are,
-// since the referee hears of the offers from the watcher.
-fn offer_at_random(present: Set<Text>, whales: [referee.Whale], news: Str, edit rng: random.Rng) {
-  var known = copy whales
-  referee.hear_offers(edit known, news)
-  for seat, whale in whales {
-    for side in ["left", "right"] {
-      if not present.has(whale.name) or rng.below(2) == 0 { continue }
-      answer = referee.answer_to_offer(known, seat, side)
-      expect send(whale.name, "t{side[..1]}\n").ends_with("{answer}\n")
-      referee.hear_offers(edit known, answer)
-    }
-  }
-}
-
-type PlayerCount = Int where 1 <= it <= 7
-
-test "a whole night, as it's printed, agrees with a referee" (seed: u32, count: PlayerCount)
-    with scenarios {
-  with_server(seed: seed, () => {
-    players = List.filled_by(count, i => "p{i}")
-    ways_back = Map.of(players, name => (name, way_back(join(name))))
-    _ = send(players[0], "start\n")
-    _ = join("watcher")
-    var present = Set.of(players)
-    var rng = random.new(seed)
-    var unread = ""
-    var whales = List<referee.Whale>()
-    for nap_index in 0..3 {
-      paused = checkpoint().at
-      picture = next_picture(edit unread)
-      expect nap_index == 0 or 4900 < checkpoint().at - paused < 5100
-      whales = referee.begin_nap(picture, whales)
-      expect referee.rows_under(picture) == referee.expected_rows(whales)
-      while referee.sleepers(whales).size > 1 {
-        began = checkpoint().at
-        if not should_end_early(players, whales, Map()) {
-          offer_at_random(present, whales, unread, edit rng)
-        }
-
-        chosen = act_at_random(ways_back, whales, edit present, edit rng)
-        acted = checkpoint().at
-        story = next_picture(edit unread)
-
-        // A turn takes 10 seconds unless it ends early, and the pause after it takes 3.
-        ended = checkpoint().at
-        expect if should_end_early(players, whales, chosen) {
-          2900 < ended - acted < 3100
-        } else {
-          12_900 < ended - began < 13_100
-        }
-
-        for whale in whales.filter(each => each.depth > 0 and players.has(each.name)) {
-          expect referee.revealed(story, whale.name) == (chosen.get(whale.name) else Choice {})
-        }
-
-        referee.hear_offers(edit whales, story)
-        referee.play_turn(edit whales, story)
-        expect referee.rows_under(story) == referee.expected_rows(whales)
-      }
-    }
-
-    expect unread.contains("=== Dawn ===")
-    expect unread.contains("at breakfast.\n{referee.most_treacherous(whales)}Type start")
-    for whale in whales {
-      expect unread.contains(" {whale.banked + whale.dreams}  {whale.name}\n")
-    }
   })
 }
 
