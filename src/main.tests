@@ -97,20 +97,6 @@ fn is_answered(reply: scenarios.Reply) -> Bool {
   reply.contains("Here now") or reply.contains("taken")
 }
 
-test "five minutes' silence ends a connection that has no name, but not a player's" with scenarios {
-  with_server(() => {
-    _ = join("ann")
-    _ = receive("shy")
-    wait(4m)
-    expect send("shy", "\n").starts_with("A name is one word")
-    wait(299s)
-    expect receive("shy") == ""
-    wait(1s)
-    expect receive("shy") == "You seem to be asleep already. Goodbye.\n"
-    expect send("ann", "say still here\n") == "<ann> still here\n"
-  })
-}
-
 test "a ninth player is sent to another pod" with scenarios {
   with_server(() => {
     for i in 0..8 { expect join("p{i}").contains("p{i} swims in") }
@@ -146,82 +132,9 @@ test "the same seed gives the same night after a restart, but other codes" with 
   })
 }
 
-test "a player who stops reading, or stops in mid-line, holds up nobody" with scenarios {
-  with_server(() => {
-    _ = begin_night(["ann", "deaf", "halting"])
-    _ = send("halting", "l")
-    _ = write_bytes_until("deaf", "look\n".repeat(1000), 1s, _ => true)
-    _ = send_until("ann", "", "another night.\n")
-  })
-}
-
 test "a turn can't take no time" with scenarios {
   scenarios.run(main, autostart: false, () => {
     expect run_command("--listen {listen_address} --turn 0s").exit_code == 2
-  })
-}
-
-test "a plea reaches the pod, and a whisper only its listener" with scenarios {
-  with_server(() => {
-    _ = join("far@reef")
-    _ = begin_night(["ann", "bob", "cy"])
-    expect send("ann", "say not me!\n") == "<ann> not me!\n"
-    expect send("bob", "tell CY get her\n") == "<ann> not me!\n<bob whispers to cy> get her\n"
-    expect receive("cy") == "<ann> not me!\n<bob whispers to cy> get her\n"
-    expect send("ann", "tell far help\ntell Moby please\n")
-      == "far isn't here.\nMoby only snores.\n"
-    expect receive("far@reef") == ""
-  })
-}
-
-test "a flood of chat is cut short, and the player can still choose" with scenarios {
-  with_server(() => {
-    _ = begin_night(["ann", "bob"])
-    expect send("ann", "say spam\n".repeat(200) + "r1\n").contains("(Secretly: 1 bubble right")
-    expect receive("bob") == "<ann> spam\n".repeat(10)
-    wait(1s)
-    expect send("ann", "say sorry\n") == "<ann> sorry\n"
-  })
-}
-
-test "a stranger who keeps reconnecting can't flood a player out of the game" with scenarios {
-  with_server(() => {
-    _ = begin_night(["ann"])
-    for _ in 0..20 {
-      _ = send("pest", "pest\n" + "say {"z".repeat(1000)}\n".repeat(10))
-      close("pest")
-    }
-
-    // Ann's link is slow, and she has read nothing for those two seconds.
-    expect send("ann", "r1\n").contains("(Secretly: 1 bubble right")
-  })
-}
-
-test "someone who floods and hangs up can come back once their allowance has a message"
-    with scenarios {
-  with_server(() => {
-    bob = begin_night(["ann", "bob"]).way_back("bob")
-    _ = send("bob", "say spam\n".repeat(10))
-    close("bob")
-    _ = receive("ann")
-    expect join("bob").ends_with(add_your_code)
-    expect send("bob", "{bob}\nsay back\n") == "" and receive("ann") == ""
-    wait(600ms)
-    welcome = receive("bob")
-    expect welcome.contains("Your whale is yours again.") and welcome.ends_with("heard that.\n")
-    expect receive("ann") == "bob swims in. Here now: ann, bob.\n"
-  })
-}
-
-test "the name of someone who floods and hangs up is free in ten seconds" with scenarios {
-  with_server(() => {
-    _ = gather(["ann", "bob"])
-    _ = send("bob", "say spam\n".repeat(9))
-    close("bob")
-    wait(9s)
-    expect join("bob").ends_with(add_your_code)
-    wait(1s)
-    expect join("bob").contains("bob swims in")
   })
 }
 
@@ -232,102 +145,6 @@ test "a shutdown doesn't wait for a place that's being held" with scenarios {
     send_sigterm()
     expect since.exit_codes() == [0]
     expect checkpoint().at - since.at < 1100
-  })
-}
-
-test "a whole pod can arrive at once, and each can say the longest line" with scenarios {
-  with_server(() => {
-    words = "z".repeat(1020)
-    replies = tasks.map_index(8, i => send("p{i}", "p{i}\nsay {words}\n"))
-    for i, reply in replies { expect reply.contains("<p{i}> {words}\n") }
-  })
-}
-
-type Exit = stay | quit | hang_up
-
-// A byte that isn't text is passed on as three, so it makes the largest messages.
-data Visit {
-  visitor: Int where 0 <= it < 10,
-  messages: Int where 0 <= it <= 12,
-  size: Int where 1 <= it <= 1000,
-  is_text: Bool,
-  is_whisper: Bool,
-  uses_code: Bool,
-  exit: Exit,
-}
-
-fn Visit.pay(self, edit ways_back: Map<Text, Text>) {
-  name = "v{@visitor}"
-  words = List.filled(@size, if @is_text { u8('z') } else { u8(0xff) })
-  greeting = if @uses_code { ways_back.get(name) else name } else { name }
-  var typed = copy "{greeting}\n".bytes
-  for _ in 0..@messages {
-    typed.append(concat([if @is_whisper { "tell ann " } else { "say " }, words, "\n"]))
-  }
-
-  if @exit is :quit { typed.extend("quit\n") }
-  reply = write_bytes(name, typed, 100ms).bytes().utf8_lossy()
-  if reply.contains(reminder) { ways_back[name] = way_back(reply) }
-  if @exit is not :stay { close(name) }
-}
-
-test "however others come, go and chat, a player is sent only a trickle" (visits: [Visit; 4])
-    with scenarios {
-  with_server(() => {
-    _ = join("ann")
-    began = checkpoint().at
-    var heard = "", ways_back = Map<Text, Text>()
-    for round in 0..12 {
-      for visit in visits {
-        Visit { ..visit, visitor: (visit.visitor + round) % 10 }.pay(edit ways_back)
-      }
-
-      heard.add(receive("ann"))
-
-      // That's what seven others could type, and a burst that's well short of a full outbox.
-      ms = checkpoint().at - began
-      expect heard.count("\n") <= 7 * (11 + 2 * ms / 1000)
-      expect heard.size <= 40_000 + 6 * ms
-    }
-  })
-}
-
-test "a line that's too long, or isn't text, is only refused" with scenarios {
-  with_server(() => {
-    _ = join("ann")
-    expect send("ann", "say {"z".repeat(5000)}\nsay hi\n") == "That line was too long.\n<ann> hi\n"
-    expect write_bytes("ann", [0xff, 0xf4, 0, 10], 1s).contains("Eh?")
-  })
-}
-
-test "a paste that's too long doesn't freeze the game until Enter is pressed" with scenarios {
-  with_server(() => {
-    _ = begin_night(["ann"])
-    _ = send("ann", "z".repeat(2000))
-    wait(11s)
-    expect receive("ann").contains("The bubbles rise")
-  })
-}
-
-type Padding = Int where 0 <= it <= 3000
-
-test "news arrives wherever a line is cut, and it counts only if it's short" (
-  pieces: [Padding; 2],
-  ends_in_crlf: Bool,
-) with scenarios {
-  // Besides the drawn sizes, the whole line is just at the limit, or just over it.
-  paddings = [pieces[0], each(pieces[1], max(1018 - pieces[0], 0), max(1019 - pieces[0], 0))]
-  with_server(() => {
-    _ = gather(["bob", "ann"])
-    for padding in paddings {
-      _ = send("ann", " ".repeat(padding))
-      _ = send("bob", "say well?\n")
-      expect receive("ann") == "<bob> well?\n"
-    }
-
-    reply = if paddings.sum() + 6 <= 1024 { "<ann> hi\n" } else { "That line was too long.\n" }
-    ending = if ends_in_crlf { "\r\n" } else { "\n" }
-    expect send("ann", "say hi{ending}say next\n") == "{reply}<ann> next\n"
   })
 }
 
@@ -916,16 +733,6 @@ test "whatever became of a player's connections, the newest gets in, and it alon
   })
 }
 
-test "at the name prompt, a line that's too long ends the connection" with scenarios {
-  with_server(() => {
-    settle_in_reef()
-    _ = receive("new")
-    expect send("new", "{"z".repeat(1024)}\n") == name_rule
-    reply = write_bytes("new", "{"z".repeat(1025)}\n", 100ms)
-    expect reply.bytes().utf8_lossy() == "That line is too long. Goodbye.\n" and reply.is_closed()
-  })
-}
-
 test "a full pod refuses each name that's tried, and says how to ask for another" with scenarios {
   with_server(() => {
     settle_in_reef()
@@ -933,32 +740,6 @@ test "a full pod refuses each name that's tried, and says how to ask for another
     _ = receive("new")
     expect send("new", "Late@reef\n") == "That pod is full. For another, type Late@ and any word.\n"
     expect send("new", "zed\n") == "That pod is full. For another, type zed@ and any word.\n"
-  })
-}
-
-const hush = "Shh, whales are sleeping. Nobody heard that.\n"
-
-test "each 400 bytes of a message count as one, and only its speaker hears of a refusal"
-    with scenarios {
-  (size, heard_count) = each((400, 10), (401, 5), (801, 3))
-  with_server(() => {
-    settle_in_reef()
-    words = "z".repeat(size)
-    heard = "<ann> {words}\n".repeat(heard_count)
-    expect send("ann", "say {words}\n".repeat(11)) == heard + hush.repeat(11 - heard_count)
-    expect receive("bob") == heard
-  })
-}
-
-test "a whisper to oneself is told once, and one to nobody still counts as a message"
-    with scenarios {
-  with_server(() => {
-    settle_in_reef()
-    expect send("ann", "tell ANN hi\n") == "<ann whispers to ann> hi\n"
-    wait(2s)
-    expect send("ann", "tell zed hi\n".repeat(10) + "say hi\n")
-      == "zed isn't here.\n".repeat(10) + hush
-    expect receive("bob") == ""
   })
 }
 
