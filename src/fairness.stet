@@ -4,8 +4,8 @@ part of pod
 // All that can be done to a pod but `advance`, which during a turn either does nothing or reveals
 // the choices. Add a case for each new method, and only then list it in Pod's claim about them.
 pub type Event =
-  | join(name: Text, code: Code, line: Line)
-  | come_back(name: Text, code: Code?, line: Line)
+  | join(name: Text, code: Code, connection: ConnectionId)
+  | come_back(name: Text, code: Code?, connection: ConnectionId)
   | try_greet(name: Text)
   | leave(name: Text)
   | try_spend(name: Text, message: Text)
@@ -58,9 +58,10 @@ pub fn choices_stay_hidden(
   claim result and look_the_same(a, b, viewer)
 
   match event {
-    :join(name, code, line) => return join_both(edit a, edit b, viewer, name, code, line, now)
-    :come_back(name, code, line) =>
-      return come_back_to_both(edit a, edit b, viewer, name, code, line)
+    :join(name, code, connection) =>
+      return join_both(edit a, edit b, viewer, name, code, connection, now)
+    :come_back(name, code, connection) =>
+      return come_back_to_both(edit a, edit b, viewer, name, code, connection)
     :try_greet(name) => return a.try_greet(name, now) == b.try_greet(name, now)
     :leave(name) => {
       a.leave(name)
@@ -117,7 +118,7 @@ fn join_both(
   viewer: Str,
   name: Str,
   code: Code,
-  line: Line,
+  connection: ConnectionId,
   now: MonotonicTime,
 ) -> Bool {
   proved require look_the_same(a, b, viewer)
@@ -125,8 +126,8 @@ fn join_both(
 
   proof maps_go_by_entries()
   var by_a: JoinRefusal? = none, by_b: JoinRefusal? = none
-  a.join(name, code, line, now) catch refusal { by_a = refusal }
-  b.join(name, code, line, now) catch refusal { by_b = refusal }
+  a.join(name, code, connection, now) catch refusal { by_a = refusal }
+  b.join(name, code, connection, now) catch refusal { by_b = refusal }
   prove a.roster.names() == b.roster.names()
   prove if viewer != name { a.roster.unsent(viewer) == b.roster.unsent(viewer) }
   by_a == by_b
@@ -138,14 +139,14 @@ fn come_back_to_both(
   viewer: Str,
   name: Str,
   code: Code?,
-  line: Line,
+  connection: ConnectionId,
 ) -> Bool {
   proved require look_the_same(a, b, viewer)
   claim result and look_the_same(a, b, viewer)
 
   var by_a: JoinRefusal? = none, by_b: JoinRefusal? = none
-  a.come_back(name, code, line) catch refusal { by_a = refusal }
-  b.come_back(name, code, line) catch refusal { by_b = refusal }
+  a.come_back(name, code, connection) catch refusal { by_a = refusal }
+  b.come_back(name, code, connection) catch refusal { by_b = refusal }
   by_a == by_b
 }
 

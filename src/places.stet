@@ -7,11 +7,11 @@ import ./names
 import ./roster { JoinRefusal }
 
 // Tells one connection from every other.
-pub type Line = distinct Int
+pub type ConnectionId = distinct Int
 
-// `line` is the newest connection to have taken the place. Changes of bet have an allowance of
+// `connection` is the newest to have taken the place. Changes of bet have an allowance of
 // their own, so that neither they nor chat can use up the other.
-data Place { code: Code, line: Line, allowance: Allowance, bet_changes: Allowance }
+data Place { code: Code, connection: ConnectionId, allowance: Allowance, bet_changes: Allowance }
 
 pub type Places { pub readonly pod_name: Text, held: Map<Text, Place> = Map() }
   claim @held.size <= roster.max_players
@@ -48,7 +48,7 @@ pub fn Places.is_code_for(self, typed: Str, guess: Code) -> Bool {
 fn Places.has_code(self, typed: Code) -> Bool { @held.any((_, place) => place.code.matches(typed)) }
 
 // Everyone is told a newcomer's name, so it can't have anyone's code in it.
-pub fn Places.add(edit self, name: Str, code: Code, line: Line, now: MonotonicTime) {
+pub fn Places.add(edit self, name: Str, code: Code, connection: ConnectionId, now: MonotonicTime) {
   if computer.has_name(name) { fail JoinRefusal.name_taken }
   if @find(name) is not none { fail JoinRefusal.name_held }
   if codes.parse(name) is some(typed) and @has_code(typed) { fail JoinRefusal.name_is_code }
@@ -58,20 +58,20 @@ pub fn Places.add(edit self, name: Str, code: Code, line: Line, now: MonotonicTi
   if codes.all_in(name).any(typed => @has_code(typed)) { fail JoinRefusal.name_is_code }
   @held[name] = Place {
     code,
-    line,
+    connection,
     allowance: Allowance.full(now),
     bet_changes: Allowance.full(now),
   }
 }
 
-// Moves a place to another line, for whoever has its code.
-pub fn Places.take_over(edit self, name: Str, guess: Code?, line: Line) {
+// Moves a place to another connection, for whoever has its code.
+pub fn Places.take_over(edit self, name: Str, guess: Code?, connection: ConnectionId) {
   edit place = @held.get(name) else fail JoinRefusal.name_held
   if not (guess is some(given) and place.code.matches(given)) { fail JoinRefusal.name_held }
-  place.line = line
+  place.connection = connection
 }
 
-pub fn Places.line_of(self, name: Str) -> Line? { @held.get(name)?.line }
+pub fn Places.connection_of(self, name: Str) -> ConnectionId? { @held.get(name)?.connection }
 
 pub fn Places.try_arrive(edit self, name: Str, now: MonotonicTime) -> Bool {
   edit place = @held.get(name) else return false

@@ -12,7 +12,7 @@ import ./game { Game }
 import ./names
 import ./nap { Blow, Breath, Side }
 import ./night
-import ./places { Line, Places }
+import ./places { ConnectionId, Places }
 import ./roster { JoinRefusal, Outbox, Roster, Unsent }
 import ./story
 
@@ -71,7 +71,8 @@ pub type Pod {
   claim if @play is some(play) {
     every seat in play.game.seats { seat.computer is not none or @places.has(seat.name) }
   }
-  // While a place is held, its code stays the same, and only that code moves it to another line.
+  // While a place is held, its code stays the same, and only that code moves it to another
+  // connection.
   claim every method {
     every name: Text {
       if (old @places).has(name) and @places.has(name) {
@@ -82,7 +83,7 @@ pub type Pod {
   claim every method except [come_back] {
     every name: Text {
       if (old @places).has(name) and @places.has(name) {
-        @places.line_of(name) == (old @places).line_of(name)
+        @places.connection_of(name) == (old @places).connection_of(name)
       }
     }
   }
@@ -252,7 +253,7 @@ fn remind_everyone(edit present: Roster, held: Places) {
 }
 
 // Gives a newcomer a place, which `code` will bring them back to. `try_greet` announces them.
-pub fn Pod.join(edit self, name: Str, code: Code, line: Line, now: MonotonicTime) {
+pub fn Pod.join(edit self, name: Str, code: Code, connection: ConnectionId, now: MonotonicTime) {
   claim never panics
   claim if fails {
     identical(self, old self)
@@ -261,35 +262,39 @@ pub fn Pod.join(edit self, name: Str, code: Code, line: Line, now: MonotonicTime
   }
 
   claim if succeeds {
-    @places.code_of(name) == code and @places.line_of(name) == line
+    @places.code_of(name) == code and @places.connection_of(name) == connection
   }
 
-  @places.add(name, code, line, now)
+  @places.add(name, code, connection, now)
   proof has_room(@roster, @places, name)
   @roster.add(name)
   @roster.tell(name, "\n{command.help}\n")
 }
 
-// Gives a player their place back, on a new line. `name` is spelled as it's held. Nobody is told
-// until `try_greet`.
-pub fn Pod.come_back(edit self, name: Str, code: Code?, line: Line) {
+// Gives a player their place back, on a new connection. `name` is spelled as it's held. Nobody is
+// told until `try_greet`.
+pub fn Pod.come_back(edit self, name: Str, code: Code?, connection: ConnectionId) {
   // The right code always works, and no other changes anything.
   claim succeeds == (code is not none and code == (old @places).code_of(name))
   claim if fails { identical(self, old self) }
-  claim if succeeds { @places.line_of(name) == line and @roster.names().has(name) }
+  claim if succeeds {
+    @places.connection_of(name) == connection and @roster.names().has(name)
+  }
+
   claim never panics
 
   // It's good for that place alone, and brings no more chat.
   claim every player: Text {
     @places.allowance_of(player) == (old @places).allowance_of(player)
       and (player == name
-        or (@places.line_of(player) == (old @places).line_of(player)
+        or (@places.connection_of(player) == (old @places).connection_of(player)
           and @roster.unsent(player) == (old @roster).unsent(player)))
   }
 
-  @places.take_over(name, code, line)
+  @places.take_over(name, code, connection)
   if @roster.names().has(name) {
-    _ = @roster.take_outbox(name)  // It was for the old line, which may have fallen too far behind.
+    // The outbox was for the old connection, which may have fallen too far behind.
+    _ = @roster.take_outbox(name)
   } else {
     proof has_room(@roster, @places, name)
     @roster.add(name)

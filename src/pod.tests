@@ -15,7 +15,7 @@ fn code_for(name: Str) -> Code {
 }
 
 fn Pod.arrive(edit self, name: Str, now: MonotonicTime) {
-  @join(name, code_for(name), Line(0), now)
+  @join(name, code_for(name), ConnectionId(0), now)
   expect @try_greet(name, now)
 }
 
@@ -243,9 +243,9 @@ test "a player who drops out keeps their place, their whale and their secret" {
   pod.leave("p3")
   expect pod.arrive("stranger", now) fails :pod_full
   expect pod.arrive("P3", now) fails :name_held
-  expect pod.come_back("p3", each(none, code_for("p4")), Line(1)) fails :name_held
+  expect pod.come_back("p3", each(none, code_for("p4")), ConnectionId(1)) fails :name_held
 
-  pod.come_back("p3", code_for("p3"), Line(1))
+  pod.come_back("p3", code_for("p3"), ConnectionId(1))
   expect pod.try_greet("p3", now + 4s)
   welcome = pod.read("p3")
   expect welcome.contains("Your whale is yours again.") and welcome.ends_with("(6s)\n")
@@ -254,10 +254,10 @@ test "a player who drops out keeps their place, their whale and their secret" {
   expect pod.read("p3").contains("p3  blows 2 bubbles left")
 }
 
-test "a player who had fallen too far behind starts afresh on their new line" {
+test "a player who had fallen too far behind starts afresh on their new connection" {
   var (pod, now) = first_turn(["ann", "bob"], 1)
   for _ in 0..100 { pod.tell("bob", "z".repeat(1000)) }
-  pod.come_back("bob", code_for("bob"), Line(1))
+  pod.come_back("bob", code_for("bob"), ConnectionId(1))
   expect pod.try_greet("bob", now)
   outbox = pod.take_outbox("bob")
   expect not outbox.is_last and outbox.text.starts_with("bob swims in.")
@@ -282,7 +282,7 @@ fn Pod.take_step(edit self, step: Step, seed: Int, now: MonotonicTime) -> Monoto
   match step {
     :join(player) if @places.find(player.name) is none => @arrive(player.name, now)
     :join(player) => {
-      @come_back(player.name, code_for(player.name), Line(1))
+      @come_back(player.name, code_for(player.name), ConnectionId(1))
       _ = @try_greet(player.name, now)
     }
     :leave(player) => @leave(player.name)
@@ -807,7 +807,7 @@ test "a truce can be offered to any name, however it's typed" {
   (name, typed) = each(("José", "JOSE\u{301}"), ("İpek", "İPEK"), ("鯨", "鯨"), ("left", "Left"))
   var pod = Pod.new("reef", 10s)
   for at, player in ["ann", name] {
-    pod.join(player, code_for("p{at}"), Line(at), Clock.monotonic())
+    pod.join(player, code_for("p{at}"), ConnectionId(at), Clock.monotonic())
   }
 
   pod.start("ann", random.new(7), Clock.monotonic())
@@ -820,7 +820,7 @@ test "a bet can be on any name, however it's typed" {
   (name, typed) = each(("José", "JOSE\u{301}"), ("İpek", "İPEK"), ("鯨", "鯨"), ("bet", "Bet"))
   var pod = Pod.new("reef", 10s)
   for at, player in ["Ann", name] {
-    pod.join(player, code_for("p{at}"), Line(at), Clock.monotonic())
+    pod.join(player, code_for("p{at}"), ConnectionId(at), Clock.monotonic())
   }
 
   pod.start("Ann", random.new(7), Clock.monotonic())

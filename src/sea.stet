@@ -5,7 +5,7 @@ import shared_state { PriorityQueue, SharedState, Table, Tx, Visitor }
 import tasks
 import ./codes { Code }
 import ./names { Identity }
-import ./places { Line }
+import ./places { ConnectionId }
 import ./pod { Pod }
 import ./roster { Outbox }
 
@@ -15,13 +15,13 @@ pub const alarm_added = tasks.Notify.new()
 pub shared port Shared = SharedState<Sea>
 
 // A connection that has been let in. `pod` is the key of its pod's name.
-pub type Player { pub readonly name: Text, pub readonly pod: Text, line: Line }
+pub type Player { pub readonly name: Text, pub readonly pod: Text, connection: ConnectionId }
 
 pub type Sea {
   seed: Int,
   turn_time: Duration,
   nights_started: Int = 0,
-  lines_admitted: Int = 0,
+  connections_admitted: Int = 0,
   pods: Table<Text, Pod> = Table(),
   // An alarm is never withdrawn. One that's out of date does nothing, since its pod isn't due.
   alarms: PriorityQueue<(MonotonicTime, Text)> = PriorityQueue(),
@@ -56,7 +56,7 @@ pub fn Sea.change_pod<E>(edit self, edit tx: Tx, pod_name: Str, change: fn(edit 
 
 // Whether a newer connection has taken this one's place. The pod may even have gone since.
 pub fn Sea.is_replaced(self, player: Player) -> Bool {
-  @pods.get(player.pod)?.places.line_of(player.name) != player.line
+  @pods.get(player.pod)?.places.connection_of(player.name) != player.connection
 }
 
 // All that a connection does to its pod goes through here, so that only the newest one counts.
@@ -85,17 +85,17 @@ pub fn Sea.join(
   now: MonotonicTime,
 ) -> Player {
   key = names.key(asked.pod)
-  line = Line(@lines_admitted)
-  @lines_admitted += 1
+  connection = ConnectionId(@connections_admitted)
+  @connections_admitted += 1
   if @find(asked) is some(Identity { name, .. }) {
-    @change_pod(edit tx, key, here => here.come_back(name, given, line))
-    return Player { name, pod: key, line }
+    @change_pod(edit tx, key, here => here.come_back(name, given, connection))
+    return Player { name, pod: key, connection }
   }
 
   if not @pods.has(key) { @pods.put(key, Pod.new(asked.pod, @turn_time)) }
   code = Code.draw()
-  @change_pod(edit tx, key, here => here.join(asked.name, code, line, now))
-  Player { name: asked.name, pod: key, line }
+  @change_pod(edit tx, key, here => here.join(asked.name, code, connection, now))
+  Player { name: asked.name, pod: key, connection }
 }
 
 // Each night draws from its own stream of the seed, so that no two are alike.

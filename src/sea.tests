@@ -28,8 +28,9 @@ fn Sea.code_of(self, player: Identity) -> Code? {
 }
 
 fn Sea.newest(self, player: Identity) -> Player {
-  line = @pods.at(player.pod).places.line_of(player.name) else panic("{player.name} has no place")
-  Player { name: player.name, pod: player.pod, line }
+  connection =
+    @pods.at(player.pod).places.connection_of(player.name) else panic("{player.name} has no place")
+  Player { name: player.name, pod: player.pod, connection }
 }
 
 fn World.take_step(edit self, step: Step) {

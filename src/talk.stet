@@ -32,7 +32,7 @@ const name_rule = "A name is {one_word}, and so is a pod's. Yours?\n"
 const pod_rule = "A pod's name is {one_word}. Try again, as in: ann@reef\n"
 
 // However the connection ends, even in a panic, this is dropped, and the player leaves their pod,
-// unless they've come back on another line.
+// unless they've come back on another.
 unique type Presence { player: Player } cleanup leave(player)
 
 fn leave(player: Player) { change_pod(player, here => here.leave(player.name)) }
@@ -73,8 +73,9 @@ fn pause_for(player: Player, pause: Duration) -> Bool {
   not tasks.is_canceled()
 }
 
-// A return takes the place at once, and only then waits for the allowance. Otherwise the old line
-// could go on spending it, and of several that were waiting, an older one could get in last.
+// A return takes the place at once, and only then waits for the allowance. Otherwise the old
+// connection could go on spending it, and of several that were waiting, an older one could get in
+// last.
 fn wait_for_greeting(player: Player) {
   loop {
     now = Clock.monotonic()

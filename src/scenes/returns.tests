@@ -13,18 +13,23 @@ type Fate = goes_quiet | stops_in_mid_line | stops_reading | hangs_up | quits
 data Stint { bubbles: Int where 1 <= it <= 4, spends_allowance: Bool, fate: Fate }
 
 // What's typed after the fate has struck is `r5` and `stale`, and neither should ever count.
-fn Stint.play(self, line: Str) {
-  expect send(line, "l{@bubbles}\n").starts_with("(Secretly: {@bubbles} bubble")
-  if @spends_allowance { _ = send(line, "say spam\n".repeat(10)) }
+fn Stint.play(self, connection: Str) {
+  expect send(connection, "l{@bubbles}\n").starts_with("(Secretly: {@bubbles} bubble")
+  if @spends_allowance { _ = send(connection, "say spam\n".repeat(10)) }
   match @fate {
     :goes_quiet => {}
-    :stops_in_mid_line => _ = send(line, "r5")
+    :stops_in_mid_line => _ = send(connection, "r5")
     :stops_reading => {
-      _ = write_bytes_until(line, "look\n".repeat(400) + "r5\nsay stale\nquit\n", 0s, _ => true)
+      _ = write_bytes_until(
+        connection,
+        "look\n".repeat(400) + "r5\nsay stale\nquit\n",
+        0s,
+        _ => true,
+      )
       wait(100ms)
     }
-    :hangs_up => close(line)
-    :quits => _ = send(line, "quit\n")
+    :hangs_up => close(connection)
+    :quits => _ = send(connection, "quit\n")
   }
 }
 
@@ -82,8 +87,8 @@ test "a player whose link has gone quiet takes their whale over from it" with sc
     expect welcome.contains("Your whale is yours again.") and welcome.contains("\nbreath ")
     expect welcome.contains("You're at depth 5, bob.") and welcome.ends_with("or 0? (8s)\n")
 
-    old_line = write_bytes("bob", "", 100ms)
-    expect old_line.bytes().utf8_lossy() == goodbye and old_line.is_closed()
+    last_words = write_bytes("bob", "", 100ms)
+    expect last_words.bytes().utf8_lossy() == goodbye and last_words.is_closed()
     close("bob")
     story = send_until("ann", "", "The bubbles rise")
     expect 10_000 < checkpoint().at - began < 10_200
@@ -143,7 +148,7 @@ test "coming back over and over gives no extra chat" with scenarios {
     var tries = 0
     while checkpoint().at - began < 5000 {
       typed = "{reef.way_back("bob")}\n" + "say hi\n".repeat(10)
-      _ = send_until("line{tries}", typed, if waits_for_welcome { "yours again" } else { "" })
+      _ = send_until("new{tries}", typed, if waits_for_welcome { "yours again" } else { "" })
       tries += 1
     }
 
@@ -177,7 +182,7 @@ test "of three who come back at once, one is left, and a rival gets nothing" wit
     ]
     replies = simulate(only: [], () => {
       tasks.map_index(4, i => {
-        write_bytes_until("line{i}", "{lines[i]}\nl {i + 1}\n", 2s, reply => reply.is_closed())
+        write_bytes_until("new{i}", "{lines[i]}\nl {i + 1}\n", 2s, reply => reply.is_closed())
       })
     })
 
@@ -210,13 +215,14 @@ test "whatever became of a player's connections, the newest gets in, and it alon
 ) with scenarios {
   with_server(() => {
     reef = begin_night(["ann", "bob"], "reef")
-    var line = "bob"
+    var connection = "bob"
     for at, stint in stints {
-      stint.play(line)
-      older = replace(edit line, "line{at}")
+      stint.play(connection)
+      older = replace(edit connection, "new{at}")
       asked = checkpoint().at
-      expect way_back(send_until(line, "{reef.way_back("bob")}\n", "Your whale is yours again."))
-        == reef.way_back("bob")
+      expect way_back(
+        send_until(connection, "{reef.way_back("bob")}\n", "Your whale is yours again.")
+      ) == reef.way_back("bob")
       expect checkpoint().at - asked < 1200
 
       if stint.fate is not :hangs_up | :quits {
@@ -233,7 +239,7 @@ test "whatever became of a player's connections, the newest gets in, and it alon
     expect heard.count("bob swims off") <= stints.count(stint => stint.fate is :hangs_up | :quits)
 
     wait(10s)
-    _ = send(line, "say still here\n")
+    _ = send(connection, "say still here\n")
     expect receive("ann").ends_with("<bob> still here\n")
   })
 }
