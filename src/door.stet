@@ -4,13 +4,13 @@ import ./codes { Code }
 import ./names { Identity }
 import ./sea { Sea }
 
-pub type Reading = asks(Identity, Code?) | bad_name(pod: Text) | bad_pod
+pub type Reading = asks(Identity, Code?) | bad_name(pod_name: Text) | bad_pod
 
 // The pod that the next line is for, if it has no `@`.
-pub fn Reading.pod(self) -> Text? {
+pub fn Reading.pod_name(self) -> Text? {
   match self {
-    :asks(asked, _) => asked.pod
-    :bad_name(pod) => pod
+    :asks(asked, _) => asked.pod_name
+    :bad_name(pod_name) => pod_name
     :bad_pod => none
   }
 }
@@ -24,32 +24,32 @@ fn first_word(text: Str) -> (Str, Str) {
 // its being right tells such a code from the rest of a name.
 fn with_own_code(who: Str, destination: Str, state: Sea) -> Reading? {
   if codes.cut_last(who) is some((name, code)) {
-    asked = Identity { name, pod: first_word(destination).0 }
+    asked = Identity { name, pod_name: first_word(destination).0 }
     if state.is_code_for(asked, code) { return :asks(asked, code) }
   }
 
-  (pod, code) = try codes.cut_last(destination)
-  asked = Identity { name: who, pod }
+  (pod_name, code) = try codes.cut_last(destination)
+  asked = Identity { name: who, pod_name }
   if state.is_code_for(asked, code) { :asks(asked, code) } else { none }
 }
 
 // Reads `ann` or `ann@reef`, and any code that comes with it.
-pub fn read(line: Str, last_pod: Text?, state: Sea) -> Reading {
+pub fn read(line: Str, last_pod_name: Text?, state: Sea) -> Reading {
   // Once a pod is refused, so is every line until one names another.
-  claim if last_pod is none and not line.has('@') { result is :bad_pod }
+  claim if last_pod_name is none and not line.has('@') { result is :bad_pod }
 
   (who, after_at) = line.cut('@')
-  destination = after_at else last_pod else return :bad_pod
+  destination = after_at else last_pod_name else return :bad_pod
   if with_own_code(who, destination, state) is some(reading) { return reading }
 
   // After a name that's held, anything else is a wrong code.
-  (pod, after_pod) = first_word(destination)
-  if state.find(Identity { name: first_word(who).0, pod }) is some(held) {
+  (pod_name, after_pod) = first_word(destination)
+  if state.find(Identity { name: first_word(who).0, pod_name }) is some(held) {
     return :asks(held, none)
   }
 
   if not after_pod.is_empty() and codes.parse(after_pod) is none { return :bad_pod }
-  allowed = names.parse_pod(pod) else return :bad_pod
+  allowed = names.parse_pod(pod_name) else return :bad_pod
   name = names.parse(who) else return :bad_name(allowed)
-  :asks(Identity { name, pod: allowed }, none)
+  :asks(Identity { name, pod_name: allowed }, none)
 }

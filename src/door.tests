@@ -7,10 +7,11 @@ fn read_first(line: Str) -> Reading {
   }
 }
 
-expect read_first(" Ann ") == :asks(Identity { name: "Ann", pod: "main" }, none)
-expect read_first("Jose\u{301} @ Reef") == :asks(Identity { name: "José", pod: "reef" }, none)
+expect read_first(" Ann ") == :asks(Identity { name: "Ann", pod_name: "main" }, none)
+expect read_first("Jose\u{301} @ Reef") == :asks(Identity { name: "José", pod_name: "reef" }, none)
 
-expect read_first("ann @ reef \t K7DM3XWA ") == :asks(Identity { name: "ann", pod: "reef" }, none)
+expect read_first("ann @ reef \t K7DM3XWA ")
+  == :asks(Identity { name: "ann", pod_name: "reef" }, none)
 
 expect read_first(each("", "a b", "Mary Caroline")) == :bad_name("main")
 expect read_first("@reef") == :bad_name("reef")

@@ -9,10 +9,10 @@ pub fn run() { tasks.workers(max_tasks: 1, wait_for_alarm, ring_alarms) }
 // Moves on every pod that was due by this time. It mustn't wait or start a task between two pods,
 // since each time that it did, every busy connection would get to go first.
 fn ring_alarms(due_by: MonotonicTime) {
-  while shared_state.change(Shared, (state, _) => state.take_alarm(due_by)) is some(pod_name) {
+  while shared_state.change(Shared, (state, _) => state.take_alarm(due_by)) is some(pod_key) {
     now = Clock.monotonic()
     shared_state.change(Shared, (state, tx) => {
-      state.change_pod(edit tx, pod_name, due => due.advance(now))
+      state.change_pod(edit tx, pod_key, due => due.advance(now))
     })
   }
 }

@@ -5,7 +5,10 @@ pub const max_length = 16
 pub const main_pod = "main"
 
 // Who a player asks to be, and where.
-pub data Identity { name: Text, pod: Text }
+pub data Identity { name: Text, pod_name: Text }
+
+// A pod's name is one spelling, to show to players. Its key is the same however it's spelled.
+pub fn Identity.pod_key(self) -> Text { key(@pod_name) }
 
 // A few letters are blank or take no room, and one of those would let a name pass for another.
 fn is_visible(c: Char) -> Bool {

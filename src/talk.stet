@@ -69,7 +69,7 @@ fn is_replaced(player: Player) -> Bool {
 
 // Returns false if the wait was canceled. It ends early if a newer connection takes the place.
 fn pause_for(player: Player, pause: Duration) -> Bool {
-  _ = sea.news_of(player.pod).wait_until(pause, () => is_replaced(player))
+  _ = sea.news_of(player.pod_key).wait_until(pause, () => is_replaced(player))
   not tasks.is_canceled()
 }
 
@@ -122,7 +122,7 @@ fn next_command(
   connection.mark_idle()
   arrived = connection.read_line_or(
     max_line_size,
-    sea.news_of(player.pod),
+    sea.news_of(player.pod_key),
     () => shared_state.read(Shared, state => state.has_output(player)),
   ) catch :too_long {
     connection.skip(max_line_size)
@@ -163,12 +163,12 @@ fn obey(player: Player, typed: Command) {
 
 // Asks for a name until the player gives one that their pod accepts.
 fn admit(edit connection: listener.Connection) -> Presence {
-  var last_pod: Text? = names.main_pod
+  var last_pod_name: Text? = names.main_pod
   loop {
     connection.mark_idle()
     line = connection.read_line(max_line_size).utf8_lossy()
-    reading = shared_state.read(Shared, state => door.read(line, last_pod, state))
-    last_pod = reading.pod()
+    reading = shared_state.read(Shared, state => door.read(line, last_pod_name, state))
+    last_pod_name = reading.pod_name()
     :asks(asked, code) = reading else {
       connection.send(if reading is :bad_pod { pod_rule } else { name_rule })
       continue
