@@ -1,5 +1,6 @@
 // How much one player may make the rest of its pod read. It's more than anyone can type, but
-// seven at once can't overflow another player's outbox.
+// seven at once can't overflow another player's outbox. A place has one allowance for chat and
+// arrivals, and another for changes of bet.
 import rate_limit
 
 const limit = rate_limit.BucketLimit { n: 1, per: 1s, burst: 10 }
@@ -13,8 +14,8 @@ pub fn Allowance.full(now: MonotonicTime) -> Allowance {
   Allowance { bucket: rate_limit.Bucket.full(limit, now) }
 }
 
-// Everyone hears of an arrival or a change of bet, so it counts as a message.
-pub fn Allowance.try_announce(edit self, now: MonotonicTime) -> Bool {
+// For something that makes everyone read one short line, such as an arrival.
+pub fn Allowance.try_spend_one(edit self, now: MonotonicTime) -> Bool {
   @bucket.try_take(limit, now) is :allowed
 }
 

@@ -63,15 +63,17 @@ fn printable(line: Str) -> Text {
   text
 }
 
-fn first_word(text: Str) -> (Str, Str) {
+// Returns the first word and the rest. `printable` has made a space of any tab, but a full-width
+// space doesn't end a word here, as it does at the name prompt.
+fn cut_at_plain_space(text: Str) -> (Str, Str) {
   (word, rest) = text.cut(' ')
   (word, (rest else "").trim())
 }
 
 // Only a line that begins with `say` or `tell` is passed on, so a mistyped choice stays secret.
 fn parse_chat(line: Str) -> Command? {
-  (verb, rest) = first_word(line)
-  (listener, message) = first_word(rest)
+  (verb, rest) = cut_at_plain_space(line)
+  (listener, message) = cut_at_plain_space(rest)
   match verb.lower_ascii() {
     "say" if not rest.is_empty() => :say(rest)
     "tell" if not message.is_empty() => :tell(listener, message)
@@ -83,7 +85,7 @@ pub fn parse(line: Str) -> Command {
   safe = printable(line)
   if parse_chat(safe.trim()) is some(chat) { return chat }
   text = safe.trim().lower_ascii()
-  (verb, name) = first_word(text)
+  (verb, name) = cut_at_plain_space(text)
   if verb == "truce" and not name.is_empty() { return :offer(:named(name)) }
   if verb == "bet" and not name.is_empty() { return :bet(name) }
   match text {

@@ -15,7 +15,9 @@ pub fn Reading.pod_name(self) -> Text? {
   }
 }
 
-fn first_word(text: Str) -> (Str, Str) {
+// Returns the first word and the rest. Here a word ends at any of Unicode's spaces, even a
+// full-width one, which doesn't end a word in a command.
+fn cut_at_any_space(text: Str) -> (Str, Str) {
   (word, rest) = unicode.split_prefix_where(unicode.trim(text), c => not c.is_space())
   (word, unicode.trim(rest))
 }
@@ -24,7 +26,7 @@ fn first_word(text: Str) -> (Str, Str) {
 // its being right tells such a code from the rest of a name.
 fn with_own_code(who: Str, destination: Str, state: Sea) -> Reading? {
   if codes.cut_last(who) is some((name, code)) {
-    asked = Identity { name, pod_name: first_word(destination).0 }
+    asked = Identity { name, pod_name: cut_at_any_space(destination).0 }
     if state.is_code_for(asked, code) { return :asks(asked, code) }
   }
 
@@ -43,8 +45,8 @@ pub fn read(line: Str, last_pod_name: Text?, state: Sea) -> Reading {
   if with_own_code(who, destination, state) is some(reading) { return reading }
 
   // After a name that's held, anything else is a wrong code.
-  (pod_name, after_pod) = first_word(destination)
-  if state.find(Identity { name: first_word(who).0, pod_name }) is some(held) {
+  (pod_name, after_pod) = cut_at_any_space(destination)
+  if state.find(Identity { name: cut_at_any_space(who).0, pod_name }) is some(held) {
     return :asks(held, none)
   }
 

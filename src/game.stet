@@ -151,8 +151,8 @@ pub fn Game.offer(edit self, from: Int, to: Size?) -> Text {
   story.offer(@seats[from].name, @seats[other].name)
 }
 
-// What the computer whales have to say as a turn begins, with any offers that they make.
-pub fn Game.banter(edit self) -> List<Text> {
+// Has the computer whales plead and offer truces as a turn begins. Returns what the pod is told.
+pub fn Game.plead_and_offer(edit self) -> List<Text> {
   proved require not @night.is_nap_over()
   claim identical(@night, old @night)
 

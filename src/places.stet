@@ -73,9 +73,10 @@ pub fn Places.take_over(edit self, name: Str, guess: Code?, connection: Connecti
 
 pub fn Places.connection_of(self, name: Str) -> ConnectionId? { @held.get(name)?.connection }
 
+// Everyone hears of an arrival, so it counts as a message.
 pub fn Places.try_arrive(edit self, name: Str, now: MonotonicTime) -> Bool {
   edit place = @held.get(name) else return false
-  place.allowance.try_announce(now)
+  place.allowance.try_spend_one(now)
 }
 
 pub fn Places.try_spend(edit self, name: Str, message: Str, now: MonotonicTime) -> Bool {
@@ -85,7 +86,7 @@ pub fn Places.try_spend(edit self, name: Str, message: Str, now: MonotonicTime) 
 
 pub fn Places.try_change_bet(edit self, name: Str, now: MonotonicTime) -> Bool {
   edit place = @held.get(name) else return false
-  place.bet_changes.try_announce(now)
+  place.bet_changes.try_spend_one(now)
 }
 
 pub fn Places.time_until_refill(self, name: Str, now: MonotonicTime) -> Duration {

@@ -760,6 +760,6 @@ fn Play.begin_turn(edit self, edit present: Roster, ends: MonotonicTime, now: Mo
   choices = @game.begin_turn()
   @enter(:choosing(choices), ends)
   present.tell_everyone(@game.draw())
-  for line in @game.banter() { present.tell_everyone(line) }
+  for line in @game.plead_and_offer() { present.tell_everyone(line) }
   for name in present.names() { present.tell(name, @prompt(name, now)) }
 }
