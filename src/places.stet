@@ -4,10 +4,17 @@ import ./allowance { Allowance }
 import ./codes { Code }
 import ./computer
 import ./names
-import ./roster { JoinRefusal }
+import ./roster
 
 // Tells one connection from every other.
 pub type ConnectionId = distinct Int
+
+// Why someone isn't given a place.
+pub type JoinRefusal =
+  | name_taken    // by a computer whale
+  | name_held     // for another player, and it didn't come with their code
+  | name_is_code  // or has a code in it
+  | pod_full
 
 // `connection` is the newest to have taken the place. Changes of bet have an allowance of
 // their own, so that neither they nor chat can use up the other.
@@ -47,15 +54,21 @@ pub fn Places.is_code_for(self, typed: Str, guess: Code) -> Bool {
 
 fn Places.has_code(self, typed: Code) -> Bool { @held.any((_, place) => place.code.matches(typed)) }
 
-// Everyone is told a newcomer's name, so it can't have anyone's code in it.
+fn Places.is_full(self) -> Bool { @held.size >= roster.max_players }
+
+// Everyone is told a newcomer's name, so it can't have anyone's code in it. A full pod looks only
+// at the whole name, or a long one would be many guesses at once, for free. It does look at that,
+// or it would advise someone who typed just their code to be announced under it in another pod.
+fn Places.spots_code_in(self, name: Str) -> Bool {
+  if @is_full() { return codes.parse(name) is some(typed) and @has_code(typed) }
+  codes.all_in(name).any(typed => @has_code(typed))
+}
+
 pub fn Places.add(edit self, name: Str, code: Code, connection: ConnectionId, now: MonotonicTime) {
   if computer.has_name(name) { fail JoinRefusal.name_taken }
   if @find(name) is not none { fail JoinRefusal.name_held }
-  if codes.parse(name) is some(typed) and @has_code(typed) { fail JoinRefusal.name_is_code }
-  if @held.size >= roster.max_players { fail JoinRefusal.pod_full }
-
-  // This comes last, or at a full pod a long name would be many guesses at once, for free.
-  if codes.all_in(name).any(typed => @has_code(typed)) { fail JoinRefusal.name_is_code }
+  if @spots_code_in(name) { fail JoinRefusal.name_is_code }
+  if @is_full() { fail JoinRefusal.pod_full }
   @held[name] = Place {
     code,
     connection,

@@ -12,8 +12,8 @@ import ./game { Game }
 import ./names
 import ./nap { Blow, Breath, Side }
 import ./night
-import ./places { ConnectionId, Places }
-import ./roster { JoinRefusal, Outbox, Roster, Unsent }
+import ./places { ConnectionId, JoinRefusal, Places }
+import ./roster { Outbox, Roster, Unsent }
 import ./story
 
 const start_hint = "Type start when everyone's here. Computer whales fill the gaps."
@@ -301,7 +301,7 @@ pub fn Pod.come_back(edit self, name: Str, code: Code?, connection: ConnectionId
   }
 }
 
-// The roster can't refuse someone who has a place.
+// The roster has room for anyone who has a place.
 proof fn has_room(present: Roster, held: Places, name: Text) {
   require held.has(name), not present.names().has(name)
   require every player in present.names() { held.has(player) }

@@ -25,9 +25,6 @@ pub type Roster { members: List<Member> = [] }
     every other in 0..at { @members[other].name != member.name }
   }
 
-// A name that's `name_held` is another player's, unless it comes with their code.
-pub type JoinRefusal = name_taken | name_held | name_is_code | pod_full
-
 pub fn Roster.new() -> Roster { Roster {} }
 
 // An outbox, for claims.
@@ -69,26 +66,19 @@ pub fn Roster.find(self, typed: Str) -> Text? {
   @members.first_where(member => names.are_same(member.name, typed))?.name
 }
 
+// It's `Places` that decides who gets in.
 pub fn Roster.add(edit self, name: Str) {
-  claim fails
-    == (computer.has_name(name)
-      or (old self).find(name) is not none
-      or (old @members).size >= max_players)
-  claim if fails { identical(self, old self) }
-  claim if succeeds { @names() == (old self).names() + [name] }
-  claim if succeeds {
-    every player: Text {
-      @unsent(player)
-        == if player == name {
-          Unsent { text: "", is_last: false }
-        } else {
-          (old self).unsent(player)
-        }
-    }
+  proved require @names().size < max_players, @find(name) is none, not computer.has_name(name)
+  claim @names() == (old self).names() + [name]
+  claim every player: Text {
+    @unsent(player)
+      == if player == name {
+        Unsent { text: "", is_last: false }
+      } else {
+        (old self).unsent(player)
+      }
   }
 
-  if computer.has_name(name) or @find(name) is not none { fail JoinRefusal.name_taken }
-  if @members.size >= max_players { fail JoinRefusal.pod_full }
   @members.push(Member { name })
 }
 

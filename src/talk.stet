@@ -7,8 +7,8 @@ import ./command { Command }
 import ./door
 import ./link
 import ./names { Identity }
+import ./places
 import ./pod { Pod }
-import ./roster
 import ./sea { Player, Shared }
 
 const max_line_size = 1024
@@ -187,7 +187,7 @@ fn admit(edit connection: listener.Connection) -> Presence {
   }
 }
 
-fn explain(refusal: roster.JoinRefusal, asked: Identity) -> Text {
+fn explain(refusal: places.JoinRefusal, asked: Identity) -> Text {
   match refusal {
     :name_taken => "That name is taken. Another?"
     :name_held => "That name is taken. If it's yours, add your code. Another?"

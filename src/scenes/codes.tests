@@ -217,6 +217,14 @@ test "whatever else is typed around a code, its pod is told nothing" (capitals: 
   })
 }
 
+test "a full pod still knows a code that's typed by itself" with scenarios {
+  with_server(() => {
+    reef = gather(["ann", "bob"], "reef")
+    for i in 0..6 { _ = join("p{i}@reef") }
+    expect send("new", "{reef.code("bob")}@reef\n").ends_with(thats_a_code)
+  })
+}
+
 test "a full pod doesn't say whether a longer name has a code in it" with scenarios {
   with_server(() => {
     reef = gather(["ann", "bob"], "reef")
