@@ -1,9 +1,7 @@
-import shared_state
-
 // Reads a first line, with nobody in any pod.
 fn read_first(line: Str) -> Reading {
-  with sea.Shared = sea.new(7, 10s) {
-    shared_state.read(sea.Shared, state => read(line, names.main_pod, state))
+  with Shared = sea.new(7, 10s) {
+    shared_state.read(Shared, state => read(line, names.main_pod, state))
   }
 }
 

@@ -1,4 +1,4 @@
-// Handles one connection: it asks for a name, and then passes lines to and from the player's pod.
+// Handles one connection. Once the door has let a player in, it passes lines to and from their pod.
 import net
 import shared_state
 import tasks
@@ -6,8 +6,6 @@ import server/listener
 import ./command { Command }
 import ./door
 import ./link
-import ./names { Identity }
-import ./places
 import ./pod { Pod }
 import ./sea { Player, Shared }
 
@@ -20,16 +18,6 @@ pub const options: listener.Options = listener.Options {
   memory_per_connection: 160 << 10,  // A full outbox, and another that's being sent.
   limits: tasks.Limits { cpu: :per_slice(10s), memory: 8 << 20 },
 }
-
-const greeting = """
-  ~~~~~~~~~~~~~~~~~~~~  LAST WHALE ASLEEP  ~~~~~~~~~~~~~~~~~~~~
-  What's your name? (For a pod of your own, add one: ann@reef)
-
-  """
-
-const one_word = "one word of up to {names.max_length} letters or digits"
-const name_rule = "A name is {one_word}, and so is a pod's. Yours?\n"
-const pod_rule = "A pod's name is {one_word}. Try again, as in: ann@reef\n"
 
 // However the connection ends, even in a panic, this is dropped, and the player leaves their pod,
 // unless they've come back on another.
@@ -45,8 +33,7 @@ pub fn handle_connection(edit connection: listener.Connection) {
   // Nothing else ends a silent player's connection, and only slow/dead_link.py would notice.
   claim before converse(_, _) { link.drop_when_dead called }
 
-  connection.send(greeting)
-  presence = admit(edit connection)
+  presence = Presence { player: door.admit(edit connection, max_line_size) }
   player = presence.player
   connection.idle_timeout = forever  // A player may stay silent.
   link.drop_when_dead(connection.socket)
@@ -158,41 +145,6 @@ fn obey(player: Player, typed: Command) {
     :help => change_pod(player, here => here.help(name))
     :unknown => answer(player, command.hint)
     :blank | :quit => {}
-  }
-}
-
-// Asks for a name until the player gives one that their pod accepts.
-fn admit(edit connection: listener.Connection) -> Presence {
-  var last_pod_name: Text? = names.main_pod
-  loop {
-    connection.mark_idle()
-    line = connection.read_line(max_line_size).utf8_lossy()
-    reading = shared_state.read(Shared, state => door.read(line, last_pod_name, state))
-    last_pod_name = reading.pod_name()
-    :asks(asked, code) = reading else {
-      connection.send(if reading is :bad_pod { pod_rule } else { name_rule })
-      continue
-    }
-
-    now = Clock.monotonic()
-    player = shared_state.change(
-      Shared,
-      (state, tx) => state.join(edit tx, asked, code, now),
-    ) catch refusal {
-      connection.send("{explain(refusal, asked)}\n")
-      continue
-    }
-
-    return Presence { player }
-  }
-}
-
-fn explain(refusal: places.JoinRefusal, asked: Identity) -> Text {
-  match refusal {
-    :name_taken => "That name is taken. Another?"
-    :name_held => "That name is taken. If it's yours, add your code. Another?"
-    :name_is_code => "That's a code. Put it after your name and pod, as in: ann@reef CODE"
-    :pod_full => "That pod is full. For another, type {asked.name}@ and any word."
   }
 }
 
