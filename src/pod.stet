@@ -306,7 +306,8 @@ proof fn has_room(present: Roster, held: Places, name: Text) {
   require held.has(name), not present.names().has(name)
   require every player in present.names() { held.has(player) }
   claim present.names().size < roster.max_players
-  claim present.find(name) is none and not computer.has_name(name)
+  claim not computer.has_name(name)
+  claim every player in present.names() { not names.are_same(player, name) }
 
   pigeonhole(present.names() + [name], player => player, held.holders())
 }

@@ -68,7 +68,8 @@ pub fn Roster.find(self, typed: Str) -> Text? {
 
 // It's `Places` that decides who gets in.
 pub fn Roster.add(edit self, name: Str) {
-  proved require @names().size < max_players, @find(name) is none, not computer.has_name(name)
+  proved require @names().size < max_players, not computer.has_name(name)
+  proved require every player in @names() { player != name and not names.are_same(player, name) }
   claim @names() == (old self).names() + [name]
   claim every player: Text {
     @unsent(player)
