@@ -48,16 +48,3 @@ pub fn Ballot.open(self) -> List<Blow> {
 
   @choices.map(choice => choice else nap.no_bubbles)
 }
-
-// Typing first gives no advantage: two players' choices leave the same ballot in either order.
-pub fn order_is_ignored(ballot: Ballot, a: Int, a_blow: Blow, b: Int, b_blow: Blow) -> Bool {
-  require 0 <= a < ballot.choices.size, 0 <= b < ballot.choices.size, a != b
-  claim result
-
-  var a_first = ballot, b_first = ballot
-  a_first.cast(a, a_blow)
-  a_first.cast(b, b_blow)
-  b_first.cast(b, b_blow)
-  b_first.cast(a, a_blow)
-  a_first == b_first
-}

@@ -172,5 +172,5 @@ pub fn order_is_ignored(pod: Pod, viewer: Str, one: Choice, other: Choice) -> Pr
   b.choose(other.name, other.bubbles, other.side)
   b.choose(one.name, one.bubbles, one.side)
 
-  proof_only(a.slots() == b.slots() and look_the_same(a, b, viewer))
+  proof_only(identical(a.play, b.play) and look_the_same(a, b, viewer))
 }
