@@ -112,30 +112,6 @@ test "the only player still asleep doesn't wait for one who's awake" {
   expect pod.wait(now) == now
 }
 
-test "typing first changes nothing that anyone is told" (
-  seed: Int,
-  blows: [Blow; 4],
-  shuffle: Int,
-) {
-  var (in_order, now) = first_turn(four, seed)
-  var shuffled = copy in_order, order = [0, 1, 2, 3], rng = random.new(shuffle)
-  rng.shuffle(edit order)
-  for at in 0..4 {
-    in_order.choose(four[at], u64(blows[at].bubbles), blows[at].side)
-  }
-
-  for at in order {
-    shuffled.choose(four[at], u64(blows[at].bubbles), blows[at].side)
-  }
-
-  for _ in 0..2 {
-    _ = shuffled.wait(now)
-    now = in_order.wait(now)
-  }
-
-  for name in four { expect in_order.read(name) == shuffled.read(name) }
-}
-
 test "in no turn does it matter who types first, even if players change their minds" (
   seed: Int,
   has_computers: Bool,
@@ -195,15 +171,6 @@ fn Pod.play_out_turn(edit self, typed: [(Text, [Blow; 2])], now: MonotonicTime) 
   }
 
   if @play?.phase is some(:choosing(_)) { _ = @wait(now) }
-}
-
-test "nothing that bob can see depends on what ann has chosen" (seed: Int, blow: Blow) {
-  var (silent, now) = first_turn(["ann", "bob"], seed)
-  var chosen = copy silent
-  chosen.choose("ann", u64(blow.bubbles), blow.side)
-  silent.look("bob", now)
-  chosen.look("bob", now)
-  expect chosen.read("bob") == silent.read("bob")
 }
 
 test "the computer whales plead with the players" {
@@ -323,7 +290,7 @@ test "all night, nobody else can tell that ann made a choice and then changed it
   var bluffed = copy plain
   while plain.is_playing() {
     bluffed.choose("ann", u64(bluff.bubbles), bluff.side)
-    for step in [Step.join(:cy)] + steps.filter(each => each is not :wait) {
+    for step in [Step.look(:bob), Step.join(:cy)] + steps.filter(each => each is not :wait) {
       _ = plain.take_step(step, seed, now)
       _ = bluffed.take_step(step, seed, now)
     }
