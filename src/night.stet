@@ -70,6 +70,8 @@ pub fn Night.is_nap_over(self) -> Bool { nap.is_over(@whales) }
 
 pub fn Night.is_over(self) -> Bool { @is_nap_over() and @nap_index == nap_count - 1 }
 
+// Each requirement is stated twice. The proved one makes every caller prove it, but never runs. The
+// plain one is checked as it runs, which also covers a test, or a build that wasn't proved.
 pub fn Night.play_turn(edit self, blows: [Blow]) {
   require not @is_nap_over(), nap.are_allowed(@whales, blows)
   proved require not @is_nap_over(), nap.are_allowed(@whales, blows)
@@ -94,6 +96,7 @@ pub fn Night.pay_fines(edit self, victims: [Size?]) {
   @whales = nap.pay_fines(@whales, victims)
 }
 
+// Its requirements are both checked and proved, as `play_turn`'s are.
 pub fn Night.begin_next_nap(edit self) {
   require @is_nap_over(), not @is_over()
   proved require @is_nap_over(), not @is_over()
