@@ -456,15 +456,8 @@ fn Play.choose(edit self, name: Str, bubbles: u64, side: Side) -> Text {
 
   blow = Blow { bubbles: Breath(bubbles), side }
   choices.cast(seat, blow)
-  if bubbles == 0 { return "(Secretly: you'll hold your breath.)" }
-  target = story.neighbor_name(@game.names(), whales, seat, side)
-  warning = if @game.truces.has_partner(whales, seat, side) {
-    " That breaks your truce."
-  } else {
-    ""
-  }
-
-  "(Secretly: {story.bubbles(blow.bubbles)} {side.name}, beneath {target}.{warning})"
+  if bubbles == 0 { return story.secretly_holds }
+  story.secretly_blows(@game.names(), whales, @game.truces, seat, blow)
 }
 
 pub fn Pod.offer(edit self, name: Str, whom: Whom) {
@@ -585,58 +578,17 @@ fn Play.view(self, name: Str, now: MonotonicTime) -> Text {
   if @phase is :choosing(_) { "{@game.draw()}\n{@prompt(name, now)}" } else { @game.draw() }
 }
 
-fn forms(letter: Str, breath: Breath) -> Text {
-  if breath == 1 { "{letter}1" } else { "{letter}1..{letter}{breath}" }
-}
-
-// What this seat's bubbles would do on that side, such as `lifts bob`.
-fn Play.effect(self, seat: Int, side: Side) -> Text {
-  proved require 0 <= seat < @game.seats.size, not @game.night.is_nap_over()
-
-  whales = @game.night.whales
-  verb = if @game.truces.has_partner(whales, seat, side) { "BETRAYS" } else { "lifts" }
-  "{verb} {story.neighbor_name(@game.names(), whales, seat, side)}"
-}
-
-// A line about the neighbor on that side, if it has made an offer that this seat hasn't answered.
-fn Play.open_offer(self, seat: Int, side: Side) -> Text {
-  other = nap.neighbor(@game.night.whales, seat, side) else return ""
-  if not @game.truces.is_unanswered(other, seat) { return "" }
-  reply = if side is :left { "tl" } else { "tr" }
-  "{@game.seats[other].name} has offered a truce. Type {reply} to agree.\n"
-}
-
-fn Play.bet_line(self, seat: Int) -> Text {
-  proved require 0 <= seat < @game.seats.size, @bets.seat_count() == @game.seats.size
-
-  bet = @bets.standing(@game.night.whales, seat)
-    else return "Type bet NAME to pick the last whale asleep."
-  "Your bet is on {@game.seats[bet.on].name}."
-}
-
 fn Play.prompt(self, name: Str, now: MonotonicTime) -> Text {
   proved require not @game.night.is_nap_over(), @bets.seat_count() == @game.seats.size
 
   tonight = @game.night
-  heading = "Nap {tonight.nap_index + 1}, turn {tonight.turns_played + 1}."
-  seat = @game.seat_of(name) else return "{heading} You're watching until the next night."
-  me = tonight.whales[seat]
-  if not me.is_asleep() {
-    return "{heading} You're awake until the next nap.\n{@bet_line(seat)}"
+  seat = @game.seat_of(name) else return story.watcher_prompt(tonight)
+  if not tonight.whales[seat].is_asleep() {
+    pick = @bets.standing(tonight.whales, seat).map(bet => @game.seats[bet.on].name)
+    return story.woken_prompt(tonight, pick)
   }
 
-  left = @effect(seat, :left)
-  right = @effect(seat, :right)
-  seconds = max((@phase_ends - now).ms(), 0).ceil_div(1000)
-  warning = if me.depth == 1 { " The air is one step away!" } else { "" }
-  question = if me.breath == 0 {
-    "You're out of breath. Plead, or type 0."
-  } else {
-    "Your bubbles: {forms("l", me.breath)} {left}, {forms("r", me.breath)} {right}, or 0?"
-  }
-
-  offers = @open_offer(seat, :left) + @open_offer(seat, :right)
-  "{offers}{heading} You're at depth {me.depth}, {name}.{warning}\n{question} ({seconds}s)"
+  story.sleeper_prompt(@game.names(), tonight, @game.truces, seat, @phase_ends - now)
 }
 
 // A turn ends early only if no player is asleep, or just one is and has chosen. If it ended once

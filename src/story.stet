@@ -1,7 +1,9 @@
-// Puts into words what has happened. Every list here has one item for each seat.
+// Puts a night into words: what a player is asked, and what has happened. Every list here has one
+// item for each seat.
 import unicode
 import ./bets { Bet }
-import ./nap { Blow, Side, Whale }
+import ./nap { Blow, Breath, Side, Whale }
+import ./night { Night }
 import ./truces { Answers, Truces }
 
 // Each follows "a dream of". There are enough that none comes up twice in a night.
@@ -54,10 +56,98 @@ pub fn offer(from: Str, to: Str) -> Text { "{from} offers {to} a truce." }
 
 pub fn bet(bettor: Str, on: Str) -> Text { "{bettor} bets on {on}." }
 
-pub fn neighbor_name(names: [Text], whales: [Whale], seat: Int, side: Side) -> Text {
+fn neighbor_name(names: [Text], whales: [Whale], seat: Int, side: Side) -> Text {
   proved require names.size == whales.size, 0 <= seat < whales.size, not nap.is_over(whales)
 
   names[nap.neighbor(whales, seat, side) else panic("a turn has at least two sleepers")]
+}
+
+fn heading(tonight: Night) -> Text {
+  "Nap {tonight.nap_index + 1}, turn {tonight.turns_played + 1}."
+}
+
+pub fn watcher_prompt(tonight: Night) -> Text {
+  "{heading(tonight)} You're watching until the next night."
+}
+
+// `pick` is the whale that their bet is on, if one stands.
+pub fn woken_prompt(tonight: Night, pick: Str?) -> Text {
+  bet_line: Text = if pick is some(name) {
+    "Your bet is on {name}."
+  } else {
+    "Type bet NAME to pick the last whale asleep."
+  }
+
+  "{heading(tonight)} You're awake until the next nap.\n{bet_line}"
+}
+
+pub fn sleeper_prompt(
+  names: [Text],
+  tonight: Night,
+  truces: Truces,
+  seat: Int,
+  time_left: Duration,
+) -> Text {
+  proved require names.size == tonight.whales.size, truces.seat_count() == names.size
+  proved require 0 <= seat < names.size, not tonight.is_nap_over()
+
+  whales = tonight.whales
+  me = whales[seat]
+  left = effect(names, whales, truces, seat, :left)
+  right = effect(names, whales, truces, seat, :right)
+  seconds = max(time_left.ms(), 0).ceil_div(1000)
+  warning = if me.depth == 1 { " The air is one step away!" } else { "" }
+  question = if me.breath == 0 {
+    "You're out of breath. Plead, or type 0."
+  } else {
+    "Your bubbles: {forms("l", me.breath)} {left}, {forms("r", me.breath)} {right}, or 0?"
+  }
+
+  offers =
+    open_offer(names, whales, truces, seat, :left) + open_offer(names, whales, truces, seat, :right)
+  "{offers}{heading(tonight)} You're at depth {me.depth}, {names[seat]}.{warning}\n"
+    + "{question} ({seconds}s)"
+}
+
+fn forms(letter: Str, breath: Breath) -> Text {
+  if breath == 1 { "{letter}1" } else { "{letter}1..{letter}{breath}" }
+}
+
+// What this seat's bubbles would do on that side, such as `lifts bob`.
+fn effect(names: [Text], whales: [Whale], truces: Truces, seat: Int, side: Side) -> Text {
+  proved require names.size == whales.size, 0 <= seat < whales.size, not nap.is_over(whales)
+
+  verb = if truces.has_partner(whales, seat, side) { "BETRAYS" } else { "lifts" }
+  "{verb} {neighbor_name(names, whales, seat, side)}"
+}
+
+// A line about the neighbor on that side, if it has made an offer that this seat hasn't answered.
+fn open_offer(names: [Text], whales: [Whale], truces: Truces, seat: Int, side: Side) -> Text {
+  other = nap.neighbor(whales, seat, side) else return ""
+  if not truces.is_unanswered(other, seat) { return "" }
+  reply = if side is :left { "tl" } else { "tr" }
+  "{names[other]} has offered a truce. Type {reply} to agree.\n"
+}
+
+pub const secretly_holds = "(Secretly: you'll hold your breath.)"
+
+pub fn secretly_blows(
+  names: [Text],
+  whales: [Whale],
+  truces: Truces,
+  seat: Int,
+  blow: Blow,
+) -> Text {
+  proved require names.size == whales.size, 0 <= seat < whales.size, not nap.is_over(whales)
+
+  target = neighbor_name(names, whales, seat, blow.side)
+  warning = if truces.has_partner(whales, seat, blow.side) {
+    " That breaks your truce."
+  } else {
+    ""
+  }
+
+  "(Secretly: {bubbles(blow.bubbles)} {blow.side.name}, beneath {target}.{warning})"
 }
 
 // One turn, with the whales as they were before it, and after it but before any fines.

@@ -1,4 +1,3 @@
-import ./night
 import ./referee
 import ./roster
 
