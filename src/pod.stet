@@ -425,7 +425,17 @@ pub fn Pod.choose(edit self, name: Str, bubbles: u64, side: Side) {
   }
 
   edit play = @play else return @roster.tell(name, no_night)
-  @roster.tell(name, play.choose(name, bubbles, side))
+  deliver(edit @roster, name, play.choose(name, bubbles, side))
+}
+
+// What's said of a choice, an offer or a bet, and who hears it.
+type Reply = to_player(Text) | to_everyone(Text)
+
+fn deliver(edit present: Roster, name: Str, reply: Reply) {
+  match reply {
+    :to_player(text) => present.tell(name, text)
+    :to_everyone(text) => present.tell_everyone(text)
+  }
 }
 
 // Why a player can't choose, offer a truce or bet.
@@ -443,21 +453,18 @@ fn Play.acting_seat(self, name: Str) -> Size {
   seat
 }
 
-// Returns the answer for the player's eyes only.
-fn Play.choose(edit self, name: Str, bubbles: u64, side: Side) -> Text {
+fn Play.choose(edit self, name: Str, bubbles: u64, side: Side) -> Reply {
   proved require @can_go_on()
 
-  seat = @acting_seat(name) catch why { return why.message }
+  seat = @acting_seat(name) catch why { return :to_player(why.message) }
   :choosing(choices) = edit @phase else panic("a player acts only during a turn")
   whales = @game.night.whales
-  if bubbles > whales[seat].breath {
-    return "You have only {story.bubbles(whales[seat].breath)} left, so that didn't count."
-  }
+  if bubbles > whales[seat].breath { return :to_player(story.too_little_breath(whales[seat])) }
 
   blow = Blow { bubbles: Breath(bubbles), side }
   choices.cast(seat, blow)
-  if bubbles == 0 { return story.secretly_holds }
-  story.secretly_blows(@game.names(), whales, @game.truces, seat, blow)
+  if bubbles == 0 { return :to_player(story.secretly_holds) }
+  :to_player(story.secretly_blows(@game.names(), whales, @game.truces, seat, blow))
 }
 
 pub fn Pod.offer(edit self, name: Str, whom: Whom) {
@@ -485,14 +492,18 @@ pub fn Pod.offer(edit self, name: Str, whom: Whom) {
   claim if identical(@play, old @play) { @roster.has_told_only(name, old @roster) }
 
   edit play = @play else return @roster.tell(name, no_night)
-  seat = play.acting_seat(name) catch why { return @roster.tell(name, why.message) }
+  deliver(edit @roster, name, play.offer(name, whom))
+}
+
+fn Play.offer(edit self, name: Str, whom: Whom) -> Reply {
+  seat = @acting_seat(name) catch why { return :to_player(why.message) }
   to = match whom {
-    :beside(side) => nap.neighbor(play.game.night.whales, seat, side)
-    :named(other) => play.game.seat_of(other)
+    :beside(side) => nap.neighbor(@game.night.whales, seat, side)
+    :named(other) => @game.seat_of(other)
   }
 
-  news = play.game.offer(seat, to) catch refusal { return @roster.tell(name, refusal.message) }
-  @roster.tell_everyone(news)
+  news = @game.offer(seat, to) catch refusal { return :to_player(refusal.message) }
+  :to_everyone(news)
 }
 
 // The seat of a player whose nap is under way, in a turn or in a pause between two.
@@ -547,21 +558,27 @@ pub fn Pod.bet(edit self, name: Str, on: Str, now: MonotonicTime) {
   claim if identical(@play, old @play) { @roster.has_told_only(name, old @roster) }
 
   edit play = @play else return @roster.tell(name, no_night)
-  seat = play.betting_seat(name) catch why { return @roster.tell(name, why.message) }
-  pick = play.bets.check(play.game.night.whales, seat, play.game.seat_of(on)) catch refusal {
-    return @roster.tell(name, refusal.message)
+  deliver(edit @roster, name, play.bet(name, on, edit @places, now))
+}
+
+fn Play.bet(edit self, name: Str, on: Str, edit held: Places, now: MonotonicTime) -> Reply {
+  proved require @can_go_on()
+
+  seat = @betting_seat(name) catch why { return :to_player(why.message) }
+  pick = @bets.check(@game.night.whales, seat, @game.seat_of(on)) catch refusal {
+    return :to_player(refusal.message)
   }
 
   // A turn counts as played from its reveal on, so in a pause this is the next one.
-  turn = play.game.night.turns_played + 1
+  turn = @game.night.turns_played + 1
 
   // Everyone reads each bet, so changes without end would flood a slow reader out of the game.
-  if play.bets.has_placed_for(seat, turn) and not @places.try_change_bet(name, now) {
-    return @roster.tell(name, "Too many bets at once, so that didn't count.")
+  if @bets.has_placed_for(seat, turn) and not held.try_change_bet(name, now) {
+    return :to_player("Too many bets at once, so that didn't count.")
   }
 
-  play.bets.place(seat, Bet { on: pick, turn })
-  @roster.tell_everyone(story.bet(name, play.game.seats[pick].name))
+  @bets.place(seat, Bet { on: pick, turn })
+  :to_everyone(story.bet(name, @game.seats[pick].name))
 }
 
 pub fn Pod.look(edit self, name: Str, now: MonotonicTime) {

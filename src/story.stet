@@ -47,7 +47,7 @@ fn listed(words: [Text]) -> Text {
 
 fn seats(count: Size) -> List<Int> { List.filled_by(count, seat => seat) }
 
-pub fn bubbles(count: Int) -> Text { count.with_noun("bubble", "bubbles") }
+fn bubbles(count: Int) -> Text { count.with_noun("bubble", "bubbles") }
 
 // The brackets keep a player's words from passing for the game's.
 pub fn speech(speaker: Str, words: Str) -> Text { "<{speaker}> {words}" }
@@ -127,6 +127,10 @@ fn open_offer(names: [Text], whales: [Whale], truces: Truces, seat: Int, side: S
   if not truces.is_unanswered(other, seat) { return "" }
   reply = if side is :left { "tl" } else { "tr" }
   "{names[other]} has offered a truce. Type {reply} to agree.\n"
+}
+
+pub fn too_little_breath(me: Whale) -> Text {
+  "You have only {bubbles(me.breath)} left, so that didn't count."
 }
 
 pub const secretly_holds = "(Secretly: you'll hold your breath.)"
