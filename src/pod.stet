@@ -1,6 +1,6 @@
 // One group of friends, and the game that they're playing. Nothing here waits or touches a socket:
 // the caller passes in the time, and calls `advance` when `due_at` comes.
-part fairness
+part pod/betting, pod/choosing, pod/fairness, pod/offering, pod/play
 
 import random
 import ./ballot { Ballot }
@@ -17,19 +17,9 @@ import ./roster { Outbox, Roster, Unsent }
 import ./story
 
 const start_hint = "Type start when everyone's here. Computer whales fill the gaps."
-const no_night = "Nobody's asleep yet. {start_hint}"
 
 // A nap is a pause, and then two phases for each turn.
 const max_phases_per_nap = 1 + 2 * night.max_turns
-
-type Phase =
-  | settling  // before a nap, while players read the seating or the last nap's ending
-  | choosing(Ballot)
-  | revealing  // while players read what everyone chose
-
-// The bets are kept beside the game, so that neither its rules nor its computer whales can see
-// them.
-data Play { game: Game, bets: Bets, phase: Phase, phase_ends: MonotonicTime }
 
 pub type Pod {
   pub readonly roster: Roster = Roster.new(),
@@ -155,15 +145,6 @@ spec fn Pod.phases_left(self) -> Int {
     :settling if tonight.is_nap_over() => 0
     :choosing(_) => in_turns
     :settling | :revealing => 1 + in_turns
-  }
-}
-
-// Whether the next phase can follow this one. Nobody can have chosen more than they can blow.
-spec fn Play.can_go_on(self) -> Bool {
-  @bets.seat_count() == @game.seats.size and match @phase {
-    :settling => not @game.night.is_over()
-    :choosing(choices) => not @game.night.is_nap_over() and choices.fits(@game.night.whales)
-    :revealing => true
   }
 }
 
@@ -405,207 +386,6 @@ pub fn Pod.start(edit self, name: Str, rng: random.Rng, now: MonotonicTime) {
     phase: :settling,
     phase_ends: now + @turn_time * 3 / 10,
   }
-}
-
-pub fn Pod.choose(edit self, name: Str, bubbles: u64, side: Side) {
-  claim never panics
-  claim @roster.has_told_only(name, old @roster)
-  claim @is_same_but_for_choices(old self)
-
-  // During a turn, a sleeper's choice counts if it has the breath, and goes in its own slot alone.
-  // Any other is refused, and leaves the earlier one standing.
-  claim if old @play is some(play)
-      and play.phase is :choosing(_)
-      and play.game.seat_of(name) is some(seat)
-      and play.game.night.whales[seat].depth > 0
-      and bubbles <= play.game.night.whales[seat].breath {
-    @slots() == (old self).slots().with_item_at(seat, Blow { bubbles: Breath(bubbles), side })
-  } else {
-    identical(@play, old @play)
-  }
-
-  edit play = @play else return @roster.tell(name, no_night)
-  deliver(edit @roster, name, play.choose(name, bubbles, side))
-}
-
-// What's said of a choice, an offer or a bet, and who hears it.
-type Reply = to_player(Text) | to_everyone(Text)
-
-fn deliver(edit present: Roster, name: Str, reply: Reply) {
-  match reply {
-    :to_player(text) => present.tell(name, text)
-    :to_everyone(text) => present.tell_everyone(text)
-  }
-}
-
-// Why a player can't choose, offer a truce or bet.
-table Sidelined | message: Str {
-  watching      | "You're only watching tonight."
-  between_turns | "Not now. Wait until you're asked."
-  awake         | "You're awake until the next nap."
-}
-
-// The seat of a player who may act in this turn.
-fn Play.acting_seat(self, name: Str) -> Size {
-  seat = @game.seat_of(name) else fail Sidelined.watching
-  if @phase is not :choosing(_) { fail Sidelined.between_turns }
-  if not @game.night.whales[seat].is_asleep() { fail Sidelined.awake }
-  seat
-}
-
-fn Play.choose(edit self, name: Str, bubbles: u64, side: Side) -> Reply {
-  proved require @can_go_on()
-
-  seat = @acting_seat(name) catch why { return :to_player(why.message) }
-  :choosing(choices) = edit @phase else panic("a player acts only during a turn")
-  whales = @game.night.whales
-  if bubbles > whales[seat].breath { return :to_player(story.too_little_breath(whales[seat])) }
-
-  blow = Blow { bubbles: Breath(bubbles), side }
-  choices.cast(seat, blow)
-  if bubbles == 0 { return :to_player(story.secretly_holds) }
-  :to_player(story.secretly_blows(@game.names(), whales, @game.truces, seat, blow))
-}
-
-pub fn Pod.offer(edit self, name: Str, whom: Whom) {
-  claim never panics
-
-  // It commits no whale but this player's own.
-  claim every seat: Int {
-    every other: Int {
-      if @commits_player(seat, other) and not (old self).commits_player(seat, other) {
-        old @play is some(play) and play.game.seat_of(name) == seat
-      }
-    }
-  }
-
-  // It isn't a choice, costs no chat and never moves the clock.
-  claim @slots() == (old self).slots() and @due_at() == (old self).due_at()
-  claim identical(@places, old @places)
-  claim if old @play is some(before) {
-    @play is some(after)
-      and identical(after.game.night, before.game.night)
-      and after.phase_ends == before.phase_ends
-  }
-
-  // One that changes nothing is told to nobody else.
-  claim if identical(@play, old @play) { @roster.has_told_only(name, old @roster) }
-
-  edit play = @play else return @roster.tell(name, no_night)
-  deliver(edit @roster, name, play.offer(name, whom))
-}
-
-fn Play.offer(edit self, name: Str, whom: Whom) -> Reply {
-  seat = @acting_seat(name) catch why { return :to_player(why.message) }
-  to = match whom {
-    :beside(side) => nap.neighbor(@game.night.whales, seat, side)
-    :named(other) => @game.seat_of(other)
-  }
-
-  news = @game.offer(seat, to) catch refusal { return :to_player(refusal.message) }
-  :to_everyone(news)
-}
-
-// The seat of a player whose nap is under way, in a turn or in a pause between two.
-fn Play.betting_seat(self, name: Str) -> Size {
-  seat = @game.seat_of(name) else fail Sidelined.watching
-  if @phase is :settling or @game.night.is_nap_over() { fail Sidelined.between_turns }
-  seat
-}
-
-pub fn Pod.bet(edit self, name: Str, on: Str, now: MonotonicTime) {
-  claim never panics
-
-  // It changes no whale, truce or choice, costs no chat and never moves the clock.
-  claim if old @play is some(before) {
-    @play is some(after) and identical(after, Play { ..before, bets: after.bets })
-  } else {
-    @play is none
-  }
-
-  claim @due_at() == (old self).due_at()
-  claim every player: Text {
-    @places.allowance_of(player) == (old @places).allowance_of(player)
-  }
-
-  // It's placed for nobody but this player, who has woken, and is on the sleeper that they named.
-  claim every seat: Int {
-    if @latest_bet(seat) != (old self).latest_bet(seat) {
-      old @play is some(play)
-        and play.game.seat_of(name) == seat
-        and play.game.night.whales[seat].depth <= 0
-        and @latest_bet(seat) is some(bet)
-        and play.game.seat_of(on) == bet.on
-        and play.game.night.whales[bet.on].depth > 0
-        and bet.turn == play.game.night.turns_played + 1
-    }
-  }
-
-  // While a nap is under way, a woken player's first new pick for a turn always counts.
-  claim if old @play is some(play)
-      and play.phase is not :settling
-      and play.game.night.whales.count(whale => whale.depth > 0) >= 2
-      and play.game.seat_of(name) is some(seat)
-      and play.game.night.whales[seat].depth <= 0
-      and play.game.seat_of(on) is some(pick)
-      and play.game.night.whales[pick].depth > 0
-      and (old self).latest_bet(seat)?.on != pick
-      and (old self).latest_bet(seat)?.turn != play.game.night.turns_played + 1 {
-    @latest_bet(seat)?.on == pick
-  }
-
-  // One that changes nothing is told to nobody else.
-  claim if identical(@play, old @play) { @roster.has_told_only(name, old @roster) }
-
-  edit play = @play else return @roster.tell(name, no_night)
-  deliver(edit @roster, name, play.bet(name, on, edit @places, now))
-}
-
-fn Play.bet(edit self, name: Str, on: Str, edit held: Places, now: MonotonicTime) -> Reply {
-  proved require @can_go_on()
-
-  seat = @betting_seat(name) catch why { return :to_player(why.message) }
-  pick = @bets.check(@game.night.whales, seat, @game.seat_of(on)) catch refusal {
-    return :to_player(refusal.message)
-  }
-
-  // A turn counts as played from its reveal on, so in a pause this is the next one.
-  turn = @game.night.turns_played + 1
-
-  // Everyone reads each bet, so changes without end would flood a slow reader out of the game.
-  if @bets.has_placed_for(seat, turn) and not held.try_change_bet(name, now) {
-    return :to_player("Too many bets at once, so that didn't count.")
-  }
-
-  @bets.place(seat, Bet { on: pick, turn })
-  :to_everyone(story.bet(name, @game.seats[pick].name))
-}
-
-pub fn Pod.look(edit self, name: Str, now: MonotonicTime) {
-  claim never panics
-
-  play =
-    @play else return @roster.tell(name, "Here now: {@roster.names().join(", ")}. {start_hint}")
-  @roster.tell(name, play.view(name, now))
-}
-
-fn Play.view(self, name: Str, now: MonotonicTime) -> Text {
-  proved require @can_go_on()
-
-  if @phase is :choosing(_) { "{@game.draw()}\n{@prompt(name, now)}" } else { @game.draw() }
-}
-
-fn Play.prompt(self, name: Str, now: MonotonicTime) -> Text {
-  proved require not @game.night.is_nap_over(), @bets.seat_count() == @game.seats.size
-
-  tonight = @game.night
-  seat = @game.seat_of(name) else return story.watcher_prompt(tonight)
-  if not tonight.whales[seat].is_asleep() {
-    pick = @bets.standing(tonight.whales, seat).map(bet => @game.seats[bet.on].name)
-    return story.woken_prompt(tonight, pick)
-  }
-
-  story.sleeper_prompt(@game.names(), tonight, @game.truces, seat, @phase_ends - now)
 }
 
 // A turn ends early only if no player is asleep, or just one is and has chosen. If it ended once
