@@ -178,7 +178,7 @@ test "the computer whales plead with the players" {
   var pleas = 0
   for seed in 0..20 {
     var (pod, now) = first_turn(["Zed"], seed)
-    while pod.is_playing() { now = pod.wait(now) }
+    pod.wait_for_dawn(edit now)
     pleas += pod.read("Zed").lines().count(line => line.starts_with("<") and line.contains("Zed"))
   }
 
@@ -199,7 +199,7 @@ test "a latecomer watches, isn't waited for, and plays in the next night" {
   pod.choose("ann", 0, :left)
   expect pod.wait(now) == now
 
-  while pod.is_playing() { now = pod.wait(now) }
+  pod.wait_for_dawn(edit now)
   pod.start("bob", random.new(2), now)
   expect pod.game().names().has("bob")
 }
@@ -336,7 +336,7 @@ fn computer_deeds(text: Str) -> List<Text> {
 
 test "with short names, every line of a night fits in 80 columns" {
   var (pod, now) = first_turn(["Annabel"], each(0..30))
-  while pod.is_playing() { now = pod.wait(now) }
+  pod.wait_for_dawn(edit now)
   for line in pod.read("Annabel").lines() { expect line.size <= 80 }
 }
 
@@ -370,13 +370,6 @@ fn foursome() -> (Pod, MonotonicTime) {
   (pod, now)
 }
 
-// Lets this turn end and the next begin, and returns what this player is sent meanwhile.
-fn Pod.next_turn(edit self, edit now: MonotonicTime, reader: Str) -> Text {
-  _ = @read(reader)
-  for _ in 0..2 { now = @wait(now) }
-  @read(reader)
-}
-
 // Returns all that the player is told of their offer.
 fn Pod.answer_to_offer(edit self, name: Str, whom: Whom) -> Text {
   _ = @read(name)
@@ -388,19 +381,19 @@ test "an offer stands for its turn and the next, and can't be renewed meanwhile"
   var (pod, now) = foursome()
   pod.offer("ann", :beside(:right))
   pod.offer("dan", :named("CAT"))
-  expect pod.next_turn(edit now, "cat").contains(
+  expect pod.turn_with(edit now, [], reader: "cat").contains(
     "\nann has offered a truce. Type tl to agree.\ndan has offered a truce. Type tr to agree.\nNap"
   )
 
   expect pod.answer_to_offer("ann", :named("cat")) == "You've already offered.\n"
-  expect not pod.next_turn(edit now, "cat").contains("has offered")
+  expect not pod.turn_with(edit now, [], reader: "cat").contains("has offered")
   expect pod.answer_to_offer("ann", :named("cat")) == "ann offers cat a truce.\n"
 }
 
 test "an offer passes over a whale that's awake, which can't make one" {
   var (pod, now) = foursome()
   pod.choose("dan", 4, :right)
-  _ = pod.next_turn(edit now, "ann")
+  _ = pod.turn_with(edit now, [])
   expect pod.answer_to_offer("bob", :named("ann")) == "You're awake until the next nap.\n"
   expect pod.answer_to_offer("ann", :named("bob")) == "That isn't a neighbor.\n"
   expect pod.answer_to_offer("ann", :beside(:left)) == "ann offers dan a truce.\n"
@@ -416,9 +409,9 @@ test "an answer in the next turn makes a truce, and one in the turn after that d
   var (pod, now) = foursome()
   turns_late = each(1, 2)
   pod.offer("ann", :beside(:left))
-  for _ in 0..turns_late { _ = pod.next_turn(edit now, "ann") }
+  for _ in 0..turns_late { _ = pod.turn_with(edit now, []) }
   pod.offer("bob", :beside(:right))
-  text = pod.next_turn(edit now, "ann")
+  text = pod.turn_with(edit now, [])
   expect text.contains("bob and ann make a truce.") == (turns_late == 1)
   expect text.contains("\ntruce ") == (turns_late == 1)
   expect text.contains("bob has offered a truce. Type tl to agree.") == (turns_late == 2)
@@ -437,7 +430,7 @@ test "offers make no truce if either whale wakes, or fewer than three are left a
     }
   }
 
-  text = pod.next_turn(edit now, "ann")
+  text = pod.turn_with(edit now, [])
   expect text.contains("SNORT!") and not text.contains("truce")
 }
 
@@ -446,10 +439,10 @@ test "leaving ends no offer and no truce, but waking does" {
   pod.offer("bob", :beside(:right))
   pod.leave("bob")
   pod.offer("ann", :beside(:left))
-  expect pod.next_turn(edit now, "ann").contains("bob and ann make a truce.")
-  expect pod.next_turn(edit now, "ann").contains("\ntruce ")
+  expect pod.turn_with(edit now, []).contains("bob and ann make a truce.")
+  expect pod.turn_with(edit now, []).contains("\ntruce ")
   pod.choose("dan", 2, :right)
-  text = pod.next_turn(edit now, "ann")
+  text = pod.turn_with(edit now, [])
   expect text.contains("SNORT! bob") and not text.contains("truce")
 }
 
@@ -466,10 +459,16 @@ fn Pod.type_lines(edit self, lines: [Str]) {
   }
 }
 
-// Plays a turn with these lines in it, and returns what ann is sent from the reveal on.
-fn Pod.turn_with(edit self, edit now: MonotonicTime, lines: [Str]) -> Text {
+// Plays a turn with these lines in it, and returns what the reader is sent from the reveal on.
+fn Pod.turn_with(edit self, edit now: MonotonicTime, lines: [Str], reader: Str = "ann") -> Text {
   @type_lines(lines)
-  @next_turn(edit now, "ann")
+  _ = @read(reader)
+  for _ in 0..2 { now = @wait(now) }
+  @read(reader)
+}
+
+fn Pod.wait_for_dawn(edit self, edit now: MonotonicTime) {
+  while @is_playing() { now = @wait(now) }
 }
 
 // The words in a row of the last picture in this text, such as "2 2 4 4" for `depth`.
@@ -480,7 +479,7 @@ fn row(text: Str, label: Str) -> Text? {
 
 // Lets the night run out, and returns the lines that ann is sent after the winner's.
 fn Pod.last_words(edit self, edit now: MonotonicTime) -> Text {
-  while @is_playing() { now = @wait(now) }
+  @wait_for_dawn(edit now)
   text = @read("ann")
   after = text.cut_text("at breakfast.\n").1 else panic("there's no winner in {text}")
   after.trim_suffix("Type start for another night.\n")
@@ -770,31 +769,16 @@ test "in many nights of dealing and betrayal, every turn agrees with the referee
   }
 }
 
-test "a truce can be offered to any name, however it's typed" {
-  (name, typed) = each(("José", "JOSE\u{301}"), ("İpek", "İPEK"), ("鯨", "鯨"), ("left", "Left"))
-  var pod = Pod.new("reef", 10s)
-  for at, player in ["ann", name] {
-    pod.join(player, code_for("p{at}"), ConnectionId(at), Clock.monotonic())
-  }
-
-  pod.start("ann", random.new(7), Clock.monotonic())
-  _ = pod.wait(Clock.monotonic())
-  pod.type_lines(["ann truce {typed}"])
-  expect pod.read("ann").ends_with("\nann offers {name} a truce.\n")
-}
-
-test "a bet can be on any name, however it's typed" {
-  (name, typed) = each(("José", "JOSE\u{301}"), ("İpek", "İPEK"), ("鯨", "鯨"), ("bet", "Bet"))
-  var pod = Pod.new("reef", 10s)
-  for at, player in ["Ann", name] {
-    pod.join(player, code_for("p{at}"), ConnectionId(at), Clock.monotonic())
-  }
-
-  pod.start("Ann", random.new(7), Clock.monotonic())
-  now = pod.wait(Clock.monotonic())
+test "an offer or a bet can name anyone, however the name is typed" {
+  (name, typed) =
+    each(("José", "JOSE\u{301}"), ("İpek", "İPEK"), ("鯨", "鯨"), ("left", "Left"), ("bet", "Bet"))
+  var (pod, now) = first_turn(["Ann", name], 7)
   expect pod.game().names()[..2] == ["Ann", name]
+  pod.type_lines(["Ann truce {typed}"])
+  expect pod.read("Ann") == "Ann offers {name} a truce.\n"
+
   pod.choose(name, 5, :left)
-  _ = pod.wait(now)
+  now = pod.wait(now)
   pod.type_lines(["Ann bet {typed}"])
   expect pod.read("Ann").ends_with("\nAnn bets on {name}.\n")
 }
