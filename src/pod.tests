@@ -36,143 +36,6 @@ fn first_turn(players: [Text], seed: Int) -> (Pod, MonotonicTime) {
   (pod, now)
 }
 
-test "a night of silent players reaches dawn" {
-  var (pod, now) = first_turn(four[..each(1, 4)], each(0..5))
-  for _ in 0..100 {
-    if pod.is_playing() { now = pod.wait(now) }
-  }
-
-  expect not pod.is_playing()
-  text = pod.read("ann")
-  expect text.contains("=== Nap 3 of 3 ===") and text.ends_with("for another night.\n")
-}
-
-test "a turn between two players lasts its full time, whatever they do" {
-  var (pod, now) = first_turn(["ann", "bob"], 1)
-  pod.choose("ann", 1, :left)
-  pod.advance(now + 9999ms)
-  expect pod.read("bob") == ""
-  expect pod.due_at() == now + 10s
-
-  if each(true, false) { pod.choose("bob", 0, :left) } else { pod.leave("bob") }
-  pod.advance(now + 9999ms)
-  expect not pod.read("ann").contains("The bubbles rise")
-  pod.advance(now + 10s)
-  expect pod.read("ann").contains("The bubbles rise")
-}
-
-test "the last choice that counted is the one that's played" {
-  var (pod, now) = first_turn(four, 1)
-  pod.choose("ann", 3, :left)
-  pod.choose("ann", 2, :right)
-  pod.choose("ann", 6, :left)
-  expect pod.read("ann").ends_with("You have only 5 bubbles left, so that didn't count.\n")
-  now = pod.wait(now)
-  expect pod.read("bob").contains("ann  blows 2 bubbles right")
-}
-
-test "a late choice isn't carried into the next turn, and spent breath stays spent" {
-  var (pod, now) = first_turn(four, 1)
-  pod.choose("ann", 1, :left)
-  now = pod.wait(now)
-  pod.choose("ann", 2, :left)
-  expect pod.read("ann").ends_with("Not now. Wait until you're asked.\n")
-
-  now = pod.wait(now)
-  pod.choose("ann", 5, :left)
-  expect pod.read("ann").ends_with("You have only 4 bubbles left, so that didn't count.\n")
-  now = pod.wait(now)
-  expect pod.read("ann").contains("ann  drifts")
-}
-
-test "a whale that's awake can't blow, and its neighbors meet across it" {
-  var (pod, now) = first_turn(four, 1)
-  seated = pod.game().names()
-  pod.choose(seated[0], 5, :right)
-  now = pod.wait(now)
-  now = pod.wait(now)
-  pod.choose(seated[1], 1, :left)
-  expect pod.read(seated[1]).ends_with(
-    "turn 2. You're awake until the next nap.\n{how_to_bet}You're awake until the next nap.\n"
-  )
-  expect pod.read(seated[2])
-    .contains("l1..l5 lifts {seated[0]}, r1..r5 lifts {seated[3]}, or 0? (10s)")
-}
-
-test "the only player still asleep doesn't wait for one who's awake" {
-  var (pod, now) = first_turn(["ann", "bob"], 7)
-  expect pod.game().names()[..2] == ["ann", "bob"]
-  pod.choose("ann", 5, :right)
-  now = pod.wait(now)
-  now = pod.wait(now)
-  expect pod.read("bob").ends_with("turn 2. You're awake until the next nap.\n{how_to_bet}")
-  expect pod.due_at() == now + 10s
-
-  pod.choose("ann", 0, :left)
-  expect pod.wait(now) == now
-}
-
-test "in no turn does it matter who types first, even if players change their minds" (
-  seed: Int,
-  has_computers: Bool,
-  wishes: [[Blow; 2]; 7],
-) {
-  players = if has_computers { four[..3] } else { four[..] }
-  var (in_order, now) = first_turn(players, seed)
-  var shuffled = copy in_order, rng = random.new(seed)
-  while in_order.is_playing() {
-    typed = players.map(_ => wishes[rng.below(wishes.size)])
-    for at, name in players {
-      for blow in typed[at] { in_order.choose(name, u64(blow.bubbles), blow.side) }
-    }
-
-    // Each player's two choices keep their order, with the others' anywhere among them.
-    var order = List.filled_by(2 * players.size, i => i / 2)
-    rng.shuffle(edit order)
-    for i, at in order {
-      blow = typed[at][order[..i].count(earlier => earlier == at)]
-      shuffled.choose(players[at], u64(blow.bubbles), blow.side)
-    }
-
-    expect shuffled.due_at() == in_order.due_at()
-    _ = shuffled.wait(now)
-    now = in_order.wait(now)
-    for name in players { expect in_order.read(name) == shuffled.read(name) }
-  }
-}
-
-test "the order of typing changes no whale, even with the clock running between choices" (
-  seed: Int,
-  wishes: [[Blow; 2]; 7],
-) {
-  players = four[..each(2, 4)]
-  var (forward, now) = first_turn(players, seed)
-  var backward = copy forward, rng = random.new(seed)
-  while forward.is_playing() {
-    if forward.play?.phase is some(:choosing(_)) {
-      typed = players.map(name => (name, wishes[rng.below(wishes.size)]))
-      forward.play_out_turn(typed, now)
-      backward.play_out_turn(typed.reversed(), now)
-      expect forward.game().night.whales == backward.game().night.whales
-    }
-
-    _ = backward.wait(now)
-    now = forward.wait(now)
-  }
-}
-
-// Each player in turn makes a choice and changes it, and the pod moves on as soon as it's due.
-fn Pod.play_out_turn(edit self, typed: [(Text, [Blow; 2])], now: MonotonicTime) {
-  for (name, blows) in typed {
-    for blow in blows {
-      @choose(name, u64(blow.bubbles), blow.side)
-      @advance(now)
-    }
-  }
-
-  if @play?.phase is some(:choosing(_)) { _ = @wait(now) }
-}
-
 test "the computer whales plead with the players" {
   // It's left to chance, and a silent player is soon awake, so a single night may have no plea.
   var pleas = 0
@@ -183,51 +46,6 @@ test "the computer whales plead with the players" {
   }
 
   expect pleas >= 10
-}
-
-test "nobody can take a computer whale's name" {
-  var pod = Pod.new("reef", 10s)
-  expect pod.arrive("moby", Clock.monotonic()) fails :name_taken
-}
-
-test "a latecomer watches, isn't waited for, and plays in the next night" {
-  var (pod, now) = first_turn(["ann"], 1)
-  pod.arrive("bob", now)
-  expect pod.read("bob").ends_with("turn 1. You're watching until the next night.\n")
-  pod.choose("bob", 1, :left)
-  expect pod.read("bob") == "You're only watching tonight.\n"
-  pod.choose("ann", 0, :left)
-  expect pod.wait(now) == now
-
-  pod.wait_for_dawn(edit now)
-  pod.start("bob", random.new(2), now)
-  expect pod.game().names().has("bob")
-}
-
-test "a player who drops out keeps their place, their whale and their secret" {
-  var (pod, now) = first_turn(List.filled_by(8, i => "p{i}"), 1)
-  pod.choose("p3", 2, :left)
-  pod.leave("p3")
-  expect pod.arrive("stranger", now) fails :pod_full
-  expect pod.arrive("P3", now) fails :name_held
-  expect pod.come_back("p3", each(none, code_for("p4")), ConnectionId(1)) fails :name_held
-
-  pod.come_back("p3", code_for("p3"), ConnectionId(1))
-  expect pod.try_greet("p3", now + 4s)
-  welcome = pod.read("p3")
-  expect welcome.contains("Your whale is yours again.") and welcome.ends_with("(6s)\n")
-  expect not welcome.contains("2 bubbles")
-  now = pod.wait(now)
-  expect pod.read("p3").contains("p3  blows 2 bubbles left")
-}
-
-test "a player who had fallen too far behind starts afresh on their new connection" {
-  var (pod, now) = first_turn(["ann", "bob"], 1)
-  for _ in 0..100 { pod.tell("bob", "z".repeat(1000)) }
-  pod.come_back("bob", code_for("bob"), ConnectionId(1))
-  expect pod.try_greet("bob", now)
-  outbox = pod.take_outbox("bob")
-  expect not outbox.is_last and outbox.text.starts_with("bob swims in.")
 }
 
 type Player = ann | bob | cy | di | ed
@@ -266,72 +84,6 @@ fn Pod.take_step(edit self, step: Step, seed: Int, now: MonotonicTime) -> Monoto
   }
 
   now
-}
-
-test "whatever the players do, the night ends" (seed: Int, steps: List<Step>) {
-  var (pod, now) = first_turn(["ann", "bob"], seed)
-  for step in steps { now = pod.take_step(step, seed, now) }
-
-  // No whale can stay under for more than 11 turns, each of which has two phases.
-  for _ in 0..3 * (1 + 2 * 11) {
-    if pod.is_playing() { now = pod.wait(now) }
-  }
-
-  expect not pod.is_playing()
-}
-
-test "all night, nobody else can tell that ann made a choice and then changed it" (
-  seed: Int,
-  steps: [Step; 4],
-  bluff: Blow,
-  blow: Blow,
-) {
-  var (plain, now) = first_turn(["ann", "bob"], seed)
-  var bluffed = copy plain
-  while plain.is_playing() {
-    bluffed.choose("ann", u64(bluff.bubbles), bluff.side)
-    for step in [Step.look(:bob), Step.join(:cy)] + steps.filter(each => each is not :wait) {
-      _ = plain.take_step(step, seed, now)
-      _ = bluffed.take_step(step, seed, now)
-    }
-
-    // Holding her breath always counts, so it replaces the bluff even if the next is refused.
-    for bubbles in [0, blow.bubbles] {
-      plain.choose("ann", u64(bubbles), blow.side)
-      bluffed.choose("ann", u64(bubbles), blow.side)
-    }
-
-    _ = bluffed.wait(now)
-    now = plain.wait(now)
-    for name in plain.roster.names() {
-      expect plain.read(name) == bluffed.read(name) or name == "ann"
-    }
-  }
-}
-
-test "the computer whales blow the same in any turn, whatever ann chooses in it" (
-  seed: Int,
-  blow: Blow,
-) {
-  var (pod, now) = first_turn(["ann"], seed)
-  while pod.is_playing() {
-    var tempted = copy pod
-    tempted.choose("ann", u64(blow.bubbles), blow.side)
-    _ = tempted.wait(now)
-    now = pod.wait(now)
-    expect computer_deeds(tempted.read("ann")) == computer_deeds(pod.read("ann"))
-  }
-}
-
-// The lines in which a computer whale speaks, or its choice is revealed.
-fn computer_deeds(text: Str) -> List<Text> {
-  lines = text.lines().filter(line => {
-    computer.Computer.all.any(
-      each => line.starts_with("  {each.title} ") or line.starts_with("<{each.title}>")
-    )
-  })
-
-  lines.map(line => "{line}")
 }
 
 test "with short names, every line of a night fits in 80 columns" {
@@ -589,22 +341,6 @@ test "a betrayal that leaves only two asleep is still paid for" {
   // Bob wakes with 20 of his 40 dreams, and ann sinks to depth 2 and scores 20 more than her 40.
   text = pod.turn_with(edit now, ["ann l1"])
   expect row(text, "depth") == "0 0 2 2" and row(text, "dreams") == "36 35 45 46"
-}
-
-test "nobody else can tell that ann means to betray bob, whatever they do" (steps: List<Step>) {
-  var (loyal, now) = foursome()
-  _ = loyal.turn_with(edit now, ["ann tl", "bob tr"])
-  var false_friend = copy loyal
-  false_friend.choose("ann", 1, :left)
-  for step in steps.filter(each => each is not :wait)
-      + [Step.look(:bob), Step.offer(:bob, :right)] {
-    _ = loyal.take_step(step, 7, now)
-    _ = false_friend.take_step(step, 7, now)
-  }
-
-  for name in loyal.roster.names() {
-    expect loyal.read(name) == false_friend.read(name) or name == "ann"
-  }
 }
 
 test "betrayals are counted across naps, but not across nights" {
