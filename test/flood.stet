@@ -3,9 +3,9 @@
 import error
 import exec
 import net
-import settings
 import streams
 import tasks
+import ./harness { read_to }
 
 const stranger_count = 6000
 const flooder_count = 1000
@@ -41,19 +41,11 @@ table Phase | time: Duration | next_line: Str {
   revealing | 3s             | "Nap 1, turn 2."
 }
 
-fn read_to(client: net.Conn, edit lines: streams.LineReader, start: Str) {
-  while client.next_line(edit lines) {
-    if lines.line().starts_with(start) { return }
-  }
-
-  panic("the connection ended before: {start}")
-}
-
 fn join(port: net.Port, typed: Str) -> net.Conn {
   client = net.connect("127.0.0.1", port)
   client.add(typed.bytes)
   var lines = streams.LineReader.new_fail_fast(4096)
-  read_to(client, edit lines, "Type start")
+  _ = read_to(client, edit lines, "Type start")
   client
 }
 
@@ -65,7 +57,7 @@ fn time_night(client: net.Conn) {
   var earliest = began
   client.add("start\n".bytes)
   for phase in Phase.all {
-    tasks.limit_waits(
+    _ = tasks.limit_waits(
       phase.time + max_delay,
       () => read_to(client, edit lines, phase.next_line),
     ) catch _ {
@@ -135,19 +127,13 @@ fn time_all_pods_in_mixed_flood(port: net.Port) {
   )
 }
 
-fn with_server(port: net.Port, trial: fn(net.Port) fails error.Error) {
-  program = Env.get("PROGRAM") else panic("PROGRAM isn't set")
-  command = exec.any_program(program, ["--listen", "127.0.0.1:{port}", "--seed", "7"])
-  :started(server) = exec.start(command, exec.Start { output: :pipe, error: :inherit })
-    else panic("the server didn't start")
-  if Exec.stream(server, :output)?.next() is none { panic("the server didn't start") }
-
-  trial(port)
+fn with_server(trial: fn(net.Port) fails error.Error) {
+  server = harness.start_server(["--seed", "7"])
+  trial(harness.port())
   _ = exec.stop(server, :kill, 10s)
 }
 
 fn main() {
-  port = settings.port("PORT") else panic("PORT isn't set")
-  with_server(port, time_all_pods_in_mixed_flood)
-  with_server(port, time_reef_in_flood_of_looks)
+  with_server(time_all_pods_in_mixed_flood)
+  with_server(time_reef_in_flood_of_looks)
 }

@@ -1,9 +1,8 @@
 // Plays whole nights against the built server on real sockets, with many full pods at once.
-import exec
 import net
-import settings
 import streams
 import tasks
+import ./harness
 
 const pod_count = 25
 const pod_size = 8
@@ -54,12 +53,8 @@ fn play(port: net.Port, player: Int) -> Ending {
 }
 
 fn main() {
-  program = Env.get("PROGRAM") else panic("PROGRAM isn't set")
-  port = settings.port("PORT") else panic("PORT isn't set")
-  command = exec.any_program(program, ["--listen", "127.0.0.1:{port}", "--turn", "100ms"])
-  :started(server) = exec.start(command, exec.Start { output: :pipe, error: :inherit })
-    else panic("the server didn't start")
-  if Exec.stream(server, :output)?.next() is none { panic("the server didn't start") }
+  port = harness.port()
+  server = harness.start_server(["--turn", "100ms"])
 
   player_count = pod_count * pod_size
   endings = tasks.limit_waits(60s, () => {
@@ -79,5 +74,5 @@ fn main() {
   }
 
   if not dawns.any(dawn => dawn.contains(traitors)) { panic("nobody betrayed anyone") }
-  if exec.stop(server, :term, 10s) is not :exited(0) { panic("the server didn't stop cleanly") }
+  harness.stop_cleanly(server)
 }
