@@ -26,7 +26,7 @@ There are none.
 12. **Nobody can flood me out of the game,** however often they reconnect. All that the others do
     comes to a few KB a second, after a first burst that fits in my outbox.
 13. **Nobody without my code can play my whale, speak in my name or cut me off.** My code is sent to
-    nobody else, and the pod is never told it when I type it with my name.
+    nobody else, and my pod is never told it when I type it with my name.
 14. **My own name and code, in any case, always get me back to a place that's still held,** and only
     my newest connection acts for me. The one exception is a full server, which turns away even a
     player with a code.
